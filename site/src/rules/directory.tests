@@ -1,0 +1,15 @@
+fn reporting_to(managers: [PersonId?]) -> List<Person> {
+  job = Job { family: :sales, level: :mid, office: :london, employment: :employee }
+  managers.map(manager => Person { name: "Someone", department: 0, manager, job })
+}
+
+test "a reporting line runs from the nearest manager to the top, in any order of people" {
+  expect reporting_lines(reporting_to([2, none, 3, 1, 1])) == [[2, 3, 1], [], [3, 1], [1], [1]]
+}
+
+expect reporting_lines([]) == []
+expect reporting_lines(reporting_to([0])) fails :cycle([0])
+expect reporting_lines(reporting_to([none, 9])) fails :missing(1, 9)
+
+// A cycle may begin at any of its people.
+expect reporting_lines(reporting_to([none, 2, 3, 1])) fails :cycle([3, 1, 2])
