@@ -48,6 +48,10 @@ pub fn Rule.dependencies(self) -> List<GroupId> {
   found
 }
 
+pub fn Rule.managers(self) -> List<PersonId> {
+  @clauses.filter_map(clause => if clause.condition is :under(manager) { manager } else { none })
+}
+
 pub fn needs_of(groups: Groups) -> Needs {
   claim every id: GroupId { result.has(id) == groups.has(id) }
   claim every id, group in groups { result[id] == group.rule.dependencies() }
