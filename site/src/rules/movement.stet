@@ -1,0 +1,96 @@
+// Who joins and leaves each group between one roster and another.
+import ./directory { PersonId }
+import ./groups { GroupId }
+import ./roster { Roster }
+
+pub type Movement {
+  pub readonly group: GroupId,
+  pub readonly before: Set<PersonId>,
+  pub readonly arrivals: Set<PersonId>,
+  pub readonly departures: Set<PersonId>,
+  pub readonly after: Set<PersonId>,
+}
+  // Old members plus arrivals minus departures are the new members, by name and by number.
+  claim every person: PersonId {
+    @after.has(person)
+      == ((@before.has(person) or @arrivals.has(person)) and not @departures.has(person))
+  }
+  claim @before.size + @arrivals.size - @departures.size == @after.size
+  // Nobody is told that they're joining a group they're in, or leaving one that they aren't in.
+  claim every person in @arrivals { not @before.has(person) }
+  claim every person in @departures { @before.has(person) }
+
+pub fn Movement.has_moves(self) -> Bool { not (@arrivals.is_empty() and @departures.is_empty()) }
+
+pub fn Movement.is_emptying(self) -> Bool { @after.is_empty() and not @before.is_empty() }
+
+pub spec fn is_between(movement: Movement, was: Roster, now: Roster) -> Bool {
+  every person: PersonId {
+    movement.before.has(person) == was.is_member(person, movement.group)
+      and movement.after.has(person) == now.is_member(person, movement.group)
+  }
+}
+
+pub fn Movement.of(group: GroupId, was: Roster, now: Roster) -> Movement {
+  claim result.group == group and is_between(result, was, now)
+
+  var before = Set<PersonId>(), after = Set<PersonId>()
+  var arrivals = Set<PersonId>(), departures = Set<PersonId>()
+  for person in 0..max(was.profiles.size, now.profiles.size) {
+    invariant before.size + arrivals.size - departures.size == after.size
+    invariant every other: PersonId {
+      before.has(other) == (other < person and was.is_member(other, group))
+        and after.has(other) == (other < person and now.is_member(other, group))
+        and arrivals.has(other) == (after.has(other) and not before.has(other))
+        and departures.has(other) == (before.has(other) and not after.has(other))
+    }
+
+    was_in = was.is_member(person, group)
+    is_in = now.is_member(person, group)
+    if was_in { before.add(person) }
+    if is_in { after.add(person) }
+    if is_in and not was_in { arrivals.add(person) }
+    if was_in and not is_in { departures.add(person) }
+  }
+
+  Movement { group, before, arrivals, departures, after }
+}
+
+pub type Movements = Map<GroupId, Movement>
+
+// The movements are in dependency order, and then come those of the groups that were deleted.
+pub fn compare(was: Roster, now: Roster) -> Movements {
+  claim every group, movement in result {
+    movement.group == group and is_between(movement, was, now)
+  }
+
+  // No group is left out, so no arrival or departure goes unreported.
+  claim every group: GroupId {
+    result.has(group) == (was.company.groups.has(group) or now.company.groups.has(group))
+  }
+
+  var movements = Map<GroupId, Movement>()
+  for group in now.order + was.order {
+    if not movements.has(group) { movements[group] = Movement.of(group, was, now) }
+  }
+
+  movements
+}
+
+pub data Totals { arrivals: Int, departures: Int, people: Int, groups: Int, emptied: Int }
+
+pub fn totals(movements: Movements) -> Totals {
+  var people = Set<PersonId>()
+  for _, movement in movements {
+    people.add_all(movement.arrivals)
+    people.add_all(movement.departures)
+  }
+
+  Totals {
+    arrivals: movements.values().sum(movement => Int(movement.arrivals.size)),
+    departures: movements.values().sum(movement => Int(movement.departures.size)),
+    people: people.size,
+    groups: movements.count((_, movement) => movement.has_moves()),
+    emptied: movements.count((_, movement) => movement.is_emptying()),
+  }
+}
