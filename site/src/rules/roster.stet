@@ -1,7 +1,7 @@
 // A company whose groups have been worked out. Making a Roster is the one test that every change
 // has to pass.
 import text_search
-import ./directory { Directory, Facts, PersonId }
+import ./directory { Directory, Facts, Person, PersonId }
 import ./groups { GroupId, Groups }
 import ./ordering
 
@@ -127,3 +127,5 @@ pub proof fn has_no_cycle(roster: Roster, path: [GroupId]) {
 pub fn Roster.is_member(self, person: PersonId, group: GroupId) -> Bool {
   0 <= person < @profiles.size and @profiles[person].groups.has(group)
 }
+
+pub fn Roster.person(self, id: PersonId) -> read Person { @company.directory.people[id] }

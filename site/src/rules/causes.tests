@@ -1,0 +1,99 @@
+import ./change { Change, Transfer }
+import ./fixtures {
+  ada, all_of, ben, bens_team, contractors, cy, dee, deployers, engineering, engineers, eve, flo,
+  has, lacks, sales, small_company, visitors,
+}
+import ./plan { Plan }
+
+fn why(person: PersonId, group: GroupId, changes: [Change]) -> List<Chain> {
+  staged = Plan.of(small_company(), changes)
+  explain(staged.accepted, staged.proposed, person, group)
+}
+
+fn joins(group: GroupId) -> Step { Step { group, is_arrival: true } }
+
+fn leaves(group: GroupId) -> Step { Step { group, is_arrival: false } }
+
+fn engineers_are(clauses: List<Clause>) -> Change {
+  :save_group(engineers, all_of("Engineers", clauses))
+}
+
+const recode = Change.recode(engineering, "ENG-2")
+
+test "a chain runs from the change, through each group, to the move" {
+  steps: List<Step> = [leaves(engineers), leaves(deployers), joins(visitors)]
+  expect why(cy, visitors, [recode]) == [Chain { cause: :recoded("ENG-1", "ENG-2"), steps }]
+}
+
+test "two changes that each cause a move are both given" {
+  transfer = Change.transfer(Transfer { person: cy, department: sales, employment: :contractor })
+  expect why(cy, deployers, [transfer]) == [
+    Chain {
+      cause: :detail(:department, "ENG-1", "SAL-1"),
+      steps: [leaves(engineers), leaves(deployers)],
+    },
+    Chain {
+      cause: :detail(:employment, "Employee", "Contractor"),
+      steps: [joins(contractors), leaves(deployers)],
+    },
+  ]
+}
+
+test "a transfer that makes no difference is not blamed" {
+  in_berlin = all_of("Berlin", [has(:detail(:office, ["Berlin"]))])
+  chains = why(cy, bens_team, [
+    :save_group(bens_team, in_berlin),
+    :transfer(Transfer { person: cy, office: :toronto }),
+  ])
+  expect chains == [Chain { cause: :rule_edited, steps: [leaves(bens_team)] }]
+}
+
+test "someone whose manager moves is told which move it was" {
+  changes: List<Change> = [
+    :transfer(Transfer { person: cy, manager: flo }),
+    :transfer(Transfer { person: flo, manager: ada }),
+  ]
+  expect why(dee, bens_team, changes)
+    == [Chain { cause: :new_manager(cy, ben, false), steps: [leaves(bens_team)] }]
+  expect why(flo, bens_team, [:transfer(Transfer { person: eve, manager: dee })])
+      .map(it => it.cause)
+    == [:new_manager(eve, ben, true)]
+}
+
+test "a rule edit is traced to the group that was edited" {
+  edited = engineers_are([has(:under(ben))])
+  expect why(ben, deployers, [edited])
+    == [Chain { cause: :rule_edited, steps: [leaves(engineers), leaves(deployers)] }]
+}
+
+test "a move that takes both an edit and a transfer names both" {
+  changes = [
+    engineers_are([has(:detail(:office, ["Toronto"]))]),
+    Change.transfer(Transfer { person: eve, office: :toronto }),
+  ]
+  expect why(eve, engineers, changes).map(it => it.cause)
+    == [:detail(:office, "London", "Toronto"), :rule_edited]
+}
+
+test "when a rule follows a new code, a transfer out is blamed on the transfer" {
+  followed = engineers_are([has(:detail(:department, ["ENG-2"]))])
+  chains =
+    why(cy, engineers, [recode, followed, :transfer(Transfer { person: cy, department: sales })])
+  expect chains.map(it => it.cause) == [:detail(:department, "ENG-1", "SAL-1")]
+}
+
+test "when a rule follows a new code and is also narrowed, the edit is blamed" {
+  narrowed = engineers_are([has(:detail(:department, ["ENG-2"])), lacks(:member_of(contractors))])
+  expect why(dee, engineers, [recode, narrowed]).map(it => it.cause) == [:rule_edited]
+}
+
+expect why(cy, bens_team, [:delete_group(bens_team)]).map(it => it.cause) == [:group_deleted]
+
+expect why(flo, 99, [:save_group(99, all_of("New", [has(:under(eve))]))]).map(it => it.cause)
+  == [:group_created]
+
+test "people are put together only if their reasons are the same" {
+  staged = Plan.of(small_company(), [recode, :transfer(Transfer { person: cy, department: sales })])
+  moved = Movement.of(engineers, staged.accepted, staged.proposed)
+  expect cohorts(staged.accepted, staged.proposed, moved).map(it => it.people) == [[ben, dee], [cy]]
+}
