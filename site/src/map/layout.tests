@@ -1,0 +1,42 @@
+import ../rules/fixtures { bens_team, contractors, deployers, engineers, small_company, visitors }
+import ../sample/halcyon
+
+fn node_for(layout: Layout, group: GroupId) -> Node {
+  layout.nodes.first_where(node => node.group == group) else panic("every group is drawn")
+}
+
+test "a group is to the right of what it depends on, and each clause is a link" {
+  layout = lay_out(Roster.of(small_company()), [99])
+  expect [engineers, contractors, bens_team, 99, deployers, visitors].map(
+    id => node_for(layout, id).column
+  ) == [0, 0, 0, 0, 1, 2]
+  expect layout.links.map(link => (link.from, link.to, link.is_negated))
+    == [(deployers, visitors, true), (engineers, deployers, false), (contractors, deployers, true)]
+  expect layout.lineage(engineers) == Set.of([engineers, deployers, visitors])
+}
+
+test "in the sample, groups don't overlap, and links join theirs without crossing others" {
+  layout = lay_out(Roster.of(halcyon.company()), [])
+  for node in layout.nodes {
+    (x, y) = (node.corner.x, node.corner.y)
+    expect 0 <= x <= layout.width - node_width and 0 <= y <= layout.height - node_height
+    expect layout.nodes.count(
+      other => other.column == node.column and (other.corner.y - y).abs() < node_height
+    ) == 1
+    for link in layout.links {
+      if link.from == node.group {
+        expect link.points.first() == Point { x: x + node_width, y: y + node_height / 2 }
+      } else if link.to == node.group {
+        expect link.points.last() == Point { x, y: y + node_height / 2 }
+      } else {
+        expect not link.points.any(point => point.x == x and y <= point.y <= y + node_height)
+      }
+    }
+  }
+}
+
+test "a company can have no groups" {
+  var company = small_company()
+  company.groups.clear()
+  expect lay_out(Roster.of(company), []).nodes.is_empty()
+}
