@@ -1,6 +1,6 @@
 // The company as it has been accepted, the changes that are staged, and where those would lead.
 import ./change { Change }
-import ./groups { GroupId }
+import ./groups { Group, GroupId }
 import ./roster { Company, Refusal, Roster }
 
 pub type Plan {
@@ -89,4 +89,19 @@ pub fn Plan.unused_group_id(self) -> GroupId {
   var id = 1
   while @accepted.company.groups.has(id) or @proposed.company.groups.has(id) { id += 1 }
   id
+}
+
+// The group as it's staged, or as it was accepted if its deletion is staged.
+pub fn Plan.group(self, id: GroupId) -> read Group? {
+  if @proposed.company.groups.has(id) {
+    @proposed.company.groups.get(id)
+  } else {
+    @accepted.company.groups.get(id)
+  }
+}
+
+pub fn Plan.group_name(self, id: GroupId) -> Str { @group(id)?.name else "A deleted group" }
+
+pub fn Plan.deleted_groups(self) -> List<GroupId> {
+  @accepted.order.filter(id => not @proposed.company.groups.has(id))
 }

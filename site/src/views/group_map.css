@@ -1,0 +1,72 @@
+figure {
+  margin: 0;
+  border: 1px solid var(--border);
+  border-radius: 12px;
+  overflow: hidden;
+  background: radial-gradient(var(--border) 1px, transparent 1px) 0 0 / 18px 18px, var(--canvas);
+}
+
+/* The map scales as a whole. --unit is the size of one of the layout's units. */
+.map {
+  --unit: calc(100cqw / var(--width));
+  container-type: inline-size;
+  position: relative;
+  width: 100%;
+  aspect-ratio: var(--width) / var(--height);
+}
+
+svg { position: absolute; inset: 0; width: 100%; height: 100%; }
+
+.link { fill: none; stroke: var(--line); stroke-width: 1.5; transition: opacity 0.15s; }
+.link.is-absence { stroke-dasharray: 4 4; }
+
+.node {
+  position: absolute;
+  left: calc(var(--x) * var(--unit));
+  top: calc(var(--y) * var(--unit));
+  width: calc(172 * var(--unit));
+  height: calc(50 * var(--unit));
+  min-height: 0;
+  padding: 0 calc(11 * var(--unit));
+  display: grid;
+  grid-template-columns: minmax(0, 1fr);
+  align-content: center;
+  gap: 0;
+  border: 1px solid var(--line);
+  border-radius: calc(9 * var(--unit));
+  background: var(--card);
+  font-size: calc(14.5 * var(--unit));
+  line-height: 1.3;
+  text-align: start;
+  white-space: nowrap;
+  transition: opacity 0.15s;
+}
+
+.node:hover { border-color: var(--primary); }
+.node strong { font-weight: 600; overflow: hidden; text-overflow: ellipsis; }
+.node small { font-size: 0.9em; color: var(--muted-foreground); }
+
+.is-tracing .node:not(.is-lit) { opacity: 0.35; }
+.is-tracing .link:not(.is-lit) { opacity: 0.15; }
+
+figcaption {
+  display: flex;
+  flex-wrap: wrap;
+  gap: 0.25rem 1.25rem;
+  margin: 0;
+  padding: 0.5rem 1rem;
+  border-top: 1px solid var(--border);
+  background: var(--card);
+  color: var(--muted-foreground);
+  font-size: 0.8125rem;
+}
+
+.key {
+  display: inline-block;
+  width: 1.5rem;
+  margin-inline-end: 0.5rem;
+  border-top: 2px solid var(--line);
+  vertical-align: middle;
+}
+
+.key.is-absence { border-top-style: dashed; }

@@ -1,0 +1,64 @@
+// The groups and their dependencies, lit up wherever the staged changes move someone.
+import extra/zoomable { Zoomable }
+import ../map/layout { Layout, Link, Node }
+import ../rules/groups { GroupId }
+import ../state
+
+live drawing = layout.lay_out(state.current.proposed, state.current.deleted_groups())
+
+pub view GroupMap() {
+  var pointed: GroupId? = none
+  live lit = if @pointed is some(group) { @drawing.lineage(group) } else { Set<GroupId>() }
+
+  <figure>
+    <Zoomable label="Map of groups" most={4.0}>
+      <div
+        class="map"
+        class.is-tracing={@pointed is not none}
+        style.--width="{@drawing.width}"
+        style.--height="{@drawing.height}"
+      >
+        <svg viewBox="0 0 {@drawing.width} {@drawing.height}" aria-hidden="true">
+          for at, link in @drawing.links key at {
+            <path
+              class="link"
+              class.is-absence={link.is_negated}
+              class.is-lit={@lit.has(link.from) and @lit.has(link.to)}
+              d={link.path()}
+            />
+          }
+        </svg>
+        for node in @drawing.nodes {
+          <GroupNode
+            node={node}
+            is_lit={@lit.has(node.group)}
+            on.point={@pointed = if value { node.group } else { none }}
+          />
+        }
+      </div>
+    </Zoomable>
+    <figcaption>
+      <span><i class="key"></i>"Asks for members of"</span>
+      <span><i class="key is-absence"></i>"Asks for absence from"</span>
+      <span class="end">"Groups are evaluated from left to right."</span>
+    </figcaption>
+  </figure>
+}
+
+view GroupNode(node: Node, is_lit: Bool, on.point: Bool) {
+  moved = state.movements.get(node.group) else return
+  name = state.current.group_name(node.group)
+
+  <button
+    class="plain node"
+    class.is-lit={is_lit}
+    style.--x="{node.corner.x}"
+    style.--y="{node.corner.y}"
+    style.--column="{node.column}"
+    on.pointerenter={on.point(true)}
+    on.pointerleave={on.point(false)}
+  >
+    <strong>{name}</strong>
+    <small>{moved.after.size.with_noun("member", "members")}</small>
+  </button>
+}
