@@ -1,4 +1,5 @@
 figure {
+  container-type: inline-size;
   margin: 0;
   border: 1px solid var(--border);
   border-radius: 12px;
@@ -9,9 +10,8 @@ figure {
 /* The map scales as a whole. --unit is the size of one of the layout's units. */
 .map {
   --unit: calc(100cqw / var(--width));
-  container-type: inline-size;
   position: relative;
-  width: 100%;
+  width: 100cqw;
   aspect-ratio: var(--width) / var(--height);
 }
 
