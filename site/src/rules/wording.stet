@@ -1,0 +1,144 @@
+// Puts rules, changes and causes into words.
+import ./causes { Cause }
+import ./change { Change, Transfer }
+import ./directory { Directory, PersonId }
+import ./groups { Clause, Group, GroupId, Rule }
+import ./plan { Plan }
+import ./roster { Company }
+
+pub data Description { title: Text, details: List<Text> }
+
+// Joins words as in "A, B or C".
+pub fn series(words: [Text], conjunction: Str) -> Text {
+  last = words.last() else return ""
+  if words.size == 1 { last } else { "{words[..words.size - 1].join(", ")} {conjunction} {last}" }
+}
+
+pub fn name_of(source: Directory, person: PersonId?) -> Str {
+  source.people[person else return "nobody"].name
+}
+
+// A clause's words, up to the values, the manager or the group that it names.
+pub fn clause_lead(clause: Clause) -> Text {
+  verb = if clause.is_negated { "is not" } else { "is" }
+  match clause.condition {
+    :detail(field, _) => "{field.label} {verb}"
+    :under(_) => if clause.is_negated { "Not under" } else { "Under" }
+    :member_of(_) => if clause.is_negated { "Not in" } else { "In" }
+  }
+}
+
+pub fn clause_text(clause: Clause, company: Company) -> Text {
+  object: Text = match clause.condition {
+    :detail(_, values) => series(values, "or")
+    :under(manager) => name_of(company.directory, manager)
+    :member_of(id) => company.groups.get(id)?.name else "a deleted group"
+  }
+
+  "{clause_lead(clause)} {object}"
+}
+
+pub fn rule_text(rule: Rule, company: Company) -> Text {
+  rule.clauses
+    .map(clause => clause_text(clause, company))
+    .join(if rule.mode == :all { " AND " } else { " OR " })
+}
+
+pub fn cause_text(cause: Cause, current: Plan) -> Text {
+  source = current.proposed.company.directory
+  match cause {
+    :recoded(from, to) => "Their department's code changes from {from} to {to}"
+    :detail(:department, from, to) => "They move from {from} to {to}"
+    :detail(field, from, to) => "{field.label} changes from {from} to {to}"
+    :new_manager(who, top, is_under) => {
+      effect = if is_under { "puts them under" } else { "takes them out from under" }
+      "{name_of(source, who)} now reports to {name_of(source, source.people[who].manager)}, which {effect} {name_of(source, top)}"
+    }
+    :rule_edited => "The rule is edited"
+    :group_created => "The group is created"
+    :group_deleted => "The group is deleted"
+  }
+}
+
+// Each change is described as it finds the company, after those that were staged before it.
+pub fn describe_staged(current: Plan) -> List<Description> {
+  var company = copy current.accepted.company, descriptions = List<Description>()
+  for next in current.staged {
+    descriptions.push(describe(next, company.directory, current))
+    change.apply(edit company, next)
+  }
+
+  descriptions
+}
+
+fn describe(next: Change, source: Directory, current: Plan) -> Description {
+  match next {
+    :transfer(transfer) => Description {
+      title: "Transfer {name_of(source, transfer.person)}",
+      details: transfer_details(transfer, source),
+    }
+    :recode(id, code) => Description {
+      title: "Recode {source.departments[id].name}",
+      details: ["{source.departments[id].code} → {code}"],
+    }
+    :merge(from, into) => {
+      moving =
+        source.people.count(person => person.department == from).with_noun("person", "people")
+      Description {
+        title: "Merge {source.departments[from].name}",
+        details: ["{moving} → {source.departments[into].label()}"],
+      }
+    }
+    :save_group(id, group) => describe_group(id, group, current)
+    :delete_group(id) => Description { title: "Delete {current.group_name(id)}", details: [] }
+  }
+}
+
+fn transfer_details(transfer: Transfer, source: Directory) -> List<Text> {
+  was = source.people[transfer.person]
+  var details = List<Text>()
+  if transfer.department is some(id) {
+    details.push("{source.departments[was.department].code} → {source.departments[id].code}")
+  }
+
+  if transfer.manager is some(id) {
+    details.push("Manager: {name_of(source, was.manager)} → {name_of(source, id)}")
+  }
+
+  if transfer.family is some(family) { details.push("{was.job.family.label} → {family.label}") }
+  if transfer.level is some(level) { details.push("{was.job.level.label} → {level.label}") }
+  if transfer.office is some(office) { details.push("{was.job.office.label} → {office.label}") }
+  if transfer.employment is some(terms) {
+    details.push("{was.job.employment.label} → {terms.label}")
+  }
+
+  details
+}
+
+fn describe_group(id: GroupId, group: Group, current: Plan) -> Description {
+  (before, after) = (current.accepted.company, current.proposed.company)
+  was = before.groups.get(id) else return Description {
+    title: "Create {group.name}",
+    details: [rule_text(group.rule, after)],
+  }
+
+  var details = List<Text>()
+  if was.name != group.name { details.push("Was called {was.name}") }
+  if was.grants != group.grants {
+    details.push("Grants: {if group.grants.is_empty() { "nothing" } else { group.grants }}")
+  }
+
+  if was.rule.mode != group.rule.mode {
+    details.push("Match {was.rule.mode.name} → match {group.rule.mode.name}")
+  }
+
+  for clause in was.rule.clauses {
+    if not group.rule.clauses.has(clause) { details.push("− {clause_text(clause, before)}") }
+  }
+
+  for clause in group.rule.clauses {
+    if not was.rule.clauses.has(clause) { details.push("+ {clause_text(clause, after)}") }
+  }
+
+  Description { title: "Edit {group.name}", details }
+}
