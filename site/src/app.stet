@@ -1,4 +1,9 @@
 import icons { Icon }
+import widgets/dialog
+import widgets/toasts
+import ./screen
+import ./views/refusal { RefusalDialog }
+import ./views/staging { StagingPanel }
 import ./state
 import ./views/group_map { GroupMap }
 
@@ -12,6 +17,10 @@ view Page() {
         "Staff groups at Halcyon Freight · {company.directory.people.size} people · {company.groups.size.with_noun("group", "groups")}"
       </p>
     </header>
+    <StagingPanel/>
     <main><GroupMap/></main>
+    if screen.refusal is some(refusal) { <RefusalDialog refusal={refusal}/> }
+    <dialog.ConfirmDialog/>
+    <toasts.ToastList/>
   </div>
 }

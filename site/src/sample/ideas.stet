@@ -1,0 +1,46 @@
+// Ready-made changes for a first-time visitor to try.
+import ../rules/change { Change, Transfer }
+import ../rules/groups { Clause, Group }
+import ../rules/roster { Company }
+import ./halcyon { Sample }
+import ./staff { Chief, Unit }
+
+const farah_costa = 16
+const freya_mensah = 324
+
+pub table Idea | title: Str                   | hint: Str {
+  recode       | "Change one department code" | "Platform Engineering becomes PLT-700"
+  transfer     | "Transfer an engineer"       | "Farah Costa joins Sales Europe"
+  reorganize   | "Move a director"            | "Freya Mensah takes Support to the COO"
+  loosen       | "Loosen a rule"              | "Let contingent workers into Cloud Console"
+  circle       | "Try to make a cycle"        | "Add Incident Pager to Platform Engineers' rule"
+}
+
+// It's none once the company has changed so much that the idea would do nothing.
+pub fn Idea.change(self, company: Company) -> Change? {
+  next: Change = match self {
+    :recode => :recode(Int(Unit.platform), "PLT-700")
+    :transfer =>
+      :transfer(Transfer { person: farah_costa, department: Int(Unit.europe), family: :sales })
+    :reorganize => :transfer(Transfer { person: freya_mensah, manager: Int(Chief.operating) })
+    :loosen => try edited(
+      company,
+      :console,
+      clauses => clauses.retain(it => it != halcyon.outside(:contingent)),
+    )
+    :circle => try edited(company, :platform, clauses => clauses.push(halcyon.inside(:pager)))
+  }
+
+  if next.fits(company.directory) and change.applied(company, [next]) != company {
+    next
+  } else {
+    none
+  }
+}
+
+fn edited(company: Company, sample: Sample, edit_clauses: fn(edit List<Clause>)) -> Change? {
+  var group = copy try company.groups.get(Int(sample))
+  edit_clauses(edit group.rule.clauses)
+  if group.name != sample.title or group.rule.clauses.is_empty() { return none }
+  :save_group(Int(sample), group)
+}

@@ -1,0 +1,17 @@
+// Where the person is on the page, and what's open over it.
+import ./rules/change { Change }
+import ./rules/roster { Refusal }
+import ./state
+
+// A refusal that had no form of its own to appear in.
+pub var refusal: Refusal? = none
+
+pub fn dismiss_refusal() { @refusal = none }
+
+pub fn stage(changes: [Change]) {
+  state.stage(changes) catch refused { @refusal = refused }
+}
+
+pub fn unstage(position: Size) {
+  state.unstage(position) catch refused { @refusal = refused }
+}

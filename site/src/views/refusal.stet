@@ -1,0 +1,78 @@
+// Says why a change can't be made, and draws the cycle if there is one.
+import widgets/dialog
+import ../rules/directory { PersonId }
+import ../rules/groups { GroupId }
+import ../rules/roster { Company, Refusal }
+import ../screen
+import ../state
+
+// One stop on the way round a cycle, and how it leads to the next.
+data Stop { name: Text, link: Text }
+
+pub view RefusalDialog(refusal: Refusal) {
+  <dialog.Dialog aria-label="Refused" on.close={screen.dismiss_refusal()}>
+    <div class="stack">
+      <h2>"That change was refused"</h2>
+      <RefusalNotice refusal={refusal}/>
+      <p class="muted">"The staged changes are as they were."</p>
+      <button class="primary" on.click={screen.dismiss_refusal()}>"OK"</button>
+    </div>
+  </dialog.Dialog>
+}
+
+pub view RefusalNotice(refusal: Refusal) {
+  <div class="refusal" role="alert">
+    match refusal.problem {
+      :cycle(path) => <Cycle
+        stops={group_stops(path, refusal.company, state.company)}
+        complaint="would depend on itself."
+      />
+      :reporting_loop(path) => <Cycle
+        stops={person_stops(path, refusal.company, state.company)}
+        complaint="would end up above themselves."
+      />
+      :needs_missing_group(id) => <p>
+        "The rule of {refusal.company.groups[id].name} would name a group that doesn't exist."
+      </p>
+      :code_taken(code) => <p>"Two departments would have the code {code}."</p>
+      :name_taken(name) => <p>"Two groups would be called {name}."</p>
+      :unknown_record => <p>"It names a person or a department that isn't in the directory."</p>
+    }
+  </div>
+}
+
+view Cycle(stops: List<Stop>, complaint: Str) {
+  first = stops.first() else return
+
+  <p>"{first.name} {complaint}"</p>
+  <ol class="cycle">
+    for at, stop in stops key at {
+      <li><strong>{stop.name}</strong>" "<small>{stop.link}</small></li>
+    }
+    <li><strong>{first.name}</strong></li>
+  </ol>
+}
+
+fn group_stops(path: [GroupId], refused: Company, current: Company) -> List<Stop> {
+  ring = starting_at(path, id => current.groups.get(id) != refused.groups[id])
+  List.filled_by(ring.size, at => {
+    (group, next) = (refused.groups[ring[at]], ring[(at + 1) % ring.size])
+    is_absence = group.rule.clauses.any(it => it.is_negated and it.condition == :member_of(next))
+    Stop {
+      name: group.name,
+      link: if is_absence { "asks for absence from" } else { "asks for members of" },
+    }
+  })
+}
+
+fn person_stops(path: [PersonId], refused: Company, current: Company) -> List<Stop> {
+  people = refused.directory.people
+  ring = starting_at(path, id => current.directory.people[id].manager != people[id].manager)
+  ring.map(id => Stop { name: people[id].name, link: "reports to" })
+}
+
+// A cycle is easiest to follow from the place where it was closed.
+fn starting_at(path: [Int], is_changed: fn(Int) -> Bool) -> List<Int> {
+  start = path.find_where(is_changed) else 0
+  path[start..] + path[..start]
+}

@@ -1,0 +1,119 @@
+// The panel of staged changes: what they are, what they add up to, and the buttons that settle
+// them.
+import icons { Icon }
+import widgets/dialog
+import widgets/toasts
+import ../rules/movement { Totals }
+import ../rules/wording
+import ../sample/ideas { Idea }
+import ../screen
+import ../state
+
+pub view StagingPanel() {
+  <aside aria-label="Staged changes" tabindex="-1">
+    if state.current.staged.is_empty() {
+      <div class="body">
+        <h2>"What would happen if…"</h2>
+        <p class="muted">
+          "Stage a change to see everyone who would join or leave a group, and why. Nothing is touched until you accept it."
+        </p>
+        <Ideas/>
+      </div>
+    } else {
+      <div class="body">
+        <h2>"Staged changes"</h2>
+        <Summary totals={state.totals}/>
+        <StagedList/>
+        <details><summary>"Try another idea"</summary><Ideas/></details>
+      </div>
+      <footer>
+        <button on.click={state.discard()}>"Discard all"</button>
+        <button class="primary" on.click={accept()}>
+          "Accept {state.current.staged.size.with_noun("change", "changes")}"
+        </button>
+      </footer>
+    }
+  </aside>
+}
+
+view Ideas() {
+  <div class="ideas">
+    for idea in Idea.all {
+      next = idea.change(state.company) else continue
+      <button class="plain idea" aria-label={idea.title} on.click={screen.stage([next])}>
+        <span><strong>{idea.title}</strong><small>{idea.hint}</small></span>
+        <Icon name={icons.arrow_right}/>
+      </button>
+    }
+  </div>
+}
+
+view Summary(totals: Totals) {
+  <div class="summary" role="status">
+    if totals.people == 0 {
+      <p class="calm"><Icon name={icons.circle_check}/>"Nobody joins or leaves any group."</p>
+    } else {
+      <dl>
+        <div class="gain"><dt>"Arrivals"</dt><dd>{totals.arrivals.with_commas()}</dd></div>
+        <div class="loss"><dt>"Departures"</dt><dd>{totals.departures.with_commas()}</dd></div>
+      </dl>
+      <p class="reach">
+        "{totals.people.with_noun("person", "people")} in {totals.groups.with_noun("group", "groups")}"
+      </p>
+      if totals.emptied > 0 {
+        <p class="emptied">
+          <Icon name={icons.triangle_alert}/>
+          "{totals.emptied.with_noun("group", "groups")} would lose every member"
+        </p>
+      }
+    }
+  </div>
+}
+
+view StagedList() {
+  <ol class="staged">
+    for position, description in state.descriptions key position {
+      <li>
+        <div>
+          <strong>{description.title}</strong>
+          for at, detail in description.details key at { <small>{detail}</small> }
+        </div>
+        <button
+          class="ghost icon small"
+          aria-label="Unstage: {description.title}"
+          on.click={screen.unstage(position)}
+        >
+          <Icon name={icons.x}/>
+        </button>
+      </li>
+    }
+  </ol>
+}
+
+action accept() {
+  skip if running
+
+  seen = copy state.current
+  if not await confirm_emptying() { return }
+
+  // Another tab may have changed the plan while the question was showing.
+  if state.current != seen {
+    return toasts.show("The staged changes are different now. Please look again.", kind: :warning)
+  }
+
+  state.accept()
+  toasts.show("Accepted {seen.staged.size.with_noun("change", "changes")}.", kind: :success)
+}
+
+fn confirm_emptying() -> Bool {
+  emptied = state.movements.values()
+    .filter(it => it.is_emptying())
+    .map(it => Text(state.current.group_name(it.group)))
+  if emptied.is_empty() { return true }
+  await dialog.confirm(
+    "Empty {emptied.size.with_noun("group", "groups")}?",
+    detail: "Nobody would be left in {wording.series(emptied, "or")}.",
+    accept: "Accept anyway",
+    is_destructive: true,
+  )
+}

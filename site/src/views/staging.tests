@@ -1,0 +1,53 @@
+// The figures in the page tests were worked out apart from the page, from a listing of the sample.
+import test_tabs { css, open_tab }
+
+with test_tabs
+
+test "a new department code is summed up, and discarding it puts everything back" {
+  tab = open_tab("/")
+  tab.click("Change one department code")
+  expect tab.texts(css(".staged li")) == ["Recode Platform Engineering ENG-410 → PLT-700"]
+  expect tab.texts(css(".summary dl div")) == ["Arrivals 44", "Departures 340"]
+  expect tab.texts(css(".summary p"))
+    == ["46 people in 16 groups", "12 groups would lose every member"]
+  tab.click("Discard all")
+  expect tab.count(css(".staged li")) == 0 and tab.is_visible("Platform Engineers 46 members")
+}
+
+test "unstaging one change keeps the effects of the other" {
+  tab = open_tab("/")
+  tab.click("Transfer an engineer")
+  tab.click("Try another idea")
+  expect not tab.is_visible("Transfer an engineer")
+  tab.click("Loosen a rule")
+  expect tab.texts(css(".summary dd")) == ["11", "11"]
+  tab.click("Unstage: Transfer Farah Costa")
+  expect tab.texts(css(".summary dd")) == ["10", "2"]
+}
+
+test "accepting asks first only if a group would be emptied" {
+  tab = open_tab("/")
+  tab.click("Transfer an engineer")
+  tab.click("Accept 1 change")
+  expect tab.is_visible("Platform Engineers 45 members")
+  tab.click("Move a director")
+  tab.click("Accept 1 change")
+  expect tab.is_visible("Nobody would be left in Support Desk.")
+  tab.click("Cancel")
+  expect tab.texts(css(".summary dd")) == ["0", "161"]
+  tab.click("Accept 1 change")
+  tab.click("Accept anyway")
+  expect tab.is_visible("CRM Users 120 members") and tab.count(css(".staged li")) == 0
+}
+
+test "a cycle is refused, and shown from the group that was edited" {
+  tab = open_tab("/")
+  tab.click("Try to make a cycle")
+  expect tab.is_visible("Platform Engineers would depend on itself.")
+  expect tab.texts(css(".cycle strong")) == [
+    "Platform Engineers", "Incident Pager", "On-call Europe", "Production Access", "Cloud Console",
+    "Platform Engineers",
+  ]
+  tab.click("OK")
+  expect tab.count(css(".staged li")) == 0
+}
