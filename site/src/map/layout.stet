@@ -5,11 +5,11 @@ import ../rules/groups { GroupId }
 import ../rules/roster { Roster }
 
 pub const node_width = 172
-pub const node_height = 50
+pub const node_height = 56
 
 const column_pitch = 220
 const lane_height = 4
-const gap = 12
+const gap = 14
 const margin = 16
 const least_columns = 5
 const sweeps = 4

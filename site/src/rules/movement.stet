@@ -24,6 +24,16 @@ pub fn Movement.has_moves(self) -> Bool { not (@arrivals.is_empty() and @departu
 
 pub fn Movement.is_emptying(self) -> Bool { @after.is_empty() and not @before.is_empty() }
 
+// Whether anyone's move here is echoed in a group that asks for membership, or absence, of this
+// one.
+pub fn Movement.carries_to(self, next: Movement, is_absence: Bool) -> Bool {
+  if is_absence {
+    @arrivals.has_any(next.departures) or @departures.has_any(next.arrivals)
+  } else {
+    @arrivals.has_any(next.arrivals) or @departures.has_any(next.departures)
+  }
+}
+
 pub spec fn is_between(movement: Movement, was: Roster, now: Roster) -> Bool {
   every person: PersonId {
     movement.before.has(person) == was.is_member(person, movement.group)

@@ -9,11 +9,11 @@ const farah_costa = 16
 const freya_mensah = 324
 
 pub table Idea | title: Str                   | hint: Str {
-  recode       | "Change one department code" | "Platform Engineering becomes PLT-700"
+  recode       | "Change one department code" | "ENG-410 becomes PLT-700"
   transfer     | "Transfer an engineer"       | "Farah Costa joins Sales Europe"
-  reorganize   | "Move a director"            | "Freya Mensah takes Support to the COO"
-  loosen       | "Loosen a rule"              | "Let contingent workers into Cloud Console"
-  circle       | "Try to make a cycle"        | "Add Incident Pager to Platform Engineers' rule"
+  reorganize   | "Move a director"            | "Support now reports to the COO"
+  loosen       | "Loosen a rule"              | "Open Cloud Console to vendors"
+  circle       | "Try to make a cycle"        | "Build a group on its own dependent"
 }
 
 // It's none once the company has changed so much that the idea would do nothing.

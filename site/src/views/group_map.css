@@ -25,7 +25,7 @@ svg { position: absolute; inset: 0; width: 100%; height: 100%; }
   left: calc(var(--x) * var(--unit));
   top: calc(var(--y) * var(--unit));
   width: calc(172 * var(--unit));
-  height: calc(50 * var(--unit));
+  height: calc(56 * var(--unit));
   min-height: 0;
   padding: 0 calc(11 * var(--unit));
   display: grid;
@@ -35,8 +35,8 @@ svg { position: absolute; inset: 0; width: 100%; height: 100%; }
   border: 1px solid var(--line);
   border-radius: calc(9 * var(--unit));
   background: var(--card);
-  font-size: calc(14.5 * var(--unit));
-  line-height: 1.3;
+  font-size: calc(15.5 * var(--unit));
+  line-height: 1.35;
   text-align: start;
   white-space: nowrap;
   transition: opacity 0.15s;
@@ -46,8 +46,36 @@ svg { position: absolute; inset: 0; width: 100%; height: 100%; }
 .node strong { font-weight: 600; overflow: hidden; text-overflow: ellipsis; }
 .node small { font-size: 0.9em; color: var(--muted-foreground); }
 
-.is-tracing .node:not(.is-lit) { opacity: 0.35; }
-.is-tracing .link:not(.is-lit) { opacity: 0.15; }
+.node small { display: flex; justify-content: space-between; }
+.node.is-deleted strong { text-decoration: line-through; }
+
+/* Each column changes color a moment after the one before it, so a change is seen to spread. */
+.node.has-arrivals, .node.has-departures {
+  border-color: var(--tone);
+  background: var(--wash);
+  animation: ripple 0.6s calc(var(--column) * 0.14s) backwards;
+}
+
+.node.has-arrivals { --tone: var(--gain); --wash: var(--gain-wash); }
+.node.has-departures { --tone: var(--loss); --wash: var(--loss-wash); }
+.node.has-arrivals.has-departures { --tone: var(--mixed); --wash: var(--mixed-wash); }
+.node.is-emptied { --wash: #c22f3e; --loss: #fff; --muted-foreground: #fff; border-color: #c22f3e; color: #fff; }
+
+@keyframes ripple {
+  from { opacity: 0.35; box-shadow: 0 0 0 0 var(--wash); }
+  40% { opacity: 1; }
+  to { box-shadow: 0 0 0 12px transparent; }
+}
+
+@media (prefers-reduced-motion: reduce) {
+  .map .node { animation: none !important; }
+}
+
+.has-moves .link { opacity: 0.55; }
+.has-moves .link.is-carrying { stroke: var(--primary-text); stroke-width: 2.25; opacity: 1; }
+
+.map.is-tracing .node:not(.is-lit) { opacity: 0.35; }
+.map.is-tracing .link:not(.is-lit) { opacity: 0.15; }
 
 figcaption {
   display: flex;
@@ -70,3 +98,4 @@ figcaption {
 }
 
 .key.is-absence { border-top-style: dashed; }
+.key.is-carrying { border-top: 3px solid var(--primary-text); }

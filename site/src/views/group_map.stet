@@ -3,6 +3,7 @@ import extra/zoomable { Zoomable }
 import ../map/layout { Layout, Link, Node }
 import ../rules/groups { GroupId }
 import ../state
+import ./delta { Delta }
 
 live drawing = layout.lay_out(state.current.proposed, state.current.deleted_groups())
 
@@ -14,6 +15,7 @@ pub view GroupMap() {
     <Zoomable label="Map of groups" most={4.0}>
       <div
         class="map"
+        class.has-moves={state.totals.people > 0}
         class.is-tracing={@pointed is not none}
         style.--width="{@drawing.width}"
         style.--height="{@drawing.height}"
@@ -24,6 +26,7 @@ pub view GroupMap() {
               class="link"
               class.is-absence={link.is_negated}
               class.is-lit={@lit.has(link.from) and @lit.has(link.to)}
+              class.is-carrying={is_carrying(link)}
               d={link.path()}
             />
           }
@@ -40,6 +43,9 @@ pub view GroupMap() {
     <figcaption>
       <span><i class="key"></i>"Asks for members of"</span>
       <span><i class="key is-absence"></i>"Asks for absence from"</span>
+      if state.totals.people > 0 {
+        <span><i class="key is-carrying"></i>"Carries the change"</span>
+      }
       <span class="end">"Groups are evaluated from left to right."</span>
     </figcaption>
   </figure>
@@ -52,6 +58,10 @@ view GroupNode(node: Node, is_lit: Bool, on.point: Bool) {
   <button
     class="plain node"
     class.is-lit={is_lit}
+    class.has-arrivals={not moved.arrivals.is_empty()}
+    class.has-departures={not moved.departures.is_empty()}
+    class.is-emptied={moved.is_emptying()}
+    class.is-deleted={not state.company.groups.has(node.group)}
     style.--x="{node.corner.x}"
     style.--y="{node.corner.y}"
     style.--column="{node.column}"
@@ -59,6 +69,19 @@ view GroupNode(node: Node, is_lit: Bool, on.point: Bool) {
     on.pointerleave={on.point(false)}
   >
     <strong>{name}</strong>
-    <small>{moved.after.size.with_noun("member", "members")}</small>
+    <small>
+      if moved.has_moves() {
+        <span>"{moved.before.size} → {moved.after.size}"</span>
+        <Delta arrivals={moved.arrivals.size} departures={moved.departures.size}/>
+      } else {
+        {moved.after.size.with_noun("member", "members")}
+      }
+    </small>
   </button>
+}
+
+fn is_carrying(link: Link) -> Bool {
+  (some(from), some(to)) =
+    (state.movements.get(link.from), state.movements.get(link.to)) else return false
+  from.carries_to(to, link.is_negated)
 }

@@ -1,0 +1,35 @@
+import test_tabs { css, open_tab }
+
+with test_tabs
+
+test "the map has every group, and a line for each clause that names one" {
+  tab = open_tab("/")
+  expect tab.count(css(".node")) == 28
+  expect tab.count(css("path.link")) == 32 and tab.count(css("path.link.is-absence")) == 5
+}
+
+test "pointing at a group picks out what it depends on and what depends on it" {
+  tab = open_tab("/")
+  tab.hover(css(".node", showing: "CRM Users"))
+  expect tab.texts(css(".node.is-lit strong")).sorted()
+    == ["CRM Users", "EU Customer Data", "Revenue Org", "Support Desk"]
+}
+
+test "the map shows each group's moves, and the lines that carry them" {
+  tab = open_tab("/")
+  tab.click("Loosen a rule")
+  expect tab.texts(css(".node.has-arrivals")) == [
+    "Cloud Console 42 → 46 +4",
+    "Production Access 35 → 37 +2",
+    "On-call Europe 29 → 30 +1",
+    "On-call Americas 6 → 7 +1",
+    "Incident Pager 35 → 37 +2",
+  ]
+  expect tab.texts(css(".node.has-departures")) == ["Staging Only 108 → 106 −2"]
+  expect tab.count(css("path.is-carrying")) == 6
+    and tab.count(css("path.is-carrying.is-absence")) == 1
+  expect tab.count(css(".node.is-emptied")) == 0
+  tab.click("Try another idea")
+  tab.click("Change one department code")
+  expect tab.count(css(".node.is-emptied")) == 12
+}
