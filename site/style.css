@@ -5,6 +5,7 @@
 :root {
   --canvas: light-dark(#f7f8fc, #12131a);
   --line: light-dark(#b9bfd0, #4a4f63);
+  --cause-wash: light-dark(#ecebfc, #23224a);
   --gain: light-dark(#0b7a4b, #5fd6a0);
   --gain-wash: light-dark(#e3f6ec, #12291f);
   --loss: light-dark(#c22f3e, #ff8d96);
@@ -32,3 +33,8 @@
 
 .gain { color: var(--gain); }
 .loss { color: var(--loss); }
+
+.sections { margin-bottom: 1rem; }
+.toolbar { display: flex; flex-wrap: wrap; align-items: center; justify-content: space-between; gap: 0.5rem 1rem; margin-bottom: 0.75rem; }
+.toolbar p { flex: 1 1 14rem; margin: 0; color: var(--muted-foreground); }
+.toolbar input { width: 18rem; max-width: 100%; }

@@ -1,7 +1,9 @@
 import icons { Icon }
 import widgets/dialog
+import widgets/tabs
 import widgets/toasts
-import ./screen
+import ./screen { Section }
+import ./views/preview { Preview }
 import ./views/refusal { RefusalDialog }
 import ./views/staging { StagingPanel }
 import ./state
@@ -18,9 +20,35 @@ view Page() {
       </p>
     </header>
     <StagingPanel/>
-    <main><GroupMap/></main>
+    <main><Sections/></main>
     if screen.refusal is some(refusal) { <RefusalDialog refusal={refusal}/> }
     <dialog.ConfirmDialog/>
     <toasts.ToastList/>
   </div>
+}
+
+view Sections() {
+  moves = state.totals.arrivals + state.totals.departures
+
+  <tabs.Tabs
+    id="sections"
+    class="sections"
+    aria-label="Sections"
+    items={Section.all}
+    selected={screen.section}
+    on.select={screen.go_to(value)}
+  >
+    view label(section) {
+      {section.label}
+      if section == :preview and moves > 0 {
+        " " <span class="badge primary">{moves.with_commas()}</span>
+      }
+    }
+  </tabs.Tabs>
+  <tabs.Panel id="sections">
+    match screen.section {
+      :groups => <GroupMap/>
+      :preview => <Preview/>
+    }
+  </tabs.Panel>
 }

@@ -3,6 +3,15 @@ import ./rules/change { Change }
 import ./rules/roster { Refusal }
 import ./state
 
+pub table Section | label: Str {
+  groups          | "Groups"
+  preview         | "Preview"
+}
+
+pub var section = Section.groups
+
+pub fn go_to(next: Section) { @section = next }
+
 // A refusal that had no form of its own to appear in.
 pub var refusal: Refusal? = none
 

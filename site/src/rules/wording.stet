@@ -47,8 +47,8 @@ pub fn rule_text(rule: Rule, company: Company) -> Text {
 pub fn cause_text(cause: Cause, current: Plan) -> Text {
   source = current.proposed.company.directory
   match cause {
-    :recoded(from, to) => "Their department's code changes from {from} to {to}"
-    :detail(:department, from, to) => "They move from {from} to {to}"
+    :recoded(from, to) => "{from} is recoded as {to}"
+    :detail(:department, from, to) => "Moves from {from} to {to}"
     :detail(field, from, to) => "{field.label} changes from {from} to {to}"
     :new_manager(who, top, is_under) => {
       effect = if is_under { "puts them under" } else { "takes them out from under" }

@@ -23,6 +23,9 @@ pub view StagingPanel() {
       <div class="body">
         <h2>"Staged changes"</h2>
         <Summary totals={state.totals}/>
+        if state.totals.people > 0 and screen.section != :preview {
+          <button on.click={screen.go_to(:preview)}>"See who moves, and why"</button>
+        }
         <StagedList/>
         <details><summary>"Try another idea"</summary><Ideas/></details>
       </div>

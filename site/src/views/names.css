@@ -1,0 +1,18 @@
+.names { display: flex; flex-wrap: wrap; align-items: center; gap: 0.25rem; margin: 0; padding: 0; list-style: none; }
+li { display: flex; margin: 0; }
+
+.person {
+  display: inline-flex;
+  align-items: center;
+  gap: 0.35rem;
+  width: auto;
+  min-height: 0;
+  padding: 0.15rem 0.6rem 0.15rem 0.15rem;
+  border-radius: 999px;
+  font-size: 0.8125rem;
+  white-space: nowrap;
+}
+
+.person:hover { background: var(--muted); }
+.person :global(.avatar) { width: 1.5rem; height: 1.5rem; font-size: 0.625rem; }
+.more { font-size: 0.8125rem; }

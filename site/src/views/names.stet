@@ -1,0 +1,32 @@
+// A list of people, which begins with just the first few.
+import avatar { Avatar }
+import ../rules/directory { PersonId }
+import ../state
+
+pub view Names(people: List<PersonId>, at_first: Int = 5) {
+  var shows_all = false
+  live sorted = people.sorted_by(id => state.company.directory.people[id].name)
+
+  // There's no point in hiding just one name behind a button.
+  live is_long = people.size > at_first + 1
+  live shown = if @shows_all or not @is_long { @sorted } else { @sorted[..at_first] }
+
+  <ul class="names">
+    for id in @shown { <li><PersonButton id={id}/></li> }
+    if @is_long {
+      <li>
+        <button class="link more" on.click={@shows_all = not @shows_all}>
+          if @shows_all { "Show fewer" } else { "and {people.size - at_first} more" }
+        </button>
+      </li>
+    }
+  </ul>
+}
+
+pub view PersonButton(id: PersonId) {
+  name = state.company.directory.people[id].name
+
+  <button class="plain person" aria-label={name}>
+    <Avatar name={name} aria-hidden="true"/><span class="name">{name}</span>
+  </button>
+}

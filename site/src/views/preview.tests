@@ -1,0 +1,61 @@
+import test_tabs { css, open_tab }
+
+with test_tabs
+
+test "each group's old members, arrivals and departures add up to its new members" {
+  tab = open_tab("/")
+  tab.click("Transfer an engineer")
+  tab.click("Try another idea")
+  tab.click("Loosen a rule")
+  tab.click("See who moves, and why")
+  expect tab.count(css(".impact")) == 12
+  console = `.impact[aria-label="Cloud Console"]`
+  expect tab.texts(css("{console} .equation")) == ["42 before + 4 arriving − 1 leaving = 45 after"]
+  expect tab.texts(css("{console} h4")) == ["1 leaving", "4 arriving"]
+  expect tab.texts(css("{console} .name"))
+    == ["Farah Costa", "Ines Dubois", "Jamal Jansen", "Layla Costa", "Nadia Chen"]
+}
+
+test "a move is shown with the chain of groups that caused it" {
+  tab = open_tab("/")
+  tab.click("Change one department code")
+  tab.click("Preview 384")
+  expect tab.count(css(".impact")) == 16 and tab.count(css(".badge", text: "Emptied")) == 12
+  tab.type("Find a person or a group", "locked")
+  expect tab.texts(css(".chain li")) == [
+    "ENG-410 is recoded as PLT-700",
+    "leaves Platform Engineers",
+    "leaves All Engineers",
+    "leaves Source Code",
+    "joins Locked Laptops",
+  ]
+  expect tab.count(css(".name")) == 5
+  tab.click("and 39 more")
+  expect tab.count(css(".name")) == 44
+}
+
+test "searching for a person finds just their moves" {
+  tab = open_tab("/")
+  tab.click("Change one department code")
+  tab.click("See who moves, and why")
+  tab.type("Find a person or a group", "layla costa")
+  expect tab.texts(css(".impact h3")).sorted() == [
+    "All Engineers", "Locked Laptops", "Platform Engineers", "Platform Vendors", "Source Code",
+    "Staging Only",
+  ]
+  expect tab.texts(css(".name")).all(name => name == "Layla Costa")
+  tab.type("Find a person or a group", "Priya Cohen")
+  expect tab.is_visible("No person or group with that name is affected.")
+}
+
+test "a director's move is named in the chain of everyone below her" {
+  tab = open_tab("/")
+  tab.click("Preview")
+  expect tab.is_visible("Nothing is staged")
+  tab.click("Move a director")
+  expect tab.texts(css(".impact h4")) == ["68 leaving", "68 leaving", "25 leaving"]
+  expect tab.texts(css(".cause")).all(
+    cause => cause
+      == "Freya Mensah now reports to Malik Kaplan, which takes them out from under Anika Abara"
+  )
+}
