@@ -38,3 +38,11 @@
 .toolbar { display: flex; flex-wrap: wrap; align-items: center; justify-content: space-between; gap: 0.5rem 1rem; margin-bottom: 0.75rem; }
 .toolbar p { flex: 1 1 14rem; margin: 0; color: var(--muted-foreground); }
 .toolbar input { width: 18rem; max-width: 100%; }
+
+dialog.details { width: 38rem; max-width: 100vw; overflow-wrap: anywhere; }
+.details .close { position: absolute; top: 1rem; right: 1rem; }
+.details hgroup { margin: 0; padding-inline-end: 2.5rem; }
+.details h2 { font-size: 1.35rem; outline: none; }
+.details section { display: grid; gap: 0.75rem; margin-top: 1.5rem; }
+.details section > p { margin: 0; }
+.details h3 { margin: 0; color: var(--muted-foreground); font-size: 0.75rem; letter-spacing: 0.05em; text-transform: uppercase; }

@@ -2,6 +2,7 @@ import icons { Icon }
 import widgets/dialog
 import widgets/tabs
 import widgets/toasts
+import ./views/sheet { Sheet }
 import ./screen { Section }
 import ./views/preview { Preview }
 import ./views/refusal { RefusalDialog }
@@ -21,6 +22,7 @@ view Page() {
     </header>
     <StagingPanel/>
     <main><Sections/></main>
+    if screen.subject is some(subject) { <Sheet subject={subject}/> }
     if screen.refusal is some(refusal) { <RefusalDialog refusal={refusal}/> }
     <dialog.ConfirmDialog/>
     <toasts.ToastList/>

@@ -1,4 +1,6 @@
 // Where the person is on the page, and what's open over it.
+import ./rules/directory { PersonId }
+import ./rules/groups { GroupId }
 import ./rules/change { Change }
 import ./rules/roster { Refusal }
 import ./state
@@ -11,6 +13,15 @@ pub table Section | label: Str {
 pub var section = Section.groups
 
 pub fn go_to(next: Section) { @section = next }
+
+pub type Subject = group(GroupId) | person(PersonId)
+
+// What the sheet at the side is showing.
+pub var subject: Subject? = none
+
+pub fn inspect(next: Subject) { @subject = next }
+
+pub fn close_sheet() { @subject = none }
 
 // A refusal that had no form of its own to appear in.
 pub var refusal: Refusal? = none

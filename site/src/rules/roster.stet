@@ -129,3 +129,8 @@ pub fn Roster.is_member(self, person: PersonId, group: GroupId) -> Bool {
 }
 
 pub fn Roster.person(self, id: PersonId) -> read Person { @company.directory.people[id] }
+
+// The groups whose rules name this one.
+pub fn Roster.dependents(self, group: GroupId) -> List<GroupId> {
+  @order.filter(other => @company.groups[other].rule.dependencies().has(group))
+}

@@ -35,7 +35,7 @@ svg { position: absolute; inset: 0; width: 100%; height: 100%; }
   border: 1px solid var(--line);
   border-radius: calc(9 * var(--unit));
   background: var(--card);
-  font-size: calc(15.5 * var(--unit));
+  font-size: calc(15 * var(--unit));
   line-height: 1.35;
   text-align: start;
   white-space: nowrap;

@@ -1,5 +1,6 @@
 // The groups and their dependencies, lit up wherever the staged changes move someone.
 import extra/zoomable { Zoomable }
+import ../screen
 import ../map/layout { Layout, Link, Node }
 import ../rules/groups { GroupId }
 import ../state
@@ -65,6 +66,7 @@ view GroupNode(node: Node, is_lit: Bool, on.point: Bool) {
     style.--x="{node.corner.x}"
     style.--y="{node.corner.y}"
     style.--column="{node.column}"
+    on.click={screen.inspect(:group(node.group))}
     on.pointerenter={on.point(true)}
     on.pointerleave={on.point(false)}
   >

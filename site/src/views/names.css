@@ -16,3 +16,6 @@ li { display: flex; margin: 0; }
 .person:hover { background: var(--muted); }
 .person :global(.avatar) { width: 1.5rem; height: 1.5rem; font-size: 0.625rem; }
 .more { font-size: 0.8125rem; }
+
+.group-link { display: inline; width: auto; min-height: 0; padding: 0; color: var(--primary-text); font-weight: 600; text-align: start; }
+.group-link:hover { background: none; text-decoration: underline; }

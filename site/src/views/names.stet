@@ -1,8 +1,11 @@
-// A list of people, which begins with just the first few.
+// The names of people and groups, each of which opens its sheet.
 import avatar { Avatar }
+import ../screen
+import ../rules/groups { GroupId }
 import ../rules/directory { PersonId }
 import ../state
 
+// A long list begins with just its first few names.
 pub view Names(people: List<PersonId>, at_first: Int = 5) {
   var shows_all = false
   live sorted = people.sorted_by(id => state.company.directory.people[id].name)
@@ -26,7 +29,13 @@ pub view Names(people: List<PersonId>, at_first: Int = 5) {
 pub view PersonButton(id: PersonId) {
   name = state.company.directory.people[id].name
 
-  <button class="plain person" aria-label={name}>
+  <button class="plain person" aria-label={name} on.click={screen.inspect(:person(id))}>
     <Avatar name={name} aria-hidden="true"/><span class="name">{name}</span>
+  </button>
+}
+
+pub view GroupLink(id: GroupId) {
+  <button class="plain group-link" on.click={screen.inspect(:group(id))}>
+    {state.current.group_name(id)}
   </button>
 }
