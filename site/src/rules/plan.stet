@@ -1,4 +1,5 @@
 // The company as it has been accepted, the changes that are staged, and where those would lead.
+import ./movement { Movements }
 import ./change { Change }
 import ./groups { Group, GroupId }
 import ./roster { Company, Refusal, Roster }
@@ -104,4 +105,13 @@ pub fn Plan.group_name(self, id: GroupId) -> Str { @group(id)?.name else "A dele
 
 pub fn Plan.deleted_groups(self) -> List<GroupId> {
   @accepted.order.filter(id => not @proposed.company.groups.has(id))
+}
+
+// What one more change would do, on top of those that are staged.
+pub type Trial = refused(Refusal) | allowed(Movements)
+
+pub fn Plan.trial(self, next: Change) -> Trial {
+  var tried = copy self
+  tried.stage([next]) catch refusal { return :refused(refusal) }
+  :allowed(movement.compare(@proposed, tried.proposed))
 }

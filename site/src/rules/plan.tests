@@ -73,3 +73,10 @@ test "a transfer between two records turns the one into the other" (
   target = directory.Person { ..now, name: was.name, manager: now.manager else 0 }
   expect Transfer.between(0, was, target).applied_to(was) == target
 }
+
+test "a trial leaves out what the staged changes already do" {
+  plan = Plan.of(small_company(), [cy_to_sales])
+  expect plan.trial(:recode(engineering, "ENG-2")) is :allowed(moves)
+    and moves[engineers].departures == Set.of([ben, dee])
+  expect plan.trial(:delete_group(engineers)) is :refused(_)
+}

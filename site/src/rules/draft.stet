@@ -1,0 +1,107 @@
+// A group as it's being edited, when its clauses may be only half filled in.
+import unicode
+import ./directory { Directory, PersonId }
+import ./groups { Clause, Condition, Group, GroupId, Mode, Rule }
+import ./job { Employment, Family, Field, Level, Office }
+
+pub table Topic | label: Str        | field: Field? | yes: Str | no: Str {
+  department    | "Department code" | :department   | "is"     | "is not"
+  office        | "Office"          | :office       | "is"     | "is not"
+  family        | "Job family"      | :family       | "is"     | "is not"
+  level         | "Level"           | :level        | "is"     | "is not"
+  employment    | "Employment"      | :employment   | "is"     | "is not"
+  manager       | "Reporting line"  | none          | "under"  | "not under"
+  group         | "Group"           | none          | "in"     | "not in"
+}
+
+pub type Sense = yes | no
+
+pub data DraftClause {
+  key id: Int,
+  topic: Topic = :department,
+  sense: Sense = :yes,
+  values: List<Text> = [],
+  manager: PersonId? = none,
+  group: GroupId? = none,
+}
+
+pub data Draft {
+  name: Text = "",
+  grants: Text = "",
+  mode: Mode = :all,
+  clauses: List<DraftClause> = [DraftClause { id: 0 }],
+}
+
+// What has to be done before a draft is a rule.
+pub type Gap = no_clauses | unfinished(number: Int)
+
+pub fn Draft.of(group: Group) -> Draft {
+  clauses =
+    List.filled_by(group.rule.clauses.size, id => DraftClause.of(id, group.rule.clauses[id]))
+  Draft { name: group.name, grants: group.grants, mode: group.rule.mode, clauses }
+}
+
+fn DraftClause.of(id: Int, clause: Clause) -> DraftClause {
+  blank = DraftClause { id, sense: if clause.is_negated { :no } else { :yes } }
+  match clause.condition {
+    :detail(field, values) => DraftClause { ..blank, topic: topic_of(field), values }
+    :under(manager) => DraftClause { ..blank, topic: :manager, manager }
+    :member_of(group) => DraftClause { ..blank, topic: :group, group }
+  }
+}
+
+fn topic_of(field: Field) -> Topic {
+  Topic.all.first_where(topic => topic.field == field) else panic("every field has a topic")
+}
+
+// What was chosen for the old topic is dropped, since an office is never a level.
+pub fn DraftClause.change_topic(edit self, topic: Topic) {
+  self = DraftClause { id: @id, topic, sense: @sense }
+}
+
+pub fn Draft.add_clause(edit self) {
+  @clauses.push(DraftClause { id: @clauses.map(it => it.id + 1).max() else 0 })
+}
+
+fn DraftClause.finish(self) -> Clause? {
+  condition: Condition = if @topic.field is some(field) {
+    if @values.is_empty() { return none }
+    :detail(field, @values)
+  } else if @topic == :manager {
+    :under(try @manager)
+  } else {
+    :member_of(try @group)
+  }
+
+  Clause { condition, is_negated: @sense == :no }
+}
+
+pub fn Draft.finish(self) -> Group fails Gap {
+  // "All" of no clauses would let the whole company in, and so might dropping an unfinished one.
+  claim if succeeds { result.rule.clauses.size == @clauses.size > 0 }
+
+  if @clauses.is_empty() { fail Gap.no_clauses }
+  var clauses = List<Clause>()
+  for at, clause in @clauses {
+    clauses.push(clause.finish() else fail Gap.unfinished(at + 1))
+  }
+
+  Group {
+    name: unicode.trim(@name),
+    grants: unicode.trim(@grants),
+    rule: Rule { mode: @mode, clauses },
+  }
+}
+
+// The values that a clause about this field can choose from, each with its label.
+pub fn choices(field: Field, source: Directory) -> List<(Text, Text)> {
+  labels: List<Str> = match field {
+    :department => return source.departments.map(it => (it.code, it.label()))
+    :office => Office.all.map(it => it.label)
+    :family => Family.all.map(it => it.label)
+    :level => Level.all.map(it => it.label)
+    :employment => Employment.all.map(it => it.label)
+  }
+
+  labels.map(label => (Text(label), Text(label)))
+}
