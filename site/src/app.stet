@@ -8,7 +8,8 @@ import ./views/preview { Preview }
 import ./views/refusal { RefusalDialog }
 import ./views/staging { StagingPanel }
 import ./state
-import ./views/group_map { GroupMap }
+import ./views/groups_section { GroupsSection }
+import ./views/rule_form { RuleForm }
 
 view Page() {
   company = state.current.accepted.company
@@ -23,6 +24,10 @@ view Page() {
     <StagingPanel/>
     <main><Sections/></main>
     if screen.subject is some(subject) { <Sheet subject={subject}/> }
+    match screen.form {
+      some(:rule(id)) => <RuleForm id={id}/>
+      none => {}
+    }
     if screen.refusal is some(refusal) { <RefusalDialog refusal={refusal}/> }
     <dialog.ConfirmDialog/>
     <toasts.ToastList/>
@@ -49,7 +54,7 @@ view Sections() {
   </tabs.Tabs>
   <tabs.Panel id="sections">
     match screen.section {
-      :groups => <GroupMap/>
+      :groups => <GroupsSection/>
       :preview => <Preview/>
     }
   </tabs.Panel>

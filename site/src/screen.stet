@@ -23,6 +23,21 @@ pub fn inspect(next: Subject) { @subject = next }
 
 pub fn close_sheet() { @subject = none }
 
+pub type Form = rule(GroupId?)
+
+pub var form: Form? = none
+
+pub fn open_form(next: Form) { @form = next }
+
+pub fn close_form() { @form = none }
+
+// The sheet is closed too, so that the change can be seen to spread.
+pub fn submit(next: Change) {
+  close_form()
+  close_sheet()
+  stage([next])
+}
+
 // A refusal that had no form of its own to appear in.
 pub var refusal: Refusal? = none
 

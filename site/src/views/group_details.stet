@@ -1,4 +1,6 @@
 // A group's rule, its members, and what the staged changes would do to it.
+import icons { Icon }
+import ../screen
 import ../rules/causes
 import ../rules/groups { GroupId }
 import ../rules/movement { Movement }
@@ -15,6 +17,21 @@ pub view GroupDetails(id: GroupId) {
     <h2 tabindex="-1" autofocus>{group.name}</h2>
     <p>{group.grants}</p>
   </hgroup>
+  if state.company.groups.has(id) {
+    <div class="row actions">
+      <button class="primary" on.click={screen.open_form(:rule(id))}>
+        <Icon name={icons.pencil}/>"Edit"
+      </button>
+      <button disabled={not dependents.is_empty()} on.click={screen.submit(:delete_group(id))}>
+        <Icon name={icons.trash_2}/>"Delete"
+      </button>
+      if not dependents.is_empty() {
+        <small class="muted">"It can't be deleted while other rules use it."</small>
+      }
+    </div>
+  } else {
+    <p class="alert warning actions">"This group's deletion is staged."</p>
+  }
   <section>
     <h3>"Rule"</h3>
     <RuleCard rule={group.rule}/>

@@ -1,0 +1,136 @@
+// The form that creates a group, or edits one.
+import icons { Icon }
+import text_search
+import widgets/combobox { Option }
+import ../rules/change { Change }
+import ../rules/draft { Draft, DraftClause, Sense, Topic }
+import ../rules/groups { Group, GroupId }
+import ../rules/job { Field }
+import ../state
+import ./form { ChangeForm }
+import ./person_picker { PersonPicker }
+
+// `id` is none for a new group.
+pub view RuleForm(id: GroupId?) {
+  var form = if id is some(it) and state.company.groups.get(it) is some(group) {
+    Draft.of(group)
+  } else {
+    Draft {}
+  }
+
+  live outcome = review(@form, id else state.current.unused_group_id())
+
+  <ChangeForm
+    title={if id is none { "New group" } else { "Edit group" }}
+    next={@outcome.0}
+    hint={@outcome.1}
+  >
+    <div class="fields">
+      <label>"Name" <input maxlength="60" value={edit @form.name}/></label>
+      <label>"What it grants" <input maxlength="120" value={edit @form.grants}/></label>
+    </div>
+    <p class="mode">
+      "Its members are those who match"
+      <select aria-label="How many clauses must match" value={edit @form.mode}>
+        <option value="all">"all"</option>
+        <option value="any">"any"</option>
+      </select>
+      "of these:"
+    </p>
+    <div class="clauses" tabindex="-1">
+      for at, clause in @form.clauses {
+        <ClauseRow
+          number={at + 1}
+          clause={edit @form.clauses[at]}
+          on.remove={@form.clauses.retain(it => it.id != clause.id)}
+        />
+      }
+      <button type="button" class="ghost small" on.click={@form.add_clause()}>
+        <Icon name={icons.plus}/>"Add a clause"
+      </button>
+    </div>
+  </ChangeForm>
+}
+
+// Returns the change so far, and what's still to be done. A rule is previewed before it has a name.
+fn review(form: Draft, id: GroupId) -> (Change?, Text) {
+  group = form.finish() catch gap {
+    return match gap {
+      :no_clauses => (none, "A rule needs at least one clause.")
+      :unfinished(number) => (none, "Finish clause {number}, or remove it.")
+    }
+  }
+
+  if state.company.groups.get(id) == group { return (none, "Nothing has changed yet.") }
+  if not group.name.is_empty() { return (:save_group(id, group), "") }
+  (:save_group(id, Group { ..group, name: "This group" }), "Give the group a name.")
+}
+
+view ClauseRow(number: Int, edit clause: DraftClause, on.remove) {
+  <div class="clause">
+    <select
+      aria-label="Topic of clause {number}"
+      value={@clause.topic}
+      on.change={@clause.change_topic(value)}
+    >
+      for topic in Topic.all { <option value={topic.name}>{topic.label}</option> }
+    </select>
+    <select aria-label="Test of clause {number}" value={edit @clause.sense}>
+      <option value={Sense.yes.name}>{@clause.topic.yes}</option>
+      <option value={Sense.no.name}>{@clause.topic.no}</option>
+    </select>
+    <div class="object">
+      if @clause.topic.field is some(field) {
+        <ValuesField
+          key={field}
+          label="Values of clause {number}"
+          field={field}
+          values={edit @clause.values}
+        />
+      } else if @clause.topic == :manager {
+        <PersonPicker
+          label="Manager of clause {number}"
+          initial={@clause.manager}
+          on.choose={@clause.manager = value}
+        />
+      } else {
+        <GroupField label="Group of clause {number}" chosen={edit @clause.group}/>
+      }
+    </div>
+    <button
+      type="button"
+      class="ghost icon"
+      aria-label="Remove clause {number}"
+      on.click={on.remove()}
+    >
+      <Icon name={icons.trash_2}/>
+    </button>
+  </div>
+}
+
+view ValuesField(label: Str, field: Field, edit values: List<Text>) {
+  var search = ""
+  live all = draft.choices(field, state.company.directory)
+    .map(((value, words)) => Option { value, label: words })
+  live chosen = @values.map(value => @all.first_where(it => it.value == value)
+    else Option { value, label: "{value} (not in use)" })
+
+  <combobox.MultiSelect
+    aria-label={label}
+    placeholder={if @values.is_empty() { "Choose one or more" } else { "or…" }}
+    chosen={@chosen}
+    options={@all.filter(it => text_search.contains(it.label, @search))}
+    on.search={@search = value}
+    on.change={@values = value.map(it => it.value)}
+  />
+}
+
+// It offers every group, even those that would make a cycle, so that the cycle can be shown.
+view GroupField(label: Str, edit chosen: GroupId?) {
+  live listed = state.company.groups.map((id, group) => (group.name, id)).sorted()
+
+  <select aria-label={label} value={edit @chosen}>
+    <option value="">"Choose a group"</option>
+    for (name, id) in @listed key id { <option value="{id}">{name}</option> }
+  </select>
+}

@@ -1,0 +1,100 @@
+import test_tabs { css, open_tab, role }
+
+with test_tabs
+
+test "a new group is built from details, a reporting line and another group" {
+  tab = open_tab("/")
+  tab.click("New group")
+  expect tab.is_disabled("Stage") and tab.is_visible("Finish clause 1, or remove it.")
+  tab.type("Topic of clause 1", "Level")
+  tab.type("Values of clause 1", "man")
+  tab.click(role(:option, "Manager"))
+  tab.click("Add a clause")
+  tab.type("Topic of clause 2", "Reporting line")
+  tab.type("Manager of clause 2", "lucia tan")
+  tab.click("Add a clause")
+  tab.type("Topic of clause 3", "Group")
+  tab.type("Test of clause 3", "not in")
+  tab.type("Group of clause 3", "On-call Americas")
+  expect tab.texts(css(".effects li")) == ["This group +4"]
+  expect tab.is_disabled("Stage") and tab.is_visible("Give the group a name.")
+  tab.type("Name", " Day Leads ")
+  tab.click("Stage")
+  expect tab.texts(css(".staged li"))
+    == ["Create Day Leads Level is Manager AND Under Lucia Tan AND Not in On-call Americas"]
+  tab.click("Day Leads 0 → 4 +4")
+  expect tab.texts(css(".members .name"))
+    == ["Clara Müller", "Theo Tan", "Wei Yilmaz", "Yusuf Eriksen"]
+}
+
+test "removing a clause previews the groups downstream, and canceling stages nothing" {
+  tab = open_tab("/")
+  tab.click("Cloud Console 42 members")
+  tab.click("Edit")
+  expect tab.is_disabled("Stage") and tab.is_visible("Nothing has changed yet.")
+  tab.click("Remove clause 2")
+  expect tab.texts(css(".effects p")) == ["This moves 4 people, in 6 groups."]
+  expect tab.texts(css(".effects li")).has("Staging Only −2")
+  tab.click("Remove clause 1")
+  expect tab.is_disabled("Stage") and tab.is_visible("A rule needs at least one clause.")
+  tab.click("Cancel")
+  expect tab.count(css(".staged li")) == 0
+  tab.click("Edit")
+  expect tab.count(css(".clause")) == 2
+}
+
+test "removing the first clause leaves the second as it was" {
+  tab = open_tab("/")
+  tab.click("Production Access 35 members")
+  tab.click("Edit")
+  tab.click("Remove clause 1")
+  tab.click("Stage")
+  expect tab.texts(css(".staged li")) == ["Edit Production Access − In Cloud Console"]
+}
+
+test "matching any clause in place of all widens a group" {
+  tab = open_tab("/")
+  tab.click("Platform Vendors 4 members")
+  tab.click("Edit")
+  tab.type("How many clauses must match", "any")
+  expect tab.texts(css(".effects li")) == ["Platform Vendors +123"]
+}
+
+test "a cycle is shown as soon as it's chosen, and can't be staged" {
+  tab = open_tab("/")
+  tab.click("Source Code 143 members")
+  tab.click("Edit")
+  tab.type("Group of clause 1", "Source Code")
+  expect tab.texts(css(".cycle li")) == ["Source Code asks for members of", "Source Code"]
+  tab.type("Group of clause 1", "Locked Laptops")
+  expect tab.texts(css(".cycle li"))
+    == ["Source Code asks for members of", "Locked Laptops asks for absence from", "Source Code"]
+  expect tab.is_disabled("Stage")
+  tab.press_in("Name", "enter")
+  expect tab.count(css(".staged li")) == 0
+}
+
+test "a name can't be used twice" {
+  tab = open_tab("/")
+  tab.click("Security Team 14 members")
+  tab.click("Edit")
+  tab.type("Name", "finance team")
+  expect tab.count(css(".refusal")) == 1 and tab.is_disabled("Stage")
+}
+
+test "a group can be deleted only when no rule uses it" {
+  tab = open_tab("/")
+  tab.click("On-call Americas 6 members")
+  expect tab.is_disabled("Delete")
+  tab.click(css(".dependents button", text: "Incident Pager"))
+  tab.click("Delete")
+  expect tab.texts(css(".node.is-deleted")) == ["Incident Pager 35 → 0 −35"]
+  tab.click("On-call Americas 6 members")
+  tab.click("Delete")
+  tab.click("Unstage: Delete Incident Pager")
+  expect tab.is_visible("The rule of Incident Pager would name a group that doesn't exist.")
+  tab.click("OK")
+  tab.click("Accept 2 changes")
+  tab.click("Accept anyway")
+  expect tab.count(css(".node")) == 26
+}
