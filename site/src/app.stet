@@ -2,6 +2,8 @@ import icons { Icon }
 import widgets/dialog
 import widgets/tabs
 import widgets/toasts
+import ./views/people { People }
+import ./views/transfer_form { TransferForm }
 import ./views/sheet { Sheet }
 import ./screen { Section }
 import ./views/preview { Preview }
@@ -26,6 +28,7 @@ view Page() {
     if screen.subject is some(subject) { <Sheet subject={subject}/> }
     match screen.form {
       some(:rule(id)) => <RuleForm id={id}/>
+      some(:transfer(id)) => <TransferForm id={id}/>
       none => {}
     }
     if screen.refusal is some(refusal) { <RefusalDialog refusal={refusal}/> }
@@ -56,6 +59,7 @@ view Sections() {
     match screen.section {
       :groups => <GroupsSection/>
       :preview => <Preview/>
+      :people => <People/>
     }
   </tabs.Panel>
 }

@@ -8,6 +8,7 @@ import ./state
 pub table Section | label: Str {
   groups          | "Groups"
   preview         | "Preview"
+  people          | "People"
 }
 
 pub var section = Section.groups
@@ -23,7 +24,7 @@ pub fn inspect(next: Subject) { @subject = next }
 
 pub fn close_sheet() { @subject = none }
 
-pub type Form = rule(GroupId?)
+pub type Form = rule(GroupId?) | transfer(PersonId)
 
 pub var form: Form? = none
 

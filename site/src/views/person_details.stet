@@ -1,4 +1,6 @@
 // One person's job and reporting line, and why they are or aren't in each group.
+import icons { Icon }
+import ../screen
 import ../rules/causes
 import ../rules/directory { PersonId }
 import ../rules/groups { GroupId }
@@ -16,6 +18,11 @@ pub view PersonDetails(id: PersonId) {
     <h2 tabindex="-1" autofocus>{person.name}</h2>
     <p>"{person.job.title()}, {state.company.directory.departments[person.department].name}"</p>
   </hgroup>
+  <div class="row actions">
+    <button class="primary" on.click={screen.open_form(:transfer(id))}>
+      <Icon name={icons.arrow_right_left}/>"Transfer"
+    </button>
+  </div>
   <JobDetails id={id}/>
   <StagedMoves id={id}/>
   <section class="inside">

@@ -1,0 +1,50 @@
+import test_tabs { css, open_tab }
+
+with test_tabs
+
+const search = css("input[type=search]")
+
+test "a transfer is staged from the table, which then shows its moves" {
+  tab = open_tab("/")
+  tab.click("People")
+  tab.type(search, "Farah Costa")
+  tab.click("Transfer Farah Costa")
+  expect tab.is_disabled("Stage")
+  tab.type("Department", "SAL-210 Sales Europe")
+  tab.type("Manager", "Julia Cohen")
+  expect tab.texts(css(".effects .delta .gain")).size == 4
+    and tab.texts(css(".effects li")).has("EU Customer Data +1")
+  tab.click("Stage")
+  expect tab.texts(css(".staged li"))
+    == ["Transfer Farah Costa ENG-410 → SAL-210 Manager: Wei Yilmaz → Julia Cohen"]
+  expect tab.texts(css("tbody td"))
+    == ["FC Farah Costa", "Senior Engineer", "SAL-210", "London", "5", "+4 −9", "Transfer"]
+}
+
+test "a half-typed manager can't be staged, and nor can a reporting loop" {
+  tab = open_tab("/")
+  tab.click("Platform Leads 6 members")
+  tab.click("Lucia Tan")
+  tab.click("Transfer")
+  tab.type("Manager", "Farah")
+  expect tab.is_disabled("Stage") and tab.is_visible("Choose a manager from the list.")
+  tab.type("Manager", "Farah Costa")
+  expect tab.texts(css(".cycle strong")) == ["Lucia Tan", "Farah Costa", "Wei Yilmaz", "Lucia Tan"]
+  expect tab.is_disabled("Stage")
+}
+
+test "each job detail can be changed, even for someone with no manager" {
+  tab = open_tab("/")
+  tab.click("People")
+  tab.type(search, "Priya Cohen")
+  tab.click("Transfer Priya Cohen")
+  tab.type("Office", "Toronto")
+  tab.type("Job family", "Legal")
+  tab.type("Level", "Senior")
+  tab.type("Employment", "Contractor")
+  expect tab.texts(css(".effects li"))
+    == ["Contingent Workers +1", "People Managers −1", "European Staff −1", "Budget Approvers −1"]
+  tab.click("Stage")
+  expect tab.texts(css(".staged small"))
+    == ["Management → Legal", "Executive → Senior", "London → Toronto", "Employee → Contractor"]
+}

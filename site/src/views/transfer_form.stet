@@ -1,0 +1,77 @@
+// The form that changes one person's job or manager.
+import ../rules/change { Change, Transfer }
+import ../rules/directory { DepartmentId, PersonId }
+import ../rules/job { Employment, Family, Level, Office }
+import ../state
+import ./form { ChangeForm }
+import ./person_picker { PersonPicker }
+
+pub view TransferForm(id: PersonId) {
+  // Only the fields that are edited here are staged, even if another tab changes the rest.
+  var original = copy state.current.proposed.person(id)
+  var edited = copy state.current.proposed.person(id)
+  live transfer = Transfer.between(id, @original, @edited)
+  live hint = if @edited.manager is none and @original.manager is not none {
+    "Choose a manager from the list."
+  } else if @transfer == Transfer { person: id } {
+    "Nothing has changed yet."
+  } else {
+    ""
+  }
+
+  <ChangeForm
+    title="Transfer {@original.name}"
+    next={if @hint.is_empty() { Change.transfer(@transfer) } else { none }}
+    hint={@hint}
+  >
+    <div class="fields">
+      <DepartmentField label="Department" chosen={edit @edited.department}/>
+      <label>
+        "Manager"
+        <PersonPicker
+          label="Manager"
+          initial={@original.manager}
+          on.choose={@edited.manager = value}
+        />
+      </label>
+      <label>
+        "Office"
+        <select value={edit @edited.job.office}>
+          for it in Office.all { <option value={it.name}>{it.label}</option> }
+        </select>
+      </label>
+      <label>
+        "Job family"
+        <select value={edit @edited.job.family}>
+          for it in Family.all { <option value={it.name}>{it.label}</option> }
+        </select>
+      </label>
+      <label>
+        "Level"
+        <select value={edit @edited.job.level}>
+          for it in Level.all { <option value={it.name}>{it.label}</option> }
+        </select>
+      </label>
+      <label>
+        "Employment"
+        <select value={edit @edited.job.employment}>
+          for it in Employment.all { <option value={it.name}>{it.label}</option> }
+        </select>
+      </label>
+    </div>
+    <small class="muted">
+      "Anyone who reports to them still does, and keeps their own job details."
+    </small>
+  </ChangeForm>
+}
+
+pub view DepartmentField(label: Str, edit chosen: DepartmentId) {
+  <label>
+    {label}
+    <select value={edit @chosen}>
+      for id, department in state.company.directory.departments key id {
+        <option value="{id}">{department.label()}</option>
+      }
+    </select>
+  </label>
+}
