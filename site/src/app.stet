@@ -2,6 +2,7 @@ import icons { Icon }
 import widgets/dialog
 import widgets/tabs
 import widgets/toasts
+import ./views/departments { Departments, MergeForm, RecodeForm }
 import ./views/people { People }
 import ./views/transfer_form { TransferForm }
 import ./views/sheet { Sheet }
@@ -29,6 +30,8 @@ view Page() {
     match screen.form {
       some(:rule(id)) => <RuleForm id={id}/>
       some(:transfer(id)) => <TransferForm id={id}/>
+      some(:recode(id)) => <RecodeForm id={id}/>
+      some(:merge(id)) => <MergeForm id={id}/>
       none => {}
     }
     if screen.refusal is some(refusal) { <RefusalDialog refusal={refusal}/> }
@@ -60,6 +63,7 @@ view Sections() {
       :groups => <GroupsSection/>
       :preview => <Preview/>
       :people => <People/>
+      :departments => <Departments/>
     }
   </tabs.Panel>
 }

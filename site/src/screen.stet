@@ -1,5 +1,5 @@
 // Where the person is on the page, and what's open over it.
-import ./rules/directory { PersonId }
+import ./rules/directory { DepartmentId, PersonId }
 import ./rules/groups { GroupId }
 import ./rules/change { Change }
 import ./rules/roster { Refusal }
@@ -9,6 +9,7 @@ pub table Section | label: Str {
   groups          | "Groups"
   preview         | "Preview"
   people          | "People"
+  departments     | "Departments"
 }
 
 pub var section = Section.groups
@@ -24,7 +25,7 @@ pub fn inspect(next: Subject) { @subject = next }
 
 pub fn close_sheet() { @subject = none }
 
-pub type Form = rule(GroupId?) | transfer(PersonId)
+pub type Form = rule(GroupId?) | transfer(PersonId) | recode(DepartmentId) | merge(DepartmentId)
 
 pub var form: Form? = none
 

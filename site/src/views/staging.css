@@ -59,3 +59,6 @@ small { display: block; color: var(--muted-foreground); font-size: 0.8125rem; ov
   border-radius: 8px;
   overflow-wrap: anywhere;
 }
+
+.stale { display: grid; gap: 0.5rem; padding: 0.75rem; border-radius: 10px; background: var(--mixed-wash); font-size: 0.8125rem; overflow-wrap: anywhere; }
+.stale button { border: 1px solid var(--mixed); background: var(--card); color: var(--mixed); font-weight: 600; }

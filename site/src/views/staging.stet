@@ -3,6 +3,7 @@
 import icons { Icon }
 import widgets/dialog
 import widgets/toasts
+import ../rules/codes
 import ../rules/movement { Totals }
 import ../rules/wording
 import ../sample/ideas { Idea }
@@ -13,6 +14,7 @@ pub view StagingPanel() {
   <aside aria-label="Staged changes" tabindex="-1">
     if state.current.staged.is_empty() {
       <div class="body">
+        <StaleCodes/>
         <h2>"What would happen if…"</h2>
         <p class="muted">
           "Stage a change to see everyone who would join or leave a group, and why. Nothing is touched until you accept it."
@@ -26,6 +28,7 @@ pub view StagingPanel() {
         if state.totals.people > 0 and screen.section != :preview {
           <button on.click={screen.go_to(:preview)}>"See who moves, and why"</button>
         }
+        <StaleCodes/>
         <StagedList/>
         <details><summary>"Try another idea"</summary><Ideas/></details>
       </div>
@@ -71,6 +74,21 @@ view Summary(totals: Totals) {
       }
     }
   </div>
+}
+
+view StaleCodes() {
+  for stale in codes.stale_codes(state.company) {
+    names = stale.groups.map(id => state.company.groups[id].name)
+    <div class="stale">
+      <p>
+        "{wording.series(names, "and")} still {if names.size == 1 { "names" } else { "name" }} the old code {stale.code}."
+      </p>
+      <button class="small" on.click={screen.stage(stale.repairs(state.company))}>
+        <Icon name={icons.wrench}/>
+        "Update {names.size.with_noun("rule", "rules")} to {stale.successor}"
+      </button>
+    </div>
+  }
 }
 
 view StagedList() {

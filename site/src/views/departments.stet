@@ -1,0 +1,115 @@
+// The departments, and the forms that recode or merge one.
+import fields
+import extra/data_table
+import ../rules/change { Change }
+import ../rules/codes
+import ../rules/directory { DepartmentId }
+import ../screen
+import ../state
+import ./form { ChangeForm }
+import ./transfer_form { DepartmentField }
+
+data Row { id: DepartmentId, code: Text, name: Text, people: Int, named_by: Text }
+Row is fields.Fields
+
+live rows = List.filled_by(state.company.directory.departments.size, row_for)
+
+fn row_for(id: DepartmentId) -> Row {
+  department = state.company.directory.departments[id]
+  naming = codes.groups_naming(state.company, department.code)
+  Row {
+    id,
+    code: department.code,
+    name: department.name,
+    people: headcount(id),
+    named_by: naming.map(group => state.company.groups[group].name).join(", "),
+  }
+}
+
+fn headcount(id: DepartmentId) -> Int {
+  state.company.directory.people.count(person => person.department == id)
+}
+
+pub view Departments() {
+  live columns = [
+    data_table.column("name", "Department"),
+    data_table.column("code", "Code"),
+    data_table.column("people", "People"),
+    data_table.column("named_by", "Rules that name its code", cell_class: "wrap"),
+    data_table.actions_column("Actions", width: 160),
+  ]
+  live table = data_table.table(@rows, row => "{row.id}", @columns, default_sort: "name")
+
+  <data_table.Table table={@table} label="Departments">
+    view cell(row, field) {
+      accepted_code = state.current.accepted.company.directory.departments[row.id].code
+      match field {
+        "code" if row.code != accepted_code => <span>
+          <del class="muted">{accepted_code}</del>" {row.code}"
+        </span>
+        "actions" => {
+          <button
+            class="small"
+            aria-label="Recode {row.name}"
+            on.click={screen.open_form(:recode(row.id))}
+          >
+            "Recode"
+          </button>
+          " "
+          <button
+            class="small"
+            aria-label="Merge {row.name}"
+            disabled={row.people == 0}
+            on.click={screen.open_form(:merge(row.id))}
+          >
+            "Merge"
+          </button>
+        }
+        else => "{@table.cell_text(row, field)}"
+      }
+    }
+  </data_table.Table>
+}
+
+pub view RecodeForm(id: DepartmentId) {
+  var typed = ""
+  live department = state.company.directory.departments[id]
+  live code = codes.read_code(@typed)
+  live hint: Text = if @code is none {
+    "Use up to {codes.longest_code} letters, digits and hyphens."
+  } else if @code == @department.code {
+    "That's its code already."
+  } else {
+    ""
+  }
+
+  <ChangeForm
+    title="Recode {@department.name}"
+    next={if @hint.is_empty() { @code.map(it => Change.recode(id, it)) } else { none }}
+    hint={@hint}
+  >
+    <label>
+      "New code"
+      <input autocomplete="off" spellcheck="false" value={edit @typed}/>
+    </label>
+    <small class="muted">
+      "It's {@department.code} now. Rules go on naming that code until they're updated."
+    </small>
+  </ChangeForm>
+}
+
+pub view MergeForm(id: DepartmentId) {
+  var into = id
+
+  <ChangeForm
+    title="Merge {state.company.directory.departments[id].name}"
+    next={if @into == id { none } else { Change.merge(id, @into) }}
+    hint={if @into == id { "Choose another department." } else { "" }}
+  >
+    <DepartmentField
+      label="Move its {headcount(id).with_noun("person", "people")} into"
+      chosen={edit @into}
+    />
+    <small class="muted">"Their managers stay the same, and the department is left empty."</small>
+  </ChangeForm>
+}
