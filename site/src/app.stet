@@ -2,6 +2,7 @@ import icons { Icon }
 import widgets/dialog
 import widgets/tabs
 import widgets/toasts
+import ./views/reporting_tree { ReportingTree }
 import ./views/departments { Departments, MergeForm, RecodeForm }
 import ./views/people { People }
 import ./views/transfer_form { TransferForm }
@@ -63,6 +64,7 @@ view Sections() {
       :groups => <GroupsSection/>
       :preview => <Preview/>
       :people => <People/>
+      :lines => <ReportingTree/>
       :departments => <Departments/>
     }
   </tabs.Panel>

@@ -9,6 +9,7 @@ pub table Section | label: Str {
   groups          | "Groups"
   preview         | "Preview"
   people          | "People"
+  lines           | "Reporting lines"
   departments     | "Departments"
 }
 
