@@ -14,21 +14,7 @@
   --mixed-wash: light-dark(#fdf3dc, #2e2510);
 }
 
-.masthead {
-  display: flex;
-  align-items: center;
-  gap: 1rem;
-  height: 3.25rem;
-  padding-inline: 1.5rem;
-  border-bottom: 1px solid var(--border);
-}
-
-.masthead h1 { display: flex; align-items: center; gap: 0.5rem; margin: 0; font-size: 1.2rem; }
-.masthead h1 svg { color: var(--primary-text); }
-.masthead p { margin: 0; color: var(--muted-foreground); }
-
 .app { display: grid; grid-template: auto minmax(0, 1fr) / 19.5rem minmax(0, 1fr); height: 100dvh; }
-.masthead { grid-column: 1 / -1; }
 .app > main { padding: 0.75rem 1.5rem 2rem; overflow-y: auto; }
 
 .gain { color: var(--gain); }

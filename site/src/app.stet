@@ -1,7 +1,7 @@
-import icons { Icon }
 import widgets/dialog
 import widgets/tabs
 import widgets/toasts
+import ./views/masthead { Masthead }
 import ./views/reporting_tree { ReportingTree }
 import ./views/departments { Departments, MergeForm, RecodeForm }
 import ./views/people { People }
@@ -16,17 +16,17 @@ import ./views/groups_section { GroupsSection }
 import ./views/rule_form { RuleForm }
 
 view Page() {
-  company = state.current.accepted.company
-
   <div class="app">
-    <header class="masthead">
-      <h1><Icon name={icons.waypoints}/>"Ripple"</h1>
-      <p>
-        "Staff groups at Halcyon Freight · {company.directory.people.size} people · {company.groups.size.with_noun("group", "groups")}"
-      </p>
-    </header>
+    <Masthead/>
     <StagingPanel/>
-    <main><Sections/></main>
+    <main>
+      if state.is_save_unreadable {
+        <p class="alert warning" role="alert">
+          "What this browser had saved couldn't be read, so this is the sample company."
+        </p>
+      }
+      <Sections/>
+    </main>
     if screen.subject is some(subject) { <Sheet subject={subject}/> }
     match screen.form {
       some(:rule(id)) => <RuleForm id={id}/>

@@ -1,4 +1,6 @@
 // The plan that the page is working on. Every change to it goes through this file.
+import storage
+import ./rules/saved { Saved }
 import ./rules/change { Change }
 import ./rules/movement
 import ./rules/plan { Plan }
@@ -6,7 +8,15 @@ import ./rules/roster { Refusal }
 import ./rules/wording
 import ./sample/halcyon
 
-pub var current = sample_plan()
+live store = storage.slot(
+  "ripple",
+  sample(),
+  from_text: saved.read_saved,
+  on.outside_change: follow_other_tab(),
+)
+
+pub var current = restore(@store.value)
+pub live is_save_unreadable = @store.is_unreadable
 
 // The company as it would be with the staged changes, which is what the page shows and edits.
 pub live company = @current.proposed.company
@@ -14,14 +24,31 @@ pub live movements = movement.compare(@current.accepted, @current.proposed)
 pub live totals = movement.totals(@movements)
 pub live descriptions = wording.describe_staged(@current)
 
-fn sample_plan() -> Plan {
-  Plan.of(halcyon.company()) catch _ { panic("the sample is consistent") }
+fn sample() -> Saved { Saved { company: halcyon.company() } }
+
+fn restore(kept: Saved) -> Plan {
+  Plan.of(kept.company, kept.staged) catch _ { panic("only a consistent plan is kept") }
 }
 
-pub fn stage(changes: [Change]) fails Refusal { @current.stage(changes) }
+fn follow_other_tab() { @current = restore(@store.value) }
 
-pub fn unstage(position: Size) fails Refusal { @current.unstage(position) }
+fn commit(take next: Plan) {
+  @store.set(Saved.of(next))
+  @current = next
+}
 
-pub fn discard() { @current.discard() }
+fn update<E>(make_change: fn(edit Plan) fails E) fails E {
+  var next = copy @current
+  make_change(edit next)
+  commit(next)
+}
 
-pub fn accept() { @current.accept() }
+pub fn stage(changes: [Change]) fails Refusal { update(it => it.stage(changes)) }
+
+pub fn unstage(position: Size) fails Refusal { update(it => it.unstage(position)) }
+
+pub fn discard() { update(it => it.discard()) }
+
+pub fn accept() { update(it => it.accept()) }
+
+pub fn start_over() { commit(restore(sample())) }

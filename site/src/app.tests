@@ -1,0 +1,67 @@
+import test_tabs { css, open_tab, wait }
+
+with test_tabs
+
+test "what's accepted and what's staged both outlast a reload, and stay apart" {
+  tab = open_tab("/")
+  tab.click("Transfer an engineer")
+  tab.click("Accept 1 change")
+  tab.click("Change one department code")
+  tab.reload()
+  expect tab.is_visible("Platform Engineers 45 → 0 −45")
+  tab.click("Discard all")
+  tab.reload()
+  expect tab.is_visible("Platform Engineers 45 members")
+}
+
+test "starting over asks first" {
+  tab = open_tab("/")
+  tab.click("Transfer an engineer")
+  tab.click("Accept 1 change")
+  tab.click("Start over")
+  tab.click("Cancel")
+  expect tab.is_visible("Platform Engineers 45 members")
+  tab.click("Start over")
+  tab.click("Reset")
+  tab.reload()
+  expect tab.is_visible("Platform Engineers 46 members")
+}
+
+test "a change that another tab stages isn't accepted unseen" {
+  (tab, other) = (open_tab("/"), open_tab("/"))
+  tab.click("Move a director")
+  tab.click("Accept 1 change")
+  other.click("Try another idea")
+  other.click("Change one department code")
+  wait(1s)
+  tab.click("Accept anyway")
+  expect tab.is_visible("The staged changes are different now. Please look again.")
+  expect tab.count(css(".staged li")) == 2 and other.count(css(".staged li")) == 2
+}
+
+test "a sheet says so when another tab deletes its group" {
+  (tab, other) = (open_tab("/"), open_tab("/"))
+  tab.click("Cloud Billing 6 members")
+  other.click("Cloud Billing 6 members")
+  other.click("Delete")
+  expect tab.is_visible("This group's deletion is staged.")
+  other.click("Accept 1 change")
+  other.click("Accept anyway")
+  expect tab.is_visible("This group no longer exists.")
+}
+
+test "a save that can't be read is reported, and the page still works" {
+  tab = open_tab("/")
+  tab.store(:local, "ripple", "not JSON")
+  tab.reload()
+  expect tab.count(css(".alert")) == 1
+  tab.click("Loosen a rule")
+  expect tab.count(css(".alert")) == 0 and tab.texts(css(".summary dd")) == ["10", "2"]
+}
+
+test "staging still works when nothing can be saved" {
+  tab = open_tab("/")
+  tab.set_storage_full(true)
+  tab.click("Loosen a rule")
+  expect tab.texts(css(".summary dd")) == ["10", "2"]
+}

@@ -1,0 +1,27 @@
+// The bar along the top.
+import icons { Icon }
+import widgets/dialog
+import ../state
+
+pub view Masthead() {
+  company = state.current.accepted.company
+
+  <header>
+    <h1><Icon name={icons.waypoints}/>"Ripple"</h1>
+    <p class="wide-only">
+      "Staff groups at Halcyon Freight · {company.directory.people.size} people · {company.groups.size.with_noun("group", "groups")}"
+    </p>
+    <div class="buttons">
+      <button class="ghost" on.click={start_over()}>"Start over"</button>
+    </div>
+  </header>
+}
+
+action start_over() {
+  skip if running
+
+  detail = "The sample company replaces everything that you've staged or accepted."
+  if await dialog.confirm("Start over?", detail: detail, accept: "Reset", is_destructive: true) {
+    state.start_over()
+  }
+}
