@@ -1,4 +1,5 @@
 import widgets/dialog
+import widgets/shortcuts
 import widgets/tabs
 import widgets/toasts
 import ./views/masthead { Masthead }
@@ -15,8 +16,24 @@ import ./state
 import ./views/groups_section { GroupsSection }
 import ./views/rule_form { RuleForm }
 
+type Shortcut = undo | redo
+
+const commands = [
+  shortcuts.Command { id: Shortcut.undo, label: "Undo", keys: "mod+z" },
+  shortcuts.Command { id: Shortcut.redo, label: "Redo", keys: "mod+shift+z" },
+]
+
 view Page() {
-  <div class="app">
+  var listener = shortcuts.Listener()
+
+  <div
+    class="app"
+    on.keydown={match @listener.press(event, commands) {
+      some(:undo) => state.step_back()
+      some(:redo) => state.step_forward()
+      none => {}
+    }}
+  >
     <Masthead/>
     <StagingPanel/>
     <main>

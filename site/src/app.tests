@@ -39,6 +39,31 @@ test "a change that another tab stages isn't accepted unseen" {
   expect tab.count(css(".staged li")) == 2 and other.count(css(".staged li")) == 2
 }
 
+test "undo takes back an acceptance and then the staging, and redo repeats them" {
+  tab = open_tab("/")
+  expect tab.is_disabled("Undo") and tab.is_disabled("Redo")
+  tab.click("Transfer an engineer")
+  tab.click("Accept 1 change")
+  tab.click("Undo")
+  expect tab.is_visible("Platform Engineers 46 → 45 −1")
+  tab.press("ctrl+z")
+  expect tab.is_visible("Platform Engineers 46 members") and tab.is_disabled("Undo")
+  tab.press("ctrl+shift+z")
+  tab.click("Redo")
+  tab.reload()
+  expect tab.is_visible("Platform Engineers 45 members")
+}
+
+test "a refusal isn't a step to undo, and nor is another tab's work" {
+  (tab, other) = (open_tab("/"), open_tab("/"))
+  tab.click("Try to make a cycle")
+  tab.click("OK")
+  expect tab.is_disabled("Undo")
+  tab.click("Loosen a rule")
+  other.click("Accept 1 change")
+  expect tab.is_disabled("Undo") and tab.is_visible("Cloud Console 46 members")
+}
+
 test "a sheet says so when another tab deletes its group" {
   (tab, other) = (open_tab("/"), open_tab("/"))
   tab.click("Cloud Billing 6 members")

@@ -1,5 +1,6 @@
 // The plan that the page is working on. Every change to it goes through this file.
 import storage
+import extra/undo
 import ./rules/saved { Saved }
 import ./rules/change { Change }
 import ./rules/movement
@@ -16,7 +17,11 @@ live store = storage.slot(
 )
 
 pub var current = restore(@store.value)
+var history = undo.History<Saved>.new(max_steps: 100)
+
 pub live is_save_unreadable = @store.is_unreadable
+pub live can_undo = @history.can_undo()
+pub live can_redo = @history.can_redo()
 
 // The company as it would be with the staged changes, which is what the page shows and edits.
 pub live company = @current.proposed.company
@@ -30,9 +35,18 @@ fn restore(kept: Saved) -> Plan {
   Plan.of(kept.company, kept.staged) catch _ { panic("only a consistent plan is kept") }
 }
 
-fn follow_other_tab() { @current = restore(@store.value) }
+// The history is dropped, since Undo would otherwise erase the other tab's work.
+fn follow_other_tab() {
+  @current = restore(@store.value)
+  @history.clear()
+}
 
 fn commit(take next: Plan) {
+  @history.record(Saved.of(@current))
+  show_and_save(next)
+}
+
+fn show_and_save(take next: Plan) {
   @store.set(Saved.of(next))
   @current = next
 }
@@ -52,3 +66,13 @@ pub fn discard() { update(it => it.discard()) }
 pub fn accept() { update(it => it.accept()) }
 
 pub fn start_over() { commit(restore(sample())) }
+
+pub fn step_back() {
+  var kept = Saved.of(@current)
+  if @history.undo(edit kept) { show_and_save(restore(kept)) }
+}
+
+pub fn step_forward() {
+  var kept = Saved.of(@current)
+  if @history.redo(edit kept) { show_and_save(restore(kept)) }
+}

@@ -12,6 +12,12 @@ pub view Masthead() {
       "Staff groups at Halcyon Freight · {company.directory.people.size} people · {company.groups.size.with_noun("group", "groups")}"
     </p>
     <div class="buttons">
+      <button class="ghost" disabled={not state.can_undo} on.click={state.step_back()}>
+        <Icon name={icons.undo_2}/>"Undo"
+      </button>
+      <button class="ghost" disabled={not state.can_redo} on.click={state.step_forward()}>
+        <Icon name={icons.redo_2}/>"Redo"
+      </button>
       <button class="ghost" on.click={start_over()}>"Start over"</button>
     </div>
   </header>
