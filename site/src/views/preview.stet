@@ -1,6 +1,9 @@
 // Every arrival and departure that the staged changes would bring, group by group.
+import browser
 import icons { Icon }
 import text_search
+import ../rules/report
+import ./names { GroupLink }
 import ../rules/causes { Cohort }
 import ../rules/movement { Movement }
 import ../state
@@ -37,6 +40,9 @@ pub view Preview() {
         placeholder="Find a person or a group"
         value={edit @search}
       />
+      <button on.click={Files.download(File([report.as_csv(state.current)], "group-moves.csv"))}>
+        <Icon name={icons.download}/>"Download all as CSV"
+      </button>
     </div>
     <div class="stack">
       for entry in @found key entry.moved.group { <GroupCard entry={entry}/> }
@@ -68,7 +74,7 @@ view GroupCard(entry: Entry) {
   <article class="impact" aria-label={group.name}>
     <header>
       <div>
-        <h3>{group.name}</h3>
+        <h3><GroupLink id={id}/></h3>
         if not state.company.groups.has(id) {
           <span class="badge danger">"Deleted"</span>
         } else if not state.current.accepted.company.groups.has(id) {

@@ -59,3 +59,12 @@ test "a director's move is named in the chain of everyone below her" {
       == "Freya Mensah now reports to Malik Kaplan, which takes them out from under Anika Abara"
   )
 }
+
+test "the download has every move, whatever is being searched for" {
+  tab = open_tab("/")
+  tab.click("Change one department code")
+  tab.click("See who moves, and why")
+  tab.type("Find a person or a group", "locked")
+  tab.click("Download all as CSV")
+  expect tab.downloads()[0].text().lines().size == 1 + 384
+}

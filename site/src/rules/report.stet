@@ -1,0 +1,35 @@
+// The preview as a spreadsheet, with a row for each arrival and departure.
+import csv
+import ./causes { Chain }
+import ./movement
+import ./plan { Plan }
+import ./wording
+
+pub fn as_csv(current: Plan) -> Text {
+  var sheet = csv.Writer.for_people(',')
+  sheet.write_row(["Group", "Move", "Person", "Why"])
+  for group, moved in movement.compare(current.accepted, current.proposed) {
+    for cohort in causes.cohorts(current.accepted, current.proposed, moved) {
+      why = cohort.chains.map(chain => chain_text(chain, current)).join("; ")
+      for person in cohort.people {
+        move = if cohort.is_arrival { "Arrival" } else { "Departure" }
+        sheet.write_row([
+          current.group_name(group),
+          move,
+          current.proposed.person(person).name,
+          why,
+        ])
+      }
+    }
+  }
+
+  // Without this mark, Excel misreads accented names.
+  "\u{feff}{sheet.take_text()}"
+}
+
+fn chain_text(chain: Chain, current: Plan) -> Text {
+  steps = chain.steps.map(
+    step => "{if step.is_arrival { "joins" } else { "leaves" }} {current.group_name(step.group)}"
+  )
+  "{wording.cause_text(chain.cause, current)} → {steps.join(" → ")}"
+}
