@@ -38,3 +38,4 @@ dialog.change-form { width: 46rem; max-width: calc(100vw - 1rem); max-height: 92
 .fields { display: grid; grid-template-columns: repeat(auto-fit, minmax(12rem, 1fr)); gap: 0.75rem 1rem; }
 .fields input, .fields select { width: 100%; }
 .details .actions { margin-top: 1rem; }
+.table-title { margin: 1.75rem 0 0.75rem; font-size: 1.05rem; }
