@@ -39,3 +39,9 @@ dialog.change-form { width: 46rem; max-width: calc(100vw - 1rem); max-height: 92
 .fields input, .fields select { width: 100%; }
 .details .actions { margin-top: 1rem; }
 .table-title { margin: 1.75rem 0 0.75rem; font-size: 1.05rem; }
+
+/* On a narrow screen the staged changes go above the rest, and the whole page scrolls. */
+@media (max-width: 56rem) {
+  .app { display: block; height: auto; }
+  .app > main { padding: 0.75rem 1rem 6rem; overflow-y: visible; }
+}

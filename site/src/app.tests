@@ -1,4 +1,4 @@
-import test_tabs { css, open_tab, wait }
+import test_tabs { css, open_tab, role, wait }
 
 with test_tabs
 
@@ -89,4 +89,20 @@ test "staging still works when nothing can be saved" {
   tab.set_storage_full(true)
   tab.click("Loosen a rule")
   expect tab.texts(css(".summary dd")) == ["10", "2"]
+}
+
+test "every section fits a phone" {
+  tab = open_tab("/")
+  tab.resize(390, 800)
+  tab.click("Change one department code")
+  for section in ["Groups", "Preview 384", "People", "Reporting lines", "Departments"] {
+    tab.click(role(:tab, section))
+    expect not tab.overflows_horizontally(css("html"))
+  }
+}
+
+test "no clicking, typing or reloading makes the page panic" {
+  set_time_limit(120s)
+
+  open_tab("/").run_random_steps(80)
 }

@@ -47,7 +47,7 @@ pub view GroupMap() {
       if state.totals.people > 0 {
         <span><i class="key is-carrying"></i>"Carries the change"</span>
       }
-      <span class="end">"Groups are evaluated from left to right."</span>
+      <span class="end wide-only">"Groups are evaluated from left to right."</span>
     </figcaption>
   </figure>
 }

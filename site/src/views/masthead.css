@@ -13,3 +13,9 @@ h1 { display: flex; align-items: center; gap: 0.5rem; margin: 0; font-size: 1.2r
 h1 :global(svg) { color: var(--primary-text); }
 p { margin: 0; overflow: hidden; color: var(--muted-foreground); text-overflow: ellipsis; white-space: nowrap; }
 .buttons { flex: none; display: flex; gap: 0.25rem; margin-inline-start: auto; }
+
+@media (max-width: 30rem) {
+  header { gap: 0.25rem; padding-inline: 1rem 0.25rem; }
+  .buttons { gap: 0; }
+  .buttons :global(svg) { display: none; }
+}

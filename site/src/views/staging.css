@@ -62,3 +62,11 @@ small { display: block; color: var(--muted-foreground); font-size: 0.8125rem; ov
 
 .stale { display: grid; gap: 0.5rem; padding: 0.75rem; border-radius: 10px; background: var(--mixed-wash); font-size: 0.8125rem; overflow-wrap: anywhere; }
 .stale button { border: 1px solid var(--mixed); background: var(--card); color: var(--mixed); font-weight: 600; }
+
+@media (max-width: 56rem) {
+  aside { border-inline-end: 0; border-bottom: 1px solid var(--border); }
+  .body { grid-template-columns: minmax(0, 1fr); gap: 0.75rem; padding: 1rem; }
+  .ideas { display: flex; overflow-x: auto; }
+  .idea { flex: none; width: 16.5rem; }
+  footer { position: fixed; inset: auto 0 0; z-index: 5; background: var(--card); }
+}
