@@ -20,6 +20,7 @@
 .gain { color: var(--gain); }
 .loss { color: var(--loss); }
 
+#top { scroll-margin-top: 1rem; }
 .sections { margin-bottom: 1rem; }
 .toolbar { display: flex; flex-wrap: wrap; align-items: center; justify-content: space-between; gap: 0.5rem 1rem; margin-bottom: 0.75rem; }
 .toolbar p { flex: 1 1 14rem; margin: 0; color: var(--muted-foreground); }

@@ -42,7 +42,7 @@ view Page() {
           "What this browser had saved couldn't be read, so this is the sample company."
         </p>
       }
-      <Sections/>
+      <div id="top"><Sections/></div>
     </main>
     if screen.subject is some(subject) { <Sheet subject={subject}/> }
     match screen.form {

@@ -63,6 +63,8 @@ pub fn Draft.add_clause(edit self) {
   @clauses.push(DraftClause { id: @clauses.map(it => it.id + 1).max() else 0 })
 }
 
+pub fn Draft.remove_clause(edit self, id: Int) { @clauses.retain(it => it.id != id) }
+
 fn DraftClause.finish(self) -> Clause? {
   condition: Condition = if @topic.field is some(field) {
     if @values.is_empty() { return none }

@@ -16,7 +16,7 @@ pub table Idea | title: Str                   | hint: Str {
   circle       | "Try to make a cycle"        | "Build a group on its own dependent"
 }
 
-// It's none once the company has changed so much that the idea would do nothing.
+// It's none once the company has changed so much that the idea wouldn't do what it says.
 pub fn Idea.change(self, company: Company) -> Change? {
   next: Change = match self {
     :recode => :recode(Int(Unit.platform), "PLT-700")
@@ -31,11 +31,14 @@ pub fn Idea.change(self, company: Company) -> Change? {
     :circle => try edited(company, :platform, clauses => clauses.push(halcyon.inside(:pager)))
   }
 
-  if next.fits(company.directory) and change.applied(company, [next]) != company {
-    next
-  } else {
-    none
-  }
+  if not next.fits(company.directory) { return none }
+  changed = change.applied(company, [next])
+  if changed == company or has_cycle(changed) != (self == :circle) { none } else { next }
+}
+
+fn has_cycle(company: Company) -> Bool {
+  _ = groups.evaluation_order(company.groups) catch tangle { return tangle is :cycle(_) }
+  false
 }
 
 fn edited(company: Company, sample: Sample, edit_clauses: fn(edit List<Clause>)) -> Change? {

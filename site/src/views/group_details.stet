@@ -10,7 +10,8 @@ import ./names { GroupLink, Names }
 import ./rule { RuleCard }
 
 pub view GroupDetails(id: GroupId) {
-  (some(group), some(moved)) = (state.current.group(id), state.movements.get(id)) else return
+  group = state.current.group(id) else return
+  moved = state.movements.get(id) else return
   dependents = state.current.proposed.dependents(id)
 
   <hgroup>

@@ -10,14 +10,20 @@ live drawing = layout.lay_out(state.current.proposed, state.current.deleted_grou
 
 pub view GroupMap() {
   var pointed: GroupId? = none
-  live lit = if @pointed is some(group) { @drawing.lineage(group) } else { Set<GroupId>() }
+
+  // A group that's undone while it's under the pointer never hears the pointer leave.
+  live lit = if @pointed is some(group) and state.movements.has(group) {
+    @drawing.lineage(group)
+  } else {
+    Set<GroupId>()
+  }
 
   <figure>
     <Zoomable label="Map of groups" most={4.0}>
       <div
         class="map"
         class.has-moves={state.totals.people > 0}
-        class.is-tracing={@pointed is not none}
+        class.is-tracing={not @lit.is_empty()}
         style.--width="{@drawing.width}"
         style.--height="{@drawing.height}"
       >
@@ -83,7 +89,7 @@ view GroupNode(node: Node, is_lit: Bool, on.point: Bool) {
 }
 
 fn is_carrying(link: Link) -> Bool {
-  (some(from), some(to)) =
-    (state.movements.get(link.from), state.movements.get(link.to)) else return false
+  from = state.movements.get(link.from) else return false
+  to = state.movements.get(link.to) else return false
   from.carries_to(to, link.is_negated)
 }

@@ -42,7 +42,7 @@ pub view RuleForm(id: GroupId?) {
         <ClauseRow
           number={at + 1}
           clause={edit @form.clauses[at]}
-          on.remove={@form.clauses.retain(it => it.id != clause.id)}
+          on.remove={@form.remove_clause(clause.id)}
         />
       }
       <button type="button" class="ghost small" on.click={@form.add_clause()}>

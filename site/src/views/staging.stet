@@ -26,7 +26,7 @@ pub view StagingPanel() {
         <h2>"Staged changes"</h2>
         <Summary totals={state.totals}/>
         if state.totals.people > 0 and screen.section != :preview {
-          <button on.click={screen.go_to(:preview)}>"See who moves, and why"</button>
+          <button on.click={show_preview()}>"See who moves, and why"</button>
         }
         <StaleCodes/>
         <StagedList/>
@@ -109,6 +109,12 @@ view StagedList() {
       </li>
     }
   </ol>
+}
+
+// The tabs may be scrolled away, or on a phone, below this panel.
+fn show_preview() {
+  screen.go_to(:preview)
+  Window.scroll_to("top")
 }
 
 action accept() {

@@ -1,5 +1,5 @@
 // The figures in the page tests were worked out apart from the page, from a listing of the sample.
-import test_tabs { css, open_tab }
+import test_tabs { css, open_tab, wait }
 
 with test_tabs
 
@@ -50,4 +50,24 @@ test "a cycle is refused, and shown from the group that was edited" {
   ]
   tab.click("OK")
   expect tab.count(css(".staged li")) == 0
+}
+
+test "the cycle isn't offered once it would no longer be one" {
+  tab = open_tab("/")
+  expect tab.is_visible("Try to make a cycle")
+  tab.click("Cloud Console 42 members")
+  tab.click("Edit")
+  tab.click("Remove clause 1")
+  tab.click("Stage")
+  tab.click("Try another idea")
+  expect tab.is_visible("Move a director") and not tab.is_visible("Try to make a cycle")
+}
+
+test "on a phone, asking who moves brings the preview into view" {
+  tab = open_tab("/")
+  tab.resize(390, 800)
+  tab.click("Change one department code")
+  tab.click("See who moves, and why")
+  wait(1s)
+  expect tab.bounding_box("Find a person or a group").y < 200.0
 }
