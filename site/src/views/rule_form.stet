@@ -39,6 +39,7 @@ pub view RuleForm(id: GroupId?) {
     </p>
     <div class="clauses" tabindex="-1">
       for at, clause in @form.clauses {
+        // allow(old-index): the number is only used in labels.
         <ClauseRow
           number={at + 1}
           clause={edit @form.clauses[at]}
