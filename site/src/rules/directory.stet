@@ -45,7 +45,6 @@ pub fn reporting_lines(people: [Person]) -> List<List<PersonId>> fails Tangle {
   var lines = List.filled(people.size, List<PersonId>())
   order = ordering.dependency_order(manager_needs(people))
   for at, id in order {
-    invariant lines.size == people.size
     invariant every other, person in people {
       if order[..at].has(other) {
         is_line_of(person, lines[other], lines)

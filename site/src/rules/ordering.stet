@@ -48,6 +48,7 @@ pub fn dependency_order(needs: Needs) -> List<Int> fails Tangle {
 
   var order = List<Int>(), waiting = Set.of(needs.keys())
   while not waiting.is_empty() {
+    // What's placed is in order, and every other node is still waiting.
     invariant is_under_way(needs, order, waiting)
     decreases waiting.size
 
