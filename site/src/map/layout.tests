@@ -40,3 +40,9 @@ test "a company can have no groups" {
   company.groups.clear()
   expect lay_out(Roster.of(company), []).nodes.is_empty()
 }
+
+test "a link curves between columns, and runs straight along its lane" {
+  points = [(0, 10), (40, 30), (100, 30), (140, 5)].map(((x, y)) => Point { x, y })
+  expect Link { from: 1, to: 2, is_negated: false, points }.path()
+    == "M0 10 C20 10 20 30 40 30 L100 30 C120 30 120 5 140 5"
+}

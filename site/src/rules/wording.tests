@@ -41,3 +41,9 @@ test "a new manager is named with the line that it changes" {
   expect cause_text(:new_manager(cy, ben, false), current)
     == "Cy now reports to Eve, which takes them out from under Ben"
 }
+
+test "a move into someone's line is worded as one" {
+  current = Plan.of(small_company(), [:transfer(Transfer { person: eve, manager: cy })])
+  expect cause_text(:new_manager(eve, ben, true), current)
+    == "Eve now reports to Cy, which puts them under Ben"
+}

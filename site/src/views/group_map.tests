@@ -33,3 +33,15 @@ test "the map shows each group's moves, and the lines that carry them" {
   tab.click("Change one department code")
   expect tab.count(css(".node.is-emptied")) == 12
 }
+
+test "a line is drawn from the group that's named to the group that names it" {
+  tab = open_tab("/")
+  tab.hover(css(".node", showing: "Payroll Access"))
+  line = tab.bounding_box(css("path.is-lit.is-absence"))
+  from = tab.bounding_box(css(".node", showing: "Contingent Workers"))
+  to = tab.bounding_box(css(".node", showing: "Payroll Access"))
+  (from_y, to_y) = (from.y + from.height / 2.0, to.y + to.height / 2.0)
+  expect (line.x - (from.x + from.width)).abs() < 2.0 and (line.x + line.width - to.x).abs() < 2.0
+  expect (line.y - min(from_y, to_y)).abs() < 2.0
+    and (line.height - (from_y - to_y).abs()).abs() < 2.0
+}

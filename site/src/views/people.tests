@@ -48,3 +48,15 @@ test "each job detail can be changed, even for someone with no manager" {
   expect tab.texts(css(".staged small"))
     == ["Management → Legal", "Executive → Senior", "London → Toronto", "Employee → Contractor"]
 }
+
+test "a manager can be picked from the list, and the form says which group that empties" {
+  tab = open_tab("/")
+  tab.click("People")
+  tab.type(search, "Freya Mensah")
+  tab.click("Transfer Freya Mensah")
+  tab.type("Manager", "chief operating")
+  tab.press("enter")
+  expect tab.value("Manager") == "Malik Kaplan" and tab.count(css(".staged li")) == 0
+  expect tab.texts(css(".effects li"))
+    == ["Support Desk −68 (emptied)", "CRM Users −68", "EU Customer Data −25"]
+}

@@ -68,3 +68,23 @@ test "the download has every move, whatever is being searched for" {
   tab.click("Download all as CSV")
   expect tab.downloads()[0].text().lines().size == 1 + 384
 }
+
+test "a new group and a deleted one are marked, and only counted once they're accepted" {
+  tab = open_tab("/")
+  tab.click("Cloud Billing 6 members")
+  tab.click("Delete")
+  expect tab.has_text(css("header p"), "· 28 groups")
+  tab.click("New group")
+  tab.type("Name", "Auditors")
+  tab.type("Topic of clause 1", "Group")
+  tab.type("Group of clause 1", "Security Team")
+  tab.click("Stage")
+  tab.click("See who moves, and why")
+  expect tab.texts(css(".impact h3")) == ["Auditors", "Cloud Billing"]
+  expect tab.texts(css(".impact .badge")) == ["New", "Deleted"]
+  expect tab.texts(css(".cause")) == ["The group is created", "The group is deleted"]
+  tab.click("Unstage: Create Auditors")
+  tab.click("Accept 1 change")
+  tab.click("Accept anyway")
+  expect tab.has_text(css("header p"), "· 27 groups")
+}

@@ -20,6 +20,7 @@ test "a group's sheet shows what's staged for it" {
   tab.click("Loosen a rule")
   tab.click("On-call Americas 6 → 7 +1")
   expect tab.texts(css(".equation")) == ["6 before + 1 arriving − 0 leaving = 7 after"]
+  expect tab.is_visible("7 members afterward")
   expect tab.texts(css(".cohort .name")) == ["Nadia Chen"] and tab.count(css(".members .name")) == 7
 }
 
@@ -43,6 +44,16 @@ test "a person's sheet shows their staged details and moves" {
   tab.click("Break-glass Keys 12 → 11 −1")
   tab.click("Farah Costa")
   expect tab.texts(css(".facts del")) == ["ENG-410", "Engineering"]
+  expect tab.texts(css(".facts dd"))[..5]
+    == ["ENG-410 SAL-210", "London", "Engineering Sales", "Senior", "Employee"]
   expect tab.texts(css(".move h4.gain")) == ["Joins Locked Laptops"]
     and tab.count(css(".move h4.loss")) == 9
+}
+
+test "a rule says whether all of its clauses have to match, or any" {
+  tab = open_tab("/")
+  tab.click("CRM Users 188 members")
+  expect tab.is_visible("Match any of these")
+  tab.click(css(".dependents button", text: "EU Customer Data"))
+  expect tab.is_visible("Match all of these")
 }
