@@ -22,7 +22,16 @@
 
 #top { scroll-margin-top: 1rem; }
 .sections { margin-bottom: 1rem; }
-.toolbar { display: flex; flex-wrap: wrap; align-items: center; justify-content: space-between; gap: 0.5rem 1rem; margin-bottom: 0.75rem; }
+
+.toolbar {
+  display: flex;
+  flex-wrap: wrap;
+  align-items: center;
+  justify-content: space-between;
+  gap: 0.5rem 1rem;
+  margin-bottom: 0.75rem;
+}
+
 .toolbar p { flex: 1 1 14rem; margin: 0; color: var(--muted-foreground); }
 .toolbar input { width: 18rem; max-width: 100%; }
 
@@ -32,11 +41,29 @@ dialog.details { width: 38rem; max-width: 100vw; overflow-wrap: anywhere; }
 .details h2 { font-size: 1.35rem; outline: none; }
 .details section { display: grid; gap: 0.75rem; margin-top: 1.5rem; }
 .details section > p { margin: 0; }
-.details h3 { margin: 0; color: var(--muted-foreground); font-size: 0.75rem; letter-spacing: 0.05em; text-transform: uppercase; }
+
+.details h3 {
+  margin: 0;
+  color: var(--muted-foreground);
+  font-size: 0.75rem;
+  letter-spacing: 0.05em;
+  text-transform: uppercase;
+}
 
 /* A form stays put at the top, so that its fields don't jump as its preview grows. */
-dialog.change-form { width: 46rem; max-width: calc(100vw - 1rem); max-height: 92dvh; margin-top: 4dvh; }
-.fields { display: grid; grid-template-columns: repeat(auto-fit, minmax(12rem, 1fr)); gap: 0.75rem 1rem; }
+dialog.change-form {
+  width: 46rem;
+  max-width: calc(100vw - 1rem);
+  max-height: 92dvh;
+  margin-top: 4dvh;
+}
+
+.fields {
+  display: grid;
+  grid-template-columns: repeat(auto-fit, minmax(12rem, 1fr));
+  gap: 0.75rem 1rem;
+}
+
 .fields input, .fields select { width: 100%; }
 .details .actions { margin-top: 1rem; }
 .table-title { margin: 1.75rem 0 0.75rem; font-size: 1.05rem; }

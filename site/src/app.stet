@@ -2,19 +2,19 @@ import widgets/dialog
 import widgets/shortcuts
 import widgets/tabs
 import widgets/toasts
-import ./views/masthead { Masthead }
-import ./views/reporting_tree { ReportingTree }
-import ./views/departments { Departments, MergeForm, RecodeForm }
-import ./views/people { People }
-import ./views/transfer_form { TransferForm }
-import ./views/sheet { Sheet }
 import ./screen { Section }
+import ./state
+import ./views/departments { Departments, MergeForm, RecodeForm }
+import ./views/groups_section { GroupsSection }
+import ./views/masthead { Masthead }
+import ./views/people { People }
 import ./views/preview { Preview }
 import ./views/refusal { RefusalDialog }
-import ./views/staging { StagingPanel }
-import ./state
-import ./views/groups_section { GroupsSection }
+import ./views/reporting_tree { ReportingTree }
 import ./views/rule_form { RuleForm }
+import ./views/sheet { Sheet }
+import ./views/staging { StagingPanel }
+import ./views/transfer_form { TransferForm }
 
 type Shortcut = undo | redo
 

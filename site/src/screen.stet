@@ -1,7 +1,7 @@
 // Where the person is on the page, and what's open over it.
+import ./rules/change { Change }
 import ./rules/directory { DepartmentId, PersonId }
 import ./rules/groups { GroupId }
-import ./rules/change { Change }
 import ./rules/roster { Refusal }
 import ./state
 

@@ -1,11 +1,11 @@
 // The plan that the page is working on. Every change to it goes through this file.
 import storage
 import extra/undo
-import ./rules/saved { Saved }
 import ./rules/change { Change }
 import ./rules/movement
 import ./rules/plan { Plan }
 import ./rules/roster { Refusal }
+import ./rules/saved { Saved }
 import ./rules/wording
 import ./sample/halcyon
 

@@ -89,15 +89,14 @@ fn turned_clauses(old_rule: Rule, new_rule: Rule, before: Profile, after: Profil
   }
 
   is_in = new_rule.admits(after.facts, after.groups)
-  new_rule.clauses.filter(
-    clause => clause.holds(after.facts, after.groups) == is_in
-      and (has_turned(clause, before, after, is_in)
-        // A rule that follows a department to its new code still loses whoever transfers out, and
-        // there it's the old code's clause that shows the turn.
-        or old_rule.clauses.any(
-          earlier => is_same_detail(earlier, clause) and has_turned(earlier, before, after, is_in)
-        ))
-  )
+  old_turns = old_rule.clauses.filter(clause => has_turned(clause, before, after, is_in))
+  new_rule.clauses.filter(clause => {
+    // A rule that follows a department to its new code still loses whoever transfers out, and
+    // there it's the old code's clause that shows the turn.
+    inherits_turn = clause.holds(after.facts, after.groups) == is_in
+      and old_turns.any(earlier => is_same_detail(earlier, clause))
+    inherits_turn or has_turned(clause, before, after, is_in)
+  })
 }
 
 fn has_turned(clause: Clause, before: Profile, after: Profile, toward: Bool) -> Bool {

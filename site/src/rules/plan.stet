@@ -1,7 +1,7 @@
 // The company as it has been accepted, the changes that are staged, and where those would lead.
-import ./movement { Movements }
 import ./change { Change }
 import ./groups { Group, GroupId }
+import ./movement { Movements }
 import ./roster { Company, Refusal, Roster }
 
 pub type Plan {

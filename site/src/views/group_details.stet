@@ -1,9 +1,9 @@
 // A group's rule, its members, and what the staged changes would do to it.
 import icons { Icon }
-import ../screen
 import ../rules/causes
 import ../rules/groups { GroupId }
 import ../rules/movement { Movement }
+import ../screen
 import ../state
 import ./moves { Cohorts, Equation }
 import ./names { GroupLink, Names }

@@ -59,7 +59,14 @@ svg { position: absolute; inset: 0; width: 100%; height: 100%; }
 .node.has-arrivals { --tone: var(--gain); --wash: var(--gain-wash); }
 .node.has-departures { --tone: var(--loss); --wash: var(--loss-wash); }
 .node.has-arrivals.has-departures { --tone: var(--mixed); --wash: var(--mixed-wash); }
-.node.is-emptied { --wash: #c22f3e; --loss: #fff; --muted-foreground: #fff; border-color: #c22f3e; color: #fff; }
+
+.node.is-emptied {
+  --wash: #c22f3e;
+  --loss: #fff;
+  --muted-foreground: #fff;
+  border-color: #c22f3e;
+  color: #fff;
+}
 
 @keyframes ripple {
   from { opacity: 0.35; box-shadow: 0 0 0 0 var(--wash); }

@@ -1,8 +1,8 @@
 // The groups and their dependencies, lit up wherever the staged changes move someone.
 import extra/zoomable { Zoomable }
-import ../screen
 import ../map/layout { Layout, Link, Node }
 import ../rules/groups { GroupId }
+import ../screen
 import ../state
 import ./delta { Delta }
 

@@ -4,11 +4,11 @@ import icons { Icon }
 import extra/data_table { DataTable }
 import ../rules/groups { GroupId }
 import ../rules/wording
+import ../screen
 import ../state
 import ./delta { Delta }
-import ./names { GroupLink }
-import ../screen
 import ./group_map { GroupMap }
+import ./names { GroupLink }
 
 data Row { id: GroupId, name: Text, rule: Text, members: Int, moves: Int }
 Row is fields.Fields

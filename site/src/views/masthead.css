@@ -11,7 +11,15 @@ header {
 
 h1 { display: flex; align-items: center; gap: 0.5rem; margin: 0; font-size: 1.2rem; }
 h1 :global(svg) { color: var(--primary-text); }
-p { margin: 0; overflow: hidden; color: var(--muted-foreground); text-overflow: ellipsis; white-space: nowrap; }
+
+p {
+  margin: 0;
+  overflow: hidden;
+  color: var(--muted-foreground);
+  text-overflow: ellipsis;
+  white-space: nowrap;
+}
+
 .buttons { flex: none; display: flex; gap: 0.25rem; margin-inline-start: auto; }
 
 @media (max-width: 30rem) {

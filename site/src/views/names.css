@@ -1,4 +1,13 @@
-.names { display: flex; flex-wrap: wrap; align-items: center; gap: 0.25rem; margin: 0; padding: 0; list-style: none; }
+.names {
+  display: flex;
+  flex-wrap: wrap;
+  align-items: center;
+  gap: 0.25rem;
+  margin: 0;
+  padding: 0;
+  list-style: none;
+}
+
 li { display: flex; margin: 0; }
 
 .person {
@@ -17,5 +26,14 @@ li { display: flex; margin: 0; }
 .person :global(.avatar) { width: 1.5rem; height: 1.5rem; font-size: 0.625rem; }
 .more { font-size: 0.8125rem; }
 
-.group-link { display: inline; width: auto; min-height: 0; padding: 0; color: var(--primary-text); font-weight: 600; text-align: start; }
+.group-link {
+  display: inline;
+  width: auto;
+  min-height: 0;
+  padding: 0;
+  color: var(--primary-text);
+  font-weight: 600;
+  text-align: start;
+}
+
 .group-link:hover { background: none; text-decoration: underline; }

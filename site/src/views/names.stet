@@ -1,8 +1,8 @@
 // The names of people and groups, each of which opens its sheet.
 import avatar { Avatar }
-import ../screen
-import ../rules/groups { GroupId }
 import ../rules/directory { PersonId }
+import ../rules/groups { GroupId }
+import ../screen
 import ../state
 
 // A long list begins with just its first few names.

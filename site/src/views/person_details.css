@@ -1,4 +1,10 @@
-.facts { display: grid; grid-template-columns: repeat(auto-fill, minmax(9rem, 1fr)); gap: 0.6rem 1rem; margin: 1.25rem 0 0; }
+.facts {
+  display: grid;
+  grid-template-columns: repeat(auto-fill, minmax(9rem, 1fr));
+  gap: 0.6rem 1rem;
+  margin: 1.25rem 0 0;
+}
+
 .facts dt { color: var(--muted-foreground); font-size: 0.8125rem; }
 .facts dd { margin: 0; font-weight: 500; }
 .facts del { color: var(--muted-foreground); font-weight: 400; }

@@ -1,10 +1,10 @@
 // One person's job and reporting line, and why they are or aren't in each group.
 import icons { Icon }
-import ../screen
 import ../rules/causes
 import ../rules/directory { PersonId }
 import ../rules/groups { GroupId }
 import ../rules/job { Field }
+import ../screen
 import ../state
 import ./chains { Chains }
 import ./names { PersonButton }

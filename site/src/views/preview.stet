@@ -2,12 +2,12 @@
 import browser
 import icons { Icon }
 import text_search
-import ../rules/report
-import ./names { GroupLink }
 import ../rules/causes { Cohort }
 import ../rules/movement { Movement }
+import ../rules/report
 import ../state
 import ./moves { Cohorts, Equation }
+import ./names { GroupLink }
 
 data Entry { moved: Movement, cohorts: List<Cohort> }
 

@@ -4,10 +4,21 @@
 .clauses { display: grid; gap: 0.5rem; outline: none; }
 .clauses > button { justify-self: start; }
 
-.clause { display: grid; grid-template-columns: 10.5rem 7rem minmax(0, 1fr) auto; align-items: start; gap: 0.5rem; }
+.clause {
+  display: grid;
+  grid-template-columns: 10.5rem 7rem minmax(0, 1fr) auto;
+  align-items: start;
+  gap: 0.5rem;
+}
+
 .clause select, .object > :global(*) { width: 100%; }
 
 @media (max-width: 40rem) {
-  .clause { grid-template-columns: minmax(0, 1fr) 7rem auto; padding-bottom: 0.5rem; border-bottom: 1px solid var(--border); }
+  .clause {
+    grid-template-columns: minmax(0, 1fr) 7rem auto;
+    padding-bottom: 0.5rem;
+    border-bottom: 1px solid var(--border);
+  }
+
   .object { grid-area: 2 / 1 / 3 / -1; }
 }

@@ -1,8 +1,8 @@
 // The sheet at the side, which shows one group or one person.
 import icons { Icon }
 import widgets/dialog
-import ../state
 import ../screen { Subject }
+import ../state
 import ./group_details { GroupDetails }
 import ./person_details { PersonDetails }
 

@@ -7,12 +7,26 @@ aside {
   outline: none;
 }
 
-.body { flex: 1; display: grid; gap: 1rem; align-content: start; padding: 1.25rem; overflow-y: auto; }
+.body {
+  flex: 1;
+  display: grid;
+  gap: 1rem;
+  align-content: start;
+  padding: 1.25rem;
+  overflow-y: auto;
+}
+
 h2 { margin: 0; font-size: 1.05rem; }
 p { margin: 0; }
 h2 + p { margin-top: -0.5rem; }
 
-footer { display: flex; gap: 0.5rem; padding: 0.875rem 1.25rem; border-top: 1px solid var(--border); }
+footer {
+  display: flex;
+  gap: 0.5rem;
+  padding: 0.875rem 1.25rem;
+  border-top: 1px solid var(--border);
+}
+
 footer .primary { flex: 1; }
 
 .ideas { display: grid; gap: 0.5rem; }
@@ -32,7 +46,13 @@ footer .primary { flex: 1; }
 .idea :global(svg) { flex: none; color: var(--primary-text); }
 
 strong { font-weight: 600; }
-small { display: block; color: var(--muted-foreground); font-size: 0.8125rem; overflow-wrap: anywhere; }
+
+small {
+  display: block;
+  color: var(--muted-foreground);
+  font-size: 0.8125rem;
+  overflow-wrap: anywhere;
+}
 
 .summary { display: grid; gap: 0.5rem; }
 .summary dl { display: grid; grid-template-columns: 1fr 1fr; gap: 0.5rem; margin: 0; }
@@ -44,7 +64,14 @@ small { display: block; color: var(--muted-foreground); font-size: 0.8125rem; ov
 .summary p { display: flex; align-items: center; gap: 0.5rem; }
 .reach { color: var(--muted-foreground); }
 .emptied { color: var(--loss); font-weight: 600; }
-.calm { padding: 0.75rem; border-radius: 10px; background: var(--gain-wash); color: var(--gain); font-weight: 600; }
+
+.calm {
+  padding: 0.75rem;
+  border-radius: 10px;
+  background: var(--gain-wash);
+  color: var(--gain);
+  font-weight: 600;
+}
 
 .staged { display: grid; gap: 0.5rem; margin: 0; padding: 0; list-style: none; }
 
@@ -60,8 +87,22 @@ small { display: block; color: var(--muted-foreground); font-size: 0.8125rem; ov
   overflow-wrap: anywhere;
 }
 
-.stale { display: grid; gap: 0.5rem; padding: 0.75rem; border-radius: 10px; background: var(--mixed-wash); font-size: 0.8125rem; overflow-wrap: anywhere; }
-.stale button { border: 1px solid var(--mixed); background: var(--card); color: var(--mixed); font-weight: 600; }
+.stale {
+  display: grid;
+  gap: 0.5rem;
+  padding: 0.75rem;
+  border-radius: 10px;
+  background: var(--mixed-wash);
+  font-size: 0.8125rem;
+  overflow-wrap: anywhere;
+}
+
+.stale button {
+  border: 1px solid var(--mixed);
+  background: var(--card);
+  color: var(--mixed);
+  font-weight: 600;
+}
 
 @media (max-width: 56rem) {
   aside { border-inline-end: 0; border-bottom: 1px solid var(--border); }
