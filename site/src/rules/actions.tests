@@ -1,0 +1,98 @@
+// What a random test may do to the small company. There are few of each thing, so that steps often
+// collide.
+import ./change { Change, Transfer }
+import ./groups { Clause, Condition, Group, Mode, Rule }
+import ./job { Employment, Family, Level, Office }
+
+// Group 15 doesn't exist at first.
+pub type Who = Int where 0 <= it <= 5
+pub type Which = Int where 10 <= it <= 15
+pub type Unit = Int where 0 <= it <= 2
+pub type Pick = Int where 0 <= it <= 2
+pub type Code = Int where 0 <= it <= 4
+
+// Most of the small company has the first of each.
+const codes: List<Text> = ["ENG-1", "SAL-1", "HQ-1", "NEW-1", "NEW-2"]
+const offices: List<Office> = [:london, :berlin, :toronto]
+const families: List<Family> = [:engineering, :sales, :legal]
+const levels: List<Level> = [:mid, :senior, :junior]
+const terms: List<Employment> = [:employee, :contractor, :intern]
+
+pub type Ask =
+  | code(Code)
+  | either_code(Code, Code)
+  | office(Pick)
+  | family(Pick)
+  | level(Pick)
+  | employment(Pick)
+  | under(Who)
+  | member_of(Which)
+
+// Each clause is a question, and whether it's negated.
+pub type Asks = List<(Ask, Bool)> where 1 <= it.size <= 3
+
+pub data Posting {
+  department: Unit? = none,
+  manager: Who? = none,
+  office: Pick? = none,
+  family: Pick? = none,
+  level: Pick? = none,
+  employment: Pick? = none,
+}
+
+pub type Action =
+  | transfer(Who, Posting)
+  | report(Who, Who)
+  | recode(Unit, Code)
+  | merge(Unit, Unit)
+  | edit_rule(Which, Mode, Asks)
+  | take_name(Which, from: Which)
+  | put_back(Which)
+  | delete(Which)
+  | unstage(Pick)
+  | discard
+  | accept
+
+fn clause_for(ask: Ask, is_negated: Bool) -> Clause {
+  condition: Condition = match ask {
+    :code(code) => :detail(:department, [codes[code]])
+    :either_code(first, second) => :detail(:department, [codes[first], codes[second]])
+    :office(pick) => :detail(:office, [offices[pick].label])
+    :family(pick) => :detail(:family, [families[pick].label])
+    :level(pick) => :detail(:level, [levels[pick].label])
+    :employment(pick) => :detail(:employment, [terms[pick].label])
+    :under(who) => :under(who)
+    :member_of(which) => :member_of(which)
+  }
+
+  Clause { condition, is_negated }
+}
+
+// It's none for an action that stages nothing.
+pub fn Action.change(self, accepted: groups.Groups) -> Change? {
+  match self {
+    :transfer(person, to) => :transfer(Transfer {
+      person,
+      department: to.department.map(id => Int(id)),
+      manager: to.manager.map(id => Int(id)),
+      office: to.office.map(pick => offices[pick]),
+      family: to.family.map(pick => families[pick]),
+      level: to.level.map(pick => levels[pick]),
+      employment: to.employment.map(pick => terms[pick]),
+    })
+    :report(person, manager) => :transfer(Transfer { person, manager })
+    :recode(unit, code) => :recode(unit, codes[code])
+    :merge(from, into) => :merge(from, into)
+    :edit_rule(which, mode, asks) => {
+      clauses = asks.map(((ask, is_negated)) => clause_for(ask, is_negated))
+      :save_group(which, Group { name: "Group {which}", rule: Rule { mode, clauses } })
+    }
+    :take_name(which, from) => {
+      name = (try accepted.get(from)).name.upper_ascii()
+      :save_group(which, Group { ..try accepted.get(which), name })
+    }
+    :put_back(which) => :save_group(which, try accepted.get(which))
+    :delete(which) => :delete_group(which)
+    :unstage(_) | :discard | :accept => none
+  }
+}
