@@ -1,13 +1,14 @@
 // Why someone joins or leaves a group: what changed, and the chain of groups that it passed
 // through.
-import ./directory { PersonId }
-import ./groups { Clause, GroupId, Rule }
+import ./blame
+import ./directory { DepartmentId, PersonId }
+import ./groups { GroupId }
 import ./job { Field }
 import ./movement { Movement }
-import ./roster { Profile, Roster }
+import ./roster { Roster }
 
 pub type Cause =
-  | recoded(from: Text, to: Text)  // Their department is the same, but its code isn't.
+  | recoded(from: Text, to: Text)  // Their old department, or their new one, has a new code.
   | detail(field: Field, from: Text, to: Text)
   // `who` is the person or someone above them, and the move took them into or out of `top`'s line.
   | new_manager(who: PersonId, top: PersonId, is_under: Bool)
@@ -34,8 +35,8 @@ pub fn cohorts(was: Roster, now: Roster, movement: Movement) -> List<Cohort> {
   found.map(((is_arrival, chains), people) => Cohort { is_arrival, chains, people })
 }
 
-// Works back from the group through those that its rule names. There can be very many routes from
-// one cause, so only the shortest is given.
+// Works back from the group through those that its rule names, or named before an edit. There can
+// be very many routes from one cause, so only the shortest is given.
 pub fn explain(was: Roster, now: Roster, person: PersonId, group: GroupId) -> List<Chain> {
   require was.is_member(person, group) != now.is_member(person, group)
 
@@ -57,62 +58,39 @@ pub fn explain(was: Roster, now: Roster, person: PersonId, group: GroupId) -> Li
 data Reasons { causes: Set<Cause> = Set(), groups: List<GroupId> = [] }
 
 fn find_reasons(was: Roster, now: Roster, person: PersonId, group: GroupId) -> Reasons {
-  some(old_group) = was.company.groups.get(group)
-    else return Reasons { causes: Set.of([Cause.group_created]) }
-  some(new_group) = now.company.groups.get(group)
-    else return Reasons { causes: Set.of([Cause.group_deleted]) }
-  before = was.profiles[person]
-  after = now.profiles[person]
-  turned = turned_clauses(old_group.rule, new_group.rule, before, after)
+  if not was.company.groups.has(group) { return Reasons { causes: Set.of([Cause.group_created]) } }
+  if not now.company.groups.has(group) { return Reasons { causes: Set.of([Cause.group_deleted]) } }
 
   var reasons = Reasons {}
-  for clause in turned {
-    match clause.condition {
-      :detail(field, _) => reasons.causes.add(detail_cause(was, now, person, field))
-      :under(top) => reasons.causes.extend(line_causes(was, now, person, top))
-      :member_of(other) => reasons.groups.push(other)
+  for factor in blame.find(was, now, person, group) {
+    match factor {
+      :rule_edit => reasons.causes.add(:rule_edited)
+      :transfer => reasons.causes.add(transfer_cause(was, now, person))
+      :recode(id) => reasons.causes.add(:recoded(code_of(was, id), code_of(now, id)))
+      :job(field) => reasons.causes.add(detail_cause(was, now, person, field))
+      :line(top) => reasons.causes.extend(line_causes(was, now, person, top))
+      :group(other) => reasons.groups.push(other)
     }
   }
 
-  needed_the_edit = old_group.rule.admits(after.facts, after.groups) != after.groups.has(group)
-  if needed_the_edit or turned.is_empty() { reasons.causes.add(:rule_edited) }
   reasons
 }
 
-// The new rule's clauses that have swung the way that the person moved.
-fn turned_clauses(old_rule: Rule, new_rule: Rule, before: Profile, after: Profile) -> List<Clause> {
-  spec was_in = old_rule.admits(before.facts, before.groups)
-
-  // Every move has a reason: if the rule wasn't edited, one of its clauses has turned.
-  claim if old_rule == new_rule and was_in != new_rule.admits(after.facts, after.groups) {
-    not result.is_empty()
-  }
-
-  is_in = new_rule.admits(after.facts, after.groups)
-  old_turns = old_rule.clauses.filter(clause => has_turned(clause, before, after, is_in))
-  new_rule.clauses.filter(clause => {
-    // A rule that follows a department to its new code still loses whoever transfers out, and
-    // there it's the old code's clause that shows the turn.
-    inherits_turn = clause.holds(after.facts, after.groups) == is_in
-      and old_turns.any(earlier => is_same_detail(earlier, clause))
-    inherits_turn or has_turned(clause, before, after, is_in)
-  })
+fn code_of(roster: Roster, id: DepartmentId) -> Str {
+  roster.company.directory.departments[id].code
 }
 
-fn has_turned(clause: Clause, before: Profile, after: Profile, toward: Bool) -> Bool {
-  clause.holds(before.facts, before.groups) != toward
-    and clause.holds(after.facts, after.groups) == toward
-}
-
-fn is_same_detail(a: Clause, b: Clause) -> Bool {
-  a.condition is :detail(first, _) and b.condition is :detail(second, _) and first == second
+// If their new department has taken the old one's code, the old one goes by the code that it has
+// now.
+fn transfer_cause(was: Roster, now: Roster, person: PersonId) -> Cause {
+  left = was.person(person).department
+  to = code_of(now, now.person(person).department)
+  :detail(:department, code_of(if code_of(was, left) == to { now } else { was }, left), to)
 }
 
 fn detail_cause(was: Roster, now: Roster, person: PersonId, field: Field) -> Cause {
-  from = was.profiles[person].facts.detail(field)
-  to = now.profiles[person].facts.detail(field)
-  has_stayed = was.person(person).department == now.person(person).department
-  if field == :department and has_stayed { :recoded(from, to) } else { :detail(field, from, to) }
+  (before, after) = (was.profiles[person].facts, now.profiles[person].facts)
+  :detail(field, before.detail(field), after.detail(field))
 }
 
 // Goes up the new line for as long as people have crossed into or out of `top`'s, and picks out

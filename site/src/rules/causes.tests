@@ -3,6 +3,7 @@ import ./fixtures {
   ada, all_of, ben, bens_team, contractors, cy, dee, deployers, engineering, engineers, eve, flo,
   has, lacks, sales, small_company, visitors,
 }
+import ./groups { Clause }
 import ./plan { Plan }
 
 fn why(person: PersonId, group: GroupId, changes: [Change]) -> List<Chain> {
@@ -37,6 +38,79 @@ test "two changes that each cause a move are both given" {
       steps: [joins(contractors), leaves(deployers)],
     },
   ]
+}
+
+fn narrowed(group: GroupId, clause: Clause) -> Change {
+  var edited = copy small_company().groups[group]
+  edited.rule.clauses.push(clause)
+  :save_group(group, edited)
+}
+
+// Otherwise she could unstage all that she's told of, and still lock someone out.
+test "whichever changes are staged, each that would take someone out by itself is given" {
+  in_london = lacks(:detail(:office, ["London"]))
+  ways_out: List<(Change, Cause, GroupId)> = [
+    (recode, :recoded("ENG-1", "ENG-2"), engineers),
+    (
+      :transfer(Transfer { person: cy, department: sales }),
+      :detail(:department, "ENG-1", "SAL-1"),
+      engineers,
+    ),
+    (
+      :transfer(Transfer { person: cy, employment: :contractor }),
+      :detail(:employment, "Employee", "Contractor"),
+      contractors,
+    ),
+    (narrowed(engineers, in_london), :rule_edited, engineers),
+    (narrowed(deployers, in_london), :rule_edited, deployers),
+    (
+      :save_group(contractors, all_of("Contractors", [has(:under(ben))])),
+      :rule_edited,
+      contractors,
+    ),
+  ]
+  for mask in 1..1 << ways_out.size {
+    staged = List
+      .filled_by(ways_out.size, at => at)
+      .filter(at => (mask >> at) % 2 == 1)
+      .map(at => ways_out[at])
+    chains = why(cy, deployers, staged.map(it => it.0))
+    expect Set.of(chains.map(it => (it.cause, it.steps[0].group)))
+      == Set.of(staged.map(it => (it.1, it.2)))
+  }
+}
+
+test "a clause that's taken out is still a route, if it would have let them in anyway" {
+  loosened = Change.save_group(deployers, all_of("Deployers", [has(:member_of(engineers))]))
+  expect why(dee, deployers, [loosened, :transfer(Transfer { person: dee, employment: :employee })])
+    == [
+      Chain { cause: :rule_edited, steps: [joins(deployers)] },
+      Chain {
+        cause: :detail(:employment, "Contractor", "Employee"),
+        steps: [leaves(contractors), joins(deployers)],
+      },
+    ]
+}
+
+test "a move that takes both a transfer and a new code names both" {
+  changes: List<Change> = [
+    recode,
+    :recode(sales, "ENG-1"),
+    :transfer(Transfer { person: ada, department: sales }),
+  ]
+  expect why(ada, engineers, changes).map(it => it.cause)
+    == [:recoded("SAL-1", "ENG-1"), :detail(:department, "HQ-1", "ENG-1")]
+}
+
+test "a transfer is never said to go from a code to the same code" {
+  changes: List<Change> = [
+    recode,
+    :recode(sales, "ENG-1"),
+    engineers_are([has(:detail(:department, ["ENG-2"]))]),
+    :transfer(Transfer { person: cy, department: sales }),
+  ]
+  expect why(cy, engineers, changes).map(it => it.cause)
+    == [:detail(:department, "ENG-2", "ENG-1"), :rule_edited]
 }
 
 test "a transfer that makes no difference is not blamed" {
@@ -80,6 +154,18 @@ test "when a rule follows a new code, a transfer out is blamed on the transfer" 
   chains =
     why(cy, engineers, [recode, followed, :transfer(Transfer { person: cy, department: sales })])
   expect chains.map(it => it.cause) == [:detail(:department, "ENG-1", "SAL-1")]
+}
+
+test "when a rule follows a new code, a transfer in is blamed on the transfer" {
+  followed = engineers_are([has(:detail(:department, ["ENG-2"]))])
+  transfer = Change.transfer(Transfer { person: eve, department: engineering })
+  expect why(eve, engineers, [recode, followed, transfer]).map(it => it.cause)
+    == [:detail(:department, "SAL-1", "ENG-2")]
+}
+
+test "a rule that shuts out a new code hasn't followed it" {
+  shut = engineers_are([lacks(:detail(:department, ["ENG-2"]))])
+  expect why(cy, engineers, [recode, shut]).map(it => it.cause) == [:recoded("ENG-1", "ENG-2")]
 }
 
 test "when a rule follows a new code and is also narrowed, the edit is blamed" {

@@ -139,3 +139,98 @@ pub fn has_problem(company: Company, problem: Problem) -> Bool {
     :unknown_record => false
   }
 }
+
+// Something that can be taken back by itself, as one group's rule sees it.
+pub type Reason =
+  | edited
+  | transferred
+  | recoded(department: Int)
+  | changed(Field)
+  | crossed(top: Int)
+  | moved(group: Int)
+
+pub fn code_of(company: Company, department: Int) -> Text {
+  company.directory.departments[department].code
+}
+
+fn codes_asked(rule: Rule) -> List<(Text, Bool)> {
+  var asks = List<(Text, Bool)>()
+  for clause in rule.clauses {
+    :detail(:department, codes) = clause.condition else continue
+    for asked in codes { asks.push((asked, clause.is_negated)) }
+  }
+
+  asks
+}
+
+// The edit makes the rule ask of a department's new code what it asked of the old one.
+fn follows(was: Company, now: Company, id: Int, department: Int) -> Bool {
+  (old_code, new_code) = (code_of(was, department), code_of(now, department))
+  (old_asks, new_asks) = (codes_asked(was.groups[id].rule), codes_asked(now.groups[id].rule))
+  old_asks.any(
+    ((asked, is_negated)) => asked == old_code
+      and new_asks.has((new_code, is_negated))
+      and not old_asks.has((new_code, is_negated))
+  )
+}
+
+fn is_member_without(was: Company, now: Company, person: Int, id: Int, undone: [Reason]) -> Bool {
+  edited = if undone.has(:edited) { was } else { now }
+  department =
+    (if undone.has(:transferred) { was } else { now }).directory.people[person].department
+  recoded = if follows(was, now, id, department) {
+    edited
+  } else if undone.has(:recoded(department)) {
+    was
+  } else {
+    now
+  }
+
+  passes(edited.groups[id].rule, clause => match clause.condition {
+    :detail(:department, codes) => codes.has(code_of(recoded, department))
+    else => meets(if undone.has(reason_in(clause)) { was } else { now }, person, clause)
+  })
+}
+
+fn reason_in(clause: Clause) -> Reason {
+  match clause.condition {
+    :detail(:department, _) => :transferred
+    :detail(field, _) => :changed(field)
+    :under(top) => :crossed(top)
+    :member_of(other) => :moved(other)
+  }
+}
+
+// Tries every subset, and returns all that's in one that works and has nothing to spare.
+fn in_least_subsets<T: Key + Copy>(items: [T], works: fn(List<T>) -> Bool) -> Set<T> {
+  var least = List<Int>(), found = Set<T>()
+  for mask in 0..1 << items.size {
+    if least.any(smaller => (smaller & mask) == smaller) { continue }
+    var subset = List<T>()
+    for at, item in items {
+      if (mask >> at) % 2 == 1 { subset.push(item) }
+    }
+
+    if works(subset) {
+      least.push(mask)
+      found.extend(subset)
+    }
+  }
+
+  found
+}
+
+// The reasons for a move in a group that's neither created nor deleted.
+pub fn reasons(was: Company, now: Company, person: Int, id: Int) -> Set<Reason> {
+  var suspects = Set.of([Reason.edited])
+  for company in [was, now] {
+    suspects.add(:recoded(company.directory.people[person].department))
+    suspects.extend(company.groups[id].rule.clauses.map(reason_in))
+  }
+
+  was_in = is_member(was, person, id)
+  in_least_subsets(
+    suspects.keys(),
+    undone => is_member_without(was, now, person, id, undone) == was_in,
+  )
+}

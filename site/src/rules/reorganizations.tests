@@ -3,6 +3,7 @@ import ./actions { Action }
 import ./causes { Cause, Chain }
 import ./change { Change }
 import ./fixtures { small_company }
+import ./job { Field }
 import ./model
 import ./movement
 import ./plan { Plan }
@@ -33,21 +34,26 @@ fn check_step(edit books: Books, staged: List<Change>, step: fn() fails roster.R
   books.staged = staged
 }
 
+// A department whose code has gone along with the person is known by its new one.
+fn old_detail(was: Company, now: Company, person: Int, field: Field) -> Text {
+  value = model.detail(was, person, field)
+  if field != :department or value != model.detail(now, person, field) { return value }
+  model.code_of(now, was.directory.people[person].department)
+}
+
 // The cause really happened, to this person, with just these values.
 fn check_cause(was: Company, now: Company, person: Int, group: Int, cause: Cause) {
   (before, after) = (was.directory.people[person], now.directory.people[person])
   match cause {
     :recoded(from, to) => {
-      expect from != to and before.department == after.department
-      expect from == model.detail(was, person, :department)
-      expect to == model.detail(now, person, :department)
+      expect from != to
+        and [before.department, after.department].any(
+          id => from == model.code_of(was, id) and to == model.code_of(now, id)
+        )
     }
     :detail(field, from, to) => {
       expect from != to and (field != :department or before.department != after.department)
-      expect from == model.detail(was, person, field) and to == model.detail(now, person, field)
-      expect now.groups[group].rule.clauses.any(
-        clause => clause.condition is :detail(asked, _) and asked == field
-      )
+      expect from == old_detail(was, now, person, field) and to == model.detail(now, person, field)
     }
     :new_manager(who, top, is_under) => {
       expect was.directory.people[who].manager != now.directory.people[who].manager
@@ -61,17 +67,62 @@ fn check_cause(was: Company, now: Company, person: Int, group: Int, cause: Cause
   }
 }
 
-// Every step is a real move that the next group's rule asks about.
+// Every step is a real move that's a reason for the next.
 fn check_chain(was: Company, now: Company, person: Int, chain: Chain) {
   for at, step in chain.steps {
     expect model.is_member(now, person, step.group) == step.is_arrival
     expect model.is_member(was, person, step.group) != step.is_arrival
     if at > 0 {
-      expect model.names(now, step.group, chain.steps[at - 1].group)
+      expect model.reasons(was, now, person, step.group).has(:moved(chain.steps[at - 1].group))
     }
   }
 
   check_cause(was, now, person, chain.steps[0].group, chain.cause)
+}
+
+// Each cause that the model finds, with the group where it strikes and the fewest steps from there.
+fn expected_causes(was: Company, now: Company, person: Int, last: Int) -> Set<(Cause, Int, Int)> {
+  var found = Set<(Cause, Int, Int)>(), steps = Map.of([last], it => (it, 1)), at = 0
+  while at < steps.size {
+    group = steps.keys()[at]
+    at += 1
+    if was.groups.has(group) != now.groups.has(group) {
+      cause: Cause = if now.groups.has(group) { :group_created } else { :group_deleted }
+      found.add((cause, group, steps[group]))
+      continue
+    }
+
+    for reason in model.reasons(was, now, person, group) {
+      if reason is :moved(earlier) and not steps.has(earlier) { steps[earlier] = steps[group] + 1 }
+      if cause_for(was, now, person, reason) is some(cause) {
+        found.add((cause, group, steps[group]))
+      }
+    }
+  }
+
+  found
+}
+
+fn cause_for(was: Company, now: Company, person: Int, reason: model.Reason) -> Cause? {
+  field = match reason {
+    :edited => return :rule_edited
+    :recoded(id) => return :recoded(model.code_of(was, id), model.code_of(now, id))
+    :crossed(_) | :moved(_) => return none
+    :transferred => Field.department
+    :changed(field) => field
+  }
+
+  :detail(field, old_detail(was, now, person, field), model.detail(now, person, field))
+}
+
+fn check_chains(was: Company, now: Company, person: Int, group: Int, chains: [Chain]) {
+  expect not chains.is_empty() and chains.all(chain => chain.steps.last()?.group == group)
+  for chain in chains { check_chain(was, now, person, chain) }
+  given = chains
+    .filter(it => it.cause is not :new_manager(_, _, _))
+    .map(it => (it.cause, it.steps[0].group, Int(it.steps.size)))
+  expect Set.of(given) == expected_causes(was, now, person, group)
+    and Set.of(given).size == given.size
 }
 
 fn check_preview(current: Plan, books: Books) {
@@ -85,8 +136,7 @@ fn check_preview(current: Plan, books: Books) {
       expect moved.departures.has(person) == (was_in and not is_in)
       if was_in == is_in { continue }
       chains = causes.explain(current.accepted, current.proposed, person, id)
-      expect not chains.is_empty() and chains.all(chain => chain.steps.last()?.group == id)
-      for chain in chains { check_chain(was, now, person, chain) }
+      check_chains(was, now, person, id, chains)
     }
   }
 }

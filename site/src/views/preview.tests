@@ -1,4 +1,4 @@
-import test_tabs { css, open_tab }
+import test_tabs { css, open_tab, role }
 
 with test_tabs
 
@@ -32,6 +32,28 @@ test "a move is shown with the chain of groups that caused it" {
   expect tab.count(css(".name")) == 5
   tab.click("and 39 more")
   expect tab.count(css(".name")) == 44
+}
+
+test "a transfer and an edit that would each take someone out are both shown" {
+  tab = open_tab("/")
+  tab.click("Transfer an engineer")
+  tab.click("Production Access 35 → 34 −1")
+  tab.click("Edit")
+  tab.click("Add a clause")
+  tab.type("Topic of clause 3", "Office")
+  tab.type("Test of clause 3", "is not")
+  tab.type("Values of clause 3", "lon")
+  tab.click(role(:option, "London"))
+  tab.click("Stage")
+  tab.click("See who moves, and why")
+  tab.type("Find a person or a group", "Farah Costa")
+  chains = css(`.impact[aria-label="Production Access"] .chain`)
+  expect tab.texts(chains) == [
+    "The rule is edited leaves Production Access",
+    "Moves from ENG-410 to SAL-210 leaves Platform Engineers leaves Cloud Console leaves Production Access",
+  ]
+  tab.click("Unstage: Transfer Farah Costa")
+  expect tab.texts(chains) == ["The rule is edited leaves Production Access"]
 }
 
 test "searching for a person finds just their moves" {
