@@ -1,5 +1,6 @@
 // Why someone joins or leaves a group: what changed, and the chain of groups that it passed
 // through.
+import graph
 import ./blame
 import ./directory { DepartmentId, PersonId }
 import ./groups { GroupId }
@@ -10,7 +11,7 @@ import ./roster { Roster }
 pub type Cause =
   | recoded(from: Text, to: Text)  // Their old department, or their new one, has a new code.
   | detail(field: Field, from: Text, to: Text)
-  // `who` is the person or someone above them, and the move took them into or out of `top`'s line.
+  // `who` is the person, or is or was above them. The move took them into or out of `top`'s line.
   | new_manager(who: PersonId, top: PersonId, is_under: Bool)
   | rule_edited
   | group_created
@@ -93,17 +94,50 @@ fn detail_cause(was: Roster, now: Roster, person: PersonId, field: Field) -> Cau
   :detail(field, before.detail(field), after.detail(field))
 }
 
-// Goes up the new line for as long as people have crossed into or out of `top`'s, and picks out
-// those who did so by getting a new manager.
+// Goes up both the old line and the new one, for as long as people have crossed into or out of
+// `top`'s, and picks out those whose new manager took them across.
 fn line_causes(was: Roster, now: Roster, person: PersonId, top: PersonId) -> List<Cause> {
-  var causes = List<Cause>()
-  for who in [person] + now.profiles[person].facts.managers {
-    is_under = now.profiles[who].facts.managers.has(top)
-    if is_under == was.profiles[who].facts.managers.has(top) { break }
-    if was.person(who).manager != now.person(who).manager {
-      causes.push(:new_manager(who, top, is_under))
-    }
-  }
+  crossing = Crossing { was, now, top, is_under: now.profiles[person].facts.managers.has(top) }
+  graph
+    .reachable([person], who => crossing.managers_to_follow(who))
+    .filter(who => crossing.is_own_doing(who))
+    .map(who => Cause.new_manager(who, top, crossing.is_under))
+}
 
-  causes
+// A move into `top`'s line, or out of it.
+data Crossing { was: read Roster, now: read Roster, top: PersonId, is_under: Bool }
+
+fn Crossing.is_made_by(self, who: PersonId) -> Bool {
+  @now.profiles[who].facts.managers.has(@top) == @is_under
+    and @was.profiles[who].facts.managers.has(@top) != @is_under
+}
+
+fn Crossing.managers_to_follow(self, who: PersonId) -> List<PersonId> {
+  if not @is_made_by(who) { return [] }
+  old_manager = if @is_own_doing(who) { @was.person(who).manager } else { none }
+  [@now.person(who).manager, old_manager].filter_map(it => it)
+}
+
+// Changing teams under a director who crosses isn't what takes someone across. So their old manager
+// has to lead back to where they were, without passing anyone whom they now cross along with.
+fn Crossing.is_own_doing(self, who: PersonId) -> Bool {
+  old_manager = @was.person(who).manager
+  if not @is_made_by(who) or old_manager == @now.person(who).manager { return false }
+  above = @now.profiles[who].facts.managers
+  new_line = [who] + above[..above.find_where(id => not @is_made_by(id)) else above.size]
+  reached = graph.reachable([old_manager], next => match next {
+    some(id) if @is_made_by(id) and not new_line.has(id) => [
+      @was.person(id).manager,
+      @now.person(id).manager,
+    ]
+    else => []
+  })
+
+  reached.any(next => @puts_under(next) != @is_under)
+}
+
+// Whether someone who reported to this manager now would be under `top`.
+fn Crossing.puts_under(self, manager: PersonId?) -> Bool {
+  id = manager else return false
+  id == @top or @now.profiles[id].facts.managers.has(@top)
 }

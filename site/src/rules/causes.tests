@@ -134,6 +134,31 @@ test "someone whose manager moves is told which move it was" {
     == [:new_manager(eve, ben, true)]
 }
 
+fn reports(person: PersonId, manager: PersonId) -> Change {
+  :transfer(Transfer { person, manager })
+}
+
+test "someone who moves is also told if their old manager's move would have taken them along" {
+  expect why(dee, bens_team, [reports(dee, flo), reports(cy, ada)]).map(it => it.cause)
+    == [:new_manager(dee, ben, false), :new_manager(cy, ben, false)]
+  expect why(flo, bens_team, [reports(flo, cy), reports(eve, dee)]).map(it => it.cause)
+    == [:new_manager(flo, ben, true), :new_manager(eve, ben, true)]
+}
+
+test "a change of teams isn't blamed for where the director of both takes them" {
+  var company = small_company()
+  company.directory.people[eve].manager = cy
+  staged = Plan.of(company, [reports(flo, dee), reports(cy, ada)])
+  expect explain(staged.accepted, staged.proposed, flo, bens_team).map(it => it.cause)
+    == [:new_manager(cy, ben, false)]
+}
+
+test "a move is blamed even if the old manager ends up above the new one" {
+  changes = [reports(dee, eve), reports(eve, cy), reports(cy, ada)]
+  expect why(dee, bens_team, changes).map(it => it.cause)
+    == [:new_manager(dee, ben, false), :new_manager(cy, ben, false)]
+}
+
 test "a rule edit is traced to the group that was edited" {
   edited = engineers_are([has(:under(ben))])
   expect why(ben, deployers, [edited])

@@ -234,3 +234,42 @@ pub fn reasons(was: Company, now: Company, person: Int, id: Int) -> Set<Reason> 
     undone => is_member_without(was, now, person, id, undone) == was_in,
   )
 }
+
+fn has_crossed(was: Company, now: Company, person: Int, top: Int) -> Bool {
+  is_under(was, person, top) != is_under(now, person, top)
+}
+
+// Whether the person would be under `top` if the `undone` had their old managers, or none if that
+// makes a loop. Whoever hasn't crossed counts as fixed, like a group that the person didn't move
+// in.
+fn is_under_without(was: Company, now: Company, person: Int, top: Int, undone: [Int]) -> Bool? {
+  var at = person
+  for _ in was.directory.people {
+    at = (if undone.has(at) { was } else { now }).directory.people[at].manager else return false
+    if at == top { return true }
+    if not has_crossed(was, now, at, top) { return is_under(now, at, top) }
+  }
+
+  none
+}
+
+// Whose new managers are to blame for the person's crossing into or out of `top`'s line.
+pub fn movers(was: Company, now: Company, person: Int, top: Int) -> Set<Int> {
+  in_least_subsets(
+    List.filled_by(was.directory.people.size, id => id),
+    undone => is_under_without(was, now, person, top, undone) == is_under(was, person, top),
+  )
+}
+
+// Old and new managers lead from the person to `who`, and all of them have crossed `top`'s line.
+pub fn is_linked(was: Company, now: Company, person: Int, who: Int, top: Int) -> Bool {
+  var reached = Set.of([person])
+  for _ in was.directory.people {
+    for id in reached.keys() {
+      if not has_crossed(was, now, id, top) { continue }
+      reached.extend([was, now].filter_map(it => it.directory.people[id].manager))
+    }
+  }
+
+  reached.has(who)
+}

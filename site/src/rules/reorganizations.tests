@@ -1,13 +1,14 @@
 // Random reorganizations of the small company, checked against the model.
+import random
 import ./actions { Action }
 import ./causes { Cause, Chain }
 import ./change { Change }
-import ./fixtures { small_company }
+import ./fixtures { ben, bens_team, small_company }
 import ./job { Field }
 import ./model
 import ./movement
 import ./plan { Plan }
-import ./roster { Company }
+import ./roster { Company, Roster }
 
 // What the plan should hold. It's kept apart, so that nothing expected comes from the plan itself.
 data Books { accepted: Company, staged: List<Change> = [] }
@@ -57,7 +58,10 @@ fn check_cause(was: Company, now: Company, person: Int, group: Int, cause: Cause
     }
     :new_manager(who, top, is_under) => {
       expect was.directory.people[who].manager != now.directory.people[who].manager
-      expect who == person or model.is_under(now, person, who)
+      expect model.reasons(was, now, person, group).has(:crossed(top))
+      expect model.movers(was, now, who, top).has(who)
+      expect model.is_under(now, who, top) == is_under
+      expect model.is_linked(was, now, person, who, top)
       expect model.is_under(now, person, top) == is_under
         and model.is_under(was, person, top) != is_under
     }
@@ -94,35 +98,36 @@ fn expected_causes(was: Company, now: Company, person: Int, last: Int) -> Set<(C
 
     for reason in model.reasons(was, now, person, group) {
       if reason is :moved(earlier) and not steps.has(earlier) { steps[earlier] = steps[group] + 1 }
-      if cause_for(was, now, person, reason) is some(cause) {
-        found.add((cause, group, steps[group]))
-      }
+      for cause in causes_for(was, now, person, reason) { found.add((cause, group, steps[group])) }
     }
   }
 
   found
 }
 
-fn cause_for(was: Company, now: Company, person: Int, reason: model.Reason) -> Cause? {
+fn causes_for(was: Company, now: Company, person: Int, reason: model.Reason) -> List<Cause> {
   field = match reason {
-    :edited => return :rule_edited
-    :recoded(id) => return :recoded(model.code_of(was, id), model.code_of(now, id))
-    :crossed(_) | :moved(_) => return none
+    :edited => return [:rule_edited]
+    :recoded(id) => return [:recoded(model.code_of(was, id), model.code_of(now, id))]
+    :crossed(top) => return model.movers(was, now, person, top)
+      .map(who => Cause.new_manager(who, top, model.is_under(now, person, top)))
+    :moved(_) => return []
     :transferred => Field.department
     :changed(field) => field
   }
 
-  :detail(field, old_detail(was, now, person, field), model.detail(now, person, field))
+  [:detail(field, old_detail(was, now, person, field), model.detail(now, person, field))]
 }
 
 fn check_chains(was: Company, now: Company, person: Int, group: Int, chains: [Chain]) {
   expect not chains.is_empty() and chains.all(chain => chain.steps.last()?.group == group)
   for chain in chains { check_chain(was, now, person, chain) }
-  given = chains
-    .filter(it => it.cause is not :new_manager(_, _, _))
-    .map(it => (it.cause, it.steps[0].group, Int(it.steps.size)))
-  expect Set.of(given) == expected_causes(was, now, person, group)
-    and Set.of(given).size == given.size
+  given = chains.map(it => (it.cause, it.steps[0].group, Int(it.steps.size)))
+  expected = expected_causes(was, now, person, group)
+  expect Set.of(given).has_all(expected) and Set.of(given).size == given.size
+
+  // A manager's move that took that manager across may be given though the person's own would do.
+  expect given.all(it => expected.has(it) or it.0 is :new_manager(_, _, _))
 }
 
 fn check_preview(current: Plan, books: Books) {
@@ -165,5 +170,32 @@ test "any reorganization is previewed and explained as the model says" (actions:
     }
 
     check_preview(current, books)
+  }
+}
+
+// Each person reports to one who's earlier in a shuffled list, so there's no loop.
+fn with_random_managers(take company: Company, edit rng: random.Rng) -> Company {
+  var order = List.filled_by(6, id => id)
+  rng.shuffle(edit order)
+  for at, id in order {
+    company.directory.people[id].manager = if at == 0 { none } else { order[rng.below(at)] }
+  }
+
+  company
+}
+
+// A list of actions seldom moves several managers in one line.
+test "any redrawing of the reporting lines is explained as the model says" (seed: u64) {
+  set_time_limit(120s)
+
+  var rng = random.new(seed)
+  for _ in 0..10 {
+    was = with_random_managers(small_company(), edit rng)
+    now = with_random_managers(small_company(), edit rng)
+    (before, after) = (Roster.of(was), Roster.of(now))
+    for person in 0..6 {
+      if model.is_under(was, person, ben) == model.is_under(now, person, ben) { continue }
+      check_chains(was, now, person, bens_team, causes.explain(before, after, person, bens_team))
+    }
   }
 }
