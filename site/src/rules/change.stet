@@ -2,6 +2,7 @@
 import ./directory { DepartmentId, Directory, Person, PersonId }
 import ./groups { Group, GroupId }
 import ./job { Employment, Family, Job, Level, Office }
+import ./outcome
 import ./roster { Company }
 
 // It holds only what changes, so that it stays right if an earlier change is unstaged.
@@ -95,7 +96,16 @@ fn recode(edit source: Directory, id: DepartmentId, code: Str) {
 }
 
 pub fn applied(company: Company, changes: [Change]) -> Company {
+  require changes.all(it => it.fits(company.directory))
+  claim outcome.is_outcome(company, changes, result)
+  claim never panics
+
   var changed = copy company
-  for change in changes { apply(edit changed, change) }
+  for at, change in changes {
+    invariant outcome.is_outcome(company, changes[..at], changed)
+
+    apply(edit changed, change)
+  }
+
   changed
 }
