@@ -35,11 +35,27 @@ pub spec fn is_line_of(person: Person, line: [PersonId], lines: [List<PersonId>]
   0 <= manager < lines.size and line == [manager] + lines[manager]
 }
 
+// Each reports to the next, and the last to the first.
+pub spec fn is_loop(people: [Person], path: [PersonId]) -> Bool {
+  path.size > 0 and every at, id in path {
+    0 <= id < people.size
+      and people[id].manager == path[if at + 1 < path.size { at + 1 } else { 0 }]
+  }
+}
+
 // Lists everyone above each person. It fails if someone would be above themselves.
 pub fn reporting_lines(people: [Person]) -> List<List<PersonId>> fails Tangle {
   claim if succeeds {
     result.size == people.size
       and every id, person in people { is_line_of(person, result[id], result) }
+  }
+
+  claim if fails tangle {
+    match tangle {
+      :cycle(path) => is_loop(people, path)
+      :missing(id, manager) =>
+        0 <= id < people.size and people[id].manager == manager and not (0 <= manager < people.size)
+    }
   }
 
   var lines = List.filled(people.size, List<PersonId>())

@@ -49,6 +49,10 @@ pub fn Rule.dependencies(self) -> List<GroupId> {
 }
 
 pub fn Rule.managers(self) -> List<PersonId> {
+  claim every id: PersonId {
+    result.has(id) == any clause in @clauses { clause.condition == :under(id) }
+  }
+
   @clauses.filter_map(clause => if clause.condition is :under(manager) { manager } else { none })
 }
 

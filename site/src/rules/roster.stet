@@ -1,8 +1,8 @@
 // A company whose groups have been worked out. Making a Roster is the one test that every change
 // has to pass.
 import text_search
-import ./directory { Directory, Facts, Person, PersonId }
-import ./groups { GroupId, Groups }
+import ./directory { DepartmentId, Directory, Facts, Person, PersonId }
+import ./groups { GroupId, Groups, Rule }
 import ./ordering
 
 pub data Company { directory: Directory, groups: Groups }
@@ -31,6 +31,65 @@ pub type Roster {
   claim every profile in @profiles {
     groups.is_settled(@company.groups, profile.facts, profile.groups)
   }
+  // No code or name is used twice, and no rule names a manager who doesn't exist.
+  claim is_free_of_clashes(@company)
+
+spec fn is_free_of_clashes(company: Company) -> Bool {
+  (every id, _ in company.directory.departments { not shares_code(company.directory, id) })
+    and every id, group in company.groups {
+      not shares_name(company.groups, id) and not names_stranger(company.directory, group.rule)
+    }
+}
+
+spec fn shares_code(source: Directory, id: DepartmentId) -> Bool {
+  any earlier in 0..id {
+    source.departments[earlier].code == source.departments[id].code
+  }
+}
+
+spec fn shares_name(all: Groups, id: GroupId) -> Bool {
+  any other, group in all {
+    other != id and text_search.fold(group.name) == text_search.fold(all[id].name)
+  }
+}
+
+spec fn names_stranger(source: Directory, rule: Rule) -> Bool {
+  any clause in rule.clauses { clause.condition is :under(id) and not source.has_person(id) }
+}
+
+// The problem is really there, just as it's described.
+pub spec fn has_problem(company: Company, problem: Problem) -> Bool {
+  source = company.directory
+  match problem {
+    :cycle(path) => path.size > 0 and every at, id in path {
+      names_group(company.groups, id, path[if at + 1 < path.size { at + 1 } else { 0 }])
+    }
+    :needs_missing_group(id) => any need: GroupId {
+      names_group(company.groups, id, need) and not company.groups.has(need)
+    }
+    :reporting_loop(path) => directory.is_loop(source.people, path)
+    :code_taken(code) => any id, department in source.departments {
+      department.code == code and shares_code(source, id)
+    }
+    :name_taken(name) => any id, group in company.groups {
+      group.name == name and shares_name(company.groups, id)
+    }
+    :unknown_record => has_unknown_record(source)
+      or any _, group in company.groups { names_stranger(source, group.rule) }
+  }
+}
+
+spec fn names_group(all: Groups, id: GroupId, need: GroupId) -> Bool {
+  all.get(id) is some(group)
+    and any clause in group.rule.clauses { clause.condition == :member_of(need) }
+}
+
+spec fn has_unknown_record(source: Directory) -> Bool {
+  any person in source.people {
+    not source.has_department(person.department)
+      or (person.manager is some(id) and not source.has_person(id))
+  }
+}
 
 spec fn are_facts_of(directory: Directory, facts: [Facts]) -> Bool {
   facts.size == directory.people.size and every id, person in directory.people {
@@ -47,6 +106,9 @@ spec fn are_facts_of(directory: Directory, facts: [Facts]) -> Bool {
 
 pub fn Roster.of(company: Company) -> Roster fails Refusal {
   claim if succeeds { identical(result.company, company) }
+
+  // A company is only refused for a problem that it has.
+  claim if fails refusal { has_problem(company, refusal.problem) }
 
   // A cycle that's shown is really there.
   claim if fails refusal {
@@ -74,7 +136,12 @@ pub fn Roster.of(company: Company) -> Roster fails Refusal {
 
 fn gather_facts(source: Directory) -> List<Facts> fails Problem {
   claim if succeeds { are_facts_of(source, result) }
-  claim if fails problem { problem is not :cycle(_) }
+  claim if fails problem {
+    match problem {
+      :reporting_loop(path) => directory.is_loop(source.people, path)
+      else => problem == :unknown_record and has_unknown_record(source)
+    }
+  }
 
   if not source.people.all(person => source.has_department(person.department)) {
     fail Problem.unknown_record
@@ -96,13 +163,41 @@ fn gather_facts(source: Directory) -> List<Facts> fails Problem {
 
 fn find_clash(company: Company) -> Problem? {
   claim result is not some(:cycle(_))
+  claim if result is some(problem) {
+    has_problem(company, problem)
+  } else {
+    is_free_of_clashes(company)
+  }
 
   var codes = Set<Text>(), names = Set<Text>()
-  for department in company.directory.departments {
+  departments = company.directory.departments
+  for at, department in departments {
+    invariant every code: Text {
+      codes.has(code) == any id in 0..at { departments[id].code == code }
+    }
+
+    invariant every id in 0..at { not shares_code(company.directory, id) }
+
     if not codes.add(department.code) { return :code_taken(department.code) }
   }
 
   for _, group in company.groups {
+    invariant every name: Text {
+      names.has(name) == any id, done in company.groups {
+        not _rest.has(id) and text_search.fold(done.name) == name
+      }
+    }
+
+    invariant every id, done in company.groups {
+      if not _rest.has(id) {
+        not names_stranger(company.directory, done.rule) and every other, seen in company.groups {
+          _rest.has(other)
+            or other == id
+            or text_search.fold(seen.name) != text_search.fold(done.name)
+        }
+      }
+    }
+
     if not names.add(text_search.fold(group.name)) { return :name_taken(group.name) }
     if not group.rule.managers().all(id => company.directory.has_person(id)) {
       return :unknown_record
