@@ -117,7 +117,10 @@ fn is_ring(path: [Int], leads_to: fn(Int, Int) -> Bool) -> Bool {
 // These two are only for companies in which every person and department that's named exists.
 pub fn is_sound(company: Company) -> Bool {
   for id, group in company.groups {
-    if reaches(company, id, id, company.groups.size) { return false }
+    if group.rule.clauses.is_empty() or reaches(company, id, id, company.groups.size) {
+      return false
+    }
+
     if names_a_missing_group(company, id) or is_name_shared(company, group.name) { return false }
   }
 
@@ -136,6 +139,7 @@ pub fn has_problem(company: Company, problem: Problem) -> Bool {
       is_ring(path, (id, next) => company.directory.people[id].manager == next)
     :code_taken(code) => is_code_shared(company, code)
     :name_taken(name) => is_name_shared(company, name)
+    :empty_rule(id) => company.groups[id].rule.clauses.is_empty()
     :unknown_record => false
   }
 }

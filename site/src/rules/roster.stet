@@ -14,6 +14,7 @@ pub type Problem =
   | reporting_loop(List<PersonId>)  // Each reports to the next, and the last to the first.
   | code_taken(Text)
   | name_taken(Text)
+  | empty_rule(GroupId)
   | unknown_record  // Only saved data that has been tampered with can name one.
 
 // It has the company that was refused, so that the problem can be put into words.
@@ -33,6 +34,8 @@ pub type Roster {
   }
   // No code or name is used twice, and no rule names a manager who doesn't exist.
   claim is_free_of_clashes(@company)
+  // "All" of no clauses would let the whole company in.
+  claim every _, group in @company.groups { not group.rule.clauses.is_empty() }
 
 spec fn is_free_of_clashes(company: Company) -> Bool {
   (every id, _ in company.directory.departments { not shares_code(company.directory, id) })
@@ -74,6 +77,7 @@ pub spec fn has_problem(company: Company, problem: Problem) -> Bool {
     :name_taken(name) => any id, group in company.groups {
       group.name == name and shares_name(company.groups, id)
     }
+    :empty_rule(id) => company.groups.get(id) is some(group) and group.rule.clauses.is_empty()
     :unknown_record => has_unknown_record(source)
       or any _, group in company.groups { names_stranger(source, group.rule) }
   }
@@ -125,6 +129,10 @@ pub fn Roster.of(company: Company) -> Roster fails Refusal {
     }
 
     fail Refusal { problem, company }
+  }
+
+  for id, group in company.groups {
+    if group.rule.clauses.is_empty() { fail Refusal { problem: :empty_rule(id), company } }
   }
 
   if find_clash(company) is some(problem) { fail Refusal { problem, company } }

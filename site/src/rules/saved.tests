@@ -20,3 +20,11 @@ test "saved text with a cycle in it isn't read" {
   company.groups[engineers] = all_of("Engineers", [has(:member_of(visitors))])
   expect read_saved(json.encode(Saved { company })) is none
 }
+
+test "saved text isn't read if a rule has no clauses, which would let everyone in" {
+  var company = small_company()
+  staged: List<Change> = [:save_group(engineers, all_of("Engineers", []))]
+  expect read_saved(json.encode(Saved { company, staged })) is none
+  company.groups[engineers].rule.clauses.clear()
+  expect read_saved(json.encode(Saved { company })) is none
+}

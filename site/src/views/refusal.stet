@@ -36,6 +36,9 @@ pub view RefusalNotice(refusal: Refusal) {
       </p>
       :code_taken(code) => <p>"Two departments would have the code {code}."</p>
       :name_taken(name) => <p>"Two groups would be called {name}."</p>
+      :empty_rule(id) => <p>
+        "The rule of {refusal.company.groups[id].name} would have no clauses."
+      </p>
       :unknown_record => <p>"It names a person or a department that isn't in the directory."</p>
     }
   </div>
