@@ -95,7 +95,12 @@ fn recode(edit source: Directory, id: DepartmentId, code: Str) {
   for edit other in source.departments { other.former_codes.retain(former => former != code) }
 }
 
+// The empty case is kept apart, so that a proof can see that it returns.
 pub fn applied(company: Company, changes: [Change]) -> Company {
+  if changes.is_empty() { company } else { apply_all(company, changes) }
+}
+
+fn apply_all(company: Company, changes: [Change]) -> Company {
   require changes.all(it => it.fits(company.directory))
   claim outcome.is_outcome(company, changes, result)
   claim never panics

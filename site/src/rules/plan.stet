@@ -1,7 +1,9 @@
 // The company as it has been accepted, the changes that are staged, and where those would lead.
 import ./change { Change }
+import ./directory { DepartmentId, Person, PersonId }
 import ./groups { Group, GroupId }
 import ./movement { Movements }
+import ./outcome { group_after, code_after, is_outcome, person_after }
 import ./roster { Company, Refusal, Roster }
 
 pub type Plan {
@@ -11,12 +13,33 @@ pub type Plan {
 }
   // The preview is never out of date.
   claim @proposed.company == change.applied(@accepted.company, @staged)
+  claim all_fit(@staged, @accepted.company)
+    and is_outcome(@accepted.company, @staged, @proposed.company)
   // Staged changes touch nothing until they're accepted.
   claim every method except [accept] { identical(@accepted, old @accepted) }
+
+spec fn all_fit(changes: [Change], company: Company) -> Bool {
+  every it in changes { it.fits(company.directory) }
+}
+
+// Either a change names a person or a department that doesn't exist, or the company that the
+// changes would lead to has just the problem that's given.
+spec fn is_deserved(refusal: Refusal, company: Company, changes: [Change]) -> Bool {
+  if all_fit(changes, company) {
+    is_outcome(company, changes, refusal.company)
+      and roster.has_problem(refusal.company, refusal.problem)
+  } else {
+    refusal.problem == :unknown_record
+  }
+}
 
 pub fn Plan.of(company: Company, staged: [Change] = []) -> Plan fails Refusal {
   claim if succeeds {
     identical(result.accepted.company, company) and result.staged == staged
+  }
+
+  claim if fails refusal {
+    roster.has_problem(company, refusal.problem) or is_deserved(refusal, company, staged)
   }
 
   accepted = Roster.of(company)
@@ -27,6 +50,11 @@ pub fn Plan.of(company: Company, staged: [Change] = []) -> Plan fails Refusal {
 // Only the end result has to make sense, so the order of two rule edits never matters.
 fn project(company: Company, staged: [Change]) -> Roster fails Refusal {
   claim if succeeds { result.company == change.applied(company, staged) }
+  claim if succeeds {
+    all_fit(staged, company) and is_outcome(company, staged, result.company)
+  }
+
+  claim if fails refusal { is_deserved(refusal, company, staged) }
 
   if not staged.all(it => it.fits(company.directory)) {
     fail Refusal { problem: :unknown_record, company }
@@ -39,15 +67,79 @@ fn project(company: Company, staged: [Change]) -> Roster fails Refusal {
 pub fn Plan.stage(edit self, changes: [Change]) fails Refusal {
   claim if fails { identical(self, old self) }
 
+  // The preview gains all of these changes, and loses nothing that it had.
+  claim if succeeds {
+    is_outcome(old @proposed.company, changes, @proposed.company)
+  }
+
+  claim if fails refusal { is_deserved(refusal, old @proposed.company, changes) }
+
+  // Transfers, new codes and merges are listed in the order in which they were staged.
+  claim if succeeds {
+    moves_in(@staged) == moves_in(old @staged) + moves_in(changes)
+  }
+
+  // A group that's edited is listed once, unless it's back as it was accepted.
+  claim if succeeds {
+    every it in changes {
+      if it.group() is some(id) { is_listed_once(id, @staged, @accepted.company) }
+    }
+  }
+
   var staged = copy @staged
-  for next in changes { add(edit staged, next, @accepted.company) }
+  for at, next in changes {
+    invariant all_fit(staged, @accepted.company) == all_fit(changes[..at], @accepted.company)
+    invariant adds_up(@accepted.company, @staged, changes[..at], staged)
+    invariant moves_in(staged) == moves_in(@staged) + moves_in(changes[..at])
+    invariant every it in changes[..at] {
+      if it.group() is some(id) { is_listed_once(id, staged, @accepted.company) }
+    }
+
+    add(edit staged, next, @accepted.company)
+  }
+
   @proposed = project(@accepted.company, staged)
   @staged = staged
 }
 
+spec fn moves_in(changes: [Change]) -> [Change] { changes.filter(it => it.group() is none) }
+
+spec fn edits_of(id: GroupId, changes: [Change]) -> Int { changes.count(it => it.group() == id) }
+
+spec fn is_listed_once(id: GroupId, staged: [Change], accepted: Company) -> Bool {
+  was = accepted.groups.get(id)
+  edits_of(id, staged) == if group_after(was, id, staged) == was { 0 } else { 1 }
+}
+
+// Making the `combined` changes is the same as making the `first` ones and then the `second`.
+spec fn adds_up(start: Company, first: [Change], second: [Change], combined: [Change]) -> Bool {
+  (every id, person in start.directory.people {
+    person_after(person, id, combined) == person_after(person_after(person, id, first), id, second)
+  })
+    and (every id, department in start.directory.departments {
+      code_after(department.code, id, combined)
+        == code_after(code_after(department.code, id, first), id, second)
+    })
+    and every id: GroupId {
+      group_after(start.groups.get(id), id, combined)
+        == group_after(group_after(start.groups.get(id), id, first), id, second)
+    }
+}
+
 // A group has at most one staged change, and none once it's back as it was accepted.
 fn add(edit staged: List<Change>, next: Change, accepted: Company) {
-  if next.group() is some(id) { staged.retain(earlier => earlier.group() != id) }
+  claim adds_up(accepted, old staged, [next], staged)
+  claim moves_in(staged) == moves_in(old staged) + moves_in([next])
+  claim every id: GroupId {
+    if next.group() == id or is_listed_once(id, old staged, accepted) {
+      is_listed_once(id, staged, accepted)
+    }
+  }
+
+  claim all_fit(staged, accepted)
+    == (all_fit(old staged, accepted) and next.fits(accepted.directory))
+
+  if next.group() is some(id) { staged = without_group(staged, id) }
   is_as_accepted = match next {
     :save_group(id, group) => accepted.groups.get(id) == group
     :delete_group(id) => not accepted.groups.has(id)
@@ -57,10 +149,47 @@ fn add(edit staged: List<Change>, next: Change, accepted: Company) {
   if not is_as_accepted { staged.push(next) }
 }
 
+fn without_group(changes: [Change], group: GroupId) -> List<Change> {
+  claim every it: Change { result.has(it) == (changes.has(it) and it.group() != group) }
+  claim differs_only_in(group, changes, result)
+  claim moves_in(result) == moves_in(changes)
+  claim every id: GroupId {
+    edits_of(id, result) == if id == group { 0 } else { edits_of(id, changes) }
+  }
+
+  var kept = List<Change>()
+  for at, it in changes {
+    invariant differs_only_in(group, changes[..at], kept)
+
+    if it.group() != group { kept.push(it) }
+  }
+
+  kept
+}
+
+spec fn differs_only_in(group: GroupId, changes: [Change], kept: [Change]) -> Bool {
+  (every id: PersonId {
+    every was: Person {
+      person_after(was, id, kept) == person_after(was, id, changes)
+    }
+  })
+    and (every id: DepartmentId {
+      every was: Text { code_after(was, id, kept) == code_after(was, id, changes) }
+    })
+    and every id: GroupId {
+      every was: Group? {
+        group_after(was, id, kept) == if id == group { was } else { group_after(was, id, changes) }
+      }
+    }
+}
+
 // It's refused if the other changes don't make sense without this one.
 pub fn Plan.unstage(edit self, position: Size) fails Refusal {
   require position < @staged.size
   claim if fails { identical(self, old self) } else { @staged == (old @staged).without(position) }
+  claim if fails refusal {
+    is_deserved(refusal, @accepted.company, @staged.without(position))
+  }
 
   var staged = copy @staged
   _ = staged.remove(position)
