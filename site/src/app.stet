@@ -2,6 +2,9 @@ import widgets/dialog
 import widgets/shortcuts
 import widgets/tabs
 import widgets/toasts
+import ./rules/groups { GroupId }
+import ./rules/plan { Plan }
+import ./rules/saved
 import ./screen { Section }
 import ./state
 import ./views/departments { Departments, MergeForm, RecodeForm }
@@ -16,6 +19,43 @@ import ./views/sheet { Sheet }
 import ./views/staging { StagingPanel }
 import ./views/transfer_form { TransferForm }
 
+// Only the Accept button accepts a plan.
+claim never uses Plan.accept except [staging.accept]
+claim never uses staging.accept except [StagingPanel]
+
+// A plan that empties a group is only accepted after a yes to a question about that same plan.
+claim before Plan.accept(accepted) {
+  staging.confirm_emptying(accepted) returned true
+    and if any group: GroupId { accepted.would_empty(group) } { dialog.confirm returned true }
+}
+
+// The only other way to another accepted company is a new plan. One is made from what's saved, by
+// Undo or Redo, or by Start over once that's been confirmed.
+claim never uses Plan.of except [state.restore, saved.read_saved]
+
+claim never uses state.restore except [
+  state.as_stored,
+  state.start_over,
+  state.step_back,
+  state.step_forward,
+]
+
+claim before state.start_over() { dialog.confirm returned true }
+claim never uses state.step_back except [Masthead, follow_shortcut]
+claim never uses state.step_forward except [Masthead, follow_shortcut]
+
+// Nothing else puts a plan on the page, or saves one.
+claim never uses state.commit except [
+  state.stage,
+  state.unstage,
+  state.discard,
+  state.accept,
+  state.start_over,
+]
+
+claim never uses state.show_and_save except [state.commit, state.step_back, state.step_forward]
+claim never uses Storage.set except [state.show_and_save]
+
 type Shortcut = undo | redo
 
 const commands = [
@@ -23,16 +63,19 @@ const commands = [
   shortcuts.Command { id: Shortcut.redo, label: "Redo", keys: "mod+shift+z" },
 ]
 
+fn follow_shortcut(shortcut: Shortcut) {
+  match shortcut {
+    :undo => state.step_back()
+    :redo => state.step_forward()
+  }
+}
+
 view Page() {
   var listener = shortcuts.Listener()
 
   <div
     class="app"
-    on.keydown={match @listener.press(event, commands) {
-      some(:undo) => state.step_back()
-      some(:redo) => state.step_forward()
-      none => {}
-    }}
+    on.keydown={if @listener.press(event, commands) is some(shortcut) { follow_shortcut(shortcut) }}
   >
     <Masthead/>
     <StagingPanel/>

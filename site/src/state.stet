@@ -16,7 +16,7 @@ live store = storage.slot(
   on.outside_change: follow_other_tab(),
 )
 
-pub var current = restore(@store.value)
+pub var current = as_stored()
 var history = undo.History<Saved>.new(max_steps: 100)
 
 pub live is_save_unreadable = @store.is_unreadable
@@ -31,13 +31,17 @@ pub live descriptions = wording.describe_staged(@current)
 
 fn sample() -> Saved { Saved { company: halcyon.company() } }
 
+fn as_stored() -> Plan { restore(@store.value) }
+
 fn restore(kept: Saved) -> Plan {
+  claim identical(result.accepted.company, kept.company) and result.staged == kept.staged
+
   Plan.of(kept.company, kept.staged) catch _ { panic("only a consistent plan is kept") }
 }
 
 // The history is dropped, since Undo would otherwise erase the other tab's work.
 fn follow_other_tab() {
-  @current = restore(@store.value)
+  @current = as_stored()
   @history.clear()
 }
 
@@ -63,7 +67,13 @@ pub fn unstage(position: Size) fails Refusal { update(it => it.unstage(position)
 
 pub fn discard() { update(it => it.discard()) }
 
-pub fn accept() { update(it => it.accept()) }
+// It does nothing, and returns false, unless the plan is still the one that was `seen`.
+pub fn accept(take seen: Plan) -> Bool {
+  if @current != seen { return false }
+  seen.accept()
+  commit(seen)
+  true
+}
 
 pub fn start_over() { commit(restore(sample())) }
 

@@ -8,6 +8,9 @@ pub data Saved { company: Company, staged: List<Change> = [] }
 pub Saved is Json
 
 pub fn Saved.of(current: Plan) -> Saved {
+  // Saving doesn't accept anything.
+  claim identical(result.company, current.accepted.company) and result.staged == current.staged
+
   Saved { company: current.accepted.company, staged: current.staged }
 }
 

@@ -5,6 +5,7 @@ import widgets/dialog
 import widgets/toasts
 import ../rules/codes
 import ../rules/movement { Totals }
+import ../rules/plan { Plan }
 import ../rules/wording
 import ../sample/ideas { Idea }
 import ../screen
@@ -121,21 +122,18 @@ action accept() {
   skip if running
 
   seen = copy state.current
-  if not await confirm_emptying() { return }
+  if not await confirm_emptying(seen) { return }
 
   // Another tab may have changed the plan while the question was showing.
-  if state.current != seen {
+  if not state.accept(seen) {
     return toasts.show("The staged changes are different now. Please look again.", kind: :warning)
   }
 
-  state.accept()
   toasts.show("Accepted {seen.staged.size.with_noun("change", "changes")}.", kind: :success)
 }
 
-fn confirm_emptying() -> Bool {
-  emptied = state.movements.values()
-    .filter(it => it.is_emptying())
-    .map(it => Text(state.current.group_name(it.group)))
+fn confirm_emptying(seen: Plan) -> Bool {
+  emptied = seen.emptied_groups().map(id => Text(seen.group_name(id)))
   if emptied.is_empty() { return true }
   await dialog.confirm(
     "Empty {emptied.size.with_noun("group", "groups")}?",

@@ -71,3 +71,16 @@ test "on a phone, asking who moves brings the preview into view" {
   wait(1s)
   expect tab.bounding_box("Find a person or a group").y < 200.0
 }
+
+test "the question names every group that would be emptied, and Escape declines it" {
+  tab = open_tab("/")
+  tab.click("Move a director")
+  tab.click("Cloud Billing 6 members")
+  tab.click("Delete")
+  tab.click("Accept 2 changes")
+  expect tab.is_visible("Empty 2 groups?")
+  expect tab.is_visible("Nobody would be left in Support Desk or Cloud Billing.")
+  tab.press("escape")
+  tab.reload()
+  expect tab.count(css(".staged li")) == 2 and tab.is_visible("Support Desk 68 → 0 −68")
+}
