@@ -27,8 +27,36 @@ pub data Cohort { is_arrival: Bool, chains: List<Chain>, people: List<PersonId> 
 
 // Departures come first, since those are what lock people out.
 pub fn cohorts(was: Roster, now: Roster, movement: Movement) -> List<Cohort> {
+  // The preview lists everyone who moves and nobody else, each as going the right way.
+  claim every cohort in result {
+    every person in cohort.people {
+      if cohort.is_arrival {
+        movement.arrivals.has(person)
+      } else {
+        movement.departures.has(person)
+      }
+    }
+  }
+
+  claim every person: PersonId {
+    if movement.arrivals.has(person) or movement.departures.has(person) {
+      any cohort in result { cohort.people.has(person) }
+    }
+  }
+
   var found = Map<(Bool, List<Chain>), List<PersonId>>()
-  for person in movement.departures.keys() + movement.arrivals.keys() {
+  movers = movement.departures.keys() + movement.arrivals.keys()
+  for at, person in movers {
+    invariant every key, people in found {
+      every other in people {
+        if key.0 { movement.arrivals.has(other) } else { movement.departures.has(other) }
+      }
+    }
+
+    invariant every done in movers[..at] {
+      any _, people in found { people.has(done) }
+    }
+
     chains = explain(was, now, person, movement.group)
     found.get_or_insert((movement.arrivals.has(person), chains), []).push(person)
   }

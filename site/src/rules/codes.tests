@@ -1,4 +1,6 @@
-import ./fixtures { all_of, bens_team, engineering, engineers, lacks, sales, small_company }
+import ./fixtures {
+  all_of, bens_team, deployers, engineering, engineers, lacks, sales, small_company,
+}
 import ./movement
 import ./plan { Plan }
 
@@ -19,4 +21,10 @@ test "once the rules follow a new code, nobody moves" {
 test "a code that another department has taken isn't stale" {
   current = Plan.of(small_company(), [:recode(engineering, "ENG-2"), :recode(sales, "ENG-1")])
   expect stale_codes(current.proposed.company).is_empty()
+}
+
+test "a merge leaves no code to update, since the emptied department keeps its own" {
+  current = Plan.of(small_company(), [:merge(engineering, sales)])
+  expect stale_codes(current.proposed.company).is_empty()
+  expect current.emptied_groups() == [engineers, deployers]
 }

@@ -1,4 +1,5 @@
 // Random reorganizations of the small company, checked against the model.
+import json
 import random
 import ./actions { Action }
 import ./causes { Cause, Chain }
@@ -8,7 +9,10 @@ import ./job { Field }
 import ./model
 import ./movement
 import ./plan { Plan }
+import ./report
 import ./roster { Company, Roster }
+import ./saved { Saved }
+import ./wording
 
 // What the plan should hold. It's kept apart, so that nothing expected comes from the plan itself.
 data Books { accepted: Company, staged: List<Change> = [] }
@@ -130,19 +134,74 @@ fn check_chains(was: Company, now: Company, person: Int, group: Int, chains: [Ch
   expect given.all(it => expected.has(it) or it.0 is :new_manager(_, _, _))
 }
 
+// Every move, as its group, its person and whether it's an arrival.
+fn expected_moves(was: Company, now: Company) -> List<(Int, Int, Bool)> {
+  var moves = List<(Int, Int, Bool)>()
+  for group in 10..=15 {
+    for person in 0..6 {
+      is_in = model.is_member(now, person, group)
+      if model.is_member(was, person, group) != is_in { moves.push((group, person, is_in)) }
+    }
+  }
+
+  moves
+}
+
+fn check_movements(was: Company, now: Company, movements: movement.Movements) {
+  expected = expected_moves(was, now)
+  var moves = List<(Int, Int, Bool)>()
+  for group, moved in movements {
+    moves.extend(moved.arrivals.map(person => (group, person, true)))
+    moves.extend(moved.departures.map(person => (group, person, false)))
+  }
+
+  expect moves.sorted() == expected
+  moved_groups = Set.of(expected.map(it => it.0))
+  expect movement.totals(movements) == movement.Totals {
+    arrivals: expected.count(it => it.2),
+    departures: expected.count(it => not it.2),
+    people: Set.of(expected.map(it => it.1)).size,
+    groups: moved_groups.size,
+    emptied: moved_groups.count(
+      group => not [0, 1, 2, 3, 4, 5].any(person => model.is_member(now, person, group))
+    ),
+  }
+}
+
 fn check_preview(current: Plan, books: Books) {
   (was, now) = (books.accepted, model.outcome(books.accepted, books.staged))
   expect current.staged == books.staged
   expect current.accepted.company == was and current.proposed.company == now
-  for id, moved in movement.compare(current.accepted, current.proposed) {
-    for person in 0..6 {
-      (was_in, is_in) = (model.is_member(was, person, id), model.is_member(now, person, id))
-      expect moved.arrivals.has(person) == (is_in and not was_in)
-      expect moved.departures.has(person) == (was_in and not is_in)
-      if was_in == is_in { continue }
-      chains = causes.explain(current.accepted, current.proposed, person, id)
-      check_chains(was, now, person, id, chains)
+  movements = movement.compare(current.accepted, current.proposed)
+  check_movements(was, now, movements)
+
+  var listed = List<(Int, Int, Bool)>()
+  for group, moved in movements {
+    for cohort in causes.cohorts(current.accepted, current.proposed, moved) {
+      for person in cohort.people {
+        listed.push((group, person, cohort.is_arrival))
+        check_chains(was, now, person, group, cohort.chains)
+      }
     }
+  }
+
+  expect listed.sorted() == expected_moves(was, now)
+  expect report.as_csv(current).lines().size == 1 + listed.size
+  expect wording.describe_staged(current).size == books.staged.size
+  expect saved.read_saved(json.encode(Saved.of(current)))
+    == Saved { company: was, staged: books.staged }
+}
+
+// A form previews just what its change adds, and allows it just when it could be staged.
+fn check_trial(current: Plan, books: Books, next: Change) {
+  before = model.outcome(books.accepted, books.staged)
+  after = model.outcome(before, [next])
+  match current.trial(next) {
+    :allowed(movements) => {
+      expect model.is_sound(after)
+      check_movements(before, after, movements)
+    }
+    :refused(refusal) => expect model.has_problem(after, refusal.problem)
   }
 }
 
@@ -165,6 +224,7 @@ test "any reorganization is previewed and explained as the model says" (actions:
         check_step(edit books, rest, () => current.unstage(position))
       }
       else => if action.change(books.accepted.groups) is some(next) {
+        check_trial(current, books, next)
         check_step(edit books, books.staged_with(next), () => current.stage([next]))
       }
     }
