@@ -26,6 +26,19 @@ test "a chain runs from the change, through each group, to the move" {
   expect why(cy, visitors, [recode]) == [Chain { cause: :recoded("ENG-1", "ENG-2"), steps }]
 }
 
+test "of two routes from one cause, the shorter is shown, whichever is named first" {
+  (short, long) = (has(:member_of(deployers)), has(:member_of(21)))
+  for clauses in [[short, long], [long, short]] {
+    var company = small_company()
+    company.groups[20] = all_of("Copy", [has(:member_of(engineers))])
+    company.groups[21] = all_of("Copy of a copy", [has(:member_of(20))])
+    company.groups[22] = all_of("Both", clauses)
+    staged = Plan.of(company, [recode])
+    expect explain(staged.accepted, staged.proposed, cy, 22).map(it => it.steps)
+      == [[leaves(engineers), leaves(deployers), leaves(22)]]
+  }
+}
+
 test "two changes that each cause a move are both given" {
   transfer = Change.transfer(Transfer { person: cy, department: sales, employment: :contractor })
   expect why(cy, deployers, [transfer]) == [
@@ -191,6 +204,14 @@ test "when a rule follows a new code, a transfer in is blamed on the transfer" {
 test "a rule that shuts out a new code hasn't followed it" {
   shut = engineers_are([lacks(:detail(:department, ["ENG-2"]))])
   expect why(cy, engineers, [recode, shut]).map(it => it.cause) == [:recoded("ENG-1", "ENG-2")]
+}
+
+test "a rule that already named the new code hasn't followed it" {
+  var company = small_company()
+  company.groups[engineers].rule.clauses.push(has(:detail(:department, ["ENG-1", "ENG-2"])))
+  staged = Plan.of(company, [recode])
+  expect explain(staged.accepted, staged.proposed, cy, engineers).map(it => it.cause)
+    == [:recoded("ENG-1", "ENG-2")]
 }
 
 test "when a rule follows a new code and is also narrowed, the edit is blamed" {

@@ -1,7 +1,7 @@
 // Random reorganizations of the small company, checked against the model.
 import json
 import random
-import ./actions { Action }
+import ./actions { Action, Ask, Posting }
 import ./causes { Cause, Chain }
 import ./change { Change }
 import ./fixtures { ben, bens_team, small_company }
@@ -257,5 +257,64 @@ test "any redrawing of the reporting lines is explained as the model says" (seed
       if model.is_under(was, person, ben) == model.is_under(now, person, ben) { continue }
       check_chains(was, now, person, bens_team, causes.explain(before, after, person, bens_team))
     }
+  }
+}
+
+fn draw_ask(edit rng: random.Rng, group: Int) -> Ask {
+  match rng.below(10) {
+    0 => :code(rng.below(5))
+    1 => :either_code(rng.below(5), rng.below(5))
+    2 => :office(rng.below(2))
+    3 => :family(rng.below(2))
+    4 => :level(rng.below(2))
+    5 => :employment(rng.below(2))
+    6 => :under(rng.below(6))
+    else => if group == 10 { :code(rng.below(5)) } else { :member_of(10 + rng.below(group - 10)) }
+  }
+}
+
+// A rule only names earlier groups, so there's no cycle.
+fn draw_edit(edit rng: random.Rng, group: Int) -> Action {
+  var asks = List<(Ask, Bool)>()
+  for _ in 0..1 + rng.below(3) { asks.push((draw_ask(edit rng, group), rng.below(3) == 0)) }
+  :edit_rule(group, if rng.below(2) == 0 { :all } else { :any }, asks)
+}
+
+fn draw_change(edit rng: random.Rng) -> Action {
+  (person, unit) = (rng.below(6), rng.below(3))
+  match rng.below(6) {
+    0 | 1 => draw_edit(edit rng, 10 + rng.below(6))
+    2 => :recode(unit, rng.below(5))
+    3 => :report(person, rng.below(6))
+    else => :transfer(person, Posting {
+      department: unit,
+      office: rng.below(2),
+      family: rng.below(2),
+      level: rng.below(2),
+      employment: rng.below(2),
+    })
+  }
+}
+
+// Generated lists seldom give one move several causes, or one cause several routes. Here every
+// group is tangled with the others, and a dozen changes are staged at once.
+test "a busy reorganization of tangled groups is explained as the model says" (seed: u64) {
+  set_time_limit(120s)
+
+  var rng = random.new(seed)
+  for _ in 0..5 {
+    var books = Books { accepted: small_company() }
+    for group in 10..=15 {
+      edited = draw_edit(edit rng, group).change(Map()) else panic("an edit is a change")
+      books.accepted = model.outcome(books.accepted, [edited])
+    }
+
+    var current = Plan.of(books.accepted)
+    for _ in 0..12 {
+      next = draw_change(edit rng).change(Map()) else panic("only changes are drawn")
+      check_step(edit books, books.staged_with(next), () => current.stage([next]))
+    }
+
+    check_preview(current, books)
   }
 }
