@@ -1,4 +1,8 @@
-import ../rules/fixtures { bens_team, contractors, deployers, engineers, small_company, visitors }
+import random
+import ../rules/fixtures {
+  all_of, bens_team, contractors, deployers, engineers, has, small_company, visitors,
+}
+import ../rules/groups { Clause }
 import ../sample/halcyon
 
 fn node_for(layout: Layout, group: GroupId) -> Node {
@@ -13,10 +17,11 @@ test "a group is to the right of what it depends on, and each clause is a link" 
   expect layout.links.map(link => (link.from, link.to, link.is_negated))
     == [(deployers, visitors, true), (engineers, deployers, false), (contractors, deployers, true)]
   expect layout.lineage(engineers) == Set.of([engineers, deployers, visitors])
+  expect layout.lineage(deployers) == Set.of([engineers, contractors, deployers, visitors])
 }
 
-test "in the sample, groups don't overlap, and links join theirs without crossing others" {
-  layout = lay_out(Roster.of(halcyon.company()), [])
+// Groups don't overlap, and links join theirs without crossing others.
+fn check_layout(layout: Layout) {
   for node in layout.nodes {
     (x, y) = (node.corner.x, node.corner.y)
     expect 0 <= x <= layout.width - node_width and 0 <= y <= layout.height - node_height
@@ -33,6 +38,37 @@ test "in the sample, groups don't overlap, and links join theirs without crossin
       }
     }
   }
+}
+
+test "the sample is laid out cleanly" { check_layout(lay_out(Roster.of(halcyon.company()), [])) }
+
+test "any groups are laid out cleanly" (seed: u64) {
+  var rng = random.new(seed), company = small_company()
+  company.groups.clear()
+  for id in 0..1 + rng.below(12) {
+    var clauses: List<Clause> = [has(:under(0))]
+    for earlier in 0..id {
+      if rng.below(2) == 0 { clauses.push(has(:member_of(earlier))) }
+    }
+
+    company.groups[id] = all_of("Group {id}", clauses)
+  }
+
+  check_layout(lay_out(Roster.of(company), [99]))
+}
+
+test "links are untangled, and a group is level with the middle of those that it leads to" {
+  var company = small_company()
+  company.groups.clear()
+  for id in 0..3 { company.groups[id] = all_of("Group {id}", [has(:under(0))]) }
+  for (id, need) in [(3, 2), (4, 1), (5, 1), (6, 0)] {
+    company.groups[id] = all_of("Group {id}", [has(:member_of(need))])
+  }
+
+  layout = lay_out(Roster.of(company), [])
+  y = List.filled_by(7, id => node_for(layout, id).corner.y)
+  expect (y[0] < y[1] < y[2]) == (y[6] < y[4] < y[3])
+  expect y[1] == (y[4] + y[5]) / 2
 }
 
 test "a company can have no groups" {

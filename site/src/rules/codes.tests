@@ -28,3 +28,8 @@ test "a merge leaves no code to update, since the emptied department keeps its o
   expect stale_codes(current.proposed.company).is_empty()
   expect current.emptied_groups() == [engineers, deployers]
 }
+
+test "a code is only named by a clause about the department" {
+  expect groups_naming(small_company(), "ENG-1") == [engineers]
+  expect groups_naming(small_company(), "Contractor").is_empty()
+}

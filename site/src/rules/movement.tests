@@ -1,6 +1,6 @@
 import ./fixtures {
-  all_of, ben, bens_team, contractors, cy, dee, deployers, engineering, eve, flo, has, sales,
-  small_company, visitors,
+  all_of, ben, bens_team, contractors, cy, dee, deployers, engineering, engineers, eve, flo, has,
+  sales, small_company, visitors,
 }
 import ./roster { Company }
 
@@ -44,4 +44,14 @@ test "everyone leaves a deleted group, and arrives in a new one" {
 
   expect movements[bens_team].departures == Set.of([cy, dee])
   expect movements[99].arrivals == Set.of([flo])
+}
+
+test "a move is carried to a group that echoes it, or that does the opposite if it asks for absence" {
+  for (person, department) in [(cy, sales), (flo, engineering)] {
+    moved = movements_after(it => it.directory.people[person].department = department)
+    expect moved[engineers].carries_to(moved[deployers], false)
+    expect moved[deployers].carries_to(moved[visitors], true)
+    expect not moved[engineers].carries_to(moved[deployers], true)
+    expect not moved[deployers].carries_to(moved[visitors], false)
+  }
 }

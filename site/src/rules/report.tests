@@ -1,5 +1,5 @@
 import ./change { Transfer }
-import ./fixtures { cy, small_company }
+import ./fixtures { all_of, cy, engineers, has, sales, small_company }
 
 data Line { group: Text, move: Text, person: Text, why: Text }
 
@@ -17,4 +17,19 @@ test "each move is a row, with its chain" {
     == ["Cy, Arrival, Contractors", "Cy, Departure, Deployers", "Cy, Arrival, Visitors"]
   expect lines[1].why
     == "Employment changes from Employee to Contractor → joins Contractors → leaves Deployers"
+}
+
+test "a move with two causes has both, and the sheet is safe to open" {
+  current = Plan.of(small_company(), [
+    :transfer(Transfer { person: cy, department: sales }),
+    :save_group(engineers, all_of("=1+1", [has(:detail(:office, ["Berlin"]))])),
+  ])
+  text = as_csv(current)
+  expect text.starts_with("\u{feff}Group,")
+  expect csv.decode<Line>(text, ',').filter(it => it.person == "Cy")[0] == Line {
+    group: "'=1+1",
+    move: "Departure",
+    person: "Cy",
+    why: "Moves from ENG-1 to SAL-1 → leaves =1+1; The rule is edited → leaves =1+1",
+  }
 }

@@ -1,6 +1,6 @@
 import ./fixtures {
-  all_of, ben, bens_team, contractors, cy, deployers, engineering, eve, has, lacks, sales,
-  small_company,
+  all_of, ben, bens_team, contractors, cy, deployers, engineering, engineers, eve, has, lacks,
+  sales, small_company,
 }
 
 fn described(changes: [Change]) -> List<Text> {
@@ -47,3 +47,48 @@ test "a move into someone's line is worded as one" {
   expect cause_text(:new_manager(eve, ben, true), current)
     == "Eve now reports to Cy, which puts them under Ben"
 }
+
+test "each kind of cause has its own words, from the old value to the new" {
+  causes: List<Cause> = [
+    :recoded("A", "B"),
+    :detail(:department, "A", "B"),
+    :detail(:level, "A", "B"),
+    :rule_edited,
+    :group_created,
+    :group_deleted,
+  ]
+  current = Plan.of(small_company())
+  expect causes.map(cause => cause_text(cause, current)) == [
+    "A is recoded as B",
+    "Moves from A to B",
+    "Level changes from A to B",
+    "The rule is edited",
+    "The group is created",
+    "The group is deleted",
+  ]
+}
+
+test "an edit says what a group now grants, and how many clauses must match" {
+  var group = copy small_company().groups[deployers]
+  group.grants = "The keys"
+  group.rule.mode = :any
+  expect described([:save_group(deployers, group)])
+    == ["Edit Deployers | Grants: The keys | Match all → match any"]
+  expect rule_text(group.rule, small_company()) == "In Engineers OR Not in Contractors"
+
+  var current = Plan.of(small_company(), [:save_group(deployers, group)])
+  current.accept()
+  current.stage([:save_group(deployers, Group { ..group, grants: "" })])
+  expect describe_staged(current)[0].details == ["Grants: nothing"]
+}
+
+test "a clause names a group that's only staged, or whose deletion is" {
+  expect described([
+    :save_group(98, all_of("New", [has(:under(ben))])),
+    :save_group(99, all_of("Newer", [has(:member_of(98))])),
+    :save_group(deployers, all_of("Deployers", [has(:member_of(engineers)), has(:member_of(99))])),
+    :delete_group(contractors),
+  ])[1..3] == ["Create Newer | In New", "Edit Deployers | − Not in Contractors | + In Newer"]
+}
+
+expect name_of(small_company().directory, none) == "nobody"
