@@ -1,4 +1,5 @@
 import test_tabs { css, open_tab }
+import ./small_page { open_busy }
 
 with test_tabs
 
@@ -49,4 +50,42 @@ test "rules can still be updated after the new code has been accepted" {
   tab.click("Accept anyway")
   tab.click("Update 2 rules to PLT-700")
   expect tab.texts(css(".summary dd")) == ["340", "44"]
+}
+
+test "the departments are listed as they would be, and a form says which one it's about" {
+  tab = open_busy()
+  tab.click("Departments")
+  expect tab.texts(css("tbody tr")) == [
+    "Engineering ENG-1 2 Engineers Recode Merge",
+    "Head Office HQ-1 1 Recode Merge",
+    "Sales SAL-1 SAL-2 3 Sellers Recode Merge",
+  ]
+  tab.click("Recode Sales")
+  expect tab.is_visible("It's SAL-2 now. Rules go on naming that code until they're updated.")
+  tab.click("Cancel")
+  tab.click("Merge Engineering")
+  tab.type("Move its 2 people into", "SAL-2 Sales")
+  expect tab.texts(css(".change-form h2")) == ["Merge Engineering"]
+}
+
+test "updating a rule to a new code keeps the edit that's staged for it" {
+  tab = open_busy()
+  tab.click("Departments")
+  tab.click("Recode Sales")
+  tab.type("New code", "SAL-3")
+  tab.click("Stage")
+  expect tab.is_visible("Sellers still names the old code SAL-2.")
+  tab.click("Update 1 rule to SAL-3")
+  expect tab.texts(css(".staged li")).last() == "Create Sellers Department code is SAL-3"
+}
+
+test "a merge can empty a dozen groups too, and offers no update of their rules" {
+  tab = open_tab("/")
+  tab.click("Departments")
+  tab.click("Merge Platform Engineering")
+  tab.type("Move its 46 people into", "ENG-420 Routing Engineering")
+  tab.click("Stage")
+  expect tab.is_visible("12 groups would lose every member") and tab.count(css(".stale")) == 0
+  expect tab.texts(css("tr", showing: "ENG-410"))
+    == ["Platform Engineering ENG-410 0 Platform Engineers, Database Admins Recode Merge"]
 }

@@ -1,4 +1,5 @@
 import test_tabs { css, open_tab }
+import ./small_page { open_busy }
 
 with test_tabs
 
@@ -44,4 +45,14 @@ test "a line is drawn from the group that's named to the group that names it" {
   expect (line.x - (from.x + from.width)).abs() < 2.0 and (line.x + line.width - to.x).abs() < 2.0
   expect (line.y - min(from_y, to_y)).abs() < 2.0
     and (line.height - (from_y - to_y).abs()).abs() < 2.0
+}
+
+test "the map has the staged groups and lines, and stops tracing when the pointer leaves" {
+  tab = open_busy()
+  expect tab.count(css(".map.has-moves .node")) == 6 and tab.count(css("path.link")) == 4
+  expect tab.texts(css("figcaption span:has(.is-absence)")) == ["Asks for absence from"]
+  tab.hover(css(".node", showing: "Sellers"))
+  expect tab.texts(css(".is-tracing .is-lit strong")).sorted() == ["Guests", "Sellers"]
+  tab.hover(css("h1"))
+  expect tab.count(css(".is-tracing, .is-lit")) == 0
 }

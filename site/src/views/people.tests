@@ -1,4 +1,5 @@
 import test_tabs { css, open_tab }
+import ./small_page { open_busy }
 
 with test_tabs
 
@@ -59,4 +60,18 @@ test "a manager can be picked from the list, and the form says which group that 
   expect tab.value("Manager") == "Malik Kaplan" and tab.count(css(".staged li")) == 0
   expect tab.texts(css(".effects li"))
     == ["Support Desk −68 (emptied)", "CRM Users −68", "EU Customer Data −25"]
+}
+
+test "everyone is listed as they would be, with those who move most first" {
+  tab = open_busy()
+  tab.click("People")
+  expect tab.texts(css("tbody tr")) == [
+    "C Cy Senior Engineer SAL-2 London 2 +2 −3 Transfer",
+    "D Dee Engineer ENG-1 London 3 −1 Transfer",
+    "E Eve Engineer SAL-2 London 2 +1 Transfer",
+    "F Flo Engineer SAL-2 Berlin 2 +1 Transfer",
+    "A Ada Engineer HQ-1 London 1 Transfer",
+    "B Ben Engineer ENG-1 London 2 Transfer",
+  ]
+  expect tab.texts(css("tbody .loss")) == ["−3", "−1"]
 }

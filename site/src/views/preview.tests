@@ -1,4 +1,5 @@
 import test_tabs { css, open_tab, role }
+import ./small_page { open_busy, open_small }
 
 with test_tabs
 
@@ -32,6 +33,8 @@ test "a move is shown with the chain of groups that caused it" {
   expect tab.count(css(".name")) == 5
   tab.click("and 39 more")
   expect tab.count(css(".name")) == 44
+  tab.click("Show fewer")
+  expect tab.count(css(".name")) == 5
 }
 
 test "a transfer and an edit that would each take someone out are both shown" {
@@ -109,4 +112,24 @@ test "a new group and a deleted one are marked, and only counted once they're ac
   tab.click("Accept 1 change")
   tab.click("Accept anyway")
   expect tab.has_text(css("header p"), "· 27 groups")
+}
+
+test "a card says what its group grants, and colors each move by its direction" {
+  tab = open_busy()
+  tab.click("See who moves, and why")
+  expect not tab.is_visible("See who moves, and why")
+  tab.type("Find a person or a group", " guests ")
+  expect tab.texts(css(".impact header div")) == ["Guests The lobby"]
+  expect tab.texts(css(".equation .gain, h4.gain")) == ["1 arriving", "1 arriving"]
+  expect tab.texts(css(".step.gain"))
+    == ["joins Guests", "joins Sellers", "joins Guests", "joins Guests"]
+  expect tab.texts(css(".impact .loss")) == ["leaves Engineers", "leaves Deployers"]
+  tab.click("Download all as CSV")
+  expect tab.downloads()[0].name == "group-moves.csv"
+}
+
+test "changes that move nobody aren't taken for none" {
+  tab = open_small(staged: [:recode(0, "HQ-2")])
+  tab.click("Preview")
+  expect tab.texts(css(".empty h2")) == ["Nobody moves"]
 }

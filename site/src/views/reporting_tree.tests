@@ -1,4 +1,5 @@
 import test_tabs { css, open_tab }
+import ./small_page { open_busy }
 
 with test_tabs
 
@@ -24,4 +25,35 @@ test "dragging someone onto their own manager or their own report stages nothing
   tab.drag(css(".entry b", text: "Lucia Tan"), css(".entry b", text: "Zoë Torres"))
   tab.drag(css(".entry b", text: "Zoë Torres"), css(".entry b", text: "Lucia Tan"))
   expect tab.count(css(".staged li")) == 0
+}
+
+test "the tree shows the staged lines, and someone can be dragged back" {
+  tab = open_busy()
+  tab.click("Reporting lines")
+  for name in ["Ada", "Eve"] {
+    tab.click(css(".entry b", text: name))
+    tab.press("right")
+  }
+
+  expect tab.texts(css(".entry")) == [
+    "Ada Engineer · HQ-1 5 under",
+    "Ben Engineer · ENG-1",
+    "Eve Engineer · SAL-2 3 under",
+    "Cy Senior Engineer · SAL-2 1 under Moved",
+    "Flo Engineer · SAL-2",
+  ]
+  tab.drag(css(".entry b", text: "Cy"), css(".entry b", text: "Ben"))
+  expect tab.texts(css(".staged li")).last() == "Transfer Cy Manager: Eve → Ben"
+}
+
+test "a row's buttons open that person" {
+  tab = open_tab("/")
+  tab.click("Reporting lines")
+  tab.hover(css(".entry b", text: "Lucia Tan"))
+  tab.click("Details of Lucia Tan")
+  expect tab.texts(css(".details h2")) == ["Lucia Tan"]
+  tab.press("escape")
+  tab.hover(css(".entry b", text: "Lucia Tan"))
+  tab.click("Transfer Lucia Tan")
+  expect tab.texts(css(".change-form h2")) == ["Transfer Lucia Tan"]
 }

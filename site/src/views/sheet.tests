@@ -1,4 +1,5 @@
 import test_tabs { css, open_tab }
+import ./small_page { open_busy }
 
 with test_tabs
 
@@ -56,4 +57,36 @@ test "a rule says whether all of its clauses have to match, or any" {
   expect tab.is_visible("Match any of these")
   tab.click(css(".dependents button", text: "EU Customer Data"))
   expect tab.is_visible("Match all of these")
+}
+
+test "a group's sheet has its staged name, rule, dependents and members" {
+  tab = open_busy()
+  tab.click("Sellers 0 → 3 +3")
+  expect tab.texts(css(".details hgroup")) == ["Sellers The price book"]
+  expect tab.texts(css(".members")) == ["3 members afterward C Cy E Eve F Flo"]
+  tab.click(css(".dependents button", text: "Guests"))
+  expect tab.texts(css(".details hgroup")) == ["Guests The lobby"]
+  expect tab.texts(css(".rule li")) == ["Not in Deployers", "In Sellers"]
+  tab.press("escape")
+  tab.click("Ben's team 2 → 0 −2")
+  expect tab.texts(css(".rule .name")) == ["Ben"]
+  expect tab.texts(css(".members")) == ["0 members afterward It admits nobody."]
+}
+
+test "a person's sheet has their staged job, line and groups, and the reason for each move" {
+  tab = open_busy()
+  tab.click("Sellers 0 → 3 +3")
+  tab.click(css(".members .person", showing: "Cy"))
+  expect tab.texts(css(".details hgroup")) == ["Cy Senior Engineer, Sales"]
+  expect tab.texts(css(".line .name")) == ["Eve", "Ada"]
+  expect tab.texts(css(".inside h3, .outside h3")) == ["In 2 groups", "Not in 4 groups"]
+  expect tab.texts(css(".inside summary")).sorted() == ["Guests", "Sellers"]
+  expect tab.texts(css(".move", showing: "Leaves Deployers"))
+    == ["Leaves Deployers Moves from ENG-1 to SAL-2 leaves Engineers leaves Deployers"]
+  tab.click(css("summary", text: "Deployers"))
+  expect tab.texts(css("details[open] .rule li")) == ["No: In Engineers", "Yes: Not in Contractors"]
+  expect tab.texts(css("details[open] .verdict.gain")) == ["Yes:"]
+  expect tab.texts(css("details[open] .verdict.loss")) == ["No:"]
+  tab.click(css(".line .person", showing: "Ada"))
+  expect tab.texts(css(".line dd")) == ["Reports to nobody"]
 }
