@@ -1,4 +1,5 @@
 import test_tabs { css, open_tab, role, wait }
+import ./views/small_page { open_busy, open_small }
 
 with test_tabs
 
@@ -54,6 +55,25 @@ test "undo takes back an acceptance and then the staging, and redo repeats them"
   expect tab.is_visible("Platform Engineers 45 members")
 }
 
+test "an undone acceptance stays undone after a reload, and in another tab" {
+  (tab, other) = (open_tab("/"), open_tab("/"))
+  tab.click("Transfer an engineer")
+  tab.click("Accept 1 change")
+  tab.click("Undo")
+  expect other.is_visible("Platform Engineers 46 → 45 −1")
+  tab.reload()
+  expect tab.is_visible("Platform Engineers 46 → 45 −1")
+}
+
+test "undo goes back a hundred steps" {
+  set_time_limit(120s)
+
+  tab = open_small(staged: List.filled_by(101, at => :recode(0, "HQ-{at + 2}")))
+  for _ in 0..101 { tab.click(css(".staged li:first-child button")) }
+  for _ in 0..100 { tab.click("Undo") }
+  expect tab.is_disabled("Undo") and tab.count(css(".staged li")) == 100
+}
+
 test "a refusal isn't a step to undo, and nor is another tab's work" {
   (tab, other) = (open_tab("/"), open_tab("/"))
   tab.click("Try to make a cycle")
@@ -105,4 +125,10 @@ test "no clicking, typing or reloading makes the page panic" {
   set_time_limit(120s)
 
   open_tab("/").run_random_steps(80)
+}
+
+test "nor does it with changes staged in a small company" {
+  set_time_limit(120s)
+
+  open_busy().run_random_steps(80)
 }

@@ -31,6 +31,8 @@ test "a half-typed manager can't be staged, and nor can a reporting loop" {
   expect tab.is_disabled("Stage") and tab.is_visible("Choose a manager from the list.")
   tab.type("Manager", "Farah Costa")
   expect tab.texts(css(".cycle strong")) == ["Lucia Tan", "Farah Costa", "Wei Yilmaz", "Lucia Tan"]
+  expect tab.is_visible("Lucia Tan would end up above themselves.")
+  expect tab.texts(css(".cycle small")) == ["reports to", "reports to", "reports to"]
   expect tab.is_disabled("Stage")
 }
 
@@ -60,6 +62,7 @@ test "a manager can be picked from the list, and the form says which group that 
   expect tab.value("Manager") == "Malik Kaplan" and tab.count(css(".staged li")) == 0
   expect tab.texts(css(".effects li"))
     == ["Support Desk −68 (emptied)", "CRM Users −68", "EU Customer Data −25"]
+  expect tab.texts(css(".effects .is-emptied")) == ["Support Desk −68 (emptied)"]
 }
 
 test "everyone is listed as they would be, with those who move most first" {
@@ -74,4 +77,35 @@ test "everyone is listed as they would be, with those who move most first" {
     "B Ben Engineer ENG-1 London 2 Transfer",
   ]
   expect tab.texts(css("tbody .loss")) == ["−3", "−1"]
+}
+
+test "a second transfer starts from the first, and stages only what's edited" {
+  tab = open_busy()
+  tab.click("People")
+  tab.click("Transfer Cy")
+  expect tab.value("Manager") == "Eve" and tab.is_visible("Nothing has changed yet.")
+  expect tab.texts(css(".change-form select option")).has("SAL-2 Sales")
+  tab.type("Manager", " ben ")
+  tab.type("Level", "Mid-level")
+  tab.click("Stage")
+  expect tab.texts(css(".staged li")).last() == "Transfer Cy Manager: Eve → Ben Senior → Mid-level"
+}
+
+test "a transfer doesn't take back what another tab stages while its form is open" {
+  (tab, other) = (open_tab("/"), open_tab("/"))
+  tab.click("People")
+  tab.type(search, "Farah Costa")
+  tab.click("Transfer Farah Costa")
+  tab.type("Office", "Toronto")
+  other.click("Transfer an engineer")
+  tab.click("Stage")
+  expect other.texts(css(".staged li"))[1..] == ["Transfer Farah Costa London → Toronto"]
+}
+
+test "the most senior are offered first as managers" {
+  tab = open_busy()
+  tab.click("People")
+  tab.click("Transfer Flo")
+  tab.type("Manager", "engineer")
+  expect tab.texts(css("[role=option]"))[0] == "Cy Senior Engineer"
 }

@@ -1,4 +1,5 @@
 import test_tabs { css, open_tab, role }
+import ./small_page { open_busy, open_small }
 
 with test_tabs
 
@@ -79,7 +80,8 @@ test "a name can't be used twice" {
   tab.click("Security Team 14 members")
   tab.click("Edit")
   tab.type("Name", "finance team")
-  expect tab.count(css(".refusal")) == 1 and tab.is_disabled("Stage")
+  expect tab.texts(css(".refusal")) == ["Two groups would be called Finance Team."]
+  expect tab.is_disabled("Stage")
 }
 
 test "a group can be deleted only when no rule uses it" {
@@ -97,4 +99,58 @@ test "a group can be deleted only when no rule uses it" {
   tab.click("Accept 2 changes")
   tab.click("Accept anyway")
   expect tab.count(css(".node")) == 26
+}
+
+test "a second edit starts from the first, and can put the group back" {
+  tab = open_small()
+  tab.click("Ben's team 2 members")
+  tab.click("Edit")
+  expect tab.texts(css(".change-form h2")) == ["Edit group"]
+  expect tab.value("Manager of clause 1") == "Ben"
+  tab.type("What it grants", "Cake")
+  expect tab.texts(css(".effects")) == ["This moves nobody."]
+  tab.click("Stage")
+  expect tab.texts(css(".staged li")) == ["Edit Ben's team Grants: Cake"]
+  tab.click("Ben's team 2 members")
+  tab.click("Edit")
+  expect tab.value("What it grants") == "Cake" and tab.is_disabled("Stage")
+  tab.type("What it grants", "")
+  tab.click("Stage")
+  expect tab.count(css(".staged li")) == 0
+}
+
+test "a rule can name a code and a group that are only staged" {
+  tab = open_busy()
+  tab.click("New group")
+  tab.type("Name", "Both")
+  tab.type("Values of clause 1", "sales")
+  tab.click(role(:option, "SAL-2 Sales"))
+  tab.click("Add a clause")
+  tab.type("Topic of clause 2", "Group")
+  tab.type("Group of clause 2", "Sellers")
+  expect tab.texts(css(".effects li")) == ["This group +3"]
+  tab.click("Stage")
+  expect tab.texts(css(".staged li")).last()
+    == "Create Both Department code is SAL-2 AND In Sellers"
+}
+
+test "a code that no department has is marked in the editor" {
+  tab = open_small(staged: [:recode(1, "ENG-2")])
+  tab.click("Engineers 3 → 0 −3")
+  tab.click("Edit")
+  expect tab.has_text(css(".clause"), "ENG-1 (not in use)")
+}
+
+test "each link of a longer cycle says what it asks of the next" {
+  tab = open_small()
+  tab.click("Engineers 3 members")
+  tab.click("Edit")
+  tab.type("Topic of clause 1", "Group")
+  tab.type("Group of clause 1", "Visitors")
+  expect tab.texts(css(".cycle li")) == [
+    "Engineers asks for members of",
+    "Visitors asks for absence from",
+    "Deployers asks for members of",
+    "Engineers",
+  ]
 }

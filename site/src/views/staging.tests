@@ -1,5 +1,6 @@
 // The figures in the page tests were worked out apart from the page, from a listing of the sample.
 import test_tabs { css, open_tab, wait }
+import ./small_page { open_busy }
 
 with test_tabs
 
@@ -23,6 +24,16 @@ test "unstaging one change keeps the effects of the other" {
   expect tab.texts(css(".summary dd")) == ["11", "11"]
   tab.click("Unstage: Transfer Farah Costa")
   expect tab.texts(css(".summary dd")) == ["10", "2"]
+}
+
+test "the change that's unstaged is the one that was chosen, and the rest are accepted" {
+  tab = open_busy()
+  tab.click("Unstage: Edit Guests")
+  expect tab.texts(css(".staged strong")) == ["Recode Sales", "Transfer Cy", "Create Sellers"]
+  expect tab.texts(css(".summary p")) == ["4 people in 5 groups", "1 group would lose every member"]
+  tab.click("Accept 3 changes")
+  tab.click("Accept anyway")
+  expect tab.is_visible("Accepted 3 changes.") and tab.is_visible("Visitors 5 members")
 }
 
 test "accepting asks first only if a group would be emptied" {
