@@ -77,6 +77,10 @@ test "everyone is listed as they would be, with those who move most first" {
     "B Ben Engineer ENG-1 London 2 Transfer",
   ]
   expect tab.texts(css("tbody .loss")) == ["−3", "−1"]
+  tab.type(search, "Dee")
+  tab.click("Columns")
+  tab.click(css("label, [role=menuitemcheckbox]", text: "Employment"))
+  expect tab.texts(css("tbody tr")) == ["D Dee Engineer ENG-1 London Contractor 3 −1 Transfer"]
 }
 
 test "a second transfer starts from the first, and stages only what's edited" {

@@ -133,3 +133,11 @@ test "changes that move nobody aren't taken for none" {
   tab.click("Preview")
   expect tab.texts(css(".empty h2")) == ["Nobody moves"]
 }
+
+test "six names are all shown, since there's no point in hiding one" {
+  tab = open_tab("/")
+  tab.click("Cloud Billing 6 members")
+  tab.click("Delete")
+  tab.click("See who moves, and why")
+  expect tab.count(css(".impact .name")) == 6 and tab.count(css(".more")) == 0
+}

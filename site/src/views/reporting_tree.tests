@@ -57,3 +57,11 @@ test "a row's buttons open that person" {
   tab.click("Transfer Lucia Tan")
   expect tab.texts(css(".change-form h2")) == ["Transfer Lucia Tan"]
 }
+
+test "moving someone to the top, where they'd have no manager, stages nothing" {
+  tab = open_tab("/")
+  tab.click("Reporting lines")
+  tab.click(css(".entry b", text: "Malik Kaplan"))
+  tab.press("alt+shift+left")
+  expect tab.is_visible("Drop them onto a manager.") and tab.count(css(".staged li")) == 0
+}

@@ -87,6 +87,8 @@ test "a person's sheet has their staged job, line and groups, and the reason for
   expect tab.texts(css("details[open] .rule li")) == ["No: In Engineers", "Yes: Not in Contractors"]
   expect tab.texts(css("details[open] .verdict.gain")) == ["Yes:"]
   expect tab.texts(css("details[open] .verdict.loss")) == ["No:"]
+  cross = tab.attribute(css(".close path"), "d")
+  expect cross is not none and tab.attribute(css("details[open] .verdict.loss path"), "d") == cross
   tab.click(css(".line .person", showing: "Ada"))
   expect tab.texts(css(".line dd")) == ["Reports to nobody"]
 }
