@@ -45,6 +45,7 @@ test "undo takes back an acceptance and then the staging, and redo repeats them"
   expect tab.is_disabled("Undo") and tab.is_disabled("Redo")
   tab.click("Transfer an engineer")
   tab.click("Accept 1 change")
+  expect tab.is_disabled("Redo")
   tab.click("Undo")
   expect tab.is_visible("Platform Engineers 46 → 45 −1")
   tab.press("ctrl+z")

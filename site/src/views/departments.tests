@@ -60,6 +60,7 @@ test "the departments are listed as they would be, and a form says which one it'
     "Head Office HQ-1 1 Recode Merge",
     "Sales SAL-1 SAL-2 3 Sellers Recode Merge",
   ]
+  expect tab.is_enabled("Merge Head Office")
   tab.click("Recode Sales")
   expect tab.is_visible("It's SAL-2 now. Rules go on naming that code until they're updated.")
   tab.click("Cancel")

@@ -120,6 +120,7 @@ test "a card says what its group grants, and colors each move by its direction" 
   expect not tab.is_visible("See who moves, and why")
   tab.type("Find a person or a group", " guests ")
   expect tab.texts(css(".impact header div")) == ["Guests The lobby"]
+    and tab.count(css(".empty")) == 0
   expect tab.texts(css(".equation .gain, h4.gain")) == ["1 arriving", "1 arriving"]
   expect tab.texts(css(".step.gain"))
     == ["joins Guests", "joins Sellers", "joins Guests", "joins Guests"]

@@ -49,6 +49,7 @@ test "removing the first clause leaves the second as it was" {
   tab.click("Production Access 35 members")
   tab.click("Edit")
   tab.click("Remove clause 1")
+  expect tab.is_visible("Remove clause 1") and not tab.is_visible("Remove clause 2")
   tab.click("Stage")
   expect tab.texts(css(".staged li")) == ["Edit Production Access − In Cloud Console"]
 }
@@ -153,4 +154,14 @@ test "each link of a longer cycle says what it asks of the next" {
     "Deployers asks for members of",
     "Engineers",
   ]
+}
+
+test "a swap that leaves a group the same size is previewed" {
+  tab = open_small()
+  tab.click("Contractors 1 member")
+  tab.click("Edit")
+  tab.type("Topic of clause 1", "Office")
+  tab.type("Values of clause 1", "ber")
+  tab.click(role(:option, "Berlin"))
+  expect tab.texts(css(".effects li")) == ["Contractors +1 −1", "Deployers +1", "Visitors −1"]
 }

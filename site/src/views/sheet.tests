@@ -8,6 +8,7 @@ test "a group's sheet has its rule, its dependents and its members" {
   tab.click("Platform Leads 6 members")
   expect tab.texts(css(".rule li")) == ["In Platform Engineers", "In People Managers"]
   expect tab.texts(css(".dependents")) == ["Used by Cloud Billing, Release Approvers"]
+  expect tab.texts(css(".members h3")) == ["6 members"]
   expect tab.texts(css(".members .name"))
     == ["Clara Müller", "Lucia Tan", "Theo Tan", "Wei Yilmaz", "Yara Moreau", "Yusuf Eriksen"]
   tab.click(css(".rule button", text: "People Managers"))
@@ -44,6 +45,8 @@ test "a person's sheet shows their staged details and moves" {
   tab.click("Transfer an engineer")
   tab.click("Break-glass Keys 12 → 11 −1")
   tab.click("Farah Costa")
+  expect tab.texts(css(".facts dt"))
+    == ["Department code", "Office", "Job family", "Level", "Employment", "Reporting line"]
   expect tab.texts(css(".facts del")) == ["ENG-410", "Engineering"]
   expect tab.texts(css(".facts dd"))[..5]
     == ["ENG-410 SAL-210", "London", "Engineering Sales", "Senior", "Employee"]

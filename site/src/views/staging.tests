@@ -9,6 +9,8 @@ test "a new department code is summed up, and discarding it puts everything back
   tab.click("Change one department code")
   expect tab.texts(css(".staged li")) == ["Recode Platform Engineering ENG-410 → PLT-700"]
   expect tab.texts(css(".summary dl div")) == ["Arrivals 44", "Departures 340"]
+  expect tab.texts(css(".summary .gain")) == ["Arrivals 44"]
+  expect tab.texts(css(".summary .loss")) == ["Departures 340"]
   expect tab.texts(css(".summary p"))
     == ["46 people in 16 groups", "12 groups would lose every member"]
   tab.click("Discard all")
