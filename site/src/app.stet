@@ -19,7 +19,7 @@ import ./views/sheet { Sheet }
 import ./views/staging { StagingPanel }
 import ./views/transfer_form { TransferForm }
 
-// Only the Accept button accepts a plan.
+// Only the staging panel's `accept` action accepts a plan.
 claim never uses Plan.accept except [staging.accept]
 claim never uses staging.accept except [StagingPanel]
 
@@ -44,7 +44,7 @@ claim before state.start_over() { dialog.confirm returned true }
 claim never uses state.step_back except [Masthead, follow_shortcut]
 claim never uses state.step_forward except [Masthead, follow_shortcut]
 
-// Nothing else puts a plan on the page, or saves one.
+// Only those, and changes to what's staged, record a step or save a plan.
 claim never uses state.commit except [
   state.stage,
   state.unstage,

@@ -147,6 +147,8 @@ fn Case.blamed(self) -> List<Factor> {
 
   all = @undoings()
   ways = least_of(all)
+
+  // Any set that undoes the move has one of these within it, so these are just the least ones.
   prove every way in ways { @is_least_undoing(way) } by {
     prove every other: List<Factor> {
       if @is_undone_by(other) and is_within(other, way) { is_within(way, other) }
@@ -165,9 +167,7 @@ fn Case.blamed(self) -> List<Factor> {
     prove any kept in ways { is_within(kept, undone) }
   }
 
-  prove any way in ways { is_within(way, all[0]) }
-  prove @is_undone_by(ways[0])
-  prove if ways[0].is_empty() { @is_undone_by([]) }
+  // This names a factor that's in the result.
   prove if not ways[0].is_empty() { ways[0].has(ways[0][0]) }
   union_of(ways)
 }
@@ -223,13 +223,11 @@ fn Case.undoings(self) -> List<List<Factor>> {
 
   var ways = List<List<Factor>>()
   bases = @bases()
+
+  // One base takes back all three, and from there the old company is always within reach.
   prove any base in bases { @agrees(base, [:rule_edit, :transfer, @from.factor]) }
   prove any base in bases { @is_as_accepted(base) }
   for at, base in bases {
-    invariant every done in bases[..at] {
-      if @is_as_accepted(done) { not ways.is_empty() }
-    }
-
     invariant every undone: List<Factor> {
       every done in bases[..at] {
         if @is_undone_by(undone) and is_within(done, undone) and @agrees(done, undone) {
@@ -257,8 +255,8 @@ spec fn is_base(factors: [Factor]) -> Bool {
   every factor in factors { factor is :rule_edit | :transfer | :recode(_) }
 }
 
-// Trying every set could take forever. But only three factors bear on more than their own clauses,
-// so it's enough to try each choice of those.
+// Trying every set could take forever. But only a transfer, a new code and the edit affect each
+// other, so each choice of those is a base, and the rest is worked out from there.
 fn Case.bases(self) -> List<List<Factor>> {
   claim every base in result { is_base(base) }
   claim every undone: List<Factor> {
@@ -380,8 +378,6 @@ proof fn takes_every_turn(
   claim is_within(turned, undone) and case.is_undone_by(way)
 
   prove every factor in turned { factor is :job(_) | :line(_) | :group(_) }
-  prove case.agrees(base, way)
-  prove every clause in case.rule(base).clauses { case.holds(clause, undone) == case.was_in }
   prove every clause in case.rule(base).clauses { case.holds(clause, way) == case.was_in }
 }
 
@@ -392,15 +388,6 @@ proof fn takes_some_turn(case: Case, base: [Factor], turned: [Factor], undone: [
   claim any factor in turned { undone.has(factor) }
 
   prove every clause in case.rule(base).clauses { case.holds(clause, base) != case.was_in }
-  prove any clause in case.rule(base).clauses { case.holds(clause, undone) == case.was_in }
-  prove every clause in case.rule(base).clauses {
-    if case.holds(clause, undone) == case.was_in {
-      factor_of(clause) is some(factor)
-        and case.has_turned(clause)
-        and undone.has(factor)
-        and turned.has(factor)
-    }
-  }
 }
 
 proof fn any_turn_will_do(
@@ -413,10 +400,6 @@ proof fn any_turn_will_do(
   require case.are_turned(case.rule(base), turned) and turned.has(factor) and way == base + [factor]
   require (case.rule(base).mode == :all) != case.was_in
   claim case.is_undone_by(way)
-
-  prove factor is :job(_) | :line(_) | :group(_)
-  prove case.agrees(base, way)
-  prove any clause in case.rule(base).clauses { case.holds(clause, way) == case.was_in }
 }
 
 fn Case.has_turned(self, clause: Clause) -> Bool {

@@ -90,10 +90,6 @@ pub fn Plan.stage(edit self, changes: [Change]) fails Refusal {
   for at, next in changes {
     invariant all_fit(staged, @accepted.company) == all_fit(changes[..at], @accepted.company)
     invariant adds_up(@accepted.company, @staged, changes[..at], staged)
-    invariant moves_in(staged) == moves_in(@staged) + moves_in(changes[..at])
-    invariant every it in changes[..at] {
-      if it.group() is some(id) { is_listed_once(id, staged, @accepted.company) }
-    }
 
     add(edit staged, next, @accepted.company)
   }
@@ -158,9 +154,7 @@ fn without_group(changes: [Change], group: GroupId) -> List<Change> {
   }
 
   var kept = List<Change>()
-  for at, it in changes {
-    invariant differs_only_in(group, changes[..at], kept)
-
+  for it in changes {
     if it.group() != group { kept.push(it) }
   }
 
