@@ -165,3 +165,34 @@ test "a swap that leaves a group the same size is previewed" {
   tab.click(role(:option, "Berlin"))
   expect tab.texts(css(".effects li")) == ["Contractors +1 −1", "Deployers +1", "Visitors −1"]
 }
+
+test "an open form doesn't take back a clause that another tab has removed" {
+  (tab, other) = (open_tab("/"), open_tab("/"))
+  for it in [tab, other] {
+    it.click("Cloud Billing 6 members")
+    it.click("Edit")
+  }
+
+  other.click("Remove clause 2")
+  other.click("Stage")
+  tab.type("What it grants", "Invoices")
+  tab.press_in("What it grants", "enter")
+  expect other.texts(css(".staged li")) == ["Edit Cloud Billing − In Platform Leads"]
+}
+
+test "an open form doesn't replace a new group that has been given its deleted group's id" {
+  (tab, other) = (open_tab("/"), open_tab("/"))
+  for it in [tab, other] { it.click("Cloud Billing 6 members") }
+  tab.click("Edit")
+  other.click("Delete")
+  other.click("Accept 1 change")
+  other.click("Accept anyway")
+  other.click("New group")
+  other.type("Name", "Lawyers")
+  other.type("Values of clause 1", "legal")
+  other.click(role(:option, "LEG-140 Legal"))
+  other.click("Stage")
+  tab.type("What it grants", "Invoices")
+  tab.press_in("What it grants", "enter")
+  expect other.texts(css(".staged li")) == ["Create Lawyers Department code is LEG-140"]
+}
