@@ -22,3 +22,6 @@
 
   .object { grid-area: 2 / 1 / 3 / -1; }
 }
+
+.outdated { display: grid; gap: 0.25rem; justify-items: start; overflow-wrap: anywhere; }
+.outdated p { margin: 0; }

@@ -6,25 +6,27 @@ import ../rules/change { Change }
 import ../rules/draft { Draft, DraftClause, Sense, Topic }
 import ../rules/groups { Group, GroupId }
 import ../rules/job { Field }
+import ../rules/wording
 import ../state
 import ./form { ChangeForm }
 import ./person_picker { PersonPicker }
 
 // `id` is none for a new group.
 pub view RuleForm(id: GroupId?) {
-  var form = if id is some(it) and state.company.groups.get(it) is some(group) {
-    Draft.of(group)
-  } else {
-    Draft {}
-  }
-
+  // A form stages the whole group, so it has to know of any version that it would replace.
+  var seen = latest_version(id)
+  var form = latest_version(id).map(Draft.of) else Draft {}
+  live is_outdated = latest_version(id) != @seen
   live outcome = review(@form, id else state.current.unused_group_id())
 
   <ChangeForm
     title={if id is none { "New group" } else { "Edit group" }}
     next={@outcome.0}
-    hint={@outcome.1}
+    hint={if @is_outdated { "Keep your version, or cancel to keep theirs." } else { @outcome.1 }}
   >
+    if @is_outdated {
+      <OutdatedNotice latest={latest_version(id)} on.overrule={@seen = latest_version(id)}/>
+    }
     <div class="fields">
       <label>"Name" <input maxlength="60" value={edit @form.name}/></label>
       <label>"What it grants" <input maxlength="120" value={edit @form.grants}/></label>
@@ -51,6 +53,21 @@ pub view RuleForm(id: GroupId?) {
       </button>
     </div>
   </ChangeForm>
+}
+
+fn latest_version(id: GroupId?) -> Group? { copy try state.company.groups.get(try id) }
+
+view OutdatedNotice(latest: Group?, on.overrule) {
+  <div class="alert warning outdated" role="alert">
+    if latest is some(group) {
+      <p>"Another tab has changed this group since you opened it. It's now:"</p>
+      <p><b>{group.name}</b>" " <small>{group.grants}</small></p>
+      <p>{wording.rule_text(group.rule, state.company)}</p>
+    } else {
+      <p>"Another tab has deleted this group since you opened it."</p>
+    }
+    <button type="button" class="small" on.click={on.overrule()}>"Keep my version"</button>
+  </div>
 }
 
 // Returns the change so far, and what's still to be done. A rule is previewed before it has a name.

@@ -196,3 +196,32 @@ test "an open form doesn't replace a new group that has been given its deleted g
   tab.press_in("What it grants", "enter")
   expect other.texts(css(".staged li")) == ["Create Lawyers Department code is LEG-140"]
 }
+
+test "a form shows what another tab has made of its group, and can replace that on request" {
+  (tab, other) = (open_small(), open_tab("/"))
+  for it in [tab, other] {
+    it.click("Ben's team 2 members")
+    it.click("Edit")
+  }
+
+  tab.type("What it grants", "Cake")
+  other.type("What it grants", "Tea")
+  other.type("Manager of clause 1", "Eve")
+  other.click("Stage")
+  expect tab.texts(css(".outdated p")) == [
+    "Another tab has changed this group since you opened it. It's now:",
+    "Ben's team Tea",
+    "Under Eve",
+  ]
+  tab.click("Keep my version")
+  expect tab.is_enabled("Stage") and tab.count(css(".outdated")) == 0
+
+  // What was said of one version doesn't go for the next.
+  other.click("Ben's team 2 → 1 +1 −2")
+  other.click("Delete")
+  expect tab.is_visible("Another tab has deleted this group since you opened it.")
+  expect tab.is_disabled("Stage")
+  tab.click("Keep my version")
+  tab.click("Stage")
+  expect other.texts(css(".staged li")) == ["Edit Ben's team Grants: Cake"]
+}
