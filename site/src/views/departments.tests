@@ -1,4 +1,4 @@
-import test_tabs { css, open_tab }
+import test_tabs { BrowserTab, css, open_tab }
 import ./small_page { open_busy }
 
 with test_tabs
@@ -89,4 +89,31 @@ test "a merge can empty a dozen groups too, and offers no update of their rules"
   expect tab.is_visible("12 groups would lose every member") and tab.count(css(".stale")) == 0
   expect tab.texts(css("tr", showing: "ENG-410"))
     == ["Platform Engineering ENG-410 0 Platform Engineers, Database Admins Recode Merge"]
+}
+
+fn recode(tab: BrowserTab, department: Str, code: Str) {
+  tab.click("Recode {department}")
+  tab.type("New code", code)
+  tab.click("Stage")
+}
+
+// Customs is given Platform Engineering's old code by mistake, and then gets its own back.
+fn open_after_a_slip() -> BrowserTab {
+  tab = open_tab("/")
+  tab.click("Change one department code")
+  tab.click("Departments")
+  recode(tab, "Customs", "ENG-410")
+  recode(tab, "Customs", "OPS-620")
+  tab
+}
+
+test "rules aren't offered to a department that only had their code for a moment" {
+  tab = open_after_a_slip()
+  expect tab.count(css(".stale")) == 1 and tab.count(css(".stale button")) == 0
+}
+
+test "a code isn't called old once unstaging has given it back to its department" {
+  tab = open_after_a_slip()
+  tab.click("Unstage: Recode Platform Engineering")
+  expect tab.count(css(".stale")) == 0
 }
