@@ -28,6 +28,11 @@ pub fn groups_naming(company: Company, code: Str) -> List<GroupId> {
 pub data StaleCode { key code: Text, successor: Text, groups: List<GroupId> }
 
 pub fn stale_codes(company: Company) -> List<StaleCode> {
+  // No rule is steered away from a code that's in use.
+  claim every stale in result {
+    every department in company.directory.departments { department.code != stale.code }
+  }
+
   var found = List<StaleCode>()
   for department in company.directory.departments {
     for code in department.former_codes {

@@ -1,5 +1,6 @@
+import random
 import ./fixtures {
-  all_of, bens_team, deployers, engineering, engineers, lacks, sales, small_company,
+  all_of, bens_team, deployers, engineering, engineers, has, lacks, sales, small_company,
 }
 import ./movement
 import ./plan { Plan }
@@ -32,4 +33,61 @@ test "a merge leaves no code to update, since the emptied department keeps its o
 test "a code is only named by a clause about the department" {
   expect groups_naming(small_company(), "ENG-1") == [engineers]
   expect groups_naming(small_company(), "Contractor").is_empty()
+}
+
+// A group is named after each of the first three, and its rule names just that code.
+const pool: List<Text> = ["HQ-1", "ENG-1", "SAL-1", "NEW-1"]
+
+fn codes_in(company: Company) -> List<Text> { company.directory.departments.map(it => it.code) }
+
+// `owners` has the department that each code last stood for in an accepted company. `contested`
+// has the codes that another department has been given since.
+fn check_updates(current: Plan, owners: Map<Text, Int>, contested: Set<Text>) {
+  company = current.proposed.company
+  stale = stale_codes(company)
+  expect stale.map(it => it.code).sorted()
+    == pool[..3].filter(code => not codes_in(company).has(code)).sorted()
+  for offer in stale {
+    repairs = offer.repairs(company)
+    if repairs.is_empty() and contested.has(offer.code) { continue }
+    var updated = copy current
+    updated.stage(repairs)
+    for id, person in company.directory.people {
+      expect updated.proposed.is_member(id, offer.groups[0])
+        == (person.department == owners[offer.code])
+    }
+  }
+}
+
+test "however codes are passed around, an update gives a group back to its own department" (
+  seed: u64,
+) {
+  var company = small_company(), rng = random.new(seed)
+  company.groups =
+    Map.of([0, 1, 2], id => (id, all_of(pool[id], [has(:detail(:department, [pool[id]]))])))
+  var current = Plan.of(company), owners = Map.of([0, 1, 2], id => (pool[id], id))
+  var contested = Set<Text>()
+  for _ in 0..40 {
+    match rng.below(8) {
+      0 => {
+        current.accept()
+        for id, code in codes_in(current.accepted.company) {
+          owners[code] = id
+          contested.swap_remove(code)
+        }
+      }
+      1 | 2 if not current.staged.is_empty() => current.unstage(
+        rng.below(current.staged.size)
+      ) catch _ {
+        continue
+      }
+      else => {
+        (id, code) = (rng.below(3), pool[rng.below(pool.size)])
+        current.stage([:recode(id, code)]) catch _ { continue }
+        if owners.get(code) != id { contested.add(code) }
+      }
+    }
+
+    check_updates(current, owners, contested)
+  }
 }
