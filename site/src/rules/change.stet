@@ -88,11 +88,19 @@ pub fn apply(edit company: Company, change: Change) {
   }
 }
 
-// The old code is remembered until it's used again, so that rules which name it can be mended.
+// The old code is remembered, so that rules which name it can be mended.
 fn recode(edit source: Directory, id: DepartmentId, code: Str) {
   edit department = source.departments[id]
   department.former_codes.push(replace(edit department.code, code))
-  for edit other in source.departments { other.former_codes.retain(former => former != code) }
+}
+
+// Only the end result counts. A code that's taken and given up again on the way still stands for
+// the department that had it before.
+fn forget_codes_in_use(edit source: Directory) {
+  in_use = source.departments.map(it => it.code)
+  for edit department in source.departments {
+    department.former_codes.retain(former => not in_use.has(former))
+  }
 }
 
 // The empty case is kept apart, so that a proof can see that it returns.
@@ -112,5 +120,6 @@ fn apply_all(company: Company, changes: [Change]) -> Company {
     apply(edit changed, change)
   }
 
+  forget_codes_in_use(edit changed.directory)
   changed
 }

@@ -24,8 +24,9 @@ pub fn groups_naming(company: Company, code: Str) -> List<GroupId> {
     .keys()
 }
 
-// A code that some rules still name, though its department has moved on to another.
-pub data StaleCode { key code: Text, successor: Text, groups: List<GroupId> }
+// A code that some rules still name, though no department has it now. It has no successor if
+// several departments have had it, since nothing says which of them each rule means.
+pub data StaleCode { key code: Text, successor: Text?, groups: List<GroupId> }
 
 pub fn stale_codes(company: Company) -> List<StaleCode> {
   // No rule is steered away from a code that's in use.
@@ -34,13 +35,13 @@ pub fn stale_codes(company: Company) -> List<StaleCode> {
   }
 
   var found = List<StaleCode>()
-  for department in company.directory.departments {
-    for code in department.former_codes {
-      naming = groups_naming(company, code)
-      if not naming.is_empty() {
-        found.push(StaleCode { code, successor: department.code, groups: naming })
-      }
-    }
+  departments = company.directory.departments
+  for code in Set.of(departments.flat_map(it => it.former_codes)) {
+    naming = groups_naming(company, code)
+    if naming.is_empty() or company.directory.has_code(code) { continue }
+    holders = departments.filter(it => it.former_codes.has(code))
+    successor = if holders is [only] { only.code } else { none }
+    found.push(StaleCode { code, successor, groups: naming })
   }
 
   found
@@ -48,11 +49,12 @@ pub fn stale_codes(company: Company) -> List<StaleCode> {
 
 // The rule edits that follow a department to its new code.
 pub fn StaleCode.repairs(self, company: Company) -> List<Change> {
+  successor = @successor else return []
   @groups.map(id => {
     var group = copy company.groups[id]
     for edit clause in group.rule.clauses {
       :detail(:department, codes) = clause.condition else continue
-      followed = Set.of(codes.map(code => if code == @code { @successor } else { code }))
+      followed = Set.of(codes.map(code => if code == @code { successor } else { code }))
       clause.condition = :detail(:department, followed.keys())
     }
 

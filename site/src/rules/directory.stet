@@ -29,6 +29,8 @@ pub fn Directory.has_person(self, id: PersonId) -> Bool { 0 <= id < @people.size
 
 pub fn Directory.has_department(self, id: DepartmentId) -> Bool { 0 <= id < @departments.size }
 
+pub fn Directory.has_code(self, code: Str) -> Bool { @departments.any(it => it.code == code) }
+
 // Whoever is above someone is their manager, and then whoever is above that manager.
 pub spec fn is_line_of(person: Person, line: [PersonId], lines: [List<PersonId>]) -> Bool {
   manager = person.manager else return line.is_empty()

@@ -63,20 +63,22 @@ pub fn outcome(start: Company, changes: [Change]) -> Company {
         if move.office is some(office) { person.job.office = office }
         if move.employment is some(terms) { person.job.employment = terms }
       }
-      :recode(id, code) => for at in 0..company.directory.departments.size {
-        edit department = company.directory.departments[at]
-        if at == id {
-          department.former_codes.push(department.code)
-          department.code = code
-        }
-
-        department.former_codes = department.former_codes.filter(former => former != code)
+      :recode(id, code) => {
+        edit department = company.directory.departments[id]
+        department.former_codes.push(department.code)
+        department.code = code
       }
       :merge(from, into) => for edit person in company.directory.people {
         if person.department == from { person.department = into }
       }
       :save_group(id, group) => company.groups[id] = group
       :delete_group(id) => _ = company.groups.swap_remove(id)
+    }
+  }
+
+  for code in company.directory.departments.map(it => it.code) {
+    for edit department in company.directory.departments {
+      department.former_codes = department.former_codes.filter(former => former != code)
     }
   }
 

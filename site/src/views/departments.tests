@@ -110,6 +110,10 @@ fn open_after_a_slip() -> BrowserTab {
 test "rules aren't offered to a department that only had their code for a moment" {
   tab = open_after_a_slip()
   expect tab.count(css(".stale")) == 1 and tab.count(css(".stale button")) == 0
+  expect tab.texts(css(".stale p")) == [
+    "Platform Engineers and Database Admins still name the old code ENG-410.",
+    "More than one department has had that code, so edit each rule to say which it means.",
+  ]
 }
 
 test "a code isn't called old once unstaging has given it back to its department" {

@@ -84,10 +84,16 @@ view StaleCodes() {
       <p>
         "{wording.series(names, "and")} still {if names.size == 1 { "names" } else { "name" }} the old code {stale.code}."
       </p>
-      <button class="small" on.click={screen.stage(stale.repairs(state.company))}>
-        <Icon name={icons.wrench}/>
-        "Update {names.size.with_noun("rule", "rules")} to {stale.successor}"
-      </button>
+      if stale.successor is some(successor) {
+        <button class="small" on.click={screen.stage(stale.repairs(state.company))}>
+          <Icon name={icons.wrench}/>
+          "Update {names.size.with_noun("rule", "rules")} to {successor}"
+        </button>
+      } else {
+        <p>
+          "More than one department has had that code, so edit each rule to say which it means."
+        </p>
+      }
     </div>
   }
 }
