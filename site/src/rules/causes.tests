@@ -229,3 +229,15 @@ test "people are put together only if their reasons are the same" {
   moved = Movement.of(engineers, staged.accepted, staged.proposed)
   expect cohorts(staged.accepted, staged.proposed, moved).map(it => it.people) == [[ben, dee], [cy]]
 }
+
+test "a new code is still blamed while one clause is left naming only the old one" {
+  var company = small_company()
+  company.groups[engineers].rule.clauses.push(has(:detail(:department, ["ENG-1", "SAL-1"])))
+  half_done = engineers_are([
+    has(:detail(:department, ["ENG-1"])),
+    has(:detail(:department, ["ENG-1", "ENG-2", "SAL-1"])),
+  ])
+  staged = Plan.of(company, [recode, half_done])
+  expect explain(staged.accepted, staged.proposed, cy, engineers).map(it => it.cause)
+    == [:recoded("ENG-1", "ENG-2")]
+}
