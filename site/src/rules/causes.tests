@@ -3,8 +3,9 @@ import ./fixtures {
   ada, all_of, ben, bens_team, contractors, cy, dee, deployers, engineering, engineers, eve, flo,
   has, lacks, sales, small_company, visitors,
 }
-import ./groups { Clause }
+import ./groups { Clause, Group, Mode, Rule }
 import ./plan { Plan }
+import ./roster { Company }
 
 fn why(person: PersonId, group: GroupId, changes: [Change]) -> List<Chain> {
   staged = Plan.of(small_company(), changes)
@@ -240,4 +241,40 @@ test "a new code is still blamed while one clause is left naming only the old on
   staged = Plan.of(company, [recode, half_done])
   expect explain(staged.accepted, staged.proposed, cy, engineers).map(it => it.cause)
     == [:recoded("ENG-1", "ENG-2")]
+}
+
+// Every rule of one or two clauses about Engineering's old code and its new one.
+fn rules_about_codes() -> List<Group> {
+  lists: List<List<Text>> = [["ENG-1"], ["ENG-2"], ["ENG-1", "ENG-2"]]
+  clauses =
+    lists.flat_map(codes => [has(:detail(:department, codes)), lacks(:detail(:department, codes))])
+  var found = clauses.map(clause => all_of("Engineers", [clause]))
+  for at, first in clauses {
+    for second in clauses[at..] {
+      for mode in [Mode.any, :all] {
+        found.push(Group { name: "Engineers", rule: Rule { mode, clauses: [first, second] } })
+      }
+    }
+  }
+
+  found
+}
+
+fn moves_cy(company: Company, changes: [Change]) -> Bool {
+  staged = Plan.of(company, changes)
+  staged.accepted.is_member(cy, engineers) != staged.proposed.is_member(cy, engineers)
+}
+
+// This doesn't ask whether the rule has followed the code, as the claims and the model do.
+test "a recode is given whenever it's the only change whose unstaging would stop the move" {
+  var company = small_company()
+  company.groups[engineers] = each(rules_about_codes())
+  for edited in rules_about_codes() {
+    rule_edit = Change.save_group(engineers, edited)
+    if not moves_cy(company, [recode]) or moves_cy(company, [rule_edit]) { continue }
+    if not moves_cy(company, [recode, rule_edit]) { continue }
+    staged = Plan.of(company, [recode, rule_edit])
+    expect explain(staged.accepted, staged.proposed, cy, engineers)
+      .any(it => it.cause == :recoded("ENG-1", "ENG-2"))
+  }
 }
