@@ -81,7 +81,8 @@ fn Case.of(was: Roster, now: Roster, person: PersonId, group: GroupId) -> Case {
 }
 
 // Once a rule has followed a department to its new code, that code is part of the edit. Otherwise
-// it would be blamed for each move that the rest of the edit causes.
+// it would be blamed for each move that the rest of the edit causes. It hasn't followed while a
+// clause is left that the new code would turn just as it turned the old rule.
 fn Code.of(was: Roster, now: Roster, id: DepartmentId, group: GroupId) -> Code {
   old_code = was.company.directory.departments[id].code
   new_code = now.company.directory.departments[id].code
@@ -91,6 +92,8 @@ fn Code.of(was: Roster, now: Roster, id: DepartmentId, group: GroupId) -> Code {
       is_negated => asks_for(old_rule, old_code, is_negated)
         and not asks_for(old_rule, new_code, is_negated)
         and asks_for(new_rule, new_code, is_negated)
+        and not singles_out(new_rule, old_code, new_code, is_negated)
+        and not singles_out(new_rule, new_code, old_code, not is_negated)
     )
   Code { was: old_code, now: new_code, factor: if is_followed { :rule_edit } else { :recode(id) } }
 }
@@ -100,6 +103,15 @@ fn asks_for(rule: Rule, code: Str, is_negated: Bool) -> Bool {
     clause => clause.is_negated == is_negated
       and clause.condition is :detail(:department, codes)
       and codes.has(code)
+  )
+}
+
+fn singles_out(rule: Rule, code: Str, other: Str, is_negated: Bool) -> Bool {
+  rule.clauses.any(
+    clause => clause.is_negated == is_negated
+      and clause.condition is :detail(:department, codes)
+      and codes.has(code)
+      and not codes.has(other)
   )
 }
 

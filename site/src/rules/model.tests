@@ -169,14 +169,30 @@ fn codes_asked(rule: Rule) -> List<(Text, Bool)> {
   asks
 }
 
-// The edit makes the rule ask of a department's new code what it asked of the old one.
+// Some clause about the department holds for the first code, and not for the second.
+fn prefers(rule: Rule, first: Text, second: Text) -> Bool {
+  rule.clauses.any(
+    clause => clause.condition is :detail(:department, codes)
+      and codes.has(first) != clause.is_negated
+      and codes.has(second) == clause.is_negated
+  )
+}
+
+// The edit makes the rule ask of a department's new code what it asked of the old one, and no
+// clause still prefers the code that the old rule did.
 fn follows(was: Company, now: Company, id: Int, department: Int) -> Bool {
   (old_code, new_code) = (code_of(was, department), code_of(now, department))
-  (old_asks, new_asks) = (codes_asked(was.groups[id].rule), codes_asked(now.groups[id].rule))
+  rule = now.groups[id].rule
+  (old_asks, new_asks) = (codes_asked(was.groups[id].rule), codes_asked(rule))
   old_asks.any(
     ((asked, is_negated)) => asked == old_code
       and new_asks.has((new_code, is_negated))
       and not old_asks.has((new_code, is_negated))
+      and not if is_negated {
+        prefers(rule, new_code, old_code)
+      } else {
+        prefers(rule, old_code, new_code)
+      }
   )
 }
 
