@@ -225,3 +225,13 @@ test "a form shows what another tab has made of its group, and can replace that 
   tab.click("Stage")
   expect other.texts(css(".staged li")) == ["Edit Ben's team Grants: Cake"]
 }
+
+test "a name is taken if it only differs by its spaces, since it would look the same" {
+  tab = open_small()
+  tab.click("Engineers 3 members")
+  tab.click("Edit")
+  for name in ["Ben's  team", "Ben's \u{a0}team", "Ben's\u{2003}team "] {
+    tab.type("Name", name)
+    expect tab.texts(css(".refusal")) == ["Two groups would be called Ben's team."]
+  }
+}
