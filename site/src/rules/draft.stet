@@ -89,7 +89,7 @@ pub fn Draft.finish(self) -> Group fails Gap {
   }
 
   Group {
-    name: unicode.trim(@name),
+    name: unicode.words(@name).join(" "),
     grants: unicode.trim(@grants),
     rule: Rule { mode: @mode, clauses },
   }
