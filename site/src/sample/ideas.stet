@@ -1,5 +1,6 @@
 // Ready-made changes for a first-time visitor to try.
 import ../rules/change { Change, Transfer }
+import ../rules/directory { Directory }
 import ../rules/groups { Clause, Group }
 import ../rules/roster { Company }
 import ./halcyon { Sample }
@@ -31,9 +32,17 @@ pub fn Idea.change(self, company: Company) -> Change? {
     :circle => try edited(company, :platform, clauses => clauses.push(halcyon.inside(:pager)))
   }
 
-  if not next.fits(company.directory) { return none }
+  if not next.fits(company.directory) or not @starts_as_described(company.directory) { return none }
   changed = change.applied(company, [next])
   if changed == company or has_cycle(changed) != (self == :circle) { none } else { next }
+}
+
+fn Idea.starts_as_described(self, source: Directory) -> Bool {
+  match self {
+    :recode => source.departments[Int(Unit.platform)].code == Unit.platform.code
+    :transfer => source.people[farah_costa].department != Int(Unit.europe)
+    else => true
+  }
 }
 
 fn has_cycle(company: Company) -> Bool {
