@@ -1,6 +1,7 @@
 // The figures in the page tests were worked out apart from the page, from a listing of the sample.
 import test_tabs { css, open_tab, wait }
-import ./small_page { open_busy }
+import ../rules/codes
+import ./small_page { open_busy, open_small }
 
 with test_tabs
 
@@ -96,4 +97,11 @@ test "the question names every group that would be emptied, and Escape declines 
   tab.press("escape")
   tab.reload()
   expect tab.count(css(".staged li")) == 2 and tab.is_visible("Support Desk 68 → 0 −68")
+}
+
+test "the longest code doesn't push the buttons for unstaging out of the panel" {
+  tab = open_small(staged: [:recode(1, "W".repeat(codes.longest_code))])
+  (panel, button) =
+    (tab.bounding_box(css("aside")), tab.bounding_box("Unstage: Recode Engineering"))
+  expect button.x + button.width <= panel.x + panel.width
 }
