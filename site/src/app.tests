@@ -1,4 +1,5 @@
 import test_tabs { css, open_tab, role, wait }
+import ./rules/fixtures { all_of, engineering, engineers, has }
 import ./views/small_page { open_busy, open_small }
 
 with test_tabs
@@ -132,4 +133,24 @@ test "nor does it with changes staged in a small company" {
   set_time_limit(120s)
 
   open_busy().run_random_steps(80)
+}
+
+test "nothing is pushed out sideways by the longest code, name and description" {
+  var group = all_of("W".repeat(60), [has(:detail(:department, ["ENG-1"]))])
+  group.grants = "W".repeat(120)
+  tab = open_small(staged: [:save_group(engineers, group), :recode(engineering, "W".repeat(12))])
+  tab.resize(each(1280, 390), 800)
+  for section in ["Groups", "Preview 7", "People", "Reporting lines", "Departments"] {
+    tab.click(role(:tab, section))
+    for part in ["html", "main", "aside .body"] { expect not tab.overflows_horizontally(css(part)) }
+  }
+
+  tab.click(role(:tab, "Groups"))
+  tab.click(css("td button", text: group.name))
+  expect not tab.overflows_horizontally(css(".details"))
+  tab.click("Edit")
+  tab.click("Add a clause")
+  tab.type("Topic of clause 2", "Group")
+  tab.type("Group of clause 2", group.name)
+  expect not tab.overflows_horizontally(css(".change-form"))
 }
