@@ -35,7 +35,8 @@
 .toolbar p { flex: 1 1 14rem; margin: 0; color: var(--muted-foreground); }
 .toolbar input { width: 18rem; max-width: 100%; }
 
-dialog.details { width: 38rem; max-width: 100vw; overflow-wrap: anywhere; }
+dialog { overflow-wrap: anywhere; }
+dialog.details { width: 38rem; max-width: 100vw; }
 .details .close { position: absolute; top: 1rem; right: 1rem; }
 .details hgroup { margin: 0; padding-inline-end: 2.5rem; }
 .details h2 { font-size: 1.35rem; outline: none; }

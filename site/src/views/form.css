@@ -1,5 +1,5 @@
 form { max-width: none; }
-h2 { margin: 0; overflow-wrap: anywhere; }
+h2 { margin: 0; }
 footer { display: flex; flex-wrap: wrap; align-items: center; justify-content: end; }
 .hint { flex: 1 1 10rem; margin: 0; }
 

@@ -23,5 +23,5 @@
   .object { grid-area: 2 / 1 / 3 / -1; }
 }
 
-.outdated { display: grid; gap: 0.25rem; justify-items: start; overflow-wrap: anywhere; }
+.outdated { display: grid; gap: 0.25rem; justify-items: start; }
 .outdated p { margin: 0; }

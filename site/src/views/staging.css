@@ -102,6 +102,7 @@ small {
   background: var(--card);
   color: var(--mixed);
   font-weight: 600;
+  white-space: normal;
 }
 
 @media (max-width: 56rem) {
