@@ -56,3 +56,12 @@ test "the map has the staged groups and lines, and stops tracing when the pointe
   tab.hover(css("h1"))
   expect tab.count(css(".is-tracing, .is-lit")) == 0
 }
+
+test "tabbing to a group picks out its lines too" {
+  tab = open_tab("/")
+  tab.focus(css(".node", showing: "CRM Users"))
+  tab.press("shift+tab")
+  tab.press("tab")
+  expect tab.texts(css(".node.is-lit strong")).sorted()
+    == ["CRM Users", "EU Customer Data", "Revenue Org", "Support Desk"]
+}
