@@ -65,3 +65,23 @@ test "tabbing to a group picks out its lines too" {
   expect tab.texts(css(".node.is-lit strong")).sorted()
     == ["CRM Users", "EU Customer Data", "Revenue Org", "Support Desk"]
 }
+
+test "the keyboard picks out just what the pointer does, for every group, until it moves on" {
+  tab = open_busy()
+  names = tab.texts(css(".node strong"))
+  pointed = names.map(name => {
+    tab.hover(css(".node", showing: name))
+    tab.texts(css(".node.is-lit strong"))
+  })
+
+  tab.hover(css("h1"))
+  tab.focus(css(".node", showing: names[0]))
+  tab.press("shift+tab")
+  for lit in pointed {
+    tab.press("tab")
+    expect tab.texts(css(".node.is-lit strong")) == lit
+  }
+
+  tab.press("tab")
+  expect tab.count(css(".is-tracing")) == 0
+}
