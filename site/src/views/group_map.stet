@@ -58,6 +58,8 @@ pub view GroupMap() {
   </figure>
 }
 
+// It's a key that picks a group out and not the focus, which also comes back when a mouse closes
+// the group's sheet.
 view GroupNode(node: Node, is_lit: Bool, on.point: Bool) {
   moved = state.movements.get(node.group) else return
   name = state.current.group_name(node.group)
@@ -75,6 +77,8 @@ view GroupNode(node: Node, is_lit: Bool, on.point: Bool) {
     on.click={screen.inspect(:group(node.group))}
     on.pointerenter={on.point(true)}
     on.pointerleave={on.point(false)}
+    on.keyup={on.point(true)}
+    on.blur={on.point(false)}
   >
     <strong>{name}</strong>
     <small>
