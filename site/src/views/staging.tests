@@ -1,6 +1,7 @@
 // The figures in the page tests were worked out apart from the page, from a listing of the sample.
 import test_tabs { css, open_tab, wait }
 import ../rules/codes
+import ../rules/fixtures { bens_team }
 import ./small_page { open_busy, open_small }
 
 with test_tabs
@@ -104,4 +105,10 @@ test "the longest code doesn't push the buttons for unstaging out of the panel" 
   (panel, button) =
     (tab.bounding_box(css("aside")), tab.bounding_box("Unstage: Recode Engineering"))
   expect button.x + button.width <= panel.x + panel.width
+}
+
+test "a group whose members are all replaced isn't said to be left empty" {
+  tab = open_small(staged: [:recode(1, "ENG-2"), :recode(2, "ENG-1"), :delete_group(bens_team)])
+  expect tab.is_visible("Engineers 3 → 2 +2 −3")
+  expect tab.texts(css(".summary .emptied")) == ["1 group would be left empty"]
 }
