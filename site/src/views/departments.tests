@@ -86,7 +86,7 @@ test "a merge can empty a dozen groups too, and offers no update of their rules"
   tab.click("Merge Platform Engineering")
   tab.type("Move its 46 people into", "ENG-420 Routing Engineering")
   tab.click("Stage")
-  expect tab.is_visible("12 groups would lose every member") and tab.count(css(".stale")) == 0
+  expect tab.is_visible("12 groups would be left empty") and tab.count(css(".stale")) == 0
   expect tab.texts(css("tr", showing: "ENG-410"))
     == ["Platform Engineering ENG-410 0 Platform Engineers, Database Admins Recode Merge"]
 }

@@ -70,7 +70,7 @@ view Summary(totals: Totals) {
       if totals.emptied > 0 {
         <p class="emptied">
           <Icon name={icons.triangle_alert}/>
-          "{totals.emptied.with_noun("group", "groups")} would lose every member"
+          "{totals.emptied.with_noun("group", "groups")} would be left empty"
         </p>
       }
     }

@@ -13,8 +13,7 @@ test "a new department code is summed up, and discarding it puts everything back
   expect tab.texts(css(".summary dl div")) == ["Arrivals 44", "Departures 340"]
   expect tab.texts(css(".summary .gain")) == ["Arrivals 44"]
   expect tab.texts(css(".summary .loss")) == ["Departures 340"]
-  expect tab.texts(css(".summary p"))
-    == ["46 people in 16 groups", "12 groups would lose every member"]
+  expect tab.texts(css(".summary p")) == ["46 people in 16 groups", "12 groups would be left empty"]
   tab.click("Discard all")
   expect tab.count(css(".staged li")) == 0 and tab.is_visible("Platform Engineers 46 members")
 }
@@ -34,7 +33,7 @@ test "the change that's unstaged is the one that was chosen, and the rest are ac
   tab = open_busy()
   tab.click("Unstage: Edit Guests")
   expect tab.texts(css(".staged strong")) == ["Recode Sales", "Transfer Cy", "Create Sellers"]
-  expect tab.texts(css(".summary p")) == ["4 people in 5 groups", "1 group would lose every member"]
+  expect tab.texts(css(".summary p")) == ["4 people in 5 groups", "1 group would be left empty"]
   tab.click("Accept 3 changes")
   tab.click("Accept anyway")
   expect tab.is_visible("Accepted 3 changes.") and tab.is_visible("Visitors 5 members")
