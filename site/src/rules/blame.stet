@@ -84,6 +84,12 @@ fn Case.of(was: Roster, now: Roster, person: PersonId, group: GroupId) -> Case {
 // it would be blamed for each move that the rest of the edit causes. It hasn't followed while a
 // clause is left that the new code would turn just as it turned the old rule.
 fn Code.of(was: Roster, now: Roster, id: DepartmentId, group: GroupId) -> Code {
+  claim result.was == was.company.directory.departments[id].code
+    and result.now == now.company.directory.departments[id].code
+  claim result.factor == :recode(id)
+    or (result.factor == :rule_edit
+      and was.company.groups[group].rule != now.company.groups[group].rule)
+
   old_code = was.company.directory.departments[id].code
   new_code = now.company.directory.departments[id].code
   (old_rule, new_rule) = (was.company.groups[group].rule, now.company.groups[group].rule)
