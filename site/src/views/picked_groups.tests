@@ -1,0 +1,47 @@
+// A clause goes on meaning the group that was picked, whatever another tab does to that group.
+import test_tabs { BrowserTab, css, open_tab }
+
+with test_tabs
+
+fn draft_group(tab: BrowserTab, name: Str, inside: Str) {
+  tab.click("New group")
+  tab.type("Name", name)
+  tab.type("Topic of clause 1", "Group")
+  tab.type("Group of clause 1", inside)
+}
+
+fn stage_group(tab: BrowserTab, name: Str, inside: Str) {
+  draft_group(tab, name, inside)
+  tab.click("Stage")
+}
+
+test "a clause doesn't switch to a group that another tab makes in place of its own" {
+  (tab, other) = (open_tab("/"), open_tab("/"))
+  stage_group(tab, "Auditors", "Security Team")
+  draft_group(tab, "Vault Readers", "Auditors")
+  other.click("Discard all")
+  stage_group(other, "Visitors", "Contingent Workers")
+  expect tab.is_disabled("Stage") and tab.value("Name") == "Vault Readers"
+  expect tab.texts(css(".gone")) == ["The group that this clause named is gone."]
+  expect tab.is_visible("Pick another group for clause 1, or remove it.")
+  tab.type("Group of clause 1", "Security Team")
+  expect tab.count(css(".gone")) == 0
+  tab.click("Stage")
+  expect tab.is_visible("Vault Readers 0 → 14 +14")
+}
+
+test "a clause follows its group when another tab renames it" {
+  (tab, other) = (open_tab("/"), open_tab("/"))
+  stage_group(tab, "Auditors", "Security Team")
+  draft_group(tab, "Vault Readers", "Auditors")
+  other.click("Auditors 0 → 14 +14")
+  other.click("Edit")
+
+  // The second name moves the group to the other end of the list.
+  name = each("Audit Team", "Watchdogs")
+  other.type("Name", name)
+  other.click("Stage")
+  expect tab.value("Group of clause 1") == tab.attribute(css("option", text: name), "value")
+  tab.click("Stage")
+  expect tab.texts(css(".staged li")).last() == "Create Vault Readers In {name}"
+}
