@@ -45,3 +45,43 @@ test "a clause follows its group when another tab renames it" {
   tab.click("Stage")
   expect tab.texts(css(".staged li")).last() == "Create Vault Readers In {name}"
 }
+
+type Removal = discard | unstage | undo | delete | delete_once_accepted | start_over | damage_save
+
+fn remove_auditors(tab: BrowserTab, removal: Removal) {
+  match removal {
+    :discard => tab.click("Discard all")
+    :unstage => tab.click("Unstage: Create Auditors")
+    :undo => tab.click("Undo")
+    :delete => {
+      tab.click("Auditors 0 → 14 +14")
+      tab.click("Delete")
+    }
+    :delete_once_accepted => {
+      tab.click("Accept 1 change")
+      tab.click("Auditors 14 members")
+      tab.click("Delete")
+      tab.click("Accept 1 change")
+      tab.click("Accept anyway")
+    }
+    :start_over => {
+      tab.click("Start over")
+      tab.click("Reset")
+    }
+    :damage_save => tab.store(:local, "ripple", "not JSON")
+  }
+}
+
+test "however a picked group goes, no later group takes its place, even one of the same name" {
+  set_time_limit(120s)
+
+  (tab, other) = (open_tab("/"), open_tab("/"))
+  stage_group(other, "Auditors", "Security Team")
+  draft_group(tab, "Vault Readers", "Auditors")
+  remove_auditors(other, each(Removal.all))
+  if each(false, true) { other.reload() }
+  stage_group(other, "Auditors", "Contingent Workers")
+  tab.press_in("Name", "enter")
+  expect other.texts(css(".staged li")) == ["Create Auditors In Contingent Workers"]
+  expect tab.count(css(".gone")) == 1
+}
