@@ -1,7 +1,7 @@
 // A group as it's being edited, when its clauses may be only half filled in.
 import unicode
 import ./directory { Directory, PersonId }
-import ./groups { Clause, Condition, Group, GroupId, Mode, Rule }
+import ./groups { Clause, Condition, Group, GroupId, Groups, Mode, Rule }
 import ./job { Employment, Family, Field, Level, Office }
 
 pub table Topic | label: Str        | field: Field? | yes: Str | no: Str {
@@ -33,7 +33,7 @@ pub data Draft {
 }
 
 // What has to be done before a draft is a rule.
-pub type Gap = no_clauses | unfinished(number: Int)
+pub type Gap = no_clauses | unfinished(number: Int) | group_gone(number: Int)
 
 pub fn Draft.of(group: Group) -> Draft {
   clauses =
@@ -65,6 +65,11 @@ pub fn Draft.add_clause(edit self) {
 
 pub fn Draft.remove_clause(edit self, id: Int) { @clauses.retain(it => it.id != id) }
 
+// Another tab may have removed the group since it was picked.
+pub fn DraftClause.has_lost_group(self, existing: Groups) -> Bool {
+  @group is some(id) and not existing.has(id)
+}
+
 fn DraftClause.finish(self) -> Clause? {
   condition: Condition = if @topic.field is some(field) {
     if @values.is_empty() { return none }
@@ -78,13 +83,25 @@ fn DraftClause.finish(self) -> Clause? {
   Clause { condition, is_negated: @sense == :no }
 }
 
-pub fn Draft.finish(self) -> Group fails Gap {
+pub fn Draft.finish(self, existing: Groups) -> Group fails Gap {
   // "All" of no clauses would let the whole company in, and so might dropping an unfinished one.
   claim if succeeds { result.rule.clauses.size == @clauses.size > 0 }
+
+  // Each clause about a group names the one that was picked, and that group is still there.
+  claim if succeeds {
+    every at, clause in @clauses {
+      if clause.topic == :group {
+        clause.group is some(id)
+          and existing.has(id)
+          and result.rule.clauses[at].condition == :member_of(id)
+      }
+    }
+  }
 
   if @clauses.is_empty() { fail Gap.no_clauses }
   var clauses = List<Clause>()
   for at, clause in @clauses {
+    if clause.has_lost_group(existing) { fail Gap.group_gone(at + 1) }
     clauses.push(clause.finish() else fail Gap.unfinished(at + 1))
   }
 

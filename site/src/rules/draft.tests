@@ -1,26 +1,31 @@
 import ./fixtures { all_of, ben, has, lacks, small_company }
 
+const existing = small_company().groups
+
 test "a group that's opened and not edited comes back the same" {
   everything =
     all_of("All kinds", Field.all.map(field => has(:detail(field, ["A"]))) + [lacks(:under(ben))])
   for group in small_company().groups.values() + [everything] {
-    expect Draft.of(group).finish() == group
+    expect Draft.of(group).finish(existing) == group
   }
 }
 
-expect Draft { clauses: [] }.finish() fails :no_clauses
-expect Draft {}.finish() fails :unfinished(1)
+expect Draft { clauses: [] }.finish(existing) fails :no_clauses
+expect Draft {}.finish(existing) fails :unfinished(1)
+
+expect Draft.of(all_of("A", [has(:under(ben)), lacks(:member_of(99))]))
+  .finish(existing) fails :group_gone(2)
 
 test "changing a clause's topic drops its values" {
   var draft = Draft.of(all_of("A", [has(:under(ben)), has(:detail(:office, ["London"]))]))
   draft.clauses[1].change_topic(:level)
-  expect draft.finish() fails :unfinished(2)
+  expect draft.finish(existing) fails :unfinished(2)
 }
 
 test "a draft keeps its mode and what it grants, and a clause keeps its sense" {
   group = Group { name: "A", grants: "B", rule: Rule { mode: :any, clauses: [lacks(:under(ben))] } }
   var draft = Draft.of(group)
-  expect draft.finish() == group
+  expect draft.finish(existing) == group
   draft.clauses[0].change_topic(:office)
   expect draft.clauses[0].sense == :no
 }
@@ -30,7 +35,7 @@ test "a clause that's added after a removal can be removed by itself" {
   draft.remove_clause(draft.clauses[0].id)
   draft.add_clause()
   draft.remove_clause(draft.clauses[1].id)
-  expect draft.finish() == all_of("A", [has(:under(ben))])
+  expect draft.finish(existing) == all_of("A", [has(:under(ben))])
 }
 
 // Otherwise a rule could be built that silently admits nobody.

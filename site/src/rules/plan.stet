@@ -235,11 +235,12 @@ pub fn Plan.emptied_groups(self) -> List<GroupId> {
   emptied
 }
 
-// It isn't the id of a group whose deletion is only staged, since that may yet be unstaged.
-pub fn Plan.unused_group_id(self) -> GroupId {
+// The first id, counting up from `first`, that no group has. It isn't the id of a group whose
+// deletion is only staged, since that may yet be unstaged.
+pub fn Plan.unused_group_id(self, first: GroupId) -> GroupId {
   claim not @accepted.company.groups.has(result) and not @proposed.company.groups.has(result)
 
-  var id = 1
+  var id = first
   while @accepted.company.groups.has(id) or @proposed.company.groups.has(id) { id += 1 }
   id
 }

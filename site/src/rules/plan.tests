@@ -59,7 +59,7 @@ test "a second edit of a group replaces the first, and putting it back leaves no
   expect plan.staged == [:delete_group(bens_team)]
   plan.stage([:save_group(bens_team, small_company().groups[bens_team])])
   expect plan.staged.is_empty()
-  id = plan.unused_group_id()
+  id = plan.unused_group_id(bens_team)
   plan.stage([:save_group(id, all_of("New", [has(:under(ada))])), :delete_group(id)])
   expect plan.staged.is_empty()
 }

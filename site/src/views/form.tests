@@ -45,12 +45,12 @@ fn fill_in(tab: BrowserTab, errand: Errand) {
 }
 
 // The company with just what was typed into the form.
-fn with_errand(take company: Company, errand: Errand) -> Company {
+fn with_errand(take company: Company, errand: Errand, new_id: Int) -> Company {
   match errand {
     :describe_group => if edit company.groups.get(bens_team) is some(it) { it.grants = "Cake" }
     :create_group => {
-      id = if company.groups.has(1) { 2 } else { 1 }
-      company.groups[id] = all_of("Cy's team", [has(:under(cy))])
+      expect not company.groups.has(new_id) and not small_company().groups.has(new_id)
+      company.groups[new_id] = all_of("Cy's team", [has(:under(cy))])
     }
     :transfer => company.directory.people[cy].job.office = :singapore
     :recode => return model.outcome(company, [:recode(sales, "SAL-9")])
@@ -93,5 +93,7 @@ test "a form changes just what was typed into it, whatever another tab has done 
 
   tab.press_in("Stage", "enter")
   kept = json.decode<Saved>(tab.stored(:local, "ripple") else "")
-  expect model.outcome(kept.company, kept.staged) == with_errand(theirs, errand)
+  outcome = model.outcome(kept.company, kept.staged)
+  newest = outcome.groups.keys().last() else panic("no meddling deletes every group")
+  expect outcome == with_errand(theirs, errand, newest)
 }

@@ -1,5 +1,6 @@
 // A clause goes on meaning the group that was picked, whatever another tab does to that group.
 import test_tabs { BrowserTab, css, open_tab }
+import ../sample/halcyon { Sample }
 
 with test_tabs
 
@@ -46,7 +47,28 @@ test "a clause follows its group when another tab renames it" {
   expect tab.texts(css(".staged li")).last() == "Create Vault Readers In {name}"
 }
 
-type Removal = discard | unstage | undo | delete | delete_once_accepted | start_over | damage_save
+test "a clause whose group is gone can be removed, or has it back if the other tab undoes that" {
+  (tab, other) = (open_tab("/"), open_tab("/"))
+  draft_group(tab, "Vault Readers", "Cloud Billing")
+  tab.click("Add a clause")
+  tab.type("Topic of clause 2", "Group")
+  tab.type("Group of clause 2", "Cloud Console")
+  other.click("Cloud Billing 6 members")
+  other.click("Delete")
+  expect tab.count(css(".gone")) == 1 and tab.is_disabled("Stage")
+  if each(false, true) {
+    other.click("Undo")
+    expect tab.value("Group of clause 1") == "{Int(Sample.billing)}"
+    tab.click("Stage")
+    expect tab.texts(css(".staged small")) == ["In Cloud Billing AND In Cloud Console"]
+  } else {
+    tab.click("Remove clause 1")
+    tab.click("Stage")
+    expect tab.texts(css(".staged small")) == ["In Cloud Console"]
+  }
+}
+
+type Removal = discard | unstage | undo | delete | delete_once_accepted | start_over | clear_storage
 
 fn remove_auditors(tab: BrowserTab, removal: Removal) {
   match removal {
@@ -68,7 +90,7 @@ fn remove_auditors(tab: BrowserTab, removal: Removal) {
       tab.click("Start over")
       tab.click("Reset")
     }
-    :damage_save => tab.store(:local, "ripple", "not JSON")
+    :clear_storage => tab.store(:local, "ripple", none)
   }
 }
 

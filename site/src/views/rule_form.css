@@ -12,6 +12,7 @@
 }
 
 .clause select, .object > :global(*) { width: 100%; }
+.gone { margin: 0.25rem 0 0; font-size: 0.8125rem; }
 
 @media (max-width: 40rem) {
   .clause {

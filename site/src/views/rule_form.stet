@@ -11,13 +11,18 @@ import ../state
 import ./form { ChangeForm }
 import ./person_picker { PersonPicker }
 
+// A clause names a group by its id, so no later group may have the same one. It's drawn at random,
+// since a count in the saved company would go back with a discard, an Undo or a Start over.
+fn draw_group_id() -> GroupId { Random.below(1 << 52) }
+
 // `id` is none for a new group.
 pub view RuleForm(id: GroupId?) {
   // A form stages the whole group, so it has to know of any version that it would replace.
   var seen = latest_version(id)
   var form = latest_version(id).map(Draft.of) else Draft {}
+  var drawn_id = draw_group_id()
   live is_outdated = latest_version(id) != @seen
-  live outcome = review(@form, id else state.current.unused_group_id())
+  live outcome = review(@form, id else state.current.unused_group_id(@drawn_id))
 
   <ChangeForm
     title={if id is none { "New group" } else { "Edit group" }}
@@ -72,10 +77,11 @@ view OutdatedNotice(latest: Group?, on.overrule) {
 
 // Returns the change so far, and what's still to be done. A rule is previewed before it has a name.
 fn review(form: Draft, id: GroupId) -> (Change?, Text) {
-  group = form.finish() catch gap {
+  group = form.finish(state.company.groups) catch gap {
     return match gap {
       :no_clauses => (none, "A rule needs at least one clause.")
       :unfinished(number) => (none, "Finish clause {number}, or remove it.")
+      :group_gone(number) => (none, "Pick another group for clause {number}, or remove it.")
     }
   }
 
@@ -112,7 +118,11 @@ view ClauseRow(number: Int, edit clause: DraftClause, on.remove) {
           on.choose={@clause.manager = value}
         />
       } else {
-        <GroupField label="Group of clause {number}" chosen={edit @clause.group}/>
+        <GroupField
+          label="Group of clause {number}"
+          chosen={edit @clause.group}
+          is_gone={@clause.has_lost_group(state.company.groups)}
+        />
       }
     </div>
     <button
@@ -144,11 +154,15 @@ view ValuesField(label: Str, field: Field, edit values: List<Text>) {
 }
 
 // It offers every group, even those that would make a cycle, so that the cycle can be shown.
-view GroupField(label: Str, edit chosen: GroupId?) {
+view GroupField(label: Str, edit chosen: GroupId?, is_gone: Bool) {
   live listed = state.company.groups.map((id, group) => (group.name, id)).sorted()
 
   <select aria-label={label} value={edit @chosen}>
     <option value="">"Choose a group"</option>
+    if is_gone and @chosen is some(id) { <option value="{id}" disabled>"(gone)"</option> }
     for (name, id) in @listed key id { <option value="{id}">{name}</option> }
   </select>
+  if is_gone {
+    <p class="gone loss" role="alert">"The group that this clause named is gone."</p>
+  }
 }
