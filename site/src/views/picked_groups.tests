@@ -1,5 +1,8 @@
 // A clause goes on meaning the group that was picked, whatever another tab does to that group.
+import json
 import test_tabs { BrowserTab, css, open_tab }
+import ../rules/fixtures { all_of }
+import ../rules/saved { Saved }
 import ../sample/halcyon { Sample }
 
 with test_tabs
@@ -106,4 +109,21 @@ test "however a picked group goes, no later group takes its place, even one of t
   tab.press_in("Name", "enter")
   expect other.texts(css(".staged li")) == ["Create Auditors In Contingent Workers"]
   expect tab.count(css(".gone")) == 1
+}
+
+// Ids were once reused, so here Lawyers has the one that the sample gives to another group.
+test "Start over, and undoing it, don't swap an old save's group with one of the sample's" {
+  (tab, other) = (open_tab("/"), open_tab("/"))
+  replaced: Sample = each(:billing, :break_glass)
+  var company = halcyon.company()
+  company.groups[Int(replaced)] = all_of("Lawyers", [halcyon.inside(:security)])
+  tab.store(:local, "ripple", json.encode(Saved { company }))
+  draft_group(tab, "Vault Readers", "Lawyers")
+  other.click("Start over")
+  other.click("Reset")
+  expect tab.is_disabled("Stage") and tab.count(css(".gone")) == 1
+  tab.type("Group of clause 1", replaced.title)
+  expect tab.is_enabled("Stage")
+  other.click("Undo")
+  expect tab.is_disabled("Stage") and tab.count(css(".gone")) == 1
 }
