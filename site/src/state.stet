@@ -29,9 +29,9 @@ pub live movements = movement.compare(@current.accepted, @current.proposed)
 pub live totals = movement.totals(@movements)
 pub live descriptions = wording.describe_staged(@current)
 
-fn sample() -> Saved { Saved { company: halcyon.company() } }
+fn sample() -> Saved { Saved { company: halcyon.company(), may_reuse_ids: false } }
 
-fn as_stored() -> Plan { restore(@store.value) }
+fn as_stored() -> Plan { restore(@store.value.apart_from(halcyon.sample_groups())) }
 
 fn restore(kept: Saved) -> Plan {
   claim identical(result.accepted.company, kept.company) and result.staged == kept.staged

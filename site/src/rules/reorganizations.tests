@@ -189,7 +189,7 @@ fn check_preview(current: Plan, books: Books) {
   expect report.as_csv(current).lines().size == 1 + listed.size
   expect wording.describe_staged(current).size == books.staged.size
   expect saved.read_saved(json.encode(Saved.of(current)))
-    == Saved { company: was, staged: books.staged }
+    == Saved { company: was, staged: books.staged, may_reuse_ids: false }
 }
 
 // A form previews just what its change adds, and allows it just when it could be staged.

@@ -1,5 +1,5 @@
 // The groups that Halcyon Freight starts with.
-import ../rules/groups { Clause, Group, Rule }
+import ../rules/groups { Clause, Group, Groups, Rule }
 import ../rules/job { Field }
 import ../rules/roster { Company }
 import ./staff { Chief }
@@ -87,10 +87,13 @@ pub fn inside(group: Sample) -> Clause { Clause { condition: :member_of(Int(grou
 
 pub fn outside(group: Sample) -> Clause { Clause { ..inside(group), is_negated: true } }
 
-pub fn company() -> Company {
-  samples = Map.of(
+pub fn sample_groups() -> Groups {
+  Map.of(
     Sample.all,
     it => (Int(it), Group { name: it.title, grants: it.grants, rule: rule_for(it) }),
   )
-  Company { directory: staff.halcyon_directory(), groups: samples }
+}
+
+pub fn company() -> Company {
+  Company { directory: staff.halcyon_directory(), groups: sample_groups() }
 }

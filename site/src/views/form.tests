@@ -85,7 +85,7 @@ test "a form changes just what was typed into it, whatever another tab has done 
     Saved { company: small_company(), staged: [meddling] }
   }
 
-  tab.store(:local, "ripple", json.encode(written))
+  tab.store(:local, "ripple", json.encode(Saved { ..written, may_reuse_ids: false }))
   if tab.is_disabled("Stage") {
     expect errand == :describe_group and meddling.group() == bens_team
     return

@@ -10,7 +10,12 @@ const sellers = 15
 
 pub fn open_small(staged: List<Change> = []) -> BrowserTab {
   tab = open_tab("/")
-  tab.store(:local, "ripple", json.encode(Saved { company: small_company(), staged }))
+  tab.store(:local, "ripple", json.encode(Saved {
+    company: small_company(),
+    staged,
+    may_reuse_ids: false,
+  }))
+
   tab.reload()
   tab
 }
