@@ -91,7 +91,7 @@ test "a merge can empty a dozen groups too, and offers no update of their rules"
     == ["Platform Engineering ENG-410 0 Platform Engineers, Database Admins Recode Merge"]
 }
 
-fn recode(tab: BrowserTab, department: Str, code: Str) {
+pub fn recode(tab: BrowserTab, department: Str, code: Str) {
   tab.click("Recode {department}")
   tab.type("New code", code)
   tab.click("Stage")
