@@ -1,5 +1,10 @@
 // When a click removes its own button, the second half of a double click lands on something else.
+import json
 import test_tabs { BrowserTab, css, open_tab }
+import ../rules/change { Change }
+import ../rules/saved { Saved }
+import ../sample/halcyon
+import ../sample/staff { Unit }
 import ./departments { recode }
 
 with test_tabs
@@ -28,4 +33,43 @@ test "two separate clicks or key presses unstage two changes" {
   }
 
   expect tab.texts(css(".staged strong")) == ["Recode Product Design"]
+}
+
+const recode_legal = Change.recode(Int(Unit.legal), "LEG-1")
+
+// Between them, these bring each kind of button to where another has just been.
+const scenes: List<List<Change>> = [
+  [],
+  [recode_legal],
+  [recode_legal, :recode(Int(Unit.platform), "PLT-1"), :recode(Int(Unit.security), "SEC-1")],
+]
+
+// It's drawn in Chromium, where a second click goes to whatever is under the pointer.
+fn open_scene(staged: List<Change>, browser: Str) -> BrowserTab {
+  tab = open_tab("/", browser: browser)
+  tab.store(:local, "ripple", json.encode(Saved { company: halcyon.company(), staged }))
+  _ = tab.bounding_box(css("aside"))
+  if not staged.is_empty() { tab.click("Try another idea") }
+  tab
+}
+
+test "a double click on any button of the staged panel does just what one click does" {
+  set_time_limit(120s)
+
+  staged = each(scenes)
+  (once, twice) = (open_scene(staged, "once"), open_scene(staged, "twice"))
+  worded = once.texts(css("aside button:not(.icon)")).map(text => css("aside button", text: text))
+  button = each(worded + once.texts(css(".staged strong")).map(title => "Unstage: {title}"))
+  once.click(button)
+  twice.double_click(button)
+  expect twice.texts(css("aside")) == once.texts(css("aside"))
+  expect twice.stored(:local, "ripple") == once.stored(:local, "ripple")
+}
+
+test "a double click removes one clause of a rule" {
+  tab = open_scene([], "twice")
+  tab.click("All Engineers 146 members")
+  tab.click("Edit")
+  tab.double_click("Remove clause {each(1, 2, 3)}")
+  expect tab.count(css(".clause")) == 2
 }
