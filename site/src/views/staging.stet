@@ -98,6 +98,8 @@ view StaleCodes() {
   }
 }
 
+// Stet ignores a double click's second half if it lands on another control. But rows are keyed by
+// position, so here the next change takes over the same button, and the keyboard's focus with it.
 view StagedList() {
   <ol class="staged">
     for position, description in state.descriptions key position {
@@ -109,7 +111,7 @@ view StagedList() {
         <button
           class="ghost icon small"
           aria-label="Unstage: {description.title}"
-          on.click={screen.unstage(position)}
+          on.click={if event.click_count <= 1 { screen.unstage(position) }}
         >
           <Icon name={icons.x}/>
         </button>
