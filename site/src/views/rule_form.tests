@@ -235,3 +235,15 @@ test "a name is taken if it only differs by its spaces, since it would look the 
     expect tab.texts(css(".refusal")) == ["Two groups would be called Ben's team."]
   }
 }
+
+test "a zero-width space doesn't make a name new, and isn't a name" {
+  tab = open_tab("/")
+  tab.click("New group")
+  tab.type("Topic of clause 1", "Group")
+  tab.type("Group of clause 1", "Security Team")
+  tab.type("Name", "Finance\u{200b} Team")
+  expect tab.texts(css(".refusal")) == ["Two groups would be called Finance Team."]
+  expect tab.is_disabled("Stage")
+  tab.type("Name", "\u{200b}")
+  expect tab.is_disabled("Stage") and tab.is_visible("Give the group a name.")
+}
