@@ -46,7 +46,7 @@ pub type Action =
   | recode(Unit, Code)
   | merge(Unit, Unit)
   | edit_rule(Which, Mode, Asks)
-  | take_name(Which, from: Which)
+  | take_name(Which, from: Which, is_disguised: Bool)
   | put_back(Which)
   | delete(Which)
   | unstage(Pick)
@@ -87,8 +87,9 @@ pub fn Action.change(self, accepted: groups.Groups) -> Change? {
       clauses = asks.map(((ask, is_negated)) => clause_for(ask, is_negated))
       :save_group(which, Group { name: "Group {which}", rule: Rule { mode, clauses } })
     }
-    :take_name(which, from) => {
+    :take_name(which, from, is_disguised) => {
       name = (try accepted.get(from)).name.upper_ascii()
+        + if is_disguised { "\u{200b}" } else { "" }
       :save_group(which, Group { ..try accepted.get(which), name })
     }
     :put_back(which) => :save_group(which, try accepted.get(which))

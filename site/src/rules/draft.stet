@@ -3,6 +3,7 @@ import unicode
 import ./directory { Directory, PersonId }
 import ./groups { Clause, Condition, Group, GroupId, Groups, Mode, Rule }
 import ./job { Employment, Family, Field, Level, Office }
+import ./lookalikes
 
 pub table Topic | label: Str        | field: Field? | yes: Str | no: Str {
   department    | "Department code" | :department   | "is"     | "is not"
@@ -106,10 +107,17 @@ pub fn Draft.finish(self, existing: Groups) -> Group fails Gap {
   }
 
   Group {
-    name: unicode.words(@name).join(" "),
+    name: tidy_name(@name),
     grants: unicode.trim(@grants),
     rule: Rule { mode: @mode, clauses },
   }
+}
+
+fn tidy_name(typed: Str) -> Text {
+  if lookalikes.as_drawn(typed).is_empty() { return "" }
+
+  // A byte order mark draws nothing, but `words` would make a space of it.
+  unicode.words(typed.replace("\u{feff}", "")).join(" ")
 }
 
 // The values that a clause about this field can choose from, each with its label.

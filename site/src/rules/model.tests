@@ -103,9 +103,11 @@ fn is_code_shared(company: Company, code: Str) -> Bool {
   company.directory.departments.count(it => it.code == code) > 1
 }
 
-// Only for names without accents.
+// Only for names without accents, whose only invisible character is a zero-width space.
+fn as_read(name: Str) -> Text { name.replace("\u{200b}", "").lower_ascii() }
+
 fn is_name_shared(company: Company, name: Str) -> Bool {
-  company.groups.count((_, it) => it.name.lower_ascii() == name.lower_ascii()) > 1
+  company.groups.count((_, it) => as_read(it.name) == as_read(name)) > 1
 }
 
 fn is_ring(path: [Int], leads_to: fn(Int, Int) -> Bool) -> Bool {

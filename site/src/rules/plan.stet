@@ -2,6 +2,7 @@
 import ./change { Change }
 import ./directory { DepartmentId, Person, PersonId }
 import ./groups { Group, GroupId }
+import ./lookalikes
 import ./movement { Movements }
 import ./outcome { group_after, code_after, is_outcome, person_after }
 import ./roster { Company, Refusal, Roster }
@@ -17,6 +18,20 @@ pub type Plan {
     and is_outcome(@accepted.company, @staged, @proposed.company)
   // Staged changes touch nothing until they're accepted.
   claim every method except [accept] { identical(@accepted, old @accepted) }
+  // Nothing gives two groups names that look alike, unless they had those names already.
+  claim every method {
+    every first: GroupId {
+      every second: GroupId {
+        not (old self).would_confuse(@proposed.company, first, second)
+      }
+    }
+  }
+
+spec fn Plan.would_confuse(self, next: Company, first: GroupId, second: GroupId) -> Bool {
+  lookalikes.is_new_pair(
+    @accepted.company.groups, @proposed.company.groups, next.groups, first, second,
+  )
+}
 
 spec fn all_fit(changes: [Change], company: Company) -> Bool {
   every it in changes { it.fits(company.directory) }
@@ -63,6 +78,26 @@ fn project(company: Company, staged: [Change]) -> Roster fails Refusal {
   Roster.of(change.applied(company, staged))
 }
 
+// The changes would lead to a new pair of names that look like the one that's given.
+spec fn Plan.is_lookalike(self, refusal: Refusal, company: Company, changes: [Change]) -> Bool {
+  is_outcome(company, changes, refusal.company) and any first, group in refusal.company.groups {
+    refusal.problem == :name_taken(group.name)
+      and any second: GroupId { @would_confuse(refusal.company, first, second) }
+  }
+}
+
+// The preview for another list of changes. A save isn't held to its test of names.
+fn Plan.preview(self, staged: [Change]) -> Roster fails Refusal {
+  next = project(@accepted.company, staged)
+  all = next.company.groups
+  if lookalikes.find_new_pair(@accepted.company.groups, @proposed.company.groups, all)
+      is some((first, _)) {
+    fail Refusal { problem: :name_taken(all[first].name), company: next.company }
+  }
+
+  next
+}
+
 // Stages all of the changes, or none of them.
 pub fn Plan.stage(edit self, changes: [Change]) fails Refusal {
   claim if fails { identical(self, old self) }
@@ -72,7 +107,10 @@ pub fn Plan.stage(edit self, changes: [Change]) fails Refusal {
     is_outcome(old @proposed.company, changes, @proposed.company)
   }
 
-  claim if fails refusal { is_deserved(refusal, old @proposed.company, changes) }
+  claim if fails refusal {
+    is_deserved(refusal, old @proposed.company, changes)
+      or @is_lookalike(refusal, @proposed.company, changes)
+  }
 
   // Transfers, new codes and merges are listed in the order in which they were staged.
   claim if succeeds {
@@ -94,7 +132,7 @@ pub fn Plan.stage(edit self, changes: [Change]) fails Refusal {
     add(edit staged, next, @accepted.company)
   }
 
-  @proposed = project(@accepted.company, staged)
+  @proposed = @preview(staged)
   @staged = staged
 }
 
@@ -183,11 +221,12 @@ pub fn Plan.unstage(edit self, position: Size) fails Refusal {
   claim if fails { identical(self, old self) } else { @staged == (old @staged).without(position) }
   claim if fails refusal {
     is_deserved(refusal, @accepted.company, @staged.without(position))
+      or @is_lookalike(refusal, @accepted.company, @staged.without(position))
   }
 
   var staged = copy @staged
   _ = staged.remove(position)
-  @proposed = project(@accepted.company, staged)
+  @proposed = @preview(staged)
   @staged = staged
 }
 
