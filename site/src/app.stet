@@ -3,6 +3,7 @@ import widgets/shortcuts
 import widgets/tabs
 import widgets/toasts
 import ./rules/groups { GroupId }
+import ./rules/movement
 import ./rules/plan { Plan }
 import ./rules/saved
 import ./screen { Section }
@@ -23,10 +24,13 @@ import ./views/transfer_form { TransferForm }
 claim never uses Plan.accept except [staging.accept]
 claim never uses staging.accept except [StagingPanel]
 
-// A plan that empties a group is only accepted after a yes to a question about that same plan.
-claim before Plan.accept(accepted) {
-  staging.confirm_emptying(accepted) returned true
-    and if any group: GroupId { accepted.would_empty(group) } { dialog.confirm returned true }
+// If a group would keep none of its members, a plan is only accepted after a yes to a question
+// about that same plan.
+claim before Plan.accept(seen) {
+  staging.confirm_wipeouts(seen) returned true
+    and if any group: GroupId { movement.keeps_nobody(seen.accepted, seen.proposed, group) } {
+      dialog.confirm returned true
+    }
 }
 
 // The only other way to another accepted company is a new plan. One is made from what's saved, by

@@ -27,7 +27,7 @@ test "a code that another department has taken isn't stale" {
 test "a merge leaves no code to update, since the emptied department keeps its own" {
   current = Plan.of(small_company(), [:merge(engineering, sales)])
   expect stale_codes(current.proposed.company).is_empty()
-  expect current.emptied_groups() == [engineers, deployers]
+  expect movement.wipeouts(current.accepted, current.proposed).emptied == [engineers, deployers]
 }
 
 test "a code is only named by a clause about the department" {

@@ -24,6 +24,10 @@ pub fn Movement.has_moves(self) -> Bool { not (@arrivals.is_empty() and @departu
 
 pub fn Movement.is_emptying(self) -> Bool { @after.is_empty() and not @before.is_empty() }
 
+pub fn Movement.is_replacing(self) -> Bool {
+  not (@before.is_empty() or @after.is_empty() or @before.has_any(@after))
+}
+
 // Whether anyone's move here is echoed in a group that asks for membership, or absence, of this
 // one.
 pub fn Movement.carries_to(self, next: Movement, is_absence: Bool) -> Bool {
@@ -87,7 +91,62 @@ pub fn compare(was: Roster, now: Roster) -> Movements {
   movements
 }
 
-pub data Totals { arrivals: Int, departures: Int, people: Int, groups: Int, emptied: Int }
+spec fn has_members(roster: Roster, group: GroupId) -> Bool {
+  any person: PersonId { roster.is_member(person, group) }
+}
+
+// The group has members, and would keep none of them. Deleting it counts.
+pub spec fn keeps_nobody(was: Roster, now: Roster, group: GroupId) -> Bool {
+  has_members(was, group) and every person: PersonId {
+    not (was.is_member(person, group) and now.is_member(person, group))
+  }
+}
+
+// The groups that would keep none of their members.
+pub data Wipeouts { emptied: List<GroupId> = [], replaced: List<GroupId> = [] }
+
+pub fn wipeouts(was: Roster, now: Roster) -> Wipeouts {
+  claim every group: GroupId {
+    result.emptied.has(group) == (keeps_nobody(was, now, group) and not has_members(now, group))
+      and result.replaced.has(group) == (keeps_nobody(was, now, group) and has_members(now, group))
+  }
+
+  var found = Wipeouts {}
+  movements = compare(was, now)
+  prove every group, moved in movements {
+    moved.is_emptying() == (keeps_nobody(was, now, group) and not has_members(now, group))
+      and moved.is_replacing() == (keeps_nobody(was, now, group) and has_members(now, group))
+  } by {
+    prove every person in moved.before { was.is_member(person, group) }
+    prove every person in moved.after { now.is_member(person, group) }
+  }
+
+  prove every group: GroupId {
+    if keeps_nobody(was, now, group) { movements.has(group) }
+  }
+
+  for group, moved in movements {
+    invariant every id: GroupId {
+      is_done = movements.has(id) and not _rest.has(id)
+      found.emptied.has(id) == (is_done and movements[id].is_emptying())
+        and found.replaced.has(id) == (is_done and movements[id].is_replacing())
+    }
+
+    if moved.is_emptying() { found.emptied.push(group) }
+    if moved.is_replacing() { found.replaced.push(group) }
+  }
+
+  found
+}
+
+pub data Totals {
+  arrivals: Int,
+  departures: Int,
+  people: Int,
+  groups: Int,
+  emptied: Int,
+  replaced: Int,
+}
 
 pub fn totals(movements: Movements) -> Totals {
   var people = Set<PersonId>()
@@ -102,5 +161,6 @@ pub fn totals(movements: Movements) -> Totals {
     people: people.size,
     groups: movements.count((_, movement) => movement.has_moves()),
     emptied: movements.count((_, movement) => movement.is_emptying()),
+    replaced: movements.count((_, movement) => movement.is_replacing()),
   }
 }

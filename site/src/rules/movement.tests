@@ -12,7 +12,7 @@ fn movements_after(change: fn(edit Company)) -> Movements {
 
 test "nothing moves when nothing changes" {
   expect totals(movements_after(_ => {}))
-    == Totals { arrivals: 0, departures: 0, people: 0, groups: 0, emptied: 0 }
+    == Totals { arrivals: 0, departures: 0, people: 0, groups: 0, emptied: 0, replaced: 0 }
 }
 
 test "a swap that leaves a group the same size is still reported" {
@@ -26,14 +26,14 @@ test "a swap that leaves a group the same size is still reported" {
   expect deploying.arrivals == Set.of([flo]) and deploying.departures == Set.of([cy])
   expect movements[visitors].arrivals == Set.of([cy])
   expect totals(movements)
-    == Totals { arrivals: 3, departures: 3, people: 2, groups: 3, emptied: 0 }
+    == Totals { arrivals: 3, departures: 3, people: 2, groups: 3, emptied: 0, replaced: 0 }
 }
 
 test "a new department code empties groups, and fills those that ask for absence" {
   movements = movements_after(it => it.directory.departments[engineering].code = "ENG-2")
   expect movements[deployers].is_emptying() and not movements[contractors].has_moves()
   expect totals(movements)
-    == Totals { arrivals: 2, departures: 5, people: 3, groups: 3, emptied: 2 }
+    == Totals { arrivals: 2, departures: 5, people: 3, groups: 3, emptied: 2, replaced: 0 }
 }
 
 test "everyone leaves a deleted group, and arrives in a new one" {

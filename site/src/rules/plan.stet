@@ -245,35 +245,6 @@ pub fn Plan.accept(edit self) {
   @accepted = @proposed
 }
 
-// The group has someone in it, and would have nobody. Deleting it counts.
-pub spec fn Plan.would_empty(self, group: GroupId) -> Bool {
-  (any person: PersonId { @accepted.is_member(person, group) })
-    and every person: PersonId { not @proposed.is_member(person, group) }
-}
-
-pub fn Plan.emptied_groups(self) -> List<GroupId> {
-  claim every group: GroupId { result.has(group) == @would_empty(group) }
-
-  var emptied = List<GroupId>()
-  movements = movement.compare(@accepted, @proposed)
-  prove every group, moved in movements { moved.is_emptying() == @would_empty(group) } by {
-    prove every person in moved.before { @accepted.is_member(person, group) }
-    prove every person in moved.after { @proposed.is_member(person, group) }
-  }
-
-  prove every group: GroupId {
-    if @would_empty(group) { movements.has(group) }
-  }
-
-  for group, moved in movements {
-    invariant every id: GroupId { emptied.has(id) == (not _rest.has(id) and @would_empty(id)) }
-
-    if moved.is_emptying() { emptied.push(group) }
-  }
-
-  emptied
-}
-
 // The first id, counting up from `first`, that no group has. It isn't the id of a group whose
 // deletion is only staged, since that may yet be unstaged.
 pub fn Plan.unused_group_id(self, first: GroupId) -> GroupId {

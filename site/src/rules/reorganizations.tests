@@ -147,6 +147,10 @@ fn expected_moves(was: Company, now: Company) -> List<(Int, Int, Bool)> {
   moves
 }
 
+fn members(company: Company, group: Int) -> List<Int> {
+  [0, 1, 2, 3, 4, 5].filter(person => model.is_member(company, person, group))
+}
+
 fn check_movements(was: Company, now: Company, movements: movement.Movements) {
   expected = expected_moves(was, now)
   var moves = List<(Int, Int, Bool)>()
@@ -157,14 +161,18 @@ fn check_movements(was: Company, now: Company, movements: movement.Movements) {
 
   expect moves.sorted() == expected
   moved_groups = Set.of(expected.map(it => it.0))
+  wiped = moved_groups.keys().filter(group => {
+    before = members(was, group)
+    not before.is_empty() and before.all(person => expected.has((group, person, false)))
+  })
+
   expect movement.totals(movements) == movement.Totals {
     arrivals: expected.count(it => it.2),
     departures: expected.count(it => not it.2),
     people: Set.of(expected.map(it => it.1)).size,
     groups: moved_groups.size,
-    emptied: moved_groups.count(
-      group => not [0, 1, 2, 3, 4, 5].any(person => model.is_member(now, person, group))
-    ),
+    emptied: wiped.count(group => members(now, group).is_empty()),
+    replaced: wiped.count(group => not members(now, group).is_empty()),
   }
 }
 

@@ -3,6 +3,7 @@ import ./causes { Cause }
 import ./change { Change, Transfer }
 import ./directory { Directory, PersonId }
 import ./groups { Clause, Group, GroupId, Rule }
+import ./movement { Wipeouts }
 import ./plan { Plan }
 import ./roster { Company }
 
@@ -58,6 +59,26 @@ pub fn cause_text(cause: Cause, current: Plan) -> Text {
     :group_created => "The group is created"
     :group_deleted => "The group is deleted"
   }
+}
+
+// A sentence for each kind that there is.
+pub fn wipeout_sentences(wipeouts: Wipeouts, current: Plan) -> List<Text> {
+  emptied = wipeouts.emptied.map(id => Text(current.group_name(id)))
+  replaced = wipeouts.replaced.map(id => Text(current.group_name(id)))
+  var sentences = List<Text>()
+  if not emptied.is_empty() {
+    sentences.push("Nobody would be left in {series(emptied, "or")}.")
+  }
+
+  if not replaced.is_empty() {
+    sentences.push("{series(replaced, "and")} {would_be_replaced(replaced.size)}.")
+  }
+
+  sentences
+}
+
+pub fn would_be_replaced(group_count: Int) -> Text {
+  "would have all {if group_count == 1 { "its" } else { "their" }} members replaced"
 }
 
 // Each change is described as it finds the company, after those that were staged before it.

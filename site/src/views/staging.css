@@ -62,8 +62,9 @@ small {
 .summary .gain { background: var(--gain-wash); }
 .summary .loss { background: var(--loss-wash); }
 .summary p { display: flex; align-items: center; gap: 0.5rem; }
+.summary :global(svg) { flex: none; }
 .reach { color: var(--muted-foreground); }
-.emptied { color: var(--loss); font-weight: 600; }
+.emptied, .replaced { color: var(--loss); font-weight: 600; }
 
 .calm {
   padding: 0.75rem;

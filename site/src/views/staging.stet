@@ -73,6 +73,12 @@ view Summary(totals: Totals) {
           "{totals.emptied.with_noun("group", "groups")} would be left empty"
         </p>
       }
+      if totals.replaced > 0 {
+        <p class="replaced">
+          <Icon name={icons.triangle_alert}/>
+          "{totals.replaced.with_noun("group", "groups")} {wording.would_be_replaced(totals.replaced)}"
+        </p>
+      }
     }
   </div>
 }
@@ -130,7 +136,7 @@ action accept() {
   skip if running
 
   seen = copy state.current
-  if not await confirm_emptying(seen) { return }
+  if not await confirm_wipeouts(seen) { return }
 
   // Another tab may have changed the plan while the question was showing.
   if not state.accept(seen) {
@@ -140,12 +146,18 @@ action accept() {
   toasts.show("Accepted {seen.staged.size.with_noun("change", "changes")}.", kind: :success)
 }
 
-fn confirm_emptying(seen: Plan) -> Bool {
-  emptied = seen.emptied_groups().map(id => Text(seen.group_name(id)))
-  if emptied.is_empty() { return true }
+fn confirm_wipeouts(seen: Plan) -> Bool {
+  wipeouts = movement.wipeouts(seen.accepted, seen.proposed)
+  title = match (wipeouts.emptied.size, wipeouts.replaced.size) {
+    (0, 0) => return true
+    (emptied, 0) => "Empty {emptied.with_noun("group", "groups")}?"
+    (0, replaced) => "Replace everyone in {replaced.with_noun("group", "groups")}?"
+    (emptied, replaced) => "Empty {emptied.with_noun("group", "groups")}, and replace everyone in {replaced.with_noun("other", "others")}?"
+  }
+
   await dialog.confirm(
-    "Empty {emptied.size.with_noun("group", "groups")}?",
-    detail: "Nobody would be left in {wording.series(emptied, "or")}.",
+    title,
+    detail: wording.wipeout_sentences(wipeouts, seen).join(" "),
     accept: "Accept anyway",
     is_destructive: true,
   )

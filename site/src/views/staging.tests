@@ -2,6 +2,7 @@
 import test_tabs { css, open_tab, wait }
 import ../rules/codes
 import ../rules/fixtures { bens_team }
+import ./departments { recode }
 import ./small_page { open_busy, open_small }
 
 with test_tabs
@@ -39,7 +40,7 @@ test "the change that's unstaged is the one that was chosen, and the rest are ac
   expect tab.is_visible("Accepted 3 changes.") and tab.is_visible("Visitors 5 members")
 }
 
-test "accepting asks first only if a group would be emptied" {
+test "accepting asks first only if a group would keep nobody" {
   tab = open_tab("/")
   tab.click("Transfer an engineer")
   tab.click("Accept 1 change")
@@ -110,4 +111,40 @@ test "a group whose members are all replaced isn't said to be left empty" {
   tab = open_small(staged: [:recode(1, "ENG-2"), :recode(2, "ENG-1"), :delete_group(bens_team)])
   expect tab.is_visible("Engineers 3 → 2 +2 −3")
   expect tab.texts(css(".summary .emptied")) == ["1 group would be left empty"]
+}
+
+// Platform Engineers, and the groups that only its members can be in.
+const platform_groups = "Platform Engineers, Cloud Console, Platform Leads, Platform Vendors, Production Access, Cloud Billing, On-call Europe, On-call Americas, Database Admins, Release Approvers, Incident Pager and Break-glass Keys"
+
+test "swapping two codes replaces everyone in a dozen groups, so accepting asks" {
+  tab = open_tab("/")
+  tab.click("Departments")
+  recode(tab, "Platform Engineering", "TMP")
+  recode(tab, "Routing Engineering", "ENG-410")
+  recode(tab, "Platform Engineering", "ENG-420")
+  expect tab.texts(css(".summary dd")) == ["336", "330"]
+  expect tab.texts(css(".summary p:not(.reach)"))
+    == ["12 groups would have all their members replaced"]
+  tab.click("Accept 3 changes")
+  expect tab.is_visible("Replace everyone in 12 groups?")
+  expect tab.is_visible("{platform_groups} would have all their members replaced.")
+  tab.click("Cancel")
+  tab.reload()
+  expect tab.count(css(".staged li")) == 3 and tab.is_visible("Product Engineers 86 → 78 +46 −54")
+}
+
+test "one question names the emptied groups apart from those whose members are replaced" {
+  tab = open_tab("/")
+  tab.click("Departments")
+  recode(tab, "Platform Engineering", "TMP")
+  recode(tab, "Security", "ENG-410")
+  expect tab.texts(css(".summary p:not(.reach)"))
+    == ["1 group would be left empty", "12 groups would have all their members replaced"]
+  tab.click("Accept 2 changes")
+  expect tab.is_visible("Empty 1 group, and replace everyone in 12 others?")
+  expect tab.is_visible(
+    "Nobody would be left in Security Team. {platform_groups} would have all their members replaced."
+  )
+  tab.click("Accept anyway")
+  expect tab.is_visible("Accepted 2 changes.") and tab.count(css(".staged li")) == 0
 }
