@@ -7,9 +7,10 @@ import ./rules/movement
 import ./rules/plan { Plan }
 import ./rules/saved
 import ./screen { Section }
-import ./state
+import ./state { Direction }
 import ./views/departments { Departments, MergeForm, RecodeForm }
 import ./views/groups_section { GroupsSection }
+import ./views/history
 import ./views/masthead { Masthead }
 import ./views/people { People }
 import ./views/preview { Preview }
@@ -37,16 +38,26 @@ claim before Plan.accept(seen) {
 // Undo or Redo, or by Start over once that's been confirmed.
 claim never uses Plan.of except [state.restore, saved.read_saved]
 
-claim never uses state.restore except [
-  state.as_stored,
-  state.start_over,
-  state.step_back,
-  state.step_forward,
-]
+claim never uses state.restore except [state.as_stored, state.start_over, state.next_step]
 
 claim before state.start_over() { dialog.confirm returned true }
-claim never uses state.step_back except [Masthead, follow_shortcut]
-claim never uses state.step_forward except [Masthead, follow_shortcut]
+claim never uses state.take_step except [history.go]
+claim never uses history.go except [Masthead, follow_shortcut]
+
+// Undo and Redo only change what's accepted after a yes to a question about that same step.
+claim before state.take_step(seen) {
+  history.confirm_step(seen) returned true
+    and if seen.from.accepted.company != seen.to.accepted.company { dialog.confirm returned true }
+}
+
+// In particular, neither takes every member out of a group unasked.
+claim before state.take_step(seen) {
+  if any group: GroupId {
+    movement.keeps_nobody(seen.from.accepted, seen.to.accepted, group)
+  } {
+    dialog.confirm returned true
+  }
+}
 
 // Only those, and changes to what's staged, record a step or save a plan.
 claim never uses state.commit except [
@@ -57,22 +68,16 @@ claim never uses state.commit except [
   state.start_over,
 ]
 
-claim never uses state.show_and_save except [state.commit, state.step_back, state.step_forward]
+claim never uses state.show_and_save except [state.commit, state.take_step]
 claim never uses Storage.set except [state.show_and_save]
 
-type Shortcut = undo | redo
-
 const commands = [
-  shortcuts.Command { id: Shortcut.undo, label: "Undo", keys: "mod+z" },
-  shortcuts.Command { id: Shortcut.redo, label: "Redo", keys: "mod+shift+z" },
+  shortcuts.Command { id: Direction.undo, label: "Undo", keys: "mod+z" },
+  shortcuts.Command { id: Direction.redo, label: "Redo", keys: "mod+shift+z" },
 ]
 
-fn follow_shortcut(shortcut: Shortcut) {
-  match shortcut {
-    :undo => state.step_back()
-    :redo => state.step_forward()
-  }
-}
+// It has a name so that a claim can allow the keys without allowing the whole page.
+fn follow_shortcut(direction: Direction) { history.go(direction) }
 
 view Page() {
   var listener = shortcuts.Listener()

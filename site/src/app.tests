@@ -48,11 +48,13 @@ test "undo takes back an acceptance and then the staging, and redo repeats them"
   tab.click("Accept 1 change")
   expect tab.is_disabled("Redo")
   tab.click("Undo")
+  tab.click("Undo anyway")
   expect tab.is_visible("Platform Engineers 46 → 45 −1")
   tab.press("ctrl+z")
   expect tab.is_visible("Platform Engineers 46 members") and tab.is_disabled("Undo")
   tab.press("ctrl+shift+z")
   tab.click("Redo")
+  tab.click("Redo anyway")
   tab.reload()
   expect tab.is_visible("Platform Engineers 45 members")
 }
@@ -62,6 +64,7 @@ test "an undone acceptance stays undone after a reload, and in another tab" {
   tab.click("Transfer an engineer")
   tab.click("Accept 1 change")
   tab.click("Undo")
+  tab.click("Undo anyway")
   expect other.is_visible("Platform Engineers 46 → 45 −1")
   tab.reload()
   expect tab.is_visible("Platform Engineers 46 → 45 −1")

@@ -77,12 +77,35 @@ pub fn accept(take seen: Plan) -> Bool {
 
 pub fn start_over() { commit(restore(sample())) }
 
-pub fn step_back() {
-  var kept = Saved.of(@current)
-  if @history.undo(edit kept) { show_and_save(restore(kept)) }
+pub table Direction | label: Str {
+  undo | "Undo"
+  redo | "Redo"
 }
 
-pub fn step_forward() {
-  var kept = Saved.of(@current)
-  if @history.redo(edit kept) { show_and_save(restore(kept)) }
+// An Undo or a Redo that hasn't been taken yet.
+pub type Step { pub readonly direction: Direction, pub readonly from: Plan, pub readonly to: Plan }
+
+// A history only shows a step by taking it, so this goes there and back.
+pub fn next_step(direction: Direction) -> Step? {
+  there = try move_history(direction, Saved.of(@current))
+  _ = move_history(if direction == :undo { :redo } else { :undo }, there)
+  Step { direction, from: @current, to: restore(there) }
+}
+
+// It does nothing, and returns false, if another tab has made a change since the step was `seen`.
+// Even one that was taken back has dropped the history.
+pub fn take_step(seen: Step) -> Bool {
+  if @current != seen.from { return false }
+  if move_history(seen.direction, Saved.of(@current)) is none { return false }
+  show_and_save(seen.to)
+  true
+}
+
+fn move_history(direction: Direction, take kept: Saved) -> Saved? {
+  has_moved = match direction {
+    :undo => @history.undo(edit kept)
+    :redo => @history.redo(edit kept)
+  }
+
+  if has_moved { kept } else { none }
 }

@@ -81,6 +81,15 @@ pub fn would_be_replaced(group_count: Int) -> Text {
   "would have all {if group_count == 1 { "its" } else { "their" }} members replaced"
 }
 
+// What going from one plan to another would do to what's accepted.
+pub fn describe_step(from: Plan, to: Plan) -> Text {
+  totals = movement.totals(movement.compare(from.accepted, to.accepted))
+  var counts: List<Text> = [totals.arrivals.with_noun("arrival", "arrivals"), totals.departures.with_noun("departure", "departures")]
+  if totals.emptied > 0 { counts.push("{totals.emptied.with_noun("group", "groups")} left empty") }
+  named = wipeout_sentences(movement.wipeouts(from.accepted, to.accepted), from)
+  (["There would be {series(counts, "and")}."] + named).join(" ")
+}
+
 // Each change is described as it finds the company, after those that were staged before it.
 pub fn describe_staged(current: Plan) -> List<Description> {
   var company = copy current.accepted.company, descriptions = List<Description>()

@@ -2,6 +2,7 @@
 import icons { Icon }
 import widgets/dialog
 import ../state
+import ./history
 
 pub view Masthead() {
   company = state.current.accepted.company
@@ -12,10 +13,10 @@ pub view Masthead() {
       "Staff groups at Halcyon Freight · {company.directory.people.size} people · {company.groups.size.with_noun("group", "groups")}"
     </p>
     <div class="buttons">
-      <button class="ghost" disabled={not state.can_undo} on.click={state.step_back()}>
+      <button class="ghost" disabled={not state.can_undo} on.click={history.go(:undo)}>
         <Icon name={icons.undo_2}/>"Undo"
       </button>
-      <button class="ghost" disabled={not state.can_redo} on.click={state.step_forward()}>
+      <button class="ghost" disabled={not state.can_redo} on.click={history.go(:redo)}>
         <Icon name={icons.redo_2}/>"Redo"
       </button>
       <button class="ghost" on.click={start_over()}>"Start over"</button>
