@@ -13,7 +13,8 @@ test "once the rules follow a new code, nobody moves" {
   company.groups[bens_team] = all_of("Others", [lacks(:detail(:department, ["SAL-1", "ENG-1"]))])
   var current = Plan.of(company, [:recode(engineering, "ENG-2"), :recode(engineering, "ENG-3")])
   stale = stale_codes(current.proposed.company)
-  expect stale == [StaleCode { code: "ENG-1", successor: "ENG-3", groups: [engineers, bens_team] }]
+  expect stale
+    == [StaleCode { code: "ENG-1", reason: :given_up("ENG-3"), groups: [engineers, bens_team] }]
   current.stage(stale[0].repairs(current.proposed.company))
   expect movement.totals(movement.compare(current.accepted, current.proposed)).people == 0
   expect stale_codes(current.proposed.company).is_empty()
@@ -26,8 +27,28 @@ test "a code that another department has taken isn't stale" {
 
 test "a merge leaves no code to update, since the emptied department keeps its own" {
   current = Plan.of(small_company(), [:merge(engineering, sales)])
-  expect stale_codes(current.proposed.company).is_empty()
+  stale = stale_codes(current.proposed.company)
+  expect stale == [StaleCode { code: "ENG-1", reason: :empty_department, groups: [engineers] }]
+  expect stale[0].repairs(current.proposed.company).is_empty()
   expect movement.wipeouts(current.accepted, current.proposed).emptied == [engineers, deployers]
+}
+
+test "a code has one notice, however many clauses name it, negated or not" {
+  var company = small_company()
+  company.groups[bens_team] = all_of("Others", [
+    lacks(:detail(:department, ["X", "HQ-1"])),
+    lacks(:detail(:department, ["X"])),
+  ])
+  expect stale_codes(company)
+    == [StaleCode { code: "X", reason: :no_department, groups: [bens_team] }]
+}
+
+test "an emptied department's old code can still be updated, unless it's been given out again" {
+  var current =
+    Plan.of(small_company(), [:merge(engineering, sales), :recode(engineering, "ENG-2")])
+  expect stale_codes(current.proposed.company).map(it => it.reason) == [:given_up("ENG-2")]
+  current.stage([:merge(sales, engineering), :recode(sales, "ENG-1")])
+  expect stale_codes(current.proposed.company).map(it => it.reason) == [:empty_department]
 }
 
 test "a code is only named by a clause about the department" {

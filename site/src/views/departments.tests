@@ -86,7 +86,9 @@ test "a merge can empty a dozen groups too, and offers no update of their rules"
   tab.click("Merge Platform Engineering")
   tab.type("Move its 46 people into", "ENG-420 Routing Engineering")
   tab.click("Stage")
-  expect tab.is_visible("12 groups would be left empty") and tab.count(css(".stale")) == 0
+  expect tab.is_visible("12 groups would be left empty") and tab.count(css(".stale button")) == 0
+  expect tab.texts(css(".stale"))
+    == ["Platform Engineers and Database Admins name ENG-410, whose department has nobody."]
   expect tab.texts(css("tr", showing: "ENG-410"))
     == ["Platform Engineering ENG-410 0 Platform Engineers, Database Admins Recode Merge"]
 }
@@ -112,6 +114,7 @@ test "rules aren't offered to a department that only had their code for a moment
   expect tab.count(css(".stale")) == 1 and tab.count(css(".stale button")) == 0
   expect tab.texts(css(".stale p")) == [
     "Platform Engineers and Database Admins still name the old code ENG-410.",
+    "No department has it now.",
     "More than one department has had that code, so edit each rule to say which it means.",
   ]
 }
@@ -120,4 +123,32 @@ test "a code isn't called old once unstaging has given it back to its department
   tab = open_after_a_slip()
   tab.click("Unstage: Recode Platform Engineering")
   expect tab.count(css(".stale")) == 0
+}
+
+test "a merged department's code has a notice until someone is in it again" {
+  tab = open_tab("/")
+  tab.click("Departments")
+  tab.click("Merge Payroll")
+  tab.type("Move its 9 people into", "FIN-110 Accounting")
+  tab.click("Stage")
+  notice = "Finance Team and Payroll Access name FIN-120, whose department has nobody."
+  expect tab.texts(css(".stale")) == [notice]
+  tab.click("Accept 1 change")
+  expect tab.texts(css(".stale")) == [notice] and tab.count(css(".staged li")) == 0
+  tab.click("Groups")
+  tab.click("Platform Vendors 4 members")
+  tab.click("Layla Costa")
+  tab.click("Transfer")
+  tab.type("Department", "FIN-120 Payroll")
+  tab.click("Stage")
+  expect tab.count(css(".stale")) == 0
+}
+
+test "unstaging a recode whose rules were updated leaves a notice" {
+  tab = open_tab("/")
+  tab.click("Change one department code")
+  tab.click("Update 2 rules to PLT-700")
+  tab.click("Unstage: Recode Platform Engineering")
+  expect tab.texts(css(".stale"))
+    == ["Platform Engineers and Database Admins name PLT-700, which no department has."]
 }

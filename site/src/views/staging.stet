@@ -86,19 +86,26 @@ view Summary(totals: Totals) {
 view StaleCodes() {
   for stale in codes.stale_codes(state.company) {
     names = stale.groups.map(id => state.company.groups[id].name)
+    subject = wording.series(names, "and")
+    verb = if names.size == 1 { "names" } else { "name" }
     <div class="stale">
-      <p>
-        "{wording.series(names, "and")} still {if names.size == 1 { "names" } else { "name" }} the old code {stale.code}."
-      </p>
-      if stale.successor is some(successor) {
-        <button class="small" on.click={screen.stage(stale.repairs(state.company))}>
-          <Icon name={icons.wrench}/>
-          "Update {names.size.with_noun("rule", "rules")} to {successor}"
-        </button>
-      } else {
-        <p>
-          "More than one department has had that code, so edit each rule to say which it means."
-        </p>
+      match stale.reason {
+        :empty_department => <p>"{subject} {verb} {stale.code}, whose department has nobody."</p>
+        :no_department => <p>"{subject} {verb} {stale.code}, which no department has."</p>
+        :given_up(successor) => {
+          <p>"{subject} still {verb} the old code {stale.code}."</p>
+          <p>"No department has it now."</p>
+          if successor is some(code) {
+            <button class="small" on.click={screen.stage(stale.repairs(state.company))}>
+              <Icon name={icons.wrench}/>
+              "Update {names.size.with_noun("rule", "rules")} to {code}"
+            </button>
+          } else {
+            <p>
+              "More than one department has had that code, so edit each rule to say which it means."
+            </p>
+          }
+        }
       }
     </div>
   }
