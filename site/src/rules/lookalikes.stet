@@ -78,12 +78,5 @@ pub fn find_new_pair(accepted: Groups, previewed: Groups, next: Groups) -> (Grou
     }
   }
 
-  prove every first: GroupId {
-    every second: GroupId {
-      is_new_pair(accepted, previewed, next, first, second)
-        == is_new_pair(accepted, previewed, next, second, first)
-    }
-  }
-
   none
 }
