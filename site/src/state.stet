@@ -78,8 +78,8 @@ pub fn accept(take seen: Plan) -> Bool {
 pub fn start_over() { commit(restore(sample())) }
 
 pub table Direction | label: Str {
-  undo | "Undo"
-  redo | "Redo"
+  undo              | "Undo"
+  redo              | "Redo"
 }
 
 // An Undo or a Redo that hasn't been taken yet.

@@ -71,21 +71,23 @@ pub fn wipeout_sentences(wipeouts: Wipeouts, current: Plan) -> List<Text> {
   }
 
   if not replaced.is_empty() {
-    sentences.push("{series(replaced, "and")} {would_be_replaced(replaced.size)}.")
+    sentences.push("Every member would be replaced in {series(replaced, "and")}.")
   }
 
   sentences
 }
 
-pub fn would_be_replaced(group_count: Int) -> Text {
-  "would have all {if group_count == 1 { "its" } else { "their" }} members replaced"
-}
-
 // What going from one plan to another would do to what's accepted.
 pub fn describe_step(from: Plan, to: Plan) -> Text {
   totals = movement.totals(movement.compare(from.accepted, to.accepted))
-  var counts: List<Text> = [totals.arrivals.with_noun("arrival", "arrivals"), totals.departures.with_noun("departure", "departures")]
-  if totals.emptied > 0 { counts.push("{totals.emptied.with_noun("group", "groups")} left empty") }
+  var counts: List<Text> = [
+    totals.arrivals.with_noun("arrival", "arrivals"),
+    totals.departures.with_noun("departure", "departures"),
+  ]
+  if totals.emptied > 0 {
+    counts.push("{totals.emptied.with_noun("group", "groups")} left empty")
+  }
+
   named = wipeout_sentences(movement.wipeouts(from.accepted, to.accepted), from)
   (["There would be {series(counts, "and")}."] + named).join(" ")
 }

@@ -94,4 +94,4 @@ test "a clause names a group that's only staged, or whose deletion is" {
 expect name_of(small_company().directory, none) == "nobody"
 
 expect wipeout_sentences(Wipeouts { replaced: [engineers] }, Plan.of(small_company()))
-  == ["Engineers would have all its members replaced."]
+  == ["Every member would be replaced in Engineers."]

@@ -61,7 +61,7 @@ test "the question about a Start over compares what's accepted, and leaves out w
   tab.click("Move a director")
   tab.click("Start over")
   tab.click("Reset")
-  replaced = "Platform Vendors would have all its members replaced."
+  replaced = "Every member would be replaced in Platform Vendors."
   tab.click("Undo")
   expect question(tab).last() == "There would be 42 arrivals and 4 departures. {replaced}"
   tab.click("Undo anyway")

@@ -76,7 +76,7 @@ view Summary(totals: Totals) {
       if totals.replaced > 0 {
         <p class="replaced">
           <Icon name={icons.triangle_alert}/>
-          "{totals.replaced.with_noun("group", "groups")} {wording.would_be_replaced(totals.replaced)}"
+          "{totals.replaced.with_noun("group", "groups")} would have all {if totals.replaced == 1 { "its" } else { "their" }} members replaced"
         </p>
       }
     }

@@ -127,7 +127,7 @@ test "swapping two codes replaces everyone in a dozen groups, so accepting asks"
     == ["12 groups would have all their members replaced"]
   tab.click("Accept 3 changes")
   expect tab.is_visible("Replace everyone in 12 groups?")
-  expect tab.is_visible("{platform_groups} would have all their members replaced.")
+  expect tab.is_visible("Every member would be replaced in {platform_groups}.")
   tab.click("Cancel")
   tab.reload()
   expect tab.count(css(".staged li")) == 3 and tab.is_visible("Product Engineers 86 → 78 +46 −54")
@@ -143,7 +143,7 @@ test "one question names the emptied groups apart from those whose members are r
   tab.click("Accept 2 changes")
   expect tab.is_visible("Empty 1 group, and replace everyone in 12 others?")
   expect tab.is_visible(
-    "Nobody would be left in Security Team. {platform_groups} would have all their members replaced."
+    "Nobody would be left in Security Team. Every member would be replaced in {platform_groups}."
   )
   tab.click("Accept anyway")
   expect tab.is_visible("Accepted 2 changes.") and tab.count(css(".staged li")) == 0
