@@ -125,5 +125,6 @@ test "Start over, and undoing it, don't swap an old save's group with one of the
   tab.type("Group of clause 1", replaced.title)
   expect tab.is_enabled("Stage")
   other.click("Undo")
+  other.click("Undo anyway")
   expect tab.is_disabled("Stage") and tab.count(css(".gone")) == 1
 }
