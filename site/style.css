@@ -21,7 +21,10 @@
 .loss { color: var(--loss); }
 
 #top { scroll-margin-top: 1rem; }
-.sections { margin-bottom: 1rem; }
+
+/* The tabs wrap, so that none is out of sight. Their padding leaves room for the focus ring. */
+.sections { flex-wrap: wrap; gap: 0; margin-bottom: 1rem; }
+.sections [role="tab"] { padding-inline: 0.625rem; }
 
 .toolbar {
   display: flex;

@@ -126,6 +126,17 @@ test "every section fits a phone" {
   }
 }
 
+test "every tab is in sight on a phone, with room round its label for the focus ring" {
+  tab = open_tab("/")
+  width = each(320, 390)
+  tab.resize(width, 800)
+  tab.click("Change one department code")
+  boxes = tab.bounding_boxes(css("[role=tab]"))
+  expect boxes.size == 5 and boxes.all(box => box.x >= 0.0 and box.x + box.width <= F64(width))
+  badge = tab.bounding_box(css("[role=tab] .badge"))
+  expect badge.x + badge.width + 6.0 <= boxes[1].x + boxes[1].width
+}
+
 test "no clicking, typing or reloading makes the page panic" {
   set_time_limit(120s)
 

@@ -1,10 +1,17 @@
 figure {
-  container-type: inline-size;
   margin: 0;
   border: 1px solid var(--border);
   border-radius: 12px;
   overflow: hidden;
   background: radial-gradient(var(--border) 1px, transparent 1px) 0 0 / 18px 18px, var(--canvas);
+}
+
+.scroller > :global(.frame) { container-type: inline-size; }
+
+/* Fitted to a narrow screen, the text couldn't be read. So there the map scrolls sideways. */
+@media (max-width: 56rem) {
+  .scroller { overflow-x: auto; }
+  .scroller > :global(.frame) { min-width: calc(var(--width) * 0.9px); }
 }
 
 /* The map scales as a whole. --unit is the size of one of the layout's units. */

@@ -19,34 +19,34 @@ pub view GroupMap() {
   }
 
   <figure>
-    <Zoomable label="Map of groups" most={4.0}>
-      <div
-        class="map"
-        class.has-moves={state.totals.people > 0}
-        class.is-tracing={not @lit.is_empty()}
-        style.--width="{@drawing.width}"
-        style.--height="{@drawing.height}"
-      >
-        <svg viewBox="0 0 {@drawing.width} {@drawing.height}" aria-hidden="true">
-          for at, link in @drawing.links key at {
-            <path
-              class="link"
-              class.is-absence={link.is_negated}
-              class.is-lit={@lit.has(link.from) and @lit.has(link.to)}
-              class.is-carrying={is_carrying(link)}
-              d={link.path()}
+    <div class="scroller" style.--width="{@drawing.width}" style.--height="{@drawing.height}">
+      <Zoomable class="frame" label="Map of groups" most={4.0}>
+        <div
+          class="map"
+          class.has-moves={state.totals.people > 0}
+          class.is-tracing={not @lit.is_empty()}
+        >
+          <svg viewBox="0 0 {@drawing.width} {@drawing.height}" aria-hidden="true">
+            for at, link in @drawing.links key at {
+              <path
+                class="link"
+                class.is-absence={link.is_negated}
+                class.is-lit={@lit.has(link.from) and @lit.has(link.to)}
+                class.is-carrying={is_carrying(link)}
+                d={link.path()}
+              />
+            }
+          </svg>
+          for node in @drawing.nodes {
+            <GroupNode
+              node={node}
+              is_lit={@lit.has(node.group)}
+              on.point={@pointed = if value { node.group } else { none }}
             />
           }
-        </svg>
-        for node in @drawing.nodes {
-          <GroupNode
-            node={node}
-            is_lit={@lit.has(node.group)}
-            on.point={@pointed = if value { node.group } else { none }}
-          />
-        }
-      </div>
-    </Zoomable>
+        </div>
+      </Zoomable>
+    </div>
     <figcaption>
       <span><i class="key"></i>"Asks for members of"</span>
       <span><i class="key is-absence"></i>"Asks for absence from"</span>

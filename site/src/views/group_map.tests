@@ -85,3 +85,15 @@ test "the keyboard picks out just what the pointer does, for every group, until 
   tab.press("tab")
   expect tab.count(css(".is-tracing")) == 0
 }
+
+test "on a phone the map keeps its text large enough to read, and scrolls sideways" {
+  tab = open_tab("/")
+  tab.resize(390, 800)
+
+  // A line is 1.35 times as tall as its text, so this is 12 pixels or more.
+  expect tab.bounding_boxes(css(".node strong, .node small")).all(box => box.height >= 16.2)
+  expect tab.overflows_horizontally(css(".scroller"))
+    and not tab.overflows_horizontally(css("html"))
+  tab.click("Break-glass Keys 12 members")
+  expect tab.texts(css(".details h2")) == ["Break-glass Keys"]
+}
