@@ -19,7 +19,7 @@ pub view ChangeForm(title: Str, next: Change?, hint: Str, children: view()) {
       children()
       match @trial {
         some(:refused(refusal)) => <RefusalNotice refusal={refusal}/>
-        some(:allowed(movements)) => <Effects movements={movements}/>
+        some(:allowed(movements)) => <Effects movements={movements} next={next}/>
         none => {}
       }
       <footer>
@@ -31,7 +31,7 @@ pub view ChangeForm(title: Str, next: Change?, hint: Str, children: view()) {
   </dialog.AlertDialog>
 }
 
-view Effects(movements: Movements) {
+view Effects(movements: Movements, next: Change?) {
   changed = movements.values().filter(it => it.has_moves())
 
   <div class="effects">
@@ -45,7 +45,7 @@ view Effects(movements: Movements) {
     <ul>
       for moved in changed key moved.group {
         <li class.is-emptied={moved.is_emptying()}>
-          "{name_of(moved.group)} "
+          "{name_of(moved.group, next)} "
           <Delta arrivals={moved.arrivals.size} departures={moved.departures.size}/>
           if moved.is_emptying() { " (emptied)" }
         </li>
@@ -54,4 +54,8 @@ view Effects(movements: Movements) {
   </div>
 }
 
-fn name_of(id: GroupId) -> Text { state.current.group(id)?.name else "This group" }
+// The plan doesn't know a group that the form is creating.
+fn name_of(id: GroupId, next: Change?) -> Text {
+  if state.current.group(id) is none and next is some(:save_group(_, created)) { return created.name }
+  state.current.group_name(id)
+}

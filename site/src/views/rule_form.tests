@@ -20,6 +20,7 @@ test "a new group is built from details, a reporting line and another group" {
   expect tab.texts(css(".effects li")) == ["This group +4"]
   expect tab.is_disabled("Stage") and tab.is_visible("Give the group a name.")
   tab.type("Name", " Day Leads ")
+  expect tab.texts(css(".effects li")) == ["Day Leads +4"]
   tab.click("Stage")
   expect tab.texts(css(".staged li"))
     == ["Create Day Leads Level is Manager AND Under Lucia Tan AND Not in On-call Americas"]
@@ -129,7 +130,7 @@ test "a rule can name a code and a group that are only staged" {
   tab.click("Add a clause")
   tab.type("Topic of clause 2", "Group")
   tab.type("Group of clause 2", "Sellers")
-  expect tab.texts(css(".effects li")) == ["This group +3"]
+  expect tab.texts(css(".effects li")) == ["Both +3"]
   tab.click("Stage")
   expect tab.texts(css(".staged li")).last()
     == "Create Both Department code is SAL-2 AND In Sellers"
