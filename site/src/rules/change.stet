@@ -41,7 +41,7 @@ fn if_changed<T: Equal + Copy>(was: T, now: T) -> T? {
 
 pub fn Transfer.applied_to(self, was: Person) -> Person {
   Person {
-    name: was.name,
+    ..was,
     department: @department else was.department,
     manager: if @manager is none { was.manager } else { @manager },
     job: Job {
@@ -80,7 +80,7 @@ pub fn apply(edit company: Company, change: Change) {
       person = transfer.applied_to(person)
     }
     :recode(department, code) => recode(edit company.directory, department, code)
-    :merge(from, into) => for edit person in company.directory.people {
+    :merge(from, into) => for _, edit person in company.directory.people {
       if person.department == from { person.department = into }
     }
     :save_group(id, group) => company.groups[id] = group
@@ -97,8 +97,8 @@ fn recode(edit source: Directory, id: DepartmentId, code: Str) {
 // Only the end result counts. A code that's taken and given up again on the way still stands for
 // the department that had it before.
 fn forget_codes_in_use(edit source: Directory) {
-  in_use = source.departments.map(it => it.code)
-  for edit department in source.departments {
+  in_use = source.departments.map((_, it) => it.code)
+  for _, edit department in source.departments {
     department.former_codes.retain(former => not in_use.has(former))
   }
 }

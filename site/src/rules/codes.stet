@@ -42,7 +42,7 @@ spec fn names_code(clauses: [Clause], code: Text) -> Bool {
 }
 
 spec fn matches_someone(source: Directory, code: Text) -> Bool {
-  any person in source.people { source.departments.get(person.department)?.code == code }
+  any _, person in source.people { source.departments.get(person.department)?.code == code }
 }
 
 pub fn stale_codes(company: Company) -> List<StaleCode> {
@@ -68,7 +68,7 @@ pub fn stale_codes(company: Company) -> List<StaleCode> {
   // It gives the right reason, so no rule is steered away from a code that's in use.
   claim every stale in result {
     (stale.reason == :empty_department)
-      == any department in company.directory.departments { department.code == stale.code }
+      == any _, department in company.directory.departments { department.code == stale.code }
   }
 
   var found = List<StaleCode>()
@@ -119,9 +119,9 @@ fn named_codes(company: Company) -> Set<Text> {
 }
 
 fn why_stale(source: Directory, code: Str) -> Reason? {
-  if source.people.any(it => source.departments[it.department].code == code) { return none }
+  if source.people.any((_, it) => source.departments[it.department].code == code) { return none }
   if source.has_code(code) { return :empty_department }
-  match source.departments.filter(it => it.former_codes.has(code)) {
+  match source.departments.values().filter(it => it.former_codes.has(code)) {
     [] => :no_department
     [only] => :given_up(only.code)
     else => :given_up(none)

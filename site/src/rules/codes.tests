@@ -59,7 +59,9 @@ test "a code is only named by a clause about the department" {
 // A group is named after each of the first three, and its rule names just that code.
 const pool: List<Text> = ["HQ-1", "ENG-1", "SAL-1", "NEW-1"]
 
-fn codes_in(company: Company) -> List<Text> { company.directory.departments.map(it => it.code) }
+fn codes_in(company: Company) -> List<Text> {
+  company.directory.departments.map((_, it) => it.code)
+}
 
 // `owners` has the department that each code last stood for in an accepted company. `contested`
 // has the codes that another department has been given since.

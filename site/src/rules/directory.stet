@@ -1,14 +1,47 @@
 // Who works where, and for whom.
+import json { Json }
 import ./job { Field, Job }
 import ./ordering { Tangle }
 
-// Nobody is ever removed, so a position in the directory's list serves as an id.
+// An id stands for one person or department for good. A staff number or a code wouldn't do, since
+// one that was only staged can be given out again.
 pub type PersonId = Int
 pub type DepartmentId = Int
+pub type StaffNumber = Int where it >= 1
 
 pub data Department { code: Text, name: Text, former_codes: List<Text> = [] }
-pub data Person { name: Text, department: DepartmentId, manager: PersonId?, job: Job }
-pub data Directory { departments: List<Department>, people: List<Person> }
+
+pub data Person {
+  number: StaffNumber,
+  name: Text,
+  department: DepartmentId,
+  manager: PersonId?,
+  job: Job,
+}
+
+pub type People = Map<PersonId, Person>
+pub data Directory { departments: Map<DepartmentId, Department>, people: People }
+
+// In older saves, a position in a list was the id, and nobody had a number.
+data DirectoryV1 { departments: List<Department>, people: List<PersonV1> }
+data PersonV1 { name: Text, department: DepartmentId, manager: PersonId?, job: Job }
+
+pub DirectoryV1 is Json
+
+pub Directory is Json {
+  version = 2
+
+  fn upgrade(take old: DirectoryV1) -> Directory {
+    var upgraded = Directory { departments: Map(), people: Map() }
+    for id, department in old.departments { upgraded.departments[id] = department }
+    for id, person in old.people {
+      PersonV1 { name, department, manager, job } = person
+      upgraded.people[id] = Person { number: id + 1, name, department, manager, job }
+    }
+
+    upgraded
+  }
+}
 
 // All that the directory tells a rule about one person. The nearest manager comes first.
 pub data Facts { department_code: Text, job: Job, managers: List<PersonId> }
@@ -25,30 +58,31 @@ pub fn Facts.detail(self, field: Field) -> Str {
 
 pub fn Department.label(self) -> Text { "{@code} {@name}" }
 
-pub fn Directory.has_person(self, id: PersonId) -> Bool { 0 <= id < @people.size }
+pub fn Directory.has_person(self, id: PersonId) -> Bool { @people.has(id) }
 
-pub fn Directory.has_department(self, id: DepartmentId) -> Bool { 0 <= id < @departments.size }
+pub fn Directory.has_department(self, id: DepartmentId) -> Bool { @departments.has(id) }
 
-pub fn Directory.has_code(self, code: Str) -> Bool { @departments.any(it => it.code == code) }
+pub fn Directory.has_code(self, code: Str) -> Bool { @departments.any((_, it) => it.code == code) }
+
+pub type Lines = Map<PersonId, List<PersonId>>
 
 // Whoever is above someone is their manager, and then whoever is above that manager.
-pub spec fn is_line_of(person: Person, line: [PersonId], lines: [List<PersonId>]) -> Bool {
+pub spec fn is_line_of(person: Person, line: [PersonId], lines: Lines) -> Bool {
   manager = person.manager else return line.is_empty()
-  0 <= manager < lines.size and line == [manager] + lines[manager]
+  lines.has(manager) and line == [manager] + lines[manager]
 }
 
 // Each reports to the next, and the last to the first.
-pub spec fn is_loop(people: [Person], path: [PersonId]) -> Bool {
+pub spec fn is_loop(people: People, path: [PersonId]) -> Bool {
   path.size > 0 and every at, id in path {
-    0 <= id < people.size
-      and people[id].manager == path[if at + 1 < path.size { at + 1 } else { 0 }]
+    people.has(id) and people[id].manager == path[if at + 1 < path.size { at + 1 } else { 0 }]
   }
 }
 
 // Lists everyone above each person. It fails if someone would be above themselves.
-pub fn reporting_lines(people: [Person]) -> List<List<PersonId>> fails Tangle {
+pub fn reporting_lines(people: People) -> Lines fails Tangle {
   claim if succeeds {
-    result.size == people.size
+    (every id: PersonId { result.has(id) == people.has(id) })
       and every id, person in people { is_line_of(person, result[id], result) }
   }
 
@@ -56,29 +90,24 @@ pub fn reporting_lines(people: [Person]) -> List<List<PersonId>> fails Tangle {
     match tangle {
       :cycle(path) => is_loop(people, path)
       :missing(id, manager) =>
-        0 <= id < people.size and people[id].manager == manager and not (0 <= manager < people.size)
+        people.has(id) and people[id].manager == manager and not people.has(manager)
     }
   }
 
-  var lines = List.filled(people.size, List<PersonId>())
+  var lines = Map<PersonId, List<PersonId>>()
   order = ordering.dependency_order(manager_needs(people))
   for at, id in order {
-    invariant every other, person in people {
-      if order[..at].has(other) {
-        is_line_of(person, lines[other], lines)
-      } else {
-        lines[other].is_empty()
-      }
-    }
+    invariant every other: PersonId { lines.has(other) == order[..at].has(other) }
+    invariant every other, line in lines { is_line_of(people[other], line, lines) }
 
-    if people[id].manager is some(manager) { lines[id] = [manager] + lines[manager] }
+    lines[id] = if people[id].manager is some(manager) { [manager] + lines[manager] } else { [] }
   }
 
   lines
 }
 
-fn manager_needs(people: [Person]) -> ordering.Needs {
-  claim every id: Int { result.has(id) == (0 <= id < people.size) }
+fn manager_needs(people: People) -> ordering.Needs {
+  claim every id: Int { result.has(id) == people.has(id) }
   claim every id, person in people {
     if person.manager is some(manager) { result[id] == [manager] } else { result[id].is_empty() }
   }

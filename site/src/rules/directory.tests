@@ -1,13 +1,22 @@
-fn reporting_to(managers: [PersonId?]) -> List<Person> {
+fn reporting_to(managers: [PersonId?]) -> People {
   job = Job { family: :sales, level: :mid, office: :london, employment: :employee }
-  managers.map(manager => Person { name: "Someone", department: 0, manager, job })
+  Map.of_pairs(
+    List.filled_by(
+      managers.size,
+      id => (
+        id,
+        Person { number: id + 1, name: "Someone", department: 0, manager: managers[id], job },
+      ),
+    )
+  )
 }
 
 test "a reporting line runs from the nearest manager to the top, in any order of people" {
-  expect reporting_lines(reporting_to([2, none, 3, 1, 1])) == [[2, 3, 1], [], [3, 1], [1], [1]]
+  lines = reporting_lines(reporting_to([2, none, 3, 1, 1]))
+  expect lines.keys().sorted().map(id => lines[id]) == [[2, 3, 1], [], [3, 1], [1], [1]]
 }
 
-expect reporting_lines([]) == []
+expect reporting_lines(Map()).is_empty()
 expect reporting_lines(reporting_to([0])) fails :cycle([0])
 expect reporting_lines(reporting_to([none, 9])) fails :missing(1, 9)
 

@@ -123,7 +123,7 @@ fn tidy_name(typed: Str) -> Text {
 // The values that a clause about this field can choose from, each with its label.
 pub fn choices(field: Field, source: Directory) -> List<(Text, Text)> {
   labels: List<Str> = match field {
-    :department => return source.departments.map(it => (it.code, it.label()))
+    :department => return source.departments.map((_, it) => (it.code, it.label()))
     :office => Office.all.map(it => it.label)
     :family => Family.all.map(it => it.label)
     :level => Level.all.map(it => it.label)

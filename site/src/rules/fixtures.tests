@@ -43,21 +43,33 @@ pub fn small_company() -> Company {
     Department { code: "SAL-1", name: "Sales" },
   ]
   people: List<Person> = [
-    Person { name: "Ada", department: 0, manager: none, job },
-    Person { name: "Ben", department: engineering, manager: ada, job },
-    Person { name: "Cy", department: engineering, manager: ben, job },
+    Person { number: 1, name: "Ada", department: 0, manager: none, job },
+    Person { number: 2, name: "Ben", department: engineering, manager: ada, job },
+    Person { number: 3, name: "Cy", department: engineering, manager: ben, job },
     Person {
+      number: 4,
       name: "Dee",
       department: engineering,
       manager: cy,
       job: Job { ..job, employment: :contractor },
     },
-    Person { name: "Eve", department: sales, manager: ada, job },
-    Person { name: "Flo", department: sales, manager: eve, job: Job { ..job, office: :berlin } },
+    Person { number: 5, name: "Eve", department: sales, manager: ada, job },
+    Person {
+      number: 6,
+      name: "Flo",
+      department: sales,
+      manager: eve,
+      job: Job { ..job, office: :berlin },
+    },
   ]
 
+  source = Directory {
+    departments: Map.of([0, 1, 2], id => (id, departments[id])),
+    people: Map.of(people, person => (person.number - 1, person)),
+  }
+
   // They're listed before the groups that they depend on, to show that this doesn't matter.
-  var company = Company { directory: Directory { departments, people }, groups: Map() }
+  var company = Company { directory: source, groups: Map() }
   company.groups[visitors] = all_of("Visitors", [lacks(:member_of(deployers))])
   company.groups[deployers] =
     all_of("Deployers", [has(:member_of(engineers)), lacks(:member_of(contractors))])

@@ -19,7 +19,7 @@ pub fn detail(company: Company, person: Int, field: Field) -> Text {
 // It ends even if the managers form a loop.
 pub fn is_under(company: Company, person: Int, top: Int) -> Bool {
   var at = person
-  for _ in company.directory.people {
+  for _, _ in company.directory.people {
     at = company.directory.people[at].manager else return false
     if at == top { return true }
   }
@@ -68,7 +68,7 @@ pub fn outcome(start: Company, changes: [Change]) -> Company {
         department.former_codes.push(department.code)
         department.code = code
       }
-      :merge(from, into) => for edit person in company.directory.people {
+      :merge(from, into) => for _, edit person in company.directory.people {
         if person.department == from { person.department = into }
       }
       :save_group(id, group) => company.groups[id] = group
@@ -76,8 +76,8 @@ pub fn outcome(start: Company, changes: [Change]) -> Company {
     }
   }
 
-  for code in company.directory.departments.map(it => it.code) {
-    for edit department in company.directory.departments {
+  for code in company.directory.departments.map((_, it) => it.code) {
+    for _, edit department in company.directory.departments {
       department.former_codes = department.former_codes.filter(former => former != code)
     }
   }
@@ -100,7 +100,11 @@ fn names_a_missing_group(company: Company, id: Int) -> Bool {
 }
 
 fn is_code_shared(company: Company, code: Str) -> Bool {
-  company.directory.departments.count(it => it.code == code) > 1
+  company.directory.departments.count((_, it) => it.code == code) > 1
+}
+
+fn is_number_shared(company: Company, number: Int) -> Bool {
+  company.directory.people.count((_, it) => it.number == number) > 1
 }
 
 // Only for names without accents, whose only invisible character is a zero-width space.
@@ -128,11 +132,11 @@ pub fn is_sound(company: Company) -> Bool {
     if names_a_missing_group(company, id) or is_name_shared(company, group.name) { return false }
   }
 
-  for id, _ in company.directory.people {
-    if is_under(company, id, id) { return false }
+  for id, person in company.directory.people {
+    if is_under(company, id, id) or is_number_shared(company, person.number) { return false }
   }
 
-  not company.directory.departments.any(it => is_code_shared(company, it.code))
+  not company.directory.departments.any((_, it) => is_code_shared(company, it.code))
 }
 
 pub fn has_problem(company: Company, problem: Problem) -> Bool {
@@ -143,6 +147,7 @@ pub fn has_problem(company: Company, problem: Problem) -> Bool {
       is_ring(path, (id, next) => company.directory.people[id].manager == next)
     :code_taken(code) => is_code_shared(company, code)
     :name_taken(name) => is_name_shared(company, name)
+    :number_taken(number) => is_number_shared(company, number)
     :empty_rule(id) => company.groups[id].rule.clauses.is_empty()
     :unknown_record => false
   }
@@ -268,7 +273,7 @@ fn has_crossed(was: Company, now: Company, person: Int, top: Int) -> Bool {
 // in.
 fn is_under_without(was: Company, now: Company, person: Int, top: Int, undone: [Int]) -> Bool? {
   var at = person
-  for _ in was.directory.people {
+  for _, _ in was.directory.people {
     at = (if undone.has(at) { was } else { now }).directory.people[at].manager else return false
     if at == top { return true }
     if not has_crossed(was, now, at, top) { return is_under(now, at, top) }
@@ -280,7 +285,7 @@ fn is_under_without(was: Company, now: Company, person: Int, top: Int, undone: [
 // Whose new managers are to blame for the person's crossing into or out of `top`'s line.
 pub fn movers(was: Company, now: Company, person: Int, top: Int) -> Set<Int> {
   in_least_subsets(
-    List.filled_by(was.directory.people.size, id => id),
+    was.directory.people.keys(),
     undone => is_under_without(was, now, person, top, undone) == is_under(was, person, top),
   )
 }
@@ -288,7 +293,7 @@ pub fn movers(was: Company, now: Company, person: Int, top: Int) -> Set<Int> {
 // Old and new managers lead from the person to `who`, and all of them have crossed `top`'s line.
 pub fn is_linked(was: Company, now: Company, person: Int, who: Int, top: Int) -> Bool {
   var reached = Set.of([person])
-  for _ in was.directory.people {
+  for _, _ in was.directory.people {
     for id in reached.keys() {
       if not has_crossed(was, now, id, top) { continue }
       reached.extend([was, now].filter_map(it => it.directory.people[id].manager))

@@ -48,26 +48,20 @@ pub spec fn is_between(movement: Movement, was: Roster, now: Roster) -> Bool {
 pub fn Movement.of(group: GroupId, was: Roster, now: Roster) -> Movement {
   claim result.group == group and is_between(result, was, now)
 
-  var before = Set<PersonId>(), after = Set<PersonId>()
-  var arrivals = Set<PersonId>(), departures = Set<PersonId>()
-  for person in 0..max(was.profiles.size, now.profiles.size) {
-    invariant before.size + arrivals.size - departures.size == after.size
-    invariant every other: PersonId {
-      before.has(other) == (other < person and was.is_member(other, group))
-        and after.has(other) == (other < person and now.is_member(other, group))
-        and arrivals.has(other) == (after.has(other) and not before.has(other))
-        and departures.has(other) == (before.has(other) and not after.has(other))
-    }
+  (before, after) = (members(was, group), members(now, group))
+  (arrivals, departures) = (after.difference(before), before.difference(after))
+  Movement { group, before, arrivals, departures, after }
+}
 
-    was_in = was.is_member(person, group)
-    is_in = now.is_member(person, group)
-    if was_in { before.add(person) }
-    if is_in { after.add(person) }
-    if is_in and not was_in { arrivals.add(person) }
-    if was_in and not is_in { departures.add(person) }
+fn members(roster: Roster, group: GroupId) -> Set<PersonId> {
+  claim every person: PersonId { result.has(person) == roster.is_member(person, group) }
+
+  var found = Set<PersonId>()
+  for person, profile in roster.profiles {
+    if profile.groups.has(group) { found.add(person) }
   }
 
-  Movement { group, before, arrivals, departures, after }
+  found
 }
 
 pub type Movements = Map<GroupId, Movement>

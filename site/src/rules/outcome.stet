@@ -13,7 +13,7 @@ pub spec fn person_after(was: Person, id: PersonId, changes: [Change]) -> Person
   person = person_after(was, id, changes[..changes.size - 1])
   match last {
     :transfer(to) if to.person == id => Person {
-      name: person.name,
+      ..person,
       department: to.department else person.department,
       manager: if to.manager is some(manager) { manager } else { person.manager },
       job: Job {
@@ -49,8 +49,10 @@ pub spec fn group_after(was: Group?, id: GroupId, changes: [Change]) -> Group? {
 
 // It says nothing of the codes that a department used to have.
 pub spec fn is_outcome(was: Company, changes: [Change], now: Company) -> Bool {
-  now.directory.people.size == was.directory.people.size
-    and now.directory.departments.size == was.directory.departments.size
+  (every id: PersonId { now.directory.has_person(id) == was.directory.has_person(id) })
+    and (every id: DepartmentId {
+      now.directory.has_department(id) == was.directory.has_department(id)
+    })
     and (every id, person in was.directory.people {
       now.directory.people[id] == person_after(person, id, changes)
     })

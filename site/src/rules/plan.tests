@@ -25,7 +25,7 @@ test "unstaging one of a person's transfers keeps the other" {
 
 test "a merge moves everyone in the department, and nobody else" {
   plan = Plan.of(small_company(), [:merge(sales, engineering)])
-  expect plan.proposed.company.directory.people.map(it => it.department) == [0, 1, 1, 1, 1, 1]
+  expect plan.proposed.company.directory.people.map((_, it) => it.department) == [0, 1, 1, 1, 1, 1]
 }
 
 test "a department remembers its old codes until they're used again" {
@@ -34,7 +34,7 @@ test "a department remembers its old codes until they're used again" {
     :recode(engineering, "B"),
     :recode(sales, "A"),
   ])
-  expect plan.proposed.company.directory.departments.map(it => it.former_codes)
+  expect plan.proposed.company.directory.departments.map((_, it) => it.former_codes)
     == [[], ["ENG-1"], ["SAL-1"]]
 }
 
@@ -70,7 +70,13 @@ test "a transfer between two records turns the one into the other" (
   was: directory.Person,
   now: directory.Person,
 ) {
-  target = directory.Person { ..now, name: was.name, manager: now.manager else 0 }
+  target = directory.Person {
+    ..now,
+    number: was.number,
+    name: was.name,
+    manager: now.manager else 0,
+  }
+
   expect Transfer.between(0, was, target).applied_to(was) == target
 }
 

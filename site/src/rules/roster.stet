@@ -1,7 +1,7 @@
 // A company whose groups have been worked out. Making a Roster is the one test that every change
 // has to pass.
 import text_search
-import ./directory { DepartmentId, Directory, Facts, Person, PersonId }
+import ./directory { DepartmentId, Directory, Facts, Lines, People, Person, PersonId, StaffNumber }
 import ./groups { GroupId, Groups, Rule }
 import ./ordering
 
@@ -14,6 +14,7 @@ pub type Problem =
   | reporting_loop(List<PersonId>)  // Each reports to the next, and the last to the first.
   | code_taken(Text)
   | name_taken(Text)
+  | number_taken(StaffNumber)
   | empty_rule(GroupId)
   | unknown_record  // Only saved data that has been tampered with can name one.
 
@@ -23,17 +24,21 @@ pub data Refusal { problem: Problem, company: Company }
 pub type Roster {
   pub readonly company: Company,
   pub readonly order: List<GroupId>,
-  pub readonly profiles: List<Profile>,
+  pub readonly profiles: Map<PersonId, Profile>,
 }
   claim groups.is_evaluation_order(@company.groups, @order)
   // Everyone is judged on what the directory says of them.
-  claim are_facts_of(@company.directory, @profiles.map(profile => profile.facts))
+  claim are_profiles_of(@company.directory, @profiles)
   // Everyone is in just the groups whose rules admit them.
-  claim every profile in @profiles {
+  claim every _, profile in @profiles {
     groups.is_settled(@company.groups, profile.facts, profile.groups)
   }
   // No code or name is used twice, and no rule names a manager who doesn't exist.
   claim is_free_of_clashes(@company)
+  // Nor is any staff number.
+  claim every id, _ in @company.directory.people {
+    not shares_number(@company.directory.people, id)
+  }
   // "All" of no clauses would let the whole company in.
   claim every _, group in @company.groups { not group.rule.clauses.is_empty() }
 
@@ -45,9 +50,13 @@ spec fn is_free_of_clashes(company: Company) -> Bool {
 }
 
 spec fn shares_code(source: Directory, id: DepartmentId) -> Bool {
-  any earlier in 0..id {
-    source.departments[earlier].code == source.departments[id].code
+  any other, department in source.departments {
+    other != id and department.code == source.departments[id].code
   }
+}
+
+spec fn shares_number(people: People, id: PersonId) -> Bool {
+  any other, person in people { other != id and person.number == people[id].number }
 }
 
 spec fn shares_name(all: Groups, id: GroupId) -> Bool {
@@ -77,6 +86,9 @@ pub spec fn has_problem(company: Company, problem: Problem) -> Bool {
     :name_taken(name) => any id, group in company.groups {
       group.name == name and shares_name(company.groups, id)
     }
+    :number_taken(number) => any id, person in source.people {
+      person.number == number and shares_number(source.people, id)
+    }
     :empty_rule(id) => company.groups.get(id) is some(group) and group.rule.clauses.is_empty()
     :unknown_record => has_unknown_record(source)
       or any _, group in company.groups { names_stranger(source, group.rule) }
@@ -89,23 +101,25 @@ spec fn names_group(all: Groups, id: GroupId, need: GroupId) -> Bool {
 }
 
 spec fn has_unknown_record(source: Directory) -> Bool {
-  any person in source.people {
+  any _, person in source.people {
     not source.has_department(person.department)
       or (person.manager is some(id) and not source.has_person(id))
   }
 }
 
-spec fn are_facts_of(directory: Directory, facts: [Facts]) -> Bool {
-  facts.size == directory.people.size and every id, person in directory.people {
-    facts[id].job == person.job
-      and directory.has_department(person.department)
-      and facts[id].department_code == directory.departments[person.department].code
-      and match person.manager {
-        some(manager) => directory.has_person(manager)
-          and facts[id].managers == [manager] + facts[manager].managers
-        none => facts[id].managers.is_empty()
-      }
-  }
+spec fn are_profiles_of(source: Directory, profiles: Map<PersonId, Profile>) -> Bool {
+  (every id: PersonId { profiles.has(id) == source.has_person(id) })
+    and every id, person in source.people {
+      facts = profiles[id].facts
+      facts.job == person.job
+        and source.has_department(person.department)
+        and facts.department_code == source.departments[person.department].code
+        and match person.manager {
+          some(manager) => source.has_person(manager)
+            and facts.managers == [manager] + profiles[manager].facts.managers
+          none => facts.managers.is_empty()
+        }
+    }
 }
 
 pub fn Roster.of(company: Company) -> Roster fails Refusal {
@@ -136,14 +150,35 @@ pub fn Roster.of(company: Company) -> Roster fails Refusal {
   }
 
   if find_clash(company) is some(problem) { fail Refusal { problem, company } }
-  all_facts = gather_facts(company.directory) catch problem { fail Refusal { problem, company } }
-  profiles =
-    all_facts.map(facts => Profile { facts, groups: groups.evaluate(company.groups, order, facts) })
+  people = company.directory.people
+  if find_shared_number(people) is some(number) {
+    fail Refusal { problem: :number_taken(number), company }
+  }
+
+  lines = gather_lines(company.directory) catch problem { fail Refusal { problem, company } }
+  var profiles = Map<PersonId, Profile>()
+  for id, person in people {
+    facts = Facts {
+      department_code: company.directory.departments[person.department].code,
+      job: person.job,
+      managers: lines[id],
+    }
+
+    profiles[id] = Profile { facts, groups: groups.evaluate(company.groups, order, facts) }
+  }
+
   Roster { company, order, profiles }
 }
 
-fn gather_facts(source: Directory) -> List<Facts> fails Problem {
-  claim if succeeds { are_facts_of(source, result) }
+fn gather_lines(source: Directory) -> Lines fails Problem {
+  claim if succeeds {
+    (every id: PersonId { result.has(id) == source.has_person(id) })
+      and every id, person in source.people {
+        source.has_department(person.department)
+          and directory.is_line_of(person, result[id], result)
+      }
+  }
+
   claim if fails problem {
     match problem {
       :reporting_loop(path) => directory.is_loop(source.people, path)
@@ -151,22 +186,34 @@ fn gather_facts(source: Directory) -> List<Facts> fails Problem {
     }
   }
 
-  if not source.people.all(person => source.has_department(person.department)) {
+  if not source.people.all((_, person) => source.has_department(person.department)) {
     fail Problem.unknown_record
   }
 
-  lines = directory.reporting_lines(source.people) catch tangle {
+  directory.reporting_lines(source.people) catch tangle {
     fail if tangle is :cycle(path) { Problem.reporting_loop(path) } else { Problem.unknown_record }
   }
+}
 
-  List.filled_by(source.people.size, id => {
-    person = source.people[id]
-    Facts {
-      department_code: source.departments[person.department].code,
-      job: person.job,
-      managers: lines[id],
+fn find_shared_number(people: People) -> StaffNumber? {
+  claim if result is some(number) {
+    any id, person in people { person.number == number and shares_number(people, id) }
+  } else {
+    every id, _ in people { not shares_number(people, id) }
+  }
+
+  var holders = Map<Int, PersonId>()
+  for id, person in people {
+    invariant every number, holder in holders {
+      people.has(holder) and not _rest.has(holder) and people[holder].number == number
     }
-  })
+
+    invariant every done, it in people { _rest.has(done) or holders.get(it.number) == done }
+
+    if holders.put(person.number, id) is not none { return person.number }
+  }
+
+  none
 }
 
 fn find_clash(company: Company) -> Problem? {
@@ -177,16 +224,16 @@ fn find_clash(company: Company) -> Problem? {
     is_free_of_clashes(company)
   }
 
-  var codes = Set<Text>(), names = Set<Text>()
+  var holders = Map<Text, DepartmentId>(), names = Set<Text>()
   departments = company.directory.departments
-  for at, department in departments {
-    invariant every code: Text {
-      codes.has(code) == any id in 0..at { departments[id].code == code }
+  for id, department in departments {
+    invariant every code, holder in holders {
+      departments.has(holder) and not _rest.has(holder) and departments[holder].code == code
     }
 
-    invariant every id in 0..at { not shares_code(company.directory, id) }
+    invariant every done, it in departments { _rest.has(done) or holders.get(it.code) == done }
 
-    if not codes.add(department.code) { return :code_taken(department.code) }
+    if holders.put(department.code, id) is not none { return :code_taken(department.code) }
   }
 
   for _, group in company.groups {
@@ -228,7 +275,7 @@ pub proof fn has_no_cycle(roster: Roster, path: [GroupId]) {
 
 // A group that doesn't exist has no members.
 pub fn Roster.is_member(self, person: PersonId, group: GroupId) -> Bool {
-  0 <= person < @profiles.size and @profiles[person].groups.has(group)
+  @profiles.get(person) is some(profile) and profile.groups.has(group)
 }
 
 pub fn Roster.person(self, id: PersonId) -> read Person { @company.directory.people[id] }

@@ -36,6 +36,7 @@ test "a company that contradicts itself is refused" {
   expect problem_after(it => it.directory.people[cy].manager = dee) is some(:reporting_loop(path))
     and path.sorted() == [cy, dee]
   expect problem_after(it => it.directory.departments[0].code = "SAL-1") == :code_taken("SAL-1")
+  expect problem_after(it => it.directory.people[cy].number = 1) == :number_taken(1)
   expect problem_after(it => it.groups[bens_team].name = "ENGINEERS") == :name_taken("ENGINEERS")
   expect problem_after(it => it.groups[bens_team].name = "Éngineers") == :name_taken("Éngineers")
   expect problem_after(it => it.groups[bens_team].rule.clauses.clear()) == :empty_rule(bens_team)

@@ -12,7 +12,7 @@ pub data Saved {
   may_reuse_ids: Bool = true,
 }
 
-pub Saved is Json
+pub Saved is Json { is_saved = true }
 
 pub fn Saved.of(current: Plan) -> Saved {
   // Saving doesn't accept anything.

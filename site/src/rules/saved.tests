@@ -79,3 +79,26 @@ test "new ids change nothing that an older save shows" (
   expect report.as_csv(now) == report.as_csv(was)
   expect wording.describe_staged(now) == wording.describe_staged(was)
 }
+
+const save_without_numbers = """
+  \{"company":\{"directory":\{
+    "departments":[\{"code":"A","name":"First"},\{"code":"B","name":"Second","former_codes":["C"]}],
+    "people":[
+      \{"name":"Ann","department":1,"manager":1,
+        "job":\{"family":"sales","level":"mid","office":"berlin","employment":"intern"}},
+      \{"name":"Bo","department":0,
+        "job":\{"family":"legal","level":"senior","office":"london","employment":"employee"}}]},
+    "groups":[[7,\{"name":"Team","rule":\{"mode":"all","clauses":[\{"condition":\{"under":1}}]}}]]},
+  "staged":[\{"transfer":\{"person":0,"department":0}}],"may_reuse_ids":false}
+  """
+
+test "a save from before staff numbers is numbered in order, and means the same people" {
+  kept = read_saved(save_without_numbers) else panic("an older save opens")
+  expect kept.company.directory.people.map((_, it) => "{it.number} {it.name}") == ["1 Ann", "2 Bo"]
+  expect kept.company.directory.departments[1].former_codes == ["C"]
+  opened = Plan.of(kept.company, kept.staged)
+  expect opened.accepted.is_member(0, 7) and not opened.accepted.is_member(1, 7)
+  expect wording.describe_staged(opened).map(it => (it.title, it.details))
+    == [("Transfer Ann", ["B → A"])]
+  expect read_saved(json.encode(kept)) == kept
+}

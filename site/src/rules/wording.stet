@@ -115,7 +115,7 @@ fn describe(next: Change, source: Directory, current: Plan) -> Description {
     }
     :merge(from, into) => {
       moving =
-        source.people.count(person => person.department == from).with_noun("person", "people")
+        source.people.count((_, person) => person.department == from).with_noun("person", "people")
       Description {
         title: "Merge {source.departments[from].name}",
         details: ["{moving} → {source.departments[into].label()}"],

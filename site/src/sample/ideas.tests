@@ -12,7 +12,9 @@ test "ENG-410 isn't promised a new code once another department has it" {
 // What the idea's button says will come about.
 fn is_as_promised(idea: Idea, was: Company, now: Company) -> Bool {
   match idea {
-    :recode => was.directory.departments.find_where(it => it.code == "ENG-410") is some(id)
+    :recode => was.directory.departments.keys()
+          .first_where(it => model.code_of(was, it) == "ENG-410")
+        is some(id)
       and now.directory.departments[id].code == "PLT-700"
     :transfer => model.detail(was, farah_costa, :department) != "SAL-210"
       and model.detail(now, farah_costa, :department) == "SAL-210"

@@ -1,6 +1,6 @@
 // The directory of Halcyon Freight, which is made up. It comes out the same every time.
 import random { Rng }
-import ../rules/directory { Department, Directory, Person, PersonId }
+import ../rules/directory { Department, Directory, People, Person, PersonId }
 import ../rules/job { Employment, Family, Job, Level, Office }
 
 // The executives are hired first, so these are their ids.
@@ -53,7 +53,7 @@ const family_names = """
 
 const people_per_team = 9
 
-type Recruiter { rng: Rng, unused_names: List<Text>, people: List<Person> = [] }
+type Recruiter { rng: Rng, unused_names: List<Text>, people: People = Map() }
 
 pub fn halcyon_directory() -> Directory {
   var recruiter = Recruiter()
@@ -67,7 +67,8 @@ pub fn halcyon_directory() -> Directory {
   }
 
   for unit in Unit.all { recruiter.fill(unit) }
-  departments = Unit.all.map(unit => Department { code: unit.code, name: unit.title })
+  departments =
+    Map.of(Unit.all, unit => (Int(unit), Department { code: unit.code, name: unit.title }))
   Directory { departments, people: recruiter.people }
 }
 
@@ -83,8 +84,9 @@ fn Recruiter.new() -> Recruiter {
 
 fn Recruiter.hire(edit self, unit: Unit, manager: PersonId?, job: Job) -> PersonId {
   name = @unused_names.pop() else panic("there are more names than people")
-  @people.push(Person { name, department: Int(unit), manager, job })
-  @people.size - 1
+  id = @people.size
+  @people[id] = Person { number: id + 1, name, department: Int(unit), manager, job }
+  id
 }
 
 // Hires a director, and then teams that each have a manager and share an office.

@@ -12,7 +12,7 @@ import ./transfer_form { DepartmentField }
 data Row { id: DepartmentId, code: Text, name: Text, people: Int, named_by: Text }
 Row is fields.Fields
 
-live rows = List.filled_by(state.company.directory.departments.size, row_for)
+live rows = state.company.directory.departments.keys().map(row_for)
 
 fn row_for(id: DepartmentId) -> Row {
   department = state.company.directory.departments[id]
@@ -27,7 +27,7 @@ fn row_for(id: DepartmentId) -> Row {
 }
 
 fn headcount(id: DepartmentId) -> Int {
-  state.company.directory.people.count(person => person.department == id)
+  state.company.directory.people.count((_, person) => person.department == id)
 }
 
 pub view Departments() {

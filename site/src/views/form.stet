@@ -56,6 +56,9 @@ view Effects(movements: Movements, next: Change?) {
 
 // The plan doesn't know a group that the form is creating.
 fn name_of(id: GroupId, next: Change?) -> Text {
-  if state.current.group(id) is none and next is some(:save_group(_, created)) { return created.name }
+  if state.current.group(id) is none and next is some(:save_group(_, created)) {
+    return created.name
+  }
+
   state.current.group_name(id)
 }

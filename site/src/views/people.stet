@@ -22,7 +22,7 @@ data Row {
 
 Row is fields.Fields
 
-live rows = List.filled_by(state.company.directory.people.size, row_for)
+live rows = state.company.directory.people.keys().map(row_for)
 
 fn row_for(id: PersonId) -> Row {
   person = state.current.proposed.person(id)

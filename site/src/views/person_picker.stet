@@ -13,10 +13,9 @@ pub view PersonPicker(label: Str, initial: PersonId?, on.choose: PersonId?) {
 
   fn enter(typed: Str) {
     @text = typed
+    people = state.company.directory.people
     on.choose(
-      state.company.directory.people.find_where(
-        it => text_search.equals_no_case(it.name, typed.trim())
-      )
+      people.keys().first_where(id => text_search.equals_no_case(people[id].name, typed.trim()))
     )
   }
 

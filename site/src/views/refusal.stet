@@ -36,6 +36,7 @@ pub view RefusalNotice(refusal: Refusal) {
       </p>
       :code_taken(code) => <p>"Two departments would have the code {code}."</p>
       :name_taken(name) => <p>"Two groups would be called {name}."</p>
+      :number_taken(number) => <p>"Two people would have the number {number}."</p>
       :empty_rule(id) => <p>
         "The rule of {refusal.company.groups[id].name} would have no clauses."
       </p>

@@ -66,7 +66,7 @@ fn id_in(row_id: Str) -> PersonId { row_id.to_int() else panic("a row's id is a 
 fn build_outline() -> trees.Tree {
   people = state.company.directory.people
   trees.from_records(
-    List.filled_by(people.size, id => id),
+    people.keys(),
     id => trees.Item {
       id: "{id}",
       label: people[id].name,
@@ -78,7 +78,7 @@ fn build_outline() -> trees.Tree {
 
 fn count_teams() -> Map<PersonId, Int> {
   var sizes = Map<PersonId, Int>()
-  for profile in state.current.proposed.profiles {
+  for _, profile in state.current.proposed.profiles {
     for manager in profile.facts.managers { sizes.get_or_insert(manager, 0) += 1 }
   }
 
