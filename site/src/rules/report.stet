@@ -7,18 +7,14 @@ import ./wording
 
 pub fn as_csv(current: Plan) -> Text {
   var sheet = csv.Writer.for_people(',')
-  sheet.write_row(["Group", "Move", "Person", "Why"])
+  sheet.write_row(["Group", "Move", "Person", "Why", "Number"])
   for group, moved in movement.compare(current.accepted, current.proposed) {
     for cohort in causes.cohorts(current.accepted, current.proposed, moved) {
       why = cohort.chains.map(chain => chain_text(chain, current)).join("; ")
-      for person in cohort.people {
+      for id in cohort.people {
+        person = current.proposed.person(id)
         move = if cohort.is_arrival { "Arrival" } else { "Departure" }
-        sheet.write_row([
-          current.group_name(group),
-          move,
-          current.proposed.person(person).name,
-          why,
-        ])
+        sheet.write_row([current.group_name(group), move, person.name, why, "{person.number}"])
       }
     }
   }

@@ -1,13 +1,14 @@
 import ./change { Transfer }
 import ./fixtures { all_of, cy, engineers, has, sales, small_company }
 
-data Line { group: Text, move: Text, person: Text, why: Text }
+data Line { group: Text, move: Text, person: Text, why: Text, number: Int }
 
 Line is csv.Csv {
   group as "Group"
   move as "Move"
   person as "Person"
   why as "Why"
+  number as "Number"
 }
 
 test "each move is a row, with its chain" {
@@ -25,11 +26,12 @@ test "a move with two causes has both, and the sheet is safe to open" {
     :save_group(engineers, all_of("=1+1", [has(:detail(:office, ["Berlin"]))])),
   ])
   text = as_csv(current)
-  expect text.starts_with("\u{feff}Group,")
+  expect text.starts_with("\u{feff}Group,Move,Person,Why,Number\r\n")
   expect csv.decode<Line>(text, ',').filter(it => it.person == "Cy")[0] == Line {
     group: "'=1+1",
     move: "Departure",
     person: "Cy",
     why: "Moves from ENG-1 to SAL-1 → leaves =1+1; The rule is edited → leaves =1+1",
+    number: 3,
   }
 }

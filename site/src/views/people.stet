@@ -10,6 +10,7 @@ import ./names { PersonButton }
 data Row {
   id: PersonId,
   name: Text,
+  number: Int,
   title: Text,
   department: Text,
   office: Text,
@@ -32,6 +33,7 @@ fn row_for(id: PersonId) -> Row {
   Row {
     id,
     name: person.name,
+    number: person.number,
     title: person.job.title(),
     department: after.facts.department_code,
     office: person.job.office.label,
@@ -46,6 +48,7 @@ fn row_for(id: PersonId) -> Row {
 pub view People() {
   live columns = [
     data_table.column("name", "Name"),
+    data_table.column("number", "Number"),
     data_table.column("title", "Title"),
     data_table.column("department", "Department", filter: true),
     data_table.column("office", "Office", filter: true),
@@ -60,6 +63,7 @@ pub view People() {
     view cell(row, field) {
       match field {
         "name" => <PersonButton id={row.id}/>
+        "number" => "{row.number}"
         "moves" => <Delta arrivals={row.joins} departures={row.leaves}/>
         "actions" => <button
           class="small"

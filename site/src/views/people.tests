@@ -19,7 +19,7 @@ test "a transfer is staged from the table, which then shows its moves" {
   expect tab.texts(css(".staged li"))
     == ["Transfer Farah Costa ENG-410 → SAL-210 Manager: Wei Yilmaz → Julia Cohen"]
   expect tab.texts(css("tbody td"))
-    == ["FC Farah Costa", "Senior Engineer", "SAL-210", "London", "5", "+4 −9", "Transfer"]
+    == ["FC Farah Costa", "17", "Senior Engineer", "SAL-210", "London", "5", "+4 −9", "Transfer"]
 }
 
 test "a half-typed manager can't be staged, and nor can a reporting loop" {
@@ -69,18 +69,18 @@ test "everyone is listed as they would be, with those who move most first" {
   tab = open_busy()
   tab.click("People")
   expect tab.texts(css("tbody tr")) == [
-    "C Cy Senior Engineer SAL-2 London 2 +2 −3 Transfer",
-    "D Dee Engineer ENG-1 London 3 −1 Transfer",
-    "E Eve Engineer SAL-2 London 2 +1 Transfer",
-    "F Flo Engineer SAL-2 Berlin 2 +1 Transfer",
-    "A Ada Engineer HQ-1 London 1 Transfer",
-    "B Ben Engineer ENG-1 London 2 Transfer",
+    "C Cy 3 Senior Engineer SAL-2 London 2 +2 −3 Transfer",
+    "D Dee 4 Engineer ENG-1 London 3 −1 Transfer",
+    "E Eve 5 Engineer SAL-2 London 2 +1 Transfer",
+    "F Flo 6 Engineer SAL-2 Berlin 2 +1 Transfer",
+    "A Ada 1 Engineer HQ-1 London 1 Transfer",
+    "B Ben 2 Engineer ENG-1 London 2 Transfer",
   ]
   expect tab.texts(css("tbody .loss")) == ["−3", "−1"]
   tab.type(search, "Dee")
   tab.click("Columns")
   tab.click(css("label, [role=menuitemcheckbox]", text: "Employment"))
-  expect tab.texts(css("tbody tr")) == ["D Dee Engineer ENG-1 London Contractor 3 −1 Transfer"]
+  expect tab.texts(css("tbody tr")) == ["D Dee 4 Engineer ENG-1 London Contractor 3 −1 Transfer"]
 }
 
 test "a second transfer starts from the first, and stages only what's edited" {
@@ -112,4 +112,11 @@ test "the most senior are offered first as managers" {
   tab.click("Transfer Flo")
   tab.type("Manager", "engineer")
   expect tab.texts(css("[role=option]"))[0] == "Cy Senior Engineer"
+}
+
+test "someone can be found by their number" {
+  tab = open_tab("/")
+  tab.click("People")
+  tab.type(search, "566")
+  expect tab.texts(css("tbody .name")) == ["Hana Sato"]
 }

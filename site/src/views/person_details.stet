@@ -16,7 +16,7 @@ pub view PersonDetails(id: PersonId) {
 
   <hgroup>
     <h2 tabindex="-1" autofocus>{person.name}</h2>
-    <p>"{person.job.title()}, {state.company.directory.departments[person.department].name}"</p>
+    <p>"{person.job.title()}, {state.company.directory.departments[person.department].name} · Number {person.number}"</p>
   </hgroup>
   <div class="row actions">
     <button class="primary" on.click={screen.open_form(:transfer(id))}>

@@ -80,7 +80,7 @@ test "a person's sheet has their staged job, line and groups, and the reason for
   tab = open_busy()
   tab.click("Sellers 0 → 3 +3")
   tab.click(css(".members .person", showing: "Cy"))
-  expect tab.texts(css(".details hgroup")) == ["Cy Senior Engineer, Sales"]
+  expect tab.texts(css(".details hgroup")) == ["Cy Senior Engineer, Sales · Number 3"]
   expect tab.texts(css(".line .name")) == ["Eve", "Ada"]
   expect tab.texts(css(".inside h3, .outside h3")) == ["In 2 groups", "Not in 4 groups"]
   expect tab.texts(css(".inside summary")).sorted() == ["Guests", "Sellers"]
