@@ -24,7 +24,7 @@ pub fn as_drawn(name: Str) -> Text {
   unicode.words(drawn).join(" ")
 }
 
-fn key_of(name: Str) -> Text { text_search.fold(as_drawn(name)) }
+pub fn key_of(name: Str) -> Text { text_search.fold(as_drawn(name)) }
 
 // Both groups had just the names that they have now.
 fn is_named_as_in(earlier: Groups, now: Groups, first: GroupId, second: GroupId) -> Bool {

@@ -3,6 +3,7 @@
 import text_search
 import ./directory { DepartmentId, Directory, Facts, Lines, People, Person, PersonId, StaffNumber }
 import ./groups { GroupId, Groups, Rule }
+import ./namesakes { Namesakes }
 import ./ordering
 
 pub data Company { directory: Directory, groups: Groups }
@@ -25,6 +26,7 @@ pub type Roster {
   pub readonly company: Company,
   pub readonly order: List<GroupId>,
   pub readonly profiles: Map<PersonId, Profile>,
+  namesakes: Namesakes,
 }
   claim groups.is_evaluation_order(@company.groups, @order)
   // Everyone is judged on what the directory says of them.
@@ -167,7 +169,7 @@ pub fn Roster.of(company: Company) -> Roster fails Refusal {
     profiles[id] = Profile { facts, groups: groups.evaluate(company.groups, order, facts) }
   }
 
-  Roster { company, order, profiles }
+  Roster { company, order, profiles, namesakes: Namesakes.of(people) }
 }
 
 fn gather_lines(source: Directory) -> Lines fails Problem {
@@ -279,6 +281,9 @@ pub fn Roster.is_member(self, person: PersonId, group: GroupId) -> Bool {
 }
 
 pub fn Roster.person(self, id: PersonId) -> read Person { @company.directory.people[id] }
+
+// Their name, with their number if that's needed to tell them apart.
+pub fn Roster.label(self, id: PersonId) -> Text { @namesakes.label(@person(id)) }
 
 // The groups whose rules name this one.
 pub fn Roster.dependents(self, group: GroupId) -> List<GroupId> {

@@ -2,10 +2,10 @@
 import ./causes { Cause }
 import ./change { Change, Transfer }
 import ./directory { Directory, PersonId }
-import ./groups { Clause, Group, GroupId, Rule }
+import ./groups { Clause, Group, GroupId, Groups, Rule }
 import ./movement { Wipeouts }
 import ./plan { Plan }
-import ./roster { Company }
+import ./roster { Roster }
 
 pub data Description { title: Text, details: List<Text> }
 
@@ -15,8 +15,8 @@ pub fn series(words: [Text], conjunction: Str) -> Text {
   if words.size == 1 { last } else { "{words[..words.size - 1].join(", ")} {conjunction} {last}" }
 }
 
-pub fn name_of(source: Directory, person: PersonId?) -> Str {
-  source.people[person else return "nobody"].name
+pub fn name_of(roster: Roster, person: PersonId?) -> Text {
+  roster.label(person else return "nobody")
 }
 
 // A clause's words, up to the values, the manager or the group that it names.
@@ -29,31 +29,31 @@ pub fn clause_lead(clause: Clause) -> Text {
   }
 }
 
-pub fn clause_text(clause: Clause, company: Company) -> Text {
+pub fn clause_text(clause: Clause, named: Groups, roster: Roster) -> Text {
   object: Text = match clause.condition {
     :detail(_, values) => series(values, "or")
-    :under(manager) => name_of(company.directory, manager)
-    :member_of(id) => company.groups.get(id)?.name else "a deleted group"
+    :under(manager) => roster.label(manager)
+    :member_of(id) => named.get(id)?.name else "a deleted group"
   }
 
   "{clause_lead(clause)} {object}"
 }
 
-pub fn rule_text(rule: Rule, company: Company) -> Text {
+pub fn rule_text(rule: Rule, roster: Roster) -> Text {
   rule.clauses
-    .map(clause => clause_text(clause, company))
+    .map(clause => clause_text(clause, roster.company.groups, roster))
     .join(if rule.mode == :all { " AND " } else { " OR " })
 }
 
 pub fn cause_text(cause: Cause, current: Plan) -> Text {
-  source = current.proposed.company.directory
+  now = current.proposed
   match cause {
     :recoded(from, to) => "{from} is recoded as {to}"
     :detail(:department, from, to) => "Moves from {from} to {to}"
     :detail(field, from, to) => "{field.label} changes from {from} to {to}"
     :new_manager(who, top, is_under) => {
       effect = if is_under { "puts them under" } else { "takes them out from under" }
-      "{name_of(source, who)} now reports to {name_of(source, source.people[who].manager)}, which {effect} {name_of(source, top)}"
+      "{now.label(who)} now reports to {name_of(now, now.person(who).manager)}, which {effect} {now.label(top)}"
     }
     :rule_edited => "The rule is edited"
     :group_created => "The group is created"
@@ -106,8 +106,8 @@ pub fn describe_staged(current: Plan) -> List<Description> {
 fn describe(next: Change, source: Directory, current: Plan) -> Description {
   match next {
     :transfer(transfer) => Description {
-      title: "Transfer {name_of(source, transfer.person)}",
-      details: transfer_details(transfer, source),
+      title: "Transfer {current.proposed.label(transfer.person)}",
+      details: transfer_details(transfer, source, current.proposed),
     }
     :recode(id, code) => Description {
       title: "Recode {source.departments[id].name}",
@@ -126,7 +126,7 @@ fn describe(next: Change, source: Directory, current: Plan) -> Description {
   }
 }
 
-fn transfer_details(transfer: Transfer, source: Directory) -> List<Text> {
+fn transfer_details(transfer: Transfer, source: Directory, roster: Roster) -> List<Text> {
   was = source.people[transfer.person]
   var details = List<Text>()
   if transfer.department is some(id) {
@@ -134,7 +134,7 @@ fn transfer_details(transfer: Transfer, source: Directory) -> List<Text> {
   }
 
   if transfer.manager is some(id) {
-    details.push("Manager: {name_of(source, was.manager)} → {name_of(source, id)}")
+    details.push("Manager: {name_of(roster, was.manager)} → {roster.label(id)}")
   }
 
   if transfer.family is some(family) { details.push("{was.job.family.label} → {family.label}") }
@@ -148,10 +148,10 @@ fn transfer_details(transfer: Transfer, source: Directory) -> List<Text> {
 }
 
 fn describe_group(id: GroupId, group: Group, current: Plan) -> Description {
-  (before, after) = (current.accepted.company, current.proposed.company)
-  was = before.groups.get(id) else return Description {
+  (before, after) = (current.accepted.company.groups, current.proposed.company.groups)
+  was = before.get(id) else return Description {
     title: "Create {group.name}",
-    details: [rule_text(group.rule, after)],
+    details: [rule_text(group.rule, current.proposed)],
   }
 
   var details = List<Text>()
@@ -165,11 +165,15 @@ fn describe_group(id: GroupId, group: Group, current: Plan) -> Description {
   }
 
   for clause in was.rule.clauses {
-    if not group.rule.clauses.has(clause) { details.push("− {clause_text(clause, before)}") }
+    if not group.rule.clauses.has(clause) {
+      details.push("− {clause_text(clause, before, current.proposed)}")
+    }
   }
 
   for clause in group.rule.clauses {
-    if not was.rule.clauses.has(clause) { details.push("+ {clause_text(clause, after)}") }
+    if not was.rule.clauses.has(clause) {
+      details.push("+ {clause_text(clause, after, current.proposed)}")
+    }
   }
 
   Description { title: "Edit {group.name}", details }

@@ -3,6 +3,8 @@ import ./fixtures {
   sales, small_company,
 }
 
+fn small_roster() -> Roster { Roster.of(small_company()) }
+
 fn described(changes: [Change]) -> List<Text> {
   describe_staged(Plan.of(small_company(), changes))
     .map(it => ([it.title] + it.details).join(" | "))
@@ -10,12 +12,12 @@ fn described(changes: [Change]) -> List<Text> {
 
 expect series(["A"], "or") == "A" and series(["A", "B", "C"], "or") == "A, B or C"
 
-expect clause_text(lacks(:detail(:office, ["London", "Berlin"])), small_company())
+expect clause_text(lacks(:detail(:office, ["London", "Berlin"])), Map(), small_roster())
   == "Office is not London or Berlin"
 
-expect clause_text(lacks(:under(ben)), small_company()) == "Not under Ben"
+expect clause_text(lacks(:under(ben)), Map(), small_roster()) == "Not under Ben"
 
-expect rule_text(small_company().groups[deployers].rule, small_company())
+expect rule_text(small_company().groups[deployers].rule, small_roster())
   == "In Engineers AND Not in Contractors"
 
 test "a change is described after those that come before it" {
@@ -74,7 +76,7 @@ test "an edit says what a group now grants, and how many clauses must match" {
   group.rule.mode = :any
   expect described([:save_group(deployers, group)])
     == ["Edit Deployers | Grants: The keys | Match all → match any"]
-  expect rule_text(group.rule, small_company()) == "In Engineers OR Not in Contractors"
+  expect rule_text(group.rule, small_roster()) == "In Engineers OR Not in Contractors"
 
   var current = Plan.of(small_company(), [:save_group(deployers, group)])
   current.accept()
@@ -91,7 +93,7 @@ test "a clause names a group that's only staged, or whose deletion is" {
   ])[1..3] == ["Create Newer | In New", "Edit Deployers | − Not in Contractors | + In Newer"]
 }
 
-expect name_of(small_company().directory, none) == "nobody"
+expect name_of(small_roster(), none) == "nobody"
 
 expect wipeout_sentences(Wipeouts { replaced: [engineers] }, Plan.of(small_company()))
   == ["Every member would be replaced in Engineers."]

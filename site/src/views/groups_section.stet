@@ -18,7 +18,7 @@ live rows = state.movements.values().filter_map(moved => {
   Row {
     id: moved.group,
     name: group.name,
-    rule: wording.rule_text(group.rule, state.company),
+    rule: wording.rule_text(group.rule, state.current.proposed),
     members: moved.after.size,
     moves: moved.arrivals.size + moved.departures.size,
   }

@@ -8,7 +8,10 @@ import ../state
 // A long list begins with just its first few names.
 pub view Names(people: List<PersonId>, at_first: Int = 5) {
   var shows_all = false
-  live sorted = people.sorted_by(id => state.company.directory.people[id].name)
+  live sorted = people.sorted_by(id => {
+    person = state.current.proposed.person(id)
+    (person.name, Int(person.number))
+  })
 
   // There's no point in hiding just one name behind a button.
   live is_long = people.size > at_first + 1
@@ -28,9 +31,10 @@ pub view Names(people: List<PersonId>, at_first: Int = 5) {
 
 pub view PersonButton(id: PersonId) {
   name = state.company.directory.people[id].name
+  label = state.current.proposed.label(id)
 
-  <button class="plain person" aria-label={name} on.click={screen.inspect(:person(id))}>
-    <Avatar name={name} aria-hidden="true"/><span class="name">{name}</span>
+  <button class="plain person" aria-label={label} on.click={screen.inspect(:person(id))}>
+    <Avatar name={name} aria-hidden="true"/><span class="name">{label}</span>
   </button>
 }
 

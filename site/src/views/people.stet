@@ -67,7 +67,7 @@ pub view People() {
         "moves" => <Delta arrivals={row.joins} departures={row.leaves}/>
         "actions" => <button
           class="small"
-          aria-label="Transfer {row.name}"
+          aria-label="Transfer {state.current.proposed.label(row.id)}"
           on.click={screen.open_form(:transfer(row.id))}
         >
           "Transfer"

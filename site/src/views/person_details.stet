@@ -15,7 +15,7 @@ pub view PersonDetails(id: PersonId) {
   (inside, outside) = (groups_where(id, true), groups_where(id, false))
 
   <hgroup>
-    <h2 tabindex="-1" autofocus>{person.name}</h2>
+    <h2 tabindex="-1" autofocus>{state.current.proposed.label(id)}</h2>
     <p>"{person.job.title()}, {state.company.directory.departments[person.department].name} · Number {person.number}"</p>
   </hgroup>
   <div class="row actions">

@@ -1,4 +1,4 @@
-// A field for choosing one of the company's people by typing their name.
+// A field for choosing one of the company's people by typing their name or their number.
 import text_search
 import widgets/combobox
 import ../rules/directory { PersonId }
@@ -6,17 +6,14 @@ import ../state
 
 const most_options = 50
 
-// It reports none for as long as the text isn't someone's whole name.
+// It reports none for as long as the text isn't just one person's whole name.
 pub view PersonPicker(label: Str, initial: PersonId?, on.choose: PersonId?) {
-  var text: Text = if initial is some(id) { state.current.proposed.person(id).name } else { "" }
+  var text: Text = if initial is some(id) { state.current.proposed.label(id) } else { "" }
   live options = matching(@text.trim())
 
-  fn enter(typed: Str) {
+  fn enter(typed: Str, chosen: PersonId?) {
     @text = typed
-    people = state.company.directory.people
-    on.choose(
-      people.keys().first_where(id => text_search.equals_no_case(people[id].name, typed.trim()))
-    )
+    on.choose(chosen)
   }
 
   <combobox.Combobox
@@ -25,25 +22,37 @@ pub view PersonPicker(label: Str, initial: PersonId?, on.choose: PersonId?) {
     mode={:auto_highlight}
     text={@text}
     options={@options}
-    on.input={enter(value)}
-    on.pick={enter(state.current.proposed.person(value).name)}
+    on.input={enter(value, only_one_called(value.trim()))}
+    on.pick={enter(state.current.proposed.label(value), value)}
   >
     view row(id) {
-      person = state.current.proposed.person(id)
-      <span>{person.name}" "<small class="muted">{person.job.title()}</small></span>
+      title = state.current.proposed.person(id).job.title()
+      <span>{state.current.proposed.label(id)}" "<small class="muted">{title}</small></span>
     }
   </combobox.Combobox>
 }
 
-// The most senior come first, since they're the likeliest managers.
+fn only_one_called(typed: Str) -> PersonId? {
+  found = state.company.directory.people.filter_map((id, person) => {
+    spellings: List<Text> = [person.name, "{person.name} #{person.number}"]
+    if spellings.any(it => text_search.equals_no_case(it, typed)) { id } else { none }
+  })
+
+  if found is [only] { only } else { none }
+}
+
+// The most senior come first, since they're the likeliest managers. Only the very number that was
+// typed goes before them.
 fn matching(search: Str) -> List<PersonId> {
   people = state.company.directory.people
   var found = List<PersonId>()
   for id, person in people {
-    if text_search.contains("{person.name} {person.job.title()}", search) { found.push(id) }
+    texts: List<Text> = ["{person.name} {person.job.title()}", "{person.name} #{person.number}"]
+    if texts.any(it => text_search.contains(it, search)) { found.push(id) }
   }
 
-  found.sort_by(id => -Int(people[id].job.level))
+  number = (search.cut_last('#').1 else search).to_int()
+  found.sort_by(id => (number != Int(people[id].number), -Int(people[id].job.level)))
   found.truncate(most_options)
   found
 }

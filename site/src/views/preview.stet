@@ -58,9 +58,7 @@ fn narrowed(entry: Entry, search: Str) -> Entry? {
   if text_search.contains(state.current.group_name(entry.moved.group), search) { return entry }
   var cohorts = copy entry.cohorts
   for edit cohort in cohorts {
-    cohort.people.retain(
-      id => text_search.contains(state.company.directory.people[id].name, search)
-    )
+    cohort.people.retain(id => text_search.contains(state.current.proposed.label(id), search))
   }
 
   cohorts.retain(cohort => not cohort.people.is_empty())

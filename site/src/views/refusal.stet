@@ -2,6 +2,7 @@
 import widgets/dialog
 import ../rules/directory { PersonId }
 import ../rules/groups { GroupId }
+import ../rules/namesakes { Namesakes }
 import ../rules/roster { Company, Refusal }
 import ../screen
 import ../state
@@ -72,7 +73,8 @@ fn group_stops(path: [GroupId], refused: Company, current: Company) -> List<Stop
 fn person_stops(path: [PersonId], refused: Company, current: Company) -> List<Stop> {
   people = refused.directory.people
   ring = starting_at(path, id => current.directory.people[id].manager != people[id].manager)
-  ring.map(id => Stop { name: people[id].name, link: "reports to" })
+  namesakes = Namesakes.of(people)
+  ring.map(id => Stop { name: namesakes.label(people[id]), link: "reports to" })
 }
 
 // A cycle is easiest to follow from the place where it was closed.

@@ -50,7 +50,7 @@ view PersonLine(id: PersonId) {
   person = state.current.proposed.person(id)
 
   <span class="entry">
-    <b>{person.name}</b>" "
+    <b>{state.current.proposed.label(id)}</b>" "
     <small>
       "{person.job.title()} · {state.current.proposed.profiles[id].facts.department_code}"
     </small>" "
@@ -69,7 +69,7 @@ fn build_outline() -> trees.Tree {
     people.keys(),
     id => trees.Item {
       id: "{id}",
-      label: people[id].name,
+      label: state.current.proposed.label(id),
       starts_open: people[id].job.level == :executive,
     },
     id => people[id].manager.map(manager => "{manager}"),

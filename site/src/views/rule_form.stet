@@ -67,7 +67,7 @@ view OutdatedNotice(latest: Group?, on.overrule) {
     if latest is some(group) {
       <p>"Another tab has changed this group since you opened it. It's now:"</p>
       <p><b>{group.name}</b>" " <small>{group.grants}</small></p>
-      <p>{wording.rule_text(group.rule, state.company)}</p>
+      <p>{wording.rule_text(group.rule, state.current.proposed)}</p>
     } else {
       <p>"Another tab has deleted this group since you opened it."</p>
     }

@@ -4,14 +4,15 @@ import test_tabs { BrowserTab, open_tab }
 import ../rules/change { Change, Transfer }
 import ../rules/fixtures { cy, deployers, eve, has, lacks, sales, small_company, visitors }
 import ../rules/groups { Group, Rule }
+import ../rules/roster { Company }
 import ../rules/saved { Saved }
 
 const sellers = 15
 
-pub fn open_small(staged: List<Change> = []) -> BrowserTab {
+pub fn open_small(staged: List<Change> = [], company: Company = small_company()) -> BrowserTab {
   tab = open_tab("/")
   tab.store(:local, "ripple", json.encode(Saved {
-    company: small_company(),
+    company,
     staged,
     may_reuse_ids: false,
   }))

@@ -20,7 +20,7 @@ pub view TransferForm(id: PersonId) {
   }
 
   <ChangeForm
-    title="Transfer {@original.name}"
+    title="Transfer {state.current.proposed.label(id)}"
     next={if @hint.is_empty() { Change.transfer(@transfer) } else { none }}
     hint={@hint}
   >
