@@ -42,6 +42,8 @@ type Case {
 
 // An edit is listed last.
 pub fn find(was: Roster, now: Roster, person: PersonId, group: GroupId) -> List<Factor> {
+  require was.is_on_staff(person) and now.is_on_staff(person)
+
   // Every move has a reason.
   claim if was.is_member(person, group) != now.is_member(person, group) { not result.is_empty() }
 
@@ -65,6 +67,7 @@ spec fn Case.is_least_undoing(self, undone: [Factor]) -> Bool {
 }
 
 fn Case.of(was: Roster, now: Roster, person: PersonId, group: GroupId) -> Case {
+  require was.is_on_staff(person) and now.is_on_staff(person)
   claim result.is_undone_by([]) == (was.is_member(person, group) == now.is_member(person, group))
 
   (from, to) = (was.person(person).department, now.person(person).department)
@@ -84,14 +87,20 @@ fn Case.of(was: Roster, now: Roster, person: PersonId, group: GroupId) -> Case {
 // it would be blamed for each move that the rest of the edit causes. It hasn't followed while a
 // clause is left that the new code would turn just as it turned the old rule.
 fn Code.of(was: Roster, now: Roster, id: DepartmentId, group: GroupId) -> Code {
-  claim result.was == was.company.directory.departments[id].code
-    and result.now == now.company.directory.departments[id].code
+  claim result.now == now.company.directory.departments[id].code
+  claim result.was == (was.company.directory.departments.get(id)?.code else result.now)
   claim result.factor == :recode(id)
     or (result.factor == :rule_edit
       and was.company.groups[group].rule != now.company.groups[group].rule)
 
-  old_code = was.company.directory.departments[id].code
-  new_code = now.company.directory.departments[id].code
+  // A new department has no earlier code to go back to.
+  new_code: Str = now.company.directory.departments[id].code
+  old_code: Str = if was.company.directory.departments.get(id) is some(it) {
+    it.code
+  } else {
+    new_code
+  }
+
   (old_rule, new_rule) = (was.company.groups[group].rule, now.company.groups[group].rule)
   is_followed = old_code != new_code
     and [false, true].any(

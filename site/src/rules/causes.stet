@@ -16,6 +16,8 @@ pub type Cause =
   | rule_edited
   | group_created
   | group_deleted
+  | hired
+  | left
 
 pub data Step { group: GroupId, is_arrival: Bool }
 
@@ -69,8 +71,16 @@ pub fn cohorts(was: Roster, now: Roster, movement: Movement) -> List<Cohort> {
 pub fn explain(was: Roster, now: Roster, person: PersonId, group: GroupId) -> List<Chain> {
   require was.is_member(person, group) != now.is_member(person, group)
 
+  // Being hired, or leaving, is the only cause given for those moves.
+  claim if not was.is_on_staff(person) { result is [only] and only.cause == :hired }
+  claim if not now.is_on_staff(person) { result is [only] and only.cause == :left }
+
+  last = Step { group, is_arrival: now.is_member(person, group) }
+  if not was.is_on_staff(person) { return [Chain { cause: :hired, steps: [last] }] }
+  if not now.is_on_staff(person) { return [Chain { cause: :left, steps: [last] }] }
+
   var chains = List<Chain>(), seen = Set.of([group]), routes = Deque<List<Step>>()
-  routes.push_back([Step { group, is_arrival: now.is_member(person, group) }])
+  routes.push_back([last])
   while routes.pop_front() is some(steps) {
     reasons = find_reasons(was, now, person, steps[0].group)
     for cause in reasons.causes { chains.push(Chain { cause, steps }) }
@@ -135,29 +145,42 @@ fn line_causes(was: Roster, now: Roster, person: PersonId, top: PersonId) -> Lis
 // A move into `top`'s line, or out of it.
 data Crossing { was: read Roster, now: read Roster, top: PersonId, is_under: Bool }
 
+// A hire has no old place in a line and a leaver has no new one, so neither makes a crossing. The
+// lines run straight through them to the next manager.
+fn Crossing.line(self, roster: Roster, who: PersonId) -> List<PersonId> {
+  roster.profiles[who].facts.managers.filter(id => @is_stop(id))
+}
+
+fn Crossing.manager(self, roster: Roster, who: PersonId) -> PersonId? {
+  roster.profiles[who].facts.managers.first_where(id => @is_stop(id))
+}
+
+fn Crossing.is_stop(self, id: PersonId) -> Bool {
+  id == @top or (@was.is_on_staff(id) and @now.is_on_staff(id))
+}
+
 fn Crossing.is_made_by(self, who: PersonId) -> Bool {
-  @now.profiles[who].facts.managers.has(@top) == @is_under
+  who != @top
+    and @now.profiles[who].facts.managers.has(@top) == @is_under
     and @was.profiles[who].facts.managers.has(@top) != @is_under
 }
 
 fn Crossing.managers_to_follow(self, who: PersonId) -> List<PersonId> {
   if not @is_made_by(who) { return [] }
-  old_manager = if @is_own_doing(who) { @was.person(who).manager } else { none }
-  [@now.person(who).manager, old_manager].filter_map(it => it)
+  old_manager = if @is_own_doing(who) { @manager(@was, who) } else { none }
+  [@manager(@now, who), old_manager].filter_map(it => it)
 }
 
 // Changing teams under a director who crosses isn't what takes someone across. So their old manager
 // has to lead back to where they were, without passing anyone whom they now cross along with.
 fn Crossing.is_own_doing(self, who: PersonId) -> Bool {
-  old_manager = @was.person(who).manager
-  if not @is_made_by(who) or old_manager == @now.person(who).manager { return false }
-  above = @now.profiles[who].facts.managers
+  if not @is_made_by(who) { return false }
+  old_manager = @manager(@was, who)
+  if old_manager == @manager(@now, who) { return false }
+  above = @line(@now, who)
   new_line = [who] + above[..above.find_where(id => not @is_made_by(id)) else above.size]
   reached = graph.reachable([old_manager], next => match next {
-    some(id) if @is_made_by(id) and not new_line.has(id) => [
-      @was.person(id).manager,
-      @now.person(id).manager,
-    ]
+    some(id) if @is_made_by(id) and not new_line.has(id) => [@manager(@was, id), @manager(@now, id)]
     else => []
   })
 

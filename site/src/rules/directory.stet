@@ -17,6 +17,8 @@ pub data Person {
   department: DepartmentId,
   manager: PersonId?,
   job: Job,
+  // A leaver's record is kept, so that they can be named and their number isn't given out again.
+  has_left: Bool = false,
 }
 
 pub type People = Map<PersonId, Person>
@@ -59,6 +61,20 @@ pub fn Facts.detail(self, field: Field) -> Str {
 pub fn Department.label(self) -> Text { "{@code} {@name}" }
 
 pub fn Directory.has_person(self, id: PersonId) -> Bool { @people.has(id) }
+
+pub fn Directory.is_on_staff(self, id: PersonId) -> Bool {
+  @people.get(id) is some(person) and not person.has_left
+}
+
+pub fn Directory.has_leaver(self, id: PersonId) -> Bool {
+  @people.get(id) is some(person) and person.has_left
+}
+
+pub fn Directory.staff(self) -> List<PersonId> { @people.keys().filter(id => @is_on_staff(id)) }
+
+pub fn Directory.headcount(self, department: DepartmentId) -> Int {
+  @people.count((_, person) => person.department == department and not person.has_left)
+}
 
 pub fn Directory.has_department(self, id: DepartmentId) -> Bool { @departments.has(id) }
 

@@ -20,7 +20,7 @@ pub fn detail(company: Company, person: Int, field: Field) -> Text {
 pub fn is_under(company: Company, person: Int, top: Int) -> Bool {
   var at = person
   for _, _ in company.directory.people {
-    at = company.directory.people[at].manager else return false
+    at = company.directory.people.get(at)?.manager else return false
     if at == top { return true }
   }
 
@@ -40,7 +40,12 @@ pub fn passes(rule: Rule, is_met: fn(Clause) -> Bool) -> Bool {
   if rule.mode == :all { passed == rule.clauses.size } else { passed > 0 }
 }
 
+pub fn works_at(company: Company, person: Int) -> Bool {
+  company.directory.people.get(person)?.has_left == false
+}
+
 pub fn is_member(company: Company, person: Int, id: Int) -> Bool {
+  if not works_at(company, person) { return false }
   group = company.groups.get(id) else return false
   passes(group.rule, clause => meets(company, person, clause))
 }
@@ -107,6 +112,12 @@ fn is_number_shared(company: Company, number: Int) -> Bool {
   company.directory.people.count((_, it) => it.number == number) > 1
 }
 
+fn stranded(company: Company) -> List<Int> {
+  company.directory.people
+    .filter((_, it) => it.manager is some(manager) and not works_at(company, manager))
+    .keys()
+}
+
 // Only for names without accents, whose only invisible character is a zero-width space.
 fn as_read(name: Str) -> Text { name.replace("\u{200b}", "").lower_ascii() }
 
@@ -136,7 +147,8 @@ pub fn is_sound(company: Company) -> Bool {
     if is_under(company, id, id) or is_number_shared(company, person.number) { return false }
   }
 
-  not company.directory.departments.any((_, it) => is_code_shared(company, it.code))
+  stranded(company).is_empty()
+    and not company.directory.departments.any((_, it) => is_code_shared(company, it.code))
 }
 
 pub fn has_problem(company: Company, problem: Problem) -> Bool {
@@ -145,6 +157,8 @@ pub fn has_problem(company: Company, problem: Problem) -> Bool {
     :needs_missing_group(id) => names_a_missing_group(company, id)
     :reporting_loop(path) =>
       is_ring(path, (id, next) => company.directory.people[id].manager == next)
+    :reports_to_leaver(reports) =>
+      not reports.is_empty() and reports.sorted() == stranded(company).sorted()
     :code_taken(code) => is_code_shared(company, code)
     :name_taken(name) => is_name_shared(company, name)
     :number_taken(number) => is_number_shared(company, number)
@@ -188,6 +202,7 @@ fn prefers(rule: Rule, first: Text, second: Text) -> Bool {
 // The edit makes the rule ask of a department's new code what it asked of the old one, and no
 // clause still prefers the code that the old rule did.
 fn follows(was: Company, now: Company, id: Int, department: Int) -> Bool {
+  if not was.directory.departments.has(department) { return false }
   (old_code, new_code) = (code_of(was, department), code_of(now, department))
   rule = now.groups[id].rule
   (old_asks, new_asks) = (codes_asked(was.groups[id].rule), codes_asked(rule))
@@ -209,7 +224,7 @@ fn is_member_without(was: Company, now: Company, person: Int, id: Int, undone: [
     (if undone.has(:transferred) { was } else { now }).directory.people[person].department
   recoded = if follows(was, now, id, department) {
     edited
-  } else if undone.has(:recoded(department)) {
+  } else if undone.has(:recoded(department)) and was.directory.departments.has(department) {
     was
   } else {
     now
@@ -264,7 +279,13 @@ pub fn reasons(was: Company, now: Company, person: Int, id: Int) -> Set<Reason> 
   )
 }
 
+pub fn stays(was: Company, now: Company, person: Int) -> Bool {
+  works_at(was, person) and works_at(now, person)
+}
+
+// A line can pass through a hire or a leaver, whichever side they're on.
 fn has_crossed(was: Company, now: Company, person: Int, top: Int) -> Bool {
+  if not stays(was, now, person) { return person != top }
   is_under(was, person, top) != is_under(now, person, top)
 }
 
@@ -273,8 +294,13 @@ fn has_crossed(was: Company, now: Company, person: Int, top: Int) -> Bool {
 // in.
 fn is_under_without(was: Company, now: Company, person: Int, top: Int, undone: [Int]) -> Bool? {
   var at = person
-  for _, _ in was.directory.people {
-    at = (if undone.has(at) { was } else { now }).directory.people[at].manager else return false
+  for _, _ in now.directory.people {
+    at = (if undone.has(at) or not works_at(now, at) {
+      was
+    } else {
+      now
+    }).directory.people[at].manager else return false
+
     if at == top { return true }
     if not has_crossed(was, now, at, top) { return is_under(now, at, top) }
   }
@@ -285,7 +311,7 @@ fn is_under_without(was: Company, now: Company, person: Int, top: Int, undone: [
 // Whose new managers are to blame for the person's crossing into or out of `top`'s line.
 pub fn movers(was: Company, now: Company, person: Int, top: Int) -> Set<Int> {
   in_least_subsets(
-    was.directory.people.keys(),
+    was.directory.people.keys().filter(id => stays(was, now, id)),
     undone => is_under_without(was, now, person, top, undone) == is_under(was, person, top),
   )
 }
@@ -293,10 +319,10 @@ pub fn movers(was: Company, now: Company, person: Int, top: Int) -> Set<Int> {
 // Old and new managers lead from the person to `who`, and all of them have crossed `top`'s line.
 pub fn is_linked(was: Company, now: Company, person: Int, who: Int, top: Int) -> Bool {
   var reached = Set.of([person])
-  for _, _ in was.directory.people {
+  for _, _ in now.directory.people {
     for id in reached.keys() {
       if not has_crossed(was, now, id, top) { continue }
-      reached.extend([was, now].filter_map(it => it.directory.people[id].manager))
+      reached.extend([was, now].filter_map(it => it.directory.people.get(id)?.manager))
     }
   }
 

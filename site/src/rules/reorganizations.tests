@@ -4,7 +4,8 @@ import random
 import ./actions { Action, Ask, Posting }
 import ./causes { Cause, Chain }
 import ./change { Change }
-import ./fixtures { ben, bens_team, small_company }
+import ./directory
+import ./fixtures { all_of, ben, bens_team, has, small_company }
 import ./job { Field }
 import ./model
 import ./movement
@@ -72,6 +73,7 @@ fn check_cause(was: Company, now: Company, person: Int, group: Int, cause: Cause
     :rule_edited => expect was.groups[group].rule != now.groups[group].rule
     :group_created => expect not was.groups.has(group)
     :group_deleted => expect not now.groups.has(group)
+    :hired | :left => panic("they're on the staff throughout")
   }
 }
 
@@ -125,6 +127,13 @@ fn causes_for(was: Company, now: Company, person: Int, reason: model.Reason) -> 
 
 fn check_chains(was: Company, now: Company, person: Int, group: Int, chains: [Chain]) {
   expect not chains.is_empty() and chains.all(chain => chain.steps.last()?.group == group)
+  if not model.stays(was, now, person) {
+    is_arrival = model.works_at(now, person)
+    cause: Cause = if is_arrival { :hired } else { :left }
+    expect chains == [Chain { cause, steps: [causes.Step { group, is_arrival }] }]
+    return
+  }
+
   for chain in chains { check_chain(was, now, person, chain) }
   given = chains.map(it => (it.cause, it.steps[0].group, Int(it.steps.size)))
   expected = expected_causes(was, now, person, group)
@@ -263,6 +272,46 @@ test "any redrawing of the reporting lines is explained as the model says" (seed
     (before, after) = (Roster.of(was), Roster.of(now))
     for person in 0..6 {
       if model.is_under(was, person, ben) == model.is_under(now, person, ben) { continue }
+      check_chains(was, now, person, bens_team, causes.explain(before, after, person, bens_team))
+    }
+  }
+}
+
+// Those who aren't on the `staff` have left, or if they're not among the `known`, aren't hired yet.
+fn with_random_staff(known: [Int], staff: [Int], top: Int, edit rng: random.Rng) -> Company {
+  var company = small_company(), order = staff.map(id => id)
+  company.groups[bens_team] = all_of("Team", [has(:under(if known.has(top) { top } else { 0 }))])
+  for id in known {
+    company.directory.people[id] = directory.Person {
+      ..company.directory.people[0],
+      number: id + 1,
+      manager: none,
+      has_left: not staff.has(id),
+    }
+  }
+
+  rng.shuffle(edit order)
+  for at in 1..order.size {
+    company.directory.people[order[at]].manager = order[rng.below(at)]
+  }
+
+  company
+}
+
+test "so is any redrawing in which managers are hired and leave" (seed: u64) {
+  set_time_limit(120s)
+
+  var rng = random.new(seed)
+  (earlier, later) = (List.filled_by(7, id => id), List.filled_by(9, id => id))
+  for _ in 0..10 {
+    top = rng.below(9)
+    was = with_random_staff(earlier, earlier, top, edit rng)
+    now = with_random_staff(later, later.filter(_ => rng.below(4) > 0), top, edit rng)
+    (before, after) = (Roster.of(was), Roster.of(now))
+    for person in later {
+      is_in = model.is_member(now, person, bens_team)
+      expect after.is_member(person, bens_team) == is_in
+      if model.is_member(was, person, bens_team) == is_in { continue }
       check_chains(was, now, person, bens_team, causes.explain(before, after, person, bens_team))
     }
   }

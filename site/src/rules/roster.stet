@@ -12,7 +12,8 @@ pub data Profile { facts: Facts, groups: Set<GroupId> }
 pub type Problem =
   | cycle(List<GroupId>)  // Each group's rule names the next, and the last names the first.
   | needs_missing_group(GroupId)
-  | reporting_loop(List<PersonId>)  // Each reports to the next, and the last to the first.
+  | reporting_loop(List<PersonId>)     // Each reports to the next, and the last to the first.
+  | reports_to_leaver(List<PersonId>)  // All who would.
   | code_taken(Text)
   | name_taken(Text)
   | number_taken(StaffNumber)
@@ -31,10 +32,16 @@ pub type Roster {
   claim groups.is_evaluation_order(@company.groups, @order)
   // Everyone is judged on what the directory says of them.
   claim are_profiles_of(@company.directory, @profiles)
-  // Everyone is in just the groups whose rules admit them.
-  claim every _, profile in @profiles {
-    groups.is_settled(@company.groups, profile.facts, profile.groups)
+  // Everyone on the staff is in just the groups whose rules admit them, and a leaver is in none.
+  claim every id, profile in @profiles {
+    if @company.directory.is_on_staff(id) {
+      groups.is_settled(@company.groups, profile.facts, profile.groups)
+    } else {
+      profile.groups.is_empty()
+    }
   }
+  // Nobody reports to a leaver.
+  claim every id: PersonId { not reports_to_leaver(@company.directory, id) }
   // No code or name is used twice, and no rule names a manager who doesn't exist.
   claim is_free_of_clashes(@company)
   // Nor is any staff number.
@@ -61,6 +68,10 @@ spec fn shares_number(people: People, id: PersonId) -> Bool {
   any other, person in people { other != id and person.number == people[id].number }
 }
 
+spec fn reports_to_leaver(source: Directory, id: PersonId) -> Bool {
+  source.people.get(id)?.manager is some(manager) and source.people.get(manager)?.has_left == true
+}
+
 spec fn shares_name(all: Groups, id: GroupId) -> Bool {
   any other, group in all {
     other != id and text_search.fold(group.name) == text_search.fold(all[id].name)
@@ -82,6 +93,8 @@ pub spec fn has_problem(company: Company, problem: Problem) -> Bool {
       names_group(company.groups, id, need) and not company.groups.has(need)
     }
     :reporting_loop(path) => directory.is_loop(source.people, path)
+    :reports_to_leaver(reports) => not reports.is_empty()
+      and every id: PersonId { reports.has(id) == reports_to_leaver(source, id) }
     :code_taken(code) => any id, department in source.departments {
       department.code == code and shares_code(source, id)
     }
@@ -158,6 +171,11 @@ pub fn Roster.of(company: Company) -> Roster fails Refusal {
   }
 
   lines = gather_lines(company.directory) catch problem { fail Refusal { problem, company } }
+  stranded = find_stranded(company.directory)
+  if not stranded.is_empty() {
+    fail Refusal { problem: :reports_to_leaver(stranded), company }
+  }
+
   var profiles = Map<PersonId, Profile>()
   for id, person in people {
     facts = Facts {
@@ -166,7 +184,13 @@ pub fn Roster.of(company: Company) -> Roster fails Refusal {
       managers: lines[id],
     }
 
-    profiles[id] = Profile { facts, groups: groups.evaluate(company.groups, order, facts) }
+    held = if person.has_left {
+      Set<GroupId>()
+    } else {
+      groups.evaluate(company.groups, order, facts)
+    }
+
+    profiles[id] = Profile { facts, groups: held }
   }
 
   Roster { company, order, profiles, namesakes: Namesakes.of(people) }
@@ -195,6 +219,17 @@ fn gather_lines(source: Directory) -> Lines fails Problem {
   directory.reporting_lines(source.people) catch tangle {
     fail if tangle is :cycle(path) { Problem.reporting_loop(path) } else { Problem.unknown_record }
   }
+}
+
+fn find_stranded(source: Directory) -> List<PersonId> {
+  claim every id: PersonId { result.has(id) == reports_to_leaver(source, id) }
+
+  var found = List<PersonId>()
+  for id, person in source.people {
+    if person.manager is some(manager) and source.has_leaver(manager) { found.push(id) }
+  }
+
+  found
 }
 
 fn find_shared_number(people: People) -> StaffNumber? {
@@ -275,8 +310,13 @@ pub proof fn has_no_cycle(roster: Roster, path: [GroupId]) {
   }
 }
 
+pub fn Roster.is_on_staff(self, id: PersonId) -> Bool { @company.directory.is_on_staff(id) }
+
 // A group that doesn't exist has no members.
 pub fn Roster.is_member(self, person: PersonId, group: GroupId) -> Bool {
+  // Nobody is in any group before they're hired or after they leave.
+  claim if result { @company.directory.people.get(person)?.has_left == false }
+
   @profiles.get(person) is some(profile) and profile.groups.has(group)
 }
 

@@ -48,3 +48,12 @@ test "a record that doesn't exist is refused" {
   expect problem_after(it => it.groups[bens_team] = all_of("Us", [has(:under(6))]))
     == :unknown_record
 }
+
+test "a leaver is in no group, even one that's built on absence" {
+  var company = small_company()
+  company.directory.people[flo].has_left = true
+  expect members(Roster.of(company), visitors) == [ada, dee, eve]
+}
+
+expect problem_after(it => it.directory.people[ada].has_left = true)
+  == :reports_to_leaver([ben, eve])

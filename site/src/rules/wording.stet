@@ -4,6 +4,7 @@ import ./change { Change, Transfer }
 import ./directory { Directory, PersonId }
 import ./groups { Clause, Group, GroupId, Groups, Rule }
 import ./movement { Wipeouts }
+import ./namesakes { Namesakes }
 import ./plan { Plan }
 import ./roster { Roster }
 
@@ -58,6 +59,8 @@ pub fn cause_text(cause: Cause, current: Plan) -> Text {
     :rule_edited => "The rule is edited"
     :group_created => "The group is created"
     :group_deleted => "The group is deleted"
+    :hired => "Is hired"
+    :left => "Leaves the company"
   }
 }
 
@@ -75,6 +78,23 @@ pub fn wipeout_sentences(wipeouts: Wipeouts, current: Plan) -> List<Text> {
   }
 
   sentences
+}
+
+// A sentence for each leaver whom someone would still report to.
+pub fn stranded_sentences(reports: [PersonId], source: Directory) -> List<Text> {
+  namesakes = Namesakes.of(source.people)
+  var teams = Map<PersonId, List<Text>>()
+  for id in reports {
+    leaver = source.people[id].manager else panic("they report to a leaver")
+    teams.get_or_insert(leaver, []).push(namesakes.label(source.people[id]))
+  }
+
+  teams.map(
+    (
+      leaver,
+      names,
+    ) => "{series(names, "and")} would report to a leaver, {namesakes.label(source.people[leaver])}."
+  )
 }
 
 // What going from one plan to another would do to what's accepted.
@@ -114,8 +134,7 @@ fn describe(next: Change, source: Directory, current: Plan) -> Description {
       details: ["{source.departments[id].code} → {code}"],
     }
     :merge(from, into) => {
-      moving =
-        source.people.count((_, person) => person.department == from).with_noun("person", "people")
+      moving = source.headcount(from).with_noun("person", "people")
       Description {
         title: "Merge {source.departments[from].name}",
         details: ["{moving} → {source.departments[into].label()}"],

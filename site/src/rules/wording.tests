@@ -58,6 +58,8 @@ test "each kind of cause has its own words, from the old value to the new" {
     :rule_edited,
     :group_created,
     :group_deleted,
+    :hired,
+    :left,
   ]
   current = Plan.of(small_company())
   expect causes.map(cause => cause_text(cause, current)) == [
@@ -67,6 +69,8 @@ test "each kind of cause has its own words, from the old value to the new" {
     "The rule is edited",
     "The group is created",
     "The group is deleted",
+    "Is hired",
+    "Leaves the company",
   ]
 }
 

@@ -16,7 +16,9 @@ pub view PersonDetails(id: PersonId) {
 
   <hgroup>
     <h2 tabindex="-1" autofocus>{state.current.proposed.label(id)}</h2>
-    <p>"{person.job.title()}, {state.company.directory.departments[person.department].name} · Number {person.number}"</p>
+    <p>
+      "{person.job.title()}, {state.company.directory.departments[person.department].name} · Number {person.number}"
+    </p>
   </hgroup>
   <div class="row actions">
     <button class="primary" on.click={screen.open_form(:transfer(id))}>

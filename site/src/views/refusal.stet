@@ -4,6 +4,7 @@ import ../rules/directory { PersonId }
 import ../rules/groups { GroupId }
 import ../rules/namesakes { Namesakes }
 import ../rules/roster { Company, Refusal }
+import ../rules/wording
 import ../screen
 import ../state
 
@@ -32,6 +33,7 @@ pub view RefusalNotice(refusal: Refusal) {
         stops={person_stops(path, refusal.company, state.company)}
         complaint="would end up above themselves."
       />
+      :reports_to_leaver(reports) => <Stranded reports={reports} refused={refusal.company}/>
       :needs_missing_group(id) => <p>
         "The rule of {refusal.company.groups[id].name} would name a group that doesn't exist."
       </p>
@@ -44,6 +46,12 @@ pub view RefusalNotice(refusal: Refusal) {
       :unknown_record => <p>"It names a person or a department that isn't in the directory."</p>
     }
   </div>
+}
+
+view Stranded(reports: List<PersonId>, refused: Company) {
+  for at, sentence in wording.stranded_sentences(reports, refused.directory) key at {
+    <p>{sentence}</p>
+  }
 }
 
 view Cycle(stops: List<Stop>, complaint: Str) {

@@ -11,11 +11,7 @@ const sellers = 15
 
 pub fn open_small(staged: List<Change> = [], company: Company = small_company()) -> BrowserTab {
   tab = open_tab("/")
-  tab.store(:local, "ripple", json.encode(Saved {
-    company,
-    staged,
-    may_reuse_ids: false,
-  }))
+  tab.store(:local, "ripple", json.encode(Saved { company, staged, may_reuse_ids: false }))
 
   tab.reload()
   tab
