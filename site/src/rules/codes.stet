@@ -42,7 +42,9 @@ spec fn names_code(clauses: [Clause], code: Text) -> Bool {
 }
 
 spec fn matches_someone(source: Directory, code: Text) -> Bool {
-  any _, person in source.people { source.departments.get(person.department)?.code == code }
+  any _, person in source.people {
+    not person.has_left and source.departments.get(person.department)?.code == code
+  }
 }
 
 pub fn stale_codes(company: Company) -> List<StaleCode> {
@@ -119,7 +121,12 @@ fn named_codes(company: Company) -> Set<Text> {
 }
 
 fn why_stale(source: Directory, code: Str) -> Reason? {
-  if source.people.any((_, it) => source.departments[it.department].code == code) { return none }
+  if source.people.any(
+    (_, it) => not it.has_left and source.departments[it.department].code == code
+  ) {
+    return none
+  }
+
   if source.has_code(code) { return :empty_department }
   match source.departments.values().filter(it => it.former_codes.has(code)) {
     [] => :no_department

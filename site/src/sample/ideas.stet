@@ -41,6 +41,7 @@ fn Idea.starts_as_described(self, source: Directory) -> Bool {
   match self {
     :recode => source.departments[Int(Unit.platform)].code == Unit.platform.code
     :transfer => source.people[farah_costa].department != Int(Unit.europe)
+    :reorganize => source.is_on_staff(Int(Chief.operating))
     else => true
   }
 }

@@ -21,13 +21,9 @@ fn row_for(id: DepartmentId) -> Row {
     id,
     code: department.code,
     name: department.name,
-    people: headcount(id),
+    people: state.company.directory.headcount(id),
     named_by: naming.map(group => state.company.groups[group].name).join(", "),
   }
-}
-
-fn headcount(id: DepartmentId) -> Int {
-  state.company.directory.people.count((_, person) => person.department == id)
 }
 
 pub view Departments() {
@@ -107,7 +103,7 @@ pub view MergeForm(id: DepartmentId) {
     hint={if @into == id { "Choose another department." } else { "" }}
   >
     <DepartmentField
-      label="Move its {headcount(id).with_noun("person", "people")} into"
+      label="Move its {state.company.directory.headcount(id).with_noun("person", "people")} into"
       chosen={edit @into}
     />
     <small class="muted">"Their managers stay the same, and the department is left empty."</small>

@@ -10,7 +10,7 @@ pub view Masthead() {
   <header>
     <h1><Icon name={icons.waypoints}/>"Ripple"</h1>
     <p class="wide-only">
-      "Staff groups at Halcyon Freight · {company.directory.people.size} people · {company.groups.size.with_noun("group", "groups")}"
+      "Staff groups at Halcyon Freight · {company.directory.staff().size.with_commas()} people · {company.groups.size.with_noun("group", "groups")}"
     </p>
     <div class="buttons">
       <button class="ghost" disabled={not state.can_undo} on.click={history.go(:undo)}>

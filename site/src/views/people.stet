@@ -2,6 +2,7 @@
 import fields
 import extra/data_table { DataTable }
 import ../rules/directory { PersonId }
+import ../rules/groups { GroupId }
 import ../screen
 import ../state
 import ./delta { Delta }
@@ -23,13 +24,13 @@ data Row {
 
 Row is fields.Fields
 
-live rows = state.company.directory.people.keys().map(row_for)
+live rows = state.company.directory.staff().map(row_for)
 
 fn row_for(id: PersonId) -> Row {
   person = state.current.proposed.person(id)
-  (before, after) = (state.current.accepted.profiles[id], state.current.proposed.profiles[id])
-  (joins, leaves) =
-    (after.groups.difference(before.groups).size, before.groups.difference(after.groups).size)
+  before = state.current.accepted.profiles.get(id)?.groups else Set<GroupId>()
+  after = state.current.proposed.profiles[id]
+  (joins, leaves) = (after.groups.difference(before).size, before.difference(after.groups).size)
   Row {
     id,
     name: person.name,

@@ -20,6 +20,13 @@ pub view PersonDetails(id: PersonId) {
       "{person.job.title()}, {state.company.directory.departments[person.department].name} · Number {person.number}"
     </p>
   </hgroup>
+  if person.has_left {
+    <p class="alert warning actions">
+      if state.current.accepted.is_on_staff(id) { "Their leaving is staged." } else { "They have left." }
+    </p>
+    <StagedMoves id={id}/>
+    return
+  }
   <div class="row actions">
     <button class="primary" on.click={screen.open_form(:transfer(id))}>
       <Icon name={icons.arrow_right_left}/>"Transfer"
@@ -43,8 +50,10 @@ fn groups_where(person: PersonId, is_member: Bool) -> List<GroupId> {
 }
 
 view JobDetails(id: PersonId) {
-  before = state.current.accepted.profiles[id].facts
   after = state.current.proposed.profiles[id].facts
+
+  // A hire has no earlier details to strike out.
+  before = state.current.accepted.profiles.get(id)?.facts else after
 
   <dl class="facts">
     for field in Field.all {

@@ -1,4 +1,4 @@
-// A field for choosing one of the company's people by typing their name or their number.
+// A field for choosing one of the staff by typing their name or their number.
 import text_search
 import widgets/combobox
 import ../rules/directory { PersonId }
@@ -34,6 +34,7 @@ pub view PersonPicker(label: Str, initial: PersonId?, on.choose: PersonId?) {
 
 fn only_one_called(typed: Str) -> PersonId? {
   found = state.company.directory.people.filter_map((id, person) => {
+    if person.has_left { return none }
     spellings: List<Text> = [person.name, "{person.name} #{person.number}"]
     if spellings.any(it => text_search.equals_no_case(it, typed)) { id } else { none }
   })
@@ -47,6 +48,7 @@ fn matching(search: Str) -> List<PersonId> {
   people = state.company.directory.people
   var found = List<PersonId>()
   for id, person in people {
+    if person.has_left { continue }
     texts: List<Text> = ["{person.name} {person.job.title()}", "{person.name} #{person.number}"]
     if texts.any(it => text_search.contains(it, search)) { found.push(id) }
   }

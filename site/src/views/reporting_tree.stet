@@ -55,7 +55,9 @@ view PersonLine(id: PersonId) {
       "{person.job.title()} · {state.current.proposed.profiles[id].facts.department_code}"
     </small>" "
     if @team_sizes.get(id) is some(size) { <span class="badge">"{size} under"</span> }
-    if person.manager != state.current.accepted.person(id).manager {
+    if not state.current.accepted.is_on_staff(id) {
+      " " <span class="badge success">"New"</span>
+    } else if person.manager != state.current.accepted.person(id).manager {
       " " <span class="badge primary">"Moved"</span>
     }
   </span>
@@ -66,7 +68,7 @@ fn id_in(row_id: Str) -> PersonId { row_id.to_int() else panic("a row's id is a 
 fn build_outline() -> trees.Tree {
   people = state.company.directory.people
   trees.from_records(
-    people.keys(),
+    state.company.directory.staff(),
     id => trees.Item {
       id: "{id}",
       label: state.current.proposed.label(id),

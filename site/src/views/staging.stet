@@ -4,6 +4,7 @@ import icons { Icon }
 import widgets/dialog
 import widgets/toasts
 import ../rules/codes
+import ../rules/leavers
 import ../rules/movement { Totals }
 import ../rules/plan { Plan }
 import ../rules/wording
@@ -16,6 +17,7 @@ pub view StagingPanel() {
     if state.current.staged.is_empty() {
       <div class="body">
         <StaleCodes/>
+        <NamedLeavers/>
         <h2>"What would happen if…"</h2>
         <p class="muted">
           "Stage a change to see everyone who would join or leave a group, and why. Nothing is touched until you accept it."
@@ -30,6 +32,7 @@ pub view StagingPanel() {
           <button on.click={show_preview()}>"See who moves, and why"</button>
         }
         <StaleCodes/>
+        <NamedLeavers/>
         <StagedList/>
         <details><summary>"Try another idea"</summary><Ideas/></details>
       </div>
@@ -107,6 +110,16 @@ view StaleCodes() {
           }
         }
       }
+    </div>
+  }
+}
+
+view NamedLeavers() {
+  for leaver, naming in leavers.named_in_rules(state.company) {
+    subject = wording.series(naming.map(id => state.company.groups[id].name), "and")
+    verb = if naming.size == 1 { "names" } else { "name" }
+    <div class="stale">
+      <p>"{subject} {verb} {state.current.proposed.label(leaver)}, who has left."</p>
     </div>
   }
 }
