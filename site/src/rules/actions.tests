@@ -1,13 +1,14 @@
 // What a random test may do to the small company. There are few of each thing, so that steps often
 // collide.
-import ./change { Change, Transfer }
+import ./change { Change, Reorganization, Transfer }
+import ./directory { Department, Person }
 import ./groups { Clause, Condition, Group, Mode, Rule }
-import ./job { Employment, Family, Level, Office }
+import ./job { Employment, Family, Job, Level, Office }
 
-// Group 15 doesn't exist at first.
-pub type Who = Int where 0 <= it <= 5
+// People 6 and 7, department 3 and group 15 don't exist at first.
+pub type Who = Int where 0 <= it <= 7
 pub type Which = Int where 10 <= it <= 15
-pub type Unit = Int where 0 <= it <= 2
+pub type Unit = Int where 0 <= it <= 3
 pub type Pick = Int where 0 <= it <= 2
 pub type Code = Int where 0 <= it <= 4
 
@@ -40,7 +41,11 @@ pub data Posting {
   employment: Pick? = none,
 }
 
+pub type Row = transfer(Who, Posting) | hire(is_second: Bool, Unit, manager: Who) | leave(Who) | department(Code)
+pub type Rows = List<Row> where 1 <= it.size <= 4
+
 pub type Action =
+  | list(Rows)
   | transfer(Who, Posting)
   | report(Who, Who)
   | recode(Unit, Code)
@@ -68,18 +73,41 @@ fn clause_for(ask: Ask, is_negated: Bool) -> Clause {
   Clause { condition, is_negated }
 }
 
+fn transfer_for(person: Who, to: Posting) -> Transfer {
+  Transfer {
+    person,
+    department: to.department.map(id => Int(id)),
+    manager: to.manager.map(id => Int(id)),
+    office: to.office.map(pick => offices[pick]),
+    family: to.family.map(pick => families[pick]),
+    level: to.level.map(pick => levels[pick]),
+    employment: to.employment.map(pick => terms[pick]),
+  }
+}
+
+fn list_for(rows: [Row]) -> Reorganization {
+  var list = Reorganization {}
+  for row in rows {
+    match row {
+      :transfer(person, to) => list.people[person] = :transfer(transfer_for(person, to))
+      :hire(is_second, department, manager) => {
+        id = if is_second { 7 } else { 6 }
+        job = Job { family: :engineering, level: :mid, office: :berlin, employment: :employee }
+        list.people[id] = :hire(Person { number: id + 1, name: "Gus", department, manager, job })
+      }
+      :leave(person) => list.people[person] = :leave
+      :department(code) => list.departments[3] = Department { code: codes[code], name: "New" }
+    }
+  }
+
+  list
+}
+
 // It's none for an action that stages nothing.
 pub fn Action.change(self, accepted: groups.Groups) -> Change? {
   match self {
-    :transfer(person, to) => :transfer(Transfer {
-      person,
-      department: to.department.map(id => Int(id)),
-      manager: to.manager.map(id => Int(id)),
-      office: to.office.map(pick => offices[pick]),
-      family: to.family.map(pick => families[pick]),
-      level: to.level.map(pick => levels[pick]),
-      employment: to.employment.map(pick => terms[pick]),
-    })
+    :list(rows) => :reorganize(list_for(rows))
+    :transfer(person, to) => :transfer(transfer_for(person, to))
     :report(person, manager) => :transfer(Transfer { person, manager })
     :recode(unit, code) => :recode(unit, codes[code])
     :merge(from, into) => :merge(from, into)

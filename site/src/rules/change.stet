@@ -1,5 +1,5 @@
 // The changes that can be staged, and what each does to a company.
-import ./directory { DepartmentId, Directory, Person, PersonId }
+import ./directory { Department, DepartmentId, Directory, Person, PersonId }
 import ./groups { Group, GroupId }
 import ./job { Employment, Family, Job, Level, Office }
 import ./outcome
@@ -16,12 +16,21 @@ pub data Transfer {
   employment: Employment? = none,
 }
 
+pub type Event = transfer(Transfer) | hire(Person) | leave
+
+// One of HR's lists. Nobody can have two rows in it, so the order of its rows means nothing.
+pub data Reorganization {
+  departments: Map<DepartmentId, Department> = Map(),  // Those that it creates.
+  people: Map<PersonId, Event> = Map(),
+}
+
 pub type Change =
   | transfer(Transfer)
   | recode(department: DepartmentId, code: Text)
   | merge(from: DepartmentId, into: DepartmentId)
   | save_group(GroupId, Group)
   | delete_group(GroupId)
+  | reorganize(Reorganization)
 
 pub fn Transfer.between(person: PersonId, was: Person, now: Person) -> Transfer {
   Transfer {
@@ -61,18 +70,41 @@ pub fn Change.group(self) -> GroupId? {
   }
 }
 
-// Whether the people and departments that it names exist.
+// Whether the people and departments that it names exist, those whom it moves are on the staff, and
+// those that it brings are new.
 pub fn Change.fits(self, source: Directory) -> Bool {
+  claim result == outcome.suits(self, source)
+
   match self {
-    :transfer(transfer) => source.has_person(transfer.person)
-      and (transfer.department.map(id => source.has_department(id)) else true)
-      and (transfer.manager.map(id => source.has_person(id)) else true)
+    :transfer(transfer) => Reorganization {}.can_move(transfer, source)
     :recode(department, _) => source.has_department(department)
     :merge(from, into) => source.has_department(from) and source.has_department(into)
     :save_group(_, _) | :delete_group(_) => true
+    :reorganize(list) => list.departments.all((id, _) => not source.has_department(id))
+      and list.people.all((id, event) => list.allows(id, event, source))
   }
 }
 
+fn Reorganization.allows(self, id: PersonId, event: Event, source: Directory) -> Bool {
+  match event {
+    :transfer(transfer) => transfer.person == id and @can_move(transfer, source)
+    :hire(person) => not source.has_person(id) and @finds(person.department, person.manager, source)
+    :leave => source.is_on_staff(id)
+  }
+}
+
+fn Reorganization.can_move(self, transfer: Transfer, source: Directory) -> Bool {
+  source.is_on_staff(transfer.person) and @finds(transfer.department, transfer.manager, source)
+}
+
+// A row may name a department or a manager that another row brings.
+fn Reorganization.finds(self, department: DepartmentId?, manager: PersonId?, source: Directory) -> Bool {
+  if department is some(id) and not source.has_department(id) and not @departments.has(id) { return false }
+  id = manager else return true
+  source.has_person(id) or @people.get(id) is some(:hire(_))
+}
+
+// The change has to fit.
 pub fn apply(edit company: Company, change: Change) {
   match change {
     :transfer(transfer) => {
@@ -81,10 +113,22 @@ pub fn apply(edit company: Company, change: Change) {
     }
     :recode(department, code) => recode(edit company.directory, department, code)
     :merge(from, into) => for _, edit person in company.directory.people {
-      if person.department == from { person.department = into }
+      if person.department == from and not person.has_left { person.department = into }
     }
     :save_group(id, group) => company.groups[id] = group
     :delete_group(id) => company.groups.retain((other, _) => other != id)
+    :reorganize(list) => reorganize(edit company.directory, list)
+  }
+}
+
+fn reorganize(edit source: Directory, list: Reorganization) {
+  for id, department in list.departments { source.departments[id] = department }
+  for id, event in list.people {
+    source.people[id] = match event {
+      :transfer(transfer) => transfer.applied_to(source.people[id])
+      :hire(person) => person
+      :leave => Person { ..source.people[id], manager: none, has_left: true }
+    }
   }
 }
 
@@ -103,20 +147,23 @@ fn forget_codes_in_use(edit source: Directory) {
   }
 }
 
-// The empty case is kept apart, so that a proof can see that it returns.
-pub fn applied(company: Company, changes: [Change]) -> Company {
+// It's none unless each change fits the company as it finds it. The empty case is kept apart, so
+// that a proof can see that it returns.
+pub fn applied(company: Company, changes: [Change]) -> Company? {
   if changes.is_empty() { company } else { apply_all(company, changes) }
 }
 
-fn apply_all(company: Company, changes: [Change]) -> Company {
-  require changes.all(it => it.fits(company.directory))
-  claim outcome.is_outcome(company, changes, result)
+fn apply_all(company: Company, changes: [Change]) -> Company? {
+  claim (result is not none) == outcome.all_fit(changes, company)
+  claim if result is some(changed) { outcome.is_outcome(company, changes, changed) }
   claim never panics
 
   var changed = copy company
   for at, change in changes {
+    invariant outcome.all_fit(changes[..at], company)
     invariant outcome.is_outcome(company, changes[..at], changed)
 
+    if not change.fits(changed.directory) { return none }
     apply(edit changed, change)
   }
 

@@ -1,6 +1,6 @@
 // A slow and obvious model of what README.md says, for tests to compare the rules with. It shares
 // their types, and calls none of their functions.
-import ./change { Change }
+import ./change { Change, Transfer }
 import ./groups { Clause, Rule }
 import ./job { Field }
 import ./roster { Company, Problem }
@@ -55,18 +55,59 @@ pub fn names(company: Company, id: Int, other: Int) -> Bool {
   group.rule.clauses.any(clause => clause.condition == :member_of(other))
 }
 
+fn make_move(edit company: Company, move: Transfer) {
+  edit person = company.directory.people[move.person]
+  if move.department is some(id) { person.department = id }
+  if move.manager is some(id) { person.manager = id }
+  if move.family is some(family) { person.job.family = family }
+  if move.level is some(level) { person.job.level = level }
+  if move.office is some(office) { person.job.office = office }
+  if move.employment is some(terms) { person.job.employment = terms }
+}
+
+// Each change moves only those who are on the staff by then, takes nobody's id, and leaves nothing
+// that it names missing.
+pub fn can_make(start: Company, changes: [Change]) -> Bool {
+  var company = copy start
+  for next in changes {
+    (people, departments) = (company.directory.people, company.directory.departments)
+    is_possible = match next {
+      :transfer(move) => works_at(company, move.person)
+      :recode(id, _) => departments.has(id)
+      :merge(from, into) => departments.has(from) and departments.has(into)
+      :reorganize(list) => list.departments.all((id, _) => not departments.has(id))
+        and list.people.all((id, event) => if event is :hire(_) { not people.has(id) } else { works_at(company, id) })
+      else => true
+    }
+
+    if not is_possible { return false }
+    company = outcome(company, [next])
+    for _, person in company.directory.people {
+      if not company.directory.departments.has(person.department) { return false }
+      if person.manager is some(id) and not company.directory.people.has(id) { return false }
+    }
+  }
+
+  true
+}
+
 pub fn outcome(start: Company, changes: [Change]) -> Company {
   var company = copy start
   for next in changes {
     match next {
-      :transfer(move) => {
-        edit person = company.directory.people[move.person]
-        if move.department is some(id) { person.department = id }
-        if move.manager is some(id) { person.manager = id }
-        if move.family is some(family) { person.job.family = family }
-        if move.level is some(level) { person.job.level = level }
-        if move.office is some(office) { person.job.office = office }
-        if move.employment is some(terms) { person.job.employment = terms }
+      :transfer(move) => make_move(edit company, move)
+      :reorganize(list) => {
+        for id, department in list.departments { company.directory.departments[id] = department }
+        for id, event in list.people {
+          match event {
+            :transfer(move) => make_move(edit company, move)
+            :hire(person) => company.directory.people[id] = person
+            :leave => {
+              company.directory.people[id].has_left = true
+              company.directory.people[id].manager = none
+            }
+          }
+        }
       }
       :recode(id, code) => {
         edit department = company.directory.departments[id]
@@ -74,7 +115,7 @@ pub fn outcome(start: Company, changes: [Change]) -> Company {
         department.code = code
       }
       :merge(from, into) => for _, edit person in company.directory.people {
-        if person.department == from { person.department = into }
+        if person.department == from and not person.has_left { person.department = into }
       }
       :save_group(id, group) => company.groups[id] = group
       :delete_group(id) => _ = company.groups.swap_remove(id)
@@ -101,6 +142,12 @@ fn reaches(company: Company, from: Int, to: Int, hops: Int) -> Bool {
 fn names_a_missing_group(company: Company, id: Int) -> Bool {
   company.groups[id].rule.clauses.any(
     clause => clause.condition is :member_of(other) and not company.groups.has(other)
+  )
+}
+
+fn names_a_missing_manager(company: Company) -> Bool {
+  company.groups.any(
+    (_, group) => group.rule.clauses.any(it => it.condition is :under(id) and not company.directory.people.has(id))
   )
 }
 
@@ -133,8 +180,9 @@ fn is_ring(path: [Int], leads_to: fn(Int, Int) -> Bool) -> Bool {
   not path.is_empty()
 }
 
-// These two are only for companies in which every person and department that's named exists.
+// These two are only for changes that can be made.
 pub fn is_sound(company: Company) -> Bool {
+  if names_a_missing_manager(company) { return false }
   for id, group in company.groups {
     if group.rule.clauses.is_empty() or reaches(company, id, id, company.groups.size) {
       return false
@@ -163,7 +211,7 @@ pub fn has_problem(company: Company, problem: Problem) -> Bool {
     :name_taken(name) => is_name_shared(company, name)
     :number_taken(number) => is_number_shared(company, number)
     :empty_rule(id) => company.groups[id].rule.clauses.is_empty()
-    :unknown_record => false
+    :unknown_record => names_a_missing_manager(company)
   }
 }
 

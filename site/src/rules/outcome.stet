@@ -1,39 +1,67 @@
 // What a list of changes should do to a company, said of one person, department or group at a time.
 // It's only for claims, which hold change.stet and plan.stet to it.
-import ./change { Change }
-import ./directory { DepartmentId, Person, PersonId }
+import ./change { Change, Event, Reorganization, Transfer }
+import ./directory { Department, DepartmentId, Directory, Person, PersonId }
 import ./groups { Group, GroupId }
 import ./job { Job }
 import ./roster { Company }
 
-// A transfer sets the details that it gives, and a merge moves whoever is in the department by
-// then.
-pub spec fn person_after(was: Person, id: PersonId, changes: [Change]) -> Person {
-  last = changes.last() else return was
-  person = person_after(was, id, changes[..changes.size - 1])
-  match last {
-    :transfer(to) if to.person == id => Person {
-      ..person,
-      department: to.department else person.department,
-      manager: if to.manager is some(manager) { manager } else { person.manager },
-      job: Job {
-        family: to.family else person.job.family,
-        level: to.level else person.job.level,
-        office: to.office else person.job.office,
-        employment: to.employment else person.job.employment,
-      },
-    }
-    :merge(from, into) if person.department == from => Person { ..person, department: into }
-    else => person
+// A transfer sets the details that it gives.
+spec fn transferred(was: Person?, to: Transfer) -> Person? {
+  person = was else return none
+  Person {
+    ..person,
+    department: to.department else person.department,
+    manager: if to.manager is some(manager) { manager } else { person.manager },
+    job: Job {
+      family: to.family else person.job.family,
+      level: to.level else person.job.level,
+      office: to.office else person.job.office,
+      employment: to.employment else person.job.employment,
+    },
   }
 }
 
-// The latest code wins.
-pub spec fn code_after(was: Text, id: DepartmentId, changes: [Change]) -> Text {
+// Only their own row bears on someone. A leaver reports to nobody.
+pub spec fn person_after_list(was: Person?, id: PersonId, list: Reorganization) -> Person? {
+  match list.people.get(id) {
+    some(:transfer(to)) => transferred(was, to)
+    some(:hire(hired)) => hired
+    some(:leave) => if was is some(person) { Person { ..person, manager: none, has_left: true } } else { none }
+    none => was
+  }
+}
+
+// It's none for someone who has yet to be hired. A merge moves whoever works in the department by
+// then.
+pub spec fn person_after(was: Person?, id: PersonId, changes: [Change]) -> Person? {
   last = changes.last() else return was
+  before = person_after(was, id, changes[..changes.size - 1])
   match last {
-    :recode(department, code) if department == id => code
-    else => code_after(was, id, changes[..changes.size - 1])
+    :transfer(to) if to.person == id => transferred(before, to)
+    :merge(from, into) if before is some(person) and person.department == from and not person.has_left =>
+      Person { ..person, department: into }
+    :reorganize(list) => person_after_list(before, id, list)
+    else => before
+  }
+}
+
+// All of a department but the codes that it used to have.
+pub data Sign { code: Text, name: Text }
+
+pub spec fn sign_of(department: Department?) -> Sign? {
+  it = department else return none
+  Sign { code: it.code, name: it.name }
+}
+
+// The latest code wins.
+pub spec fn sign_after(was: Sign?, id: DepartmentId, changes: [Change]) -> Sign? {
+  last = changes.last() else return was
+  before = sign_after(was, id, changes[..changes.size - 1])
+  match last {
+    :recode(department, code) if department == id and before is some(sign) => Sign { ..sign, code }
+    :reorganize(list) if list.departments.has(id) => sign_of(list.departments.get(id))
+    else => before
   }
 }
 
@@ -47,20 +75,84 @@ pub spec fn group_after(was: Group?, id: GroupId, changes: [Change]) -> Group? {
   }
 }
 
-// It says nothing of the codes that a department used to have.
 pub spec fn is_outcome(was: Company, changes: [Change], now: Company) -> Bool {
-  (every id: PersonId { now.directory.has_person(id) == was.directory.has_person(id) })
+  (every id: PersonId {
+    now.directory.people.get(id) == person_after(was.directory.people.get(id), id, changes)
+  })
     and (every id: DepartmentId {
-      now.directory.has_department(id) == was.directory.has_department(id)
-    })
-    and (every id, person in was.directory.people {
-      now.directory.people[id] == person_after(person, id, changes)
-    })
-    and (every id, department in was.directory.departments {
-      now.directory.departments[id].name == department.name
-        and now.directory.departments[id].code == code_after(department.code, id, changes)
+      sign_of(now.directory.departments.get(id))
+        == sign_after(sign_of(was.directory.departments.get(id)), id, changes)
     })
     and every id: GroupId {
       now.groups.get(id) == group_after(was.groups.get(id), id, changes)
     }
+}
+
+// Only someone on the staff is transferred or leaves, only someone new is hired, and a manager is
+// in the directory or is hired by the same list.
+pub spec fn suits_person(next: Change, id: PersonId, found: Person?) -> Bool {
+  is_on_staff = found is some(person) and not person.has_left
+  match next {
+    :transfer(to) => (to.person != id or is_on_staff) and (to.manager != id or found is not none)
+    :reorganize(list) => match list.people.get(id) {
+      some(:transfer(to)) => to.person == id and is_on_staff
+      some(:hire(_)) => found is none
+      some(:leave) => is_on_staff
+      none => found is not none or every _, event in list.people { manager_in(event) != id }
+    }
+    else => true
+  }
+}
+
+// A department that's named exists, unless the same list creates it.
+pub spec fn suits_department(next: Change, id: DepartmentId, exists: Bool) -> Bool {
+  match next {
+    :transfer(to) => exists or to.department != id
+    :recode(department, _) => exists or department != id
+    :merge(from, into) => exists or (from != id and into != id)
+    :reorganize(list) => if list.departments.has(id) {
+      not exists
+    } else {
+      exists or every _, event in list.people { department_in(event) != id }
+    }
+    else => true
+  }
+}
+
+spec fn manager_in(event: Event) -> PersonId? {
+  match event {
+    :transfer(to) => to.manager
+    :hire(person) => person.manager
+    :leave => none
+  }
+}
+
+spec fn department_in(event: Event) -> DepartmentId? {
+  match event {
+    :transfer(to) => to.department
+    :hire(person) => person.department
+    :leave => none
+  }
+}
+
+pub spec fn suits(next: Change, source: Directory) -> Bool {
+  (every id: PersonId { suits_person(next, id, source.people.get(id)) })
+    and every id: DepartmentId { suits_department(next, id, source.departments.has(id)) }
+}
+
+// The change suits the company as the `earlier` ones leave it.
+pub spec fn can_follow(next: Change, earlier: [Change], start: Company) -> Bool {
+  (every id: PersonId {
+    suits_person(next, id, person_after(start.directory.people.get(id), id, earlier))
+  })
+    and every id: DepartmentId {
+      sign = sign_after(sign_of(start.directory.departments.get(id)), id, earlier)
+      suits_department(next, id, sign is not none)
+    }
+}
+
+pub spec fn all_fit(changes: [Change], start: Company) -> Bool {
+  last = changes.last() else return true
+  earlier = changes[..changes.size - 1]
+  all_fit(earlier, start) and can_follow(last, earlier, start)
 }

@@ -4,7 +4,9 @@ import ./directory { DepartmentId, Person, PersonId }
 import ./groups { Group, GroupId }
 import ./lookalikes
 import ./movement { Movements }
-import ./outcome { group_after, code_after, is_outcome, person_after }
+import ./outcome {
+  Sign, all_fit, can_follow, group_after, is_outcome, person_after, sign_after, sign_of,
+}
 import ./roster { Company, Refusal, Roster }
 
 pub type Plan {
@@ -33,11 +35,7 @@ spec fn Plan.would_confuse(self, next: Company, first: GroupId, second: GroupId)
   )
 }
 
-spec fn all_fit(changes: [Change], company: Company) -> Bool {
-  every it in changes { it.fits(company.directory) }
-}
-
-// Either a change names a person or a department that doesn't exist, or the company that the
+// Either a change doesn't fit the people and departments that it finds, or the company that the
 // changes would lead to has just the problem that's given.
 spec fn is_deserved(refusal: Refusal, company: Company, changes: [Change]) -> Bool {
   if all_fit(changes, company) {
@@ -71,11 +69,7 @@ fn project(company: Company, staged: [Change]) -> Roster fails Refusal {
 
   claim if fails refusal { is_deserved(refusal, company, staged) }
 
-  if not staged.all(it => it.fits(company.directory)) {
-    fail Refusal { problem: :unknown_record, company }
-  }
-
-  Roster.of(change.applied(company, staged))
+  Roster.of(change.applied(company, staged) else fail Refusal { problem: :unknown_record, company })
 }
 
 // The changes would lead to a new pair of names that look like the one that's given.
@@ -112,7 +106,7 @@ pub fn Plan.stage(edit self, changes: [Change]) fails Refusal {
       or @is_lookalike(refusal, @proposed.company, changes)
   }
 
-  // Transfers, new codes and merges are listed in the order in which they were staged.
+  // Transfers, new codes, merges and lists are listed in the order in which they were staged.
   claim if succeeds {
     moves_in(@staged) == moves_in(old @staged) + moves_in(changes)
   }
@@ -126,7 +120,7 @@ pub fn Plan.stage(edit self, changes: [Change]) fails Refusal {
 
   var staged = copy @staged
   for at, next in changes {
-    invariant all_fit(staged, @accepted.company) == all_fit(changes[..at], @accepted.company)
+    invariant all_fit(staged, @accepted.company) == all_fit(changes[..at], @proposed.company)
     invariant adds_up(@accepted.company, @staged, changes[..at], staged)
 
     add(edit staged, next, @accepted.company)
@@ -147,12 +141,13 @@ spec fn is_listed_once(id: GroupId, staged: [Change], accepted: Company) -> Bool
 
 // Making the `combined` changes is the same as making the `first` ones and then the `second`.
 spec fn adds_up(start: Company, first: [Change], second: [Change], combined: [Change]) -> Bool {
-  (every id, person in start.directory.people {
+  (every id: PersonId {
+    person = start.directory.people.get(id)
     person_after(person, id, combined) == person_after(person_after(person, id, first), id, second)
   })
-    and (every id, department in start.directory.departments {
-      code_after(department.code, id, combined)
-        == code_after(code_after(department.code, id, first), id, second)
+    and (every id: DepartmentId {
+      sign = sign_of(start.directory.departments.get(id))
+      sign_after(sign, id, combined) == sign_after(sign_after(sign, id, first), id, second)
     })
     and every id: GroupId {
       group_after(start.groups.get(id), id, combined)
@@ -171,7 +166,7 @@ fn add(edit staged: List<Change>, next: Change, accepted: Company) {
   }
 
   claim all_fit(staged, accepted)
-    == (all_fit(old staged, accepted) and next.fits(accepted.directory))
+    == (all_fit(old staged, accepted) and can_follow(next, old staged, accepted))
 
   if next.group() is some(id) { staged = without_group(staged, id) }
   is_as_accepted = match next {
@@ -186,6 +181,7 @@ fn add(edit staged: List<Change>, next: Change, accepted: Company) {
 fn without_group(changes: [Change], group: GroupId) -> List<Change> {
   claim every it: Change { result.has(it) == (changes.has(it) and it.group() != group) }
   claim differs_only_in(group, changes, result)
+  claim every start: Company { all_fit(result, start) == all_fit(changes, start) }
   claim moves_in(result) == moves_in(changes)
   claim every id: GroupId {
     edits_of(id, result) == if id == group { 0 } else { edits_of(id, changes) }
@@ -201,12 +197,12 @@ fn without_group(changes: [Change], group: GroupId) -> List<Change> {
 
 spec fn differs_only_in(group: GroupId, changes: [Change], kept: [Change]) -> Bool {
   (every id: PersonId {
-    every was: Person {
+    every was: Person? {
       person_after(was, id, kept) == person_after(was, id, changes)
     }
   })
     and (every id: DepartmentId {
-      every was: Text { code_after(was, id, kept) == code_after(was, id, changes) }
+      every was: Sign? { sign_after(was, id, kept) == sign_after(was, id, changes) }
     })
     and every id: GroupId {
       every was: Group? {

@@ -74,6 +74,7 @@ test "a transfer between two records turns the one into the other" (
     ..now,
     number: was.number,
     name: was.name,
+    has_left: was.has_left,
     manager: now.manager else 0,
   }
 

@@ -30,6 +30,11 @@ fn Books.staged_with(self, next: Change) -> List<Change> {
 
 // A step is refused, for a problem that's really there, just when its end result is unsound.
 fn check_step(edit books: Books, staged: List<Change>, step: fn() fails roster.Refusal) {
+  if not model.can_make(books.accepted, staged) {
+    expect step() fails roster.Refusal { problem: :unknown_record, .. }
+    return
+  }
+
   wanted = model.outcome(books.accepted, staged)
   step() catch refusal {
     expect refusal.company == wanted and model.has_problem(wanted, refusal.problem)
@@ -54,7 +59,7 @@ fn check_cause(was: Company, now: Company, person: Int, group: Int, cause: Cause
     :recoded(from, to) => {
       expect from != to
         and [before.department, after.department].any(
-          id => from == model.code_of(was, id) and to == model.code_of(now, id)
+          id => was.directory.departments.get(id)?.code == from and to == model.code_of(now, id)
         )
     }
     :detail(field, from, to) => {
@@ -147,7 +152,7 @@ fn check_chains(was: Company, now: Company, person: Int, group: Int, chains: [Ch
 fn expected_moves(was: Company, now: Company) -> List<(Int, Int, Bool)> {
   var moves = List<(Int, Int, Bool)>()
   for group in 10..=15 {
-    for person in 0..6 {
+    for person in 0..8 {
       is_in = model.is_member(now, person, group)
       if model.is_member(was, person, group) != is_in { moves.push((group, person, is_in)) }
     }
@@ -157,7 +162,7 @@ fn expected_moves(was: Company, now: Company) -> List<(Int, Int, Bool)> {
 }
 
 fn members(company: Company, group: Int) -> List<Int> {
-  [0, 1, 2, 3, 4, 5].filter(person => model.is_member(company, person, group))
+  [0, 1, 2, 3, 4, 5, 6, 7].filter(person => model.is_member(company, person, group))
 }
 
 fn check_movements(was: Company, now: Company, movements: movement.Movements) {
@@ -212,6 +217,11 @@ fn check_preview(current: Plan, books: Books) {
 // A form previews just what its change adds, and allows it just when it could be staged.
 fn check_trial(current: Plan, books: Books, next: Change) {
   before = model.outcome(books.accepted, books.staged)
+  if not model.can_make(before, [next]) {
+    expect current.trial(next) is :refused(refusal) and refusal.problem == :unknown_record
+    return
+  }
+
   after = model.outcome(before, [next])
   match current.trial(next) {
     :allowed(movements) => {
@@ -350,6 +360,52 @@ fn draw_change(edit rng: random.Rng) -> Action {
       level: rng.below(2),
       employment: rng.below(2),
     })
+  }
+}
+
+fn draw_list(edit rng: random.Rng) -> Action {
+  var rows = List<actions.Row>()
+  for _ in 0..1 + rng.below(3) {
+    rows.push(match rng.below(6) {
+      0 | 1 => :hire(rng.below(2) == 0, rng.below(4), rng.below(7))
+      2 => :leave(rng.below(8))
+      3 => :department(rng.below(5))
+      else => :transfer(rng.below(8), Posting { department: rng.below(4), manager: rng.below(8) })
+    })
+  }
+
+  :list(rows)
+}
+
+// Most generated lists are refused, so few would be built on, or unstaged from under another.
+test "lists among other changes are staged, unstaged and explained as the model says" (seed: u64) {
+  set_time_limit(120s)
+
+  var rng = random.new(seed)
+  var current = Plan.of(small_company()), books = Books { accepted: small_company() }
+  for round in 0..60 {
+    if rng.below(6) == 0 and not books.staged.is_empty() {
+      position = rng.below(books.staged.size)
+      rest = books.staged[..position] + books.staged[position + 1..]
+      check_step(edit books, rest, () => current.unstage(position))
+    } else {
+      action: Action = match rng.below(8) {
+        0 => :edit_rule(10 + rng.below(6), :all, [(:under(rng.below(8)), rng.below(2) == 0)])
+        1 => :recode(rng.below(4), rng.below(5))
+        2 => :merge(rng.below(4), rng.below(4))
+        3 => draw_change(edit rng)
+        else => draw_list(edit rng)
+      }
+
+      next = action.change(Map()) else panic("only changes are drawn")
+      check_step(edit books, books.staged_with(next), () => current.stage([next]))
+    }
+
+    if round % 10 == 9 { check_preview(current, books) }
+    if round == 29 {
+      current.accept()
+      books = Books { accepted: model.outcome(books.accepted, books.staged) }
+    }
   }
 }
 

@@ -18,7 +18,7 @@ pub type Problem =
   | name_taken(Text)
   | number_taken(StaffNumber)
   | empty_rule(GroupId)
-  | unknown_record  // Only saved data that has been tampered with can name one.
+  | unknown_record  // Such as a hire whose list has been unstaged, or a leaver who's transferred.
 
 // It has the company that was refused, so that the problem can be put into words.
 pub data Refusal { problem: Problem, company: Company }

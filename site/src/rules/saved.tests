@@ -14,6 +14,12 @@ test "every kind of change reads back" {
     :merge(sales, engineering),
     :save_group(99, all_of("New", [has(:under(cy))])),
     :delete_group(bens_team),
+    Action.list([
+      :hire(false, 3, cy),
+      :department(3),
+      :leave(5),
+      :transfer(3, actions.Posting { manager: 6 }),
+    ]).change(Map()) else panic("a list is a change"),
   ]
   saved = Saved { company: small_company(), staged }
   expect read_saved(json.encode(saved)) == saved

@@ -1,14 +1,14 @@
 // Puts rules, changes and causes into words.
 import ./causes { Cause }
-import ./change { Change, Transfer }
-import ./directory { Directory, PersonId }
+import ./change { Change, Reorganization, Transfer }
+import ./directory { Department, DepartmentId, Directory, Person, PersonId }
 import ./groups { Clause, Group, GroupId, Groups, Rule }
 import ./movement { Wipeouts }
 import ./namesakes { Namesakes }
 import ./plan { Plan }
 import ./roster { Roster }
 
-pub data Description { title: Text, details: List<Text> }
+pub data Description { title: Text, details: List<Text>, rows: List<Text> = [] }
 
 // Joins words as in "A, B or C".
 pub fn series(words: [Text], conjunction: Str) -> Text {
@@ -127,7 +127,12 @@ fn describe(next: Change, source: Directory, current: Plan) -> Description {
   match next {
     :transfer(transfer) => Description {
       title: "Transfer {current.proposed.label(transfer.person)}",
-      details: transfer_details(transfer, source, current.proposed),
+      details: transfer_details(
+        transfer,
+        source.people[transfer.person],
+        source.departments,
+        current.proposed,
+      ),
     }
     :recode(id, code) => Description {
       title: "Recode {source.departments[id].name}",
@@ -142,14 +147,75 @@ fn describe(next: Change, source: Directory, current: Plan) -> Description {
     }
     :save_group(id, group) => describe_group(id, group, current)
     :delete_group(id) => Description { title: "Delete {current.group_name(id)}", details: [] }
+    :reorganize(list) => describe_list(list, source, current.proposed)
   }
 }
 
-fn transfer_details(transfer: Transfer, source: Directory, roster: Roster) -> List<Text> {
-  was = source.people[transfer.person]
+// How many rows have each action, for the actions that the list has.
+pub fn count_actions(list: Reorganization) -> Text {
+  counts: List<(Int, Str, Str)> = [
+    (list.people.count((_, it) => it is :transfer(_)), "transfer", "transfers"),
+    (list.people.count((_, it) => it is :hire(_)), "hire", "hires"),
+    (list.people.count((_, it) => it is :leave), "leaver", "leavers"),
+    (list.departments.size, "new department", "new departments"),
+  ]
+  series(
+    counts.filter(it => it.0 > 0).map(((count, one, many)) => count.with_noun(one, many)),
+    "and",
+  )
+}
+
+type Departments = Map<DepartmentId, Department>
+
+fn describe_list(list: Reorganization, source: Directory, roster: Roster) -> Description {
+  var departments = copy source.departments, rows = List<Text>()
+  for id, department in list.departments {
+    departments[id] = department
+    rows.push("Create {department.label()}")
+  }
+
+  for id, event in list.people {
+    who = "{roster.person(id).name} #{roster.person(id).number}"
+    rows.push(match event {
+      :transfer(transfer) => {
+        was = source.people[id]
+        changed = Transfer.between(id, was, transfer.applied_to(was))
+        details = transfer_details(changed, was, departments, roster)
+        "Transfer {who}: {if details.is_empty() { "no change" } else { details.join(", ") }}"
+      }
+      :hire(person) => "Hire {who}: {hire_details(person, departments, roster).join(", ")}"
+      :leave => "{who} leaves"
+    })
+  }
+
+  Description {
+    title: "List of {rows.size.with_noun("row", "rows")}",
+    details: [count_actions(list)],
+    rows,
+  }
+}
+
+fn hire_details(person: Person, departments: Departments, roster: Roster) -> List<Text> {
+  job = person.job
+  [
+    departments[person.department].code,
+    "Manager: {name_of(roster, person.manager)}",
+    job.family.label,
+    job.level.label,
+    job.office.label,
+    job.employment.label,
+  ]
+}
+
+fn transfer_details(
+  transfer: Transfer,
+  was: Person,
+  departments: Departments,
+  roster: Roster,
+) -> List<Text> {
   var details = List<Text>()
   if transfer.department is some(id) {
-    details.push("{source.departments[was.department].code} → {source.departments[id].code}")
+    details.push("{departments[was.department].code} → {departments[id].code}")
   }
 
   if transfer.manager is some(id) {

@@ -1,3 +1,4 @@
+import ./actions
 import ./fixtures {
   all_of, ben, bens_team, contractors, cy, deployers, engineering, engineers, eve, has, lacks,
   sales, small_company,
@@ -28,6 +29,29 @@ test "a change is described after those that come before it" {
       "Transfer Cy | ENG-2 → SAL-1 | Manager: Ben → Eve | London → Berlin",
       "Merge Engineering | 2 people → SAL-1 Sales",
     ]
+}
+
+test "a list counts each action, and has a row for each" {
+  rows: actions.Rows = [
+    :transfer(cy, actions.Posting { department: 3, manager: 6, office: 0 }),
+    :hire(false, 3, ben),
+    :leave(5),
+    :department(3),
+  ]
+  lists = [rows, [:transfer(cy, actions.Posting { office: 0 })]].filter_map(
+    it => actions.Action.list(it).change(Map())
+  )
+  expect described(lists) == [
+    "List of 4 rows | 1 transfer, 1 hire, 1 leaver and 1 new department",
+    "List of 1 row | 1 transfer",
+  ]
+  expect describe_staged(Plan.of(small_company(), lists)).flat_map(it => it.rows) == [
+    "Create NEW-1 New",
+    "Transfer Cy #3: ENG-1 → NEW-1, Manager: Ben → Gus",
+    "Hire Gus #7: NEW-1, Manager: Ben, Engineering, Mid-level, Berlin, Employee",
+    "Flo #6 leaves",
+    "Transfer Cy #3: no change",
+  ]
 }
 
 test "a rule edit is described by what it takes out and puts in" {

@@ -32,8 +32,8 @@ pub fn Idea.change(self, company: Company) -> Change? {
     :circle => try edited(company, :platform, clauses => clauses.push(halcyon.inside(:pager)))
   }
 
-  if not next.fits(company.directory) or not @starts_as_described(company.directory) { return none }
-  changed = change.applied(company, [next])
+  changed = try change.applied(company, [next])
+  if not @starts_as_described(company.directory) { return none }
   if changed == company or has_cycle(changed) != (self == :circle) { none } else { next }
 }
 
