@@ -41,7 +41,12 @@ pub data Posting {
   employment: Pick? = none,
 }
 
-pub type Row = transfer(Who, Posting) | hire(is_second: Bool, Unit, manager: Who) | leave(Who) | department(Code)
+pub type Row =
+  | transfer(Who, Posting)
+  | hire(is_second: Bool, Unit, manager: Who)
+  | leave(Who)
+  | department(Code)
+
 pub type Rows = List<Row> where 1 <= it.size <= 4
 
 pub type Action =

@@ -98,8 +98,16 @@ fn Reorganization.can_move(self, transfer: Transfer, source: Directory) -> Bool 
 }
 
 // A row may name a department or a manager that another row brings.
-fn Reorganization.finds(self, department: DepartmentId?, manager: PersonId?, source: Directory) -> Bool {
-  if department is some(id) and not source.has_department(id) and not @departments.has(id) { return false }
+fn Reorganization.finds(
+  self,
+  department: DepartmentId?,
+  manager: PersonId?,
+  source: Directory,
+) -> Bool {
+  if department is some(id) and not source.has_department(id) and not @departments.has(id) {
+    return false
+  }
+
   id = manager else return true
   source.has_person(id) or @people.get(id) is some(:hire(_))
 }

@@ -107,17 +107,10 @@ pub fn Draft.finish(self, existing: Groups) -> Group fails Gap {
   }
 
   Group {
-    name: tidy_name(@name),
+    name: lookalikes.tidy_name(@name),
     grants: unicode.trim(@grants),
     rule: Rule { mode: @mode, clauses },
   }
-}
-
-fn tidy_name(typed: Str) -> Text {
-  if lookalikes.as_drawn(typed).is_empty() { return "" }
-
-  // A byte order mark draws nothing, but `words` would make a space of it.
-  unicode.words(typed.replace("\u{feff}", "")).join(" ")
 }
 
 // The values that a clause about this field can choose from, each with its label.

@@ -24,6 +24,14 @@ pub fn as_drawn(name: Str) -> Text {
   unicode.words(drawn).join(" ")
 }
 
+// Drops extra spaces. A name that would draw nothing is no name.
+pub fn tidy_name(typed: Str) -> Text {
+  if as_drawn(typed).is_empty() { return "" }
+
+  // A byte order mark draws nothing, but `words` would make a space of it.
+  unicode.words(typed.replace("\u{feff}", "")).join(" ")
+}
+
 pub fn key_of(name: Str) -> Text { text_search.fold(as_drawn(name)) }
 
 // Both groups had just the names that they have now.

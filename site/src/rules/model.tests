@@ -76,7 +76,11 @@ pub fn can_make(start: Company, changes: [Change]) -> Bool {
       :recode(id, _) => departments.has(id)
       :merge(from, into) => departments.has(from) and departments.has(into)
       :reorganize(list) => list.departments.all((id, _) => not departments.has(id))
-        and list.people.all((id, event) => if event is :hire(_) { not people.has(id) } else { works_at(company, id) })
+        and list.people.all((id, event) => if event is :hire(_) {
+          not people.has(id)
+        } else {
+          works_at(company, id)
+        })
       else => true
     }
 
@@ -147,7 +151,9 @@ fn names_a_missing_group(company: Company, id: Int) -> Bool {
 
 fn names_a_missing_manager(company: Company) -> Bool {
   company.groups.any(
-    (_, group) => group.rule.clauses.any(it => it.condition is :under(id) and not company.directory.people.has(id))
+    (_, group) => group.rule.clauses.any(
+      it => it.condition is :under(id) and not company.directory.people.has(id)
+    )
   )
 }
 

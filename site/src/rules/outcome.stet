@@ -27,7 +27,11 @@ pub spec fn person_after_list(was: Person?, id: PersonId, list: Reorganization) 
   match list.people.get(id) {
     some(:transfer(to)) => transferred(was, to)
     some(:hire(hired)) => hired
-    some(:leave) => if was is some(person) { Person { ..person, manager: none, has_left: true } } else { none }
+    some(:leave) => if was is some(person) {
+      Person { ..person, manager: none, has_left: true }
+    } else {
+      none
+    }
     none => was
   }
 }
@@ -39,8 +43,11 @@ pub spec fn person_after(was: Person?, id: PersonId, changes: [Change]) -> Perso
   before = person_after(was, id, changes[..changes.size - 1])
   match last {
     :transfer(to) if to.person == id => transferred(before, to)
-    :merge(from, into) if before is some(person) and person.department == from and not person.has_left =>
-      Person { ..person, department: into }
+    :merge(from, into)
+      if before is some(person) and person.department == from and not person.has_left => Person {
+        ..person,
+        department: into,
+      }
     :reorganize(list) => person_after_list(before, id, list)
     else => before
   }

@@ -22,7 +22,11 @@ pub view PersonDetails(id: PersonId) {
   </hgroup>
   if person.has_left {
     <p class="alert warning actions">
-      if state.current.accepted.is_on_staff(id) { "Their leaving is staged." } else { "They have left." }
+      if state.current.accepted.is_on_staff(id) {
+        "Their leaving is staged."
+      } else {
+        "They have left."
+      }
     </p>
     <StagedMoves id={id}/>
     return
