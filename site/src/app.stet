@@ -11,6 +11,7 @@ import ./state { Direction }
 import ./views/departments { Departments, MergeForm, RecodeForm }
 import ./views/groups_section { GroupsSection }
 import ./views/history
+import ./views/list_form { ListForm }
 import ./views/masthead { Masthead }
 import ./views/people { People }
 import ./views/preview { Preview }
@@ -102,6 +103,7 @@ view Page() {
       some(:transfer(id)) => <TransferForm id={id}/>
       some(:recode(id)) => <RecodeForm id={id}/>
       some(:merge(id)) => <MergeForm id={id}/>
+      some(:list) => <ListForm/>
       none => {}
     }
     if screen.refusal is some(refusal) { <RefusalDialog refusal={refusal}/> }

@@ -80,7 +80,7 @@ fn group_stops(path: [GroupId], refused: Company, current: Company) -> List<Stop
 
 fn person_stops(path: [PersonId], refused: Company, current: Company) -> List<Stop> {
   people = refused.directory.people
-  ring = starting_at(path, id => current.directory.people[id].manager != people[id].manager)
+  ring = starting_at(path, id => current.directory.people.get(id)?.manager != people[id].manager)
   namesakes = Namesakes.of(people)
   ring.map(id => Stop { name: namesakes.label(people[id]), link: "reports to" })
 }

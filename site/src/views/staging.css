@@ -88,6 +88,11 @@ small {
   overflow-wrap: anywhere;
 }
 
+.staged li > div { flex: 1; min-width: 0; }
+.staged .link { font-size: 0.8125rem; }
+.rows { max-height: 16rem; overflow-y: auto; font-size: 0.8125rem; }
+.rows p { padding-block: 0.3rem; border-top: 1px solid var(--border); }
+
 .stale {
   display: grid;
   gap: 0.5rem;

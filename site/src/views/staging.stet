@@ -22,6 +22,7 @@ pub view StagingPanel() {
         <p class="muted">
           "Stage a change to see everyone who would join or leave a group, and why. Nothing is touched until you accept it."
         </p>
+        <ListButton/>
         <Ideas/>
       </div>
     } else {
@@ -34,6 +35,7 @@ pub view StagingPanel() {
         <StaleCodes/>
         <NamedLeavers/>
         <StagedList/>
+        <ListButton/>
         <details><summary>"Try another idea"</summary><Ideas/></details>
       </div>
       <footer>
@@ -44,6 +46,10 @@ pub view StagingPanel() {
       </footer>
     }
   </aside>
+}
+
+view ListButton() {
+  <button on.click={screen.open_form(:list)}><Icon name={icons.list_plus}/>"Stage a list"</button>
 }
 
 view Ideas() {
@@ -133,6 +139,7 @@ view StagedList() {
         <div>
           <strong>{description.title}</strong>
           for at, detail in description.details key at { <small>{detail}</small> }
+          if not description.rows.is_empty() { <ListRows rows={description.rows}/> }
         </div>
         <button
           class="ghost icon small"
@@ -144,6 +151,20 @@ view StagedList() {
       </li>
     }
   </ol>
+}
+
+// There may be thousands, so they're only drawn once they're asked for.
+view ListRows(rows: List<Text>) {
+  var is_open = false
+
+  <button class="link" aria-expanded={@is_open} on.click={@is_open = not @is_open}>
+    if @is_open { "Hide the rows" } else { "Show the rows" }
+  </button>
+  if @is_open {
+    <div class="rows" role="region" aria-label="Rows of the list" tabindex="0">
+      for at, row in rows key at { <p>{row}</p> }
+    </div>
+  }
 }
 
 // The tabs may be scrolled away, or on a phone, below this panel.

@@ -1,0 +1,190 @@
+// The owner's cases for HR's list, each on the sample company.
+import test_tabs { BrowserTab, css, open_tab, wait }
+
+with test_tabs
+
+const full_header = "Action,Number,Name,Department,Manager,Family,Level,Office,Employment"
+pub const hire_ada = "hire,601,Ada Quinn,ENG-410,16,Engineering,Senior,London,Employee"
+
+pub fn enter_list(tab: BrowserTab, rows: [Text], header: Str = full_header) {
+  if tab.count(css("textarea")) == 0 { tab.click("Stage a list") }
+  tab.type("HR's list", "{header}\n{rows.join("\n")}")
+}
+
+pub fn stage_list(tab: BrowserTab, rows: [Text], header: Str = full_header) {
+  enter_list(tab, rows, header: header)
+  tab.click("Stage")
+}
+
+pub fn open_transfer(tab: BrowserTab, name: Str) {
+  tab.click("People")
+  tab.type(css("input[type=search]"), name)
+  tab.click("Transfer {name}")
+}
+
+pub fn totals(tab: BrowserTab) -> List<Text> { tab.texts(css(".summary dd")) }
+
+const three_rows: List<Text> = [
+  "transfer,17,Farah Costa,SAL-210,205,Sales,,,",
+  hire_ada,
+  "leave,566,Hana Sato,,,,,,",
+]
+
+test "a transfer, a hire and a leaver are one staged change, in any order and by commas or tabs" {
+  tab = open_tab("/")
+  if each(false, true) {
+    enter_list(
+      tab,
+      three_rows.reversed().map(it => it.replace(",", "\t")),
+      header: full_header.replace(",", "\t"),
+    )
+  } else {
+    enter_list(tab, three_rows)
+  }
+
+  expect tab.is_visible("The list has 1 transfer, 1 hire and 1 leaver.")
+  expect tab.is_visible("This moves 3 people, in 16 groups.")
+  tab.click("Stage")
+  expect tab.texts(css(".staged li"))
+    == ["List of 3 rows 1 transfer, 1 hire and 1 leaver Show the rows"]
+  expect totals(tab) == ["14", "13"] and tab.is_visible("3 people in 16 groups")
+  tab.click("See who moves, and why")
+  keys = `.impact[aria-label="Break-glass Keys"]`
+  expect tab.texts(css("{keys} .equation")) == ["12 before + 1 arriving − 1 leaving = 12 after"]
+  expect tab.texts(css("{keys} .name")) == ["Farah Costa", "Ada Quinn"]
+  expect tab.texts(css("{keys} .cohort:has(h4.gain) .chain")) == ["Is hired joins Break-glass Keys"]
+  laptops = `.impact[aria-label="Locked Laptops"]`
+  expect tab.texts(css("{laptops} .equation"))
+    == ["457 before + 1 arriving − 1 leaving = 457 after"]
+  expect tab.texts(css("{laptops} .name")) == ["Hana Sato", "Farah Costa"]
+  expect tab.texts(css("{laptops} .chain"))[0] == "Leaves the company leaves Locked Laptops"
+}
+
+test "a list opens to show its rows, and is one step of Undo" {
+  tab = open_tab("/")
+  stage_list(tab, three_rows)
+  tab.click("Show the rows")
+  expect tab.texts(css(".rows p")) == [
+    "Transfer Farah Costa #17: ENG-410 → SAL-210, Manager: Wei Yilmaz → Julia Cohen, Engineering → Sales",
+    "Hire Ada Quinn #601: ENG-410, Manager: Wei Yilmaz, Engineering, Senior, London, Employee",
+    "Hana Sato #566 leaves",
+  ]
+  tab.click("Undo")
+  expect tab.count(css(".staged li")) == 0 and tab.is_disabled("Undo")
+  tab.click("Redo")
+  expect totals(tab) == ["14", "13"]
+}
+
+test "once a leaver is accepted, their number can't be hired or transferred" {
+  tab = open_tab("/")
+  stage_list(tab, three_rows)
+  tab.click("Accept 1 change")
+  tab.reload()
+  expect tab.has_text(css("header p"), "· 600 people ·")
+  enter_list(tab, [hire_ada.replace("601", "566")])
+  expect tab.texts(css(".faults li")) == ["Line 2: Number 566 is taken by Hana Sato, who has left."]
+  expect tab.is_disabled("Stage")
+  enter_list(tab, ["transfer,566,,,,,,Berlin,"])
+  expect tab.texts(css(".faults li")) == ["Line 2: Number 566, Hana Sato, has left."]
+  expect tab.is_disabled("Stage")
+}
+
+test "two people can trade places in a line, though the first row alone is a loop" {
+  tab = open_tab("/")
+  enter_list(tab, ["transfer,16,17"], header: "Action,Number,Manager")
+  expect tab.texts(css(".cycle strong")) == ["Wei Yilmaz", "Farah Costa", "Wei Yilmaz"]
+  expect tab.is_disabled("Stage")
+  stage_list(tab, ["transfer,16,17", "transfer,17,15"], header: "Action,Number,Manager")
+  expect tab.count(css(".staged li")) == 1 and tab.is_visible("Nobody joins or leaves any group.")
+}
+
+test "a loop of hires is shown too" {
+  tab = open_tab("/")
+  enter_list(tab, [
+    hire_ada.replace(",16,", ",602,"),
+    hire_ada.replace("601", "602").replace(",16,", ",601,"),
+  ])
+  expect Set.of(tab.texts(css(".cycle strong"))).keys().sorted()
+    == ["Ada Quinn #601", "Ada Quinn #602"]
+  expect tab.is_disabled("Stage")
+}
+
+test "a manager can only leave once nobody reports to them, and a rule may still name them" {
+  tab = open_tab("/")
+  enter_list(tab, ["leave,4,Anika Abara,,,,,,"])
+  expect tab.texts(css(".refusal")) == ["Freya Mensah would report to a leaver, Anika Abara."]
+  expect tab.is_disabled("Stage")
+  stage_list(tab, [
+    "leave,4,Anika Abara,,,,,,",
+    "transfer,325,,,700,,,,",
+    "hire,700,Noor Vance,HQ-100,1,Support,Executive,London,Employee",
+  ])
+  expect totals(tab) == ["4", "165"] and tab.is_visible("1 group would be left empty")
+  expect tab.texts(css(".stale")) == ["Support Desk names Anika Abara, who has left."]
+  tab.click("Support Desk 68 → 0 −68")
+  expect tab.texts(css(".cause"))
+    == ["Freya Mensah now reports to Noor Vance, which takes them out from under Anika Abara"]
+  tab.click("Edit")
+  tab.type("Manager of clause 1", "Noor Vance")
+  tab.press_in("Stage", "enter")
+  expect totals(tab) == ["4", "4"] and tab.count(css(".stale")) == 0
+  tab.click("See who moves, and why")
+  expect tab.texts(css(".cohort:has(h4.gain) .name")) == List.filled(4, Text("Noor Vance"))
+  expect tab.texts(css(".cohort:has(h4.loss) .name")) == List.filled(4, Text("Anika Abara"))
+}
+
+test "every bad row is shown at once, the text is kept, and nothing is staged" {
+  tab = open_tab("/")
+  header = "Action,Number,Name,Department,Office,Cost centre"
+  rows: List<Text> = [
+    "transfer,19,,,Berlin,A1",
+    "transfer,21,,ENG-999,,A1",
+    "leave,24,Hugo Berg,,,A1",
+    "transfer,26,,,Paris,A2",
+    "leave,9999,,,,A2",
+  ]
+  enter_list(tab, rows, header: header)
+  expect tab.texts(css(".faults li")) == [
+    "Line 3: No department has the code ENG-999.",
+    "Line 4: Number 24 is Kai Murphy, not Hugo Berg.",
+    "Line 5: There's no office called Paris. Use London, Berlin, Rotterdam, New York, Toronto or Singapore.",
+    "Line 6: Nobody has the number 9999.",
+  ]
+  expect tab.is_visible("Cost centre is ignored.") and tab.is_disabled("Stage")
+  expect tab.value("HR's list") == "{header}\n{rows.join("\n")}"
+  tab.click("Cancel")
+  expect tab.count(css(".staged li")) == 0 and tab.is_disabled("Undo")
+}
+
+test "a list with no rows is refused, and the example can be staged" {
+  tab = open_tab("/")
+  enter_list(tab, [])
+  expect tab.is_visible("The list has no rows.") and tab.is_disabled("Stage")
+  expect tab.is_disabled("Use the example")
+  tab.type("HR's list", "")
+  tab.click("Use the example")
+  tab.click("Stage")
+  expect tab.texts(css(".staged small")) == ["1 transfer, 1 hire, 1 leaver and 1 new department"]
+}
+
+test "a list can come from a file, and one that isn't UTF-8 leaves the text as it was" {
+  tab = open_tab("/")
+  tab.add_file("hr.csv", "text/csv", "\u{feff}Action,Number,Name\r\nleave,566,HANA SATO\r\n".bytes)
+  tab.add_file("old.csv", "text/csv", [0x5a, 0x6f, 0xeb])
+  tab.click("Stage a list")
+  tab.type(css("input[type=file]"), "hr.csv")
+  wait(1s)
+  tab.type(css("input[type=file]"), "old.csv")
+  wait(1s)
+  expect tab.is_visible("old.csv couldn't be read. Save it as CSV in UTF-8.")
+  tab.click("Stage")
+  expect tab.texts(css(".staged small")) == ["1 leaver"]
+}
+
+test "the largest staff number is kept exactly" {
+  tab = open_tab("/")
+  stage_list(tab, [hire_ada.replace("601", "000000{Int.max_value()}")])
+  tab.reload()
+  tab.click("People")
+  expect tab.texts(css("tbody td"))[..2] == ["AQ Ada Quinn", "9223372036854775807"]
+}
