@@ -106,7 +106,7 @@ view Page() {
       some(:list) => <ListForm/>
       none => {}
     }
-    if screen.refusal is some(refusal) { <RefusalDialog refusal={refusal}/> }
+    if screen.refusal is some(refused) { <RefusalDialog refused={refused}/> }
     <dialog.ConfirmDialog/>
     <toasts.ToastList/>
   </div>

@@ -41,15 +41,23 @@ pub fn submit(next: Change) {
   stage([next])
 }
 
+// A list that's still needed is refused with the title of the change that needs it.
+pub type Refused = problem(Refusal) | needed_by(Text)
+
 // A refusal that had no form of its own to appear in.
-pub var refusal: Refusal? = none
+pub var refusal: Refused? = none
 
 pub fn dismiss_refusal() { @refusal = none }
 
 pub fn stage(changes: [Change]) {
-  state.stage(changes) catch refused { @refusal = refused }
+  state.stage(changes) catch refused { @refusal = :problem(refused) }
 }
 
 pub fn unstage(position: Size) {
-  state.unstage(position) catch refused { @refusal = refused }
+  state.unstage(position) catch refused {
+    @refusal = match state.current.first_to_need(position) {
+      some(later) => :needed_by(state.descriptions[later].title)
+      none => :problem(refused)
+    }
+  }
 }

@@ -226,6 +226,20 @@ pub fn Plan.unstage(edit self, position: Size) fails Refusal {
   @staged = staged
 }
 
+// The position of the first change that needs a hire or a department that this one brings.
+pub fn Plan.first_to_need(self, position: Size) -> Int? {
+  var company = copy @accepted.company
+  for at, next in @staged {
+    if at == position { continue }
+    source = company.directory
+    if not next.fits(source) { return at }
+    if next is :save_group(_, group) and not group.rule.managers().all(id => source.has_person(id)) { return at }
+    change.apply(edit company, next)
+  }
+
+  none
+}
+
 pub fn Plan.discard(edit self) {
   claim @staged.is_empty() and identical(@proposed, @accepted)
 

@@ -38,7 +38,7 @@ pub view Departments() {
 
   <data_table.Table table={@table} label="Departments">
     view cell(row, field) {
-      accepted_code = state.current.accepted.company.directory.departments[row.id].code
+      accepted_code = state.current.accepted.company.directory.departments.get(row.id)?.code else row.code
       match field {
         "code" if row.code != accepted_code => <span>
           <del class="muted">{accepted_code}</del>" {row.code}"

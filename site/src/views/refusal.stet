@@ -5,17 +5,22 @@ import ../rules/groups { GroupId }
 import ../rules/namesakes { Namesakes }
 import ../rules/roster { Company, Refusal }
 import ../rules/wording
-import ../screen
+import ../screen { Refused }
 import ../state
 
 // One stop on the way round a cycle, and how it leads to the next.
 data Stop { name: Text, link: Text }
 
-pub view RefusalDialog(refusal: Refusal) {
+pub view RefusalDialog(refused: Refused) {
   <dialog.Dialog aria-label="Refused" on.close={screen.dismiss_refusal()}>
     <div class="stack">
       <h2>"That change was refused"</h2>
-      <RefusalNotice refusal={refusal}/>
+      match refused {
+        :problem(refusal) => <RefusalNotice refusal={refusal}/>
+        :needed_by(title) => <div class="refusal" role="alert">
+          <p>"A later change needs one of this list's hires or departments. Unstage “{title}” first."</p>
+        </div>
+      }
       <p class="muted">"The staged changes are as they were."</p>
       <button class="primary" on.click={screen.dismiss_refusal()}>"OK"</button>
     </div>
