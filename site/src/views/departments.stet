@@ -38,7 +38,8 @@ pub view Departments() {
 
   <data_table.Table table={@table} label="Departments">
     view cell(row, field) {
-      accepted_code = state.current.accepted.company.directory.departments.get(row.id)?.code else row.code
+      accepted_code =
+        state.current.accepted.company.directory.departments.get(row.id)?.code else row.code
       match field {
         "code" if row.code != accepted_code => <span>
           <del class="muted">{accepted_code}</del>" {row.code}"
@@ -67,11 +68,17 @@ pub view Departments() {
   </data_table.Table>
 }
 
+// Another tab may have unstaged the list that created it.
+const gone_hint = "This department is gone."
+
 pub view RecodeForm(id: DepartmentId) {
   var typed = ""
-  live department = state.company.directory.departments[id]
+  var original = copy state.company.directory.departments[id]
+  live department = state.company.directory.departments.get(id) else @original
   live code = codes.read_code(@typed)
-  live hint: Text = if @code is none {
+  live hint: Text = if not state.company.directory.has_department(id) {
+    gone_hint
+  } else if @code is none {
     "Use up to {codes.longest_code} letters, digits and hyphens."
   } else if @code == @department.code {
     "That's its code already."
@@ -96,11 +103,19 @@ pub view RecodeForm(id: DepartmentId) {
 
 pub view MergeForm(id: DepartmentId) {
   var into = id
+  var name = copy state.company.directory.departments[id].name
+  live hint: Text = if not state.company.directory.has_department(id) {
+    gone_hint
+  } else if @into == id {
+    "Choose another department."
+  } else {
+    ""
+  }
 
   <ChangeForm
-    title="Merge {state.company.directory.departments[id].name}"
-    next={if @into == id { none } else { Change.merge(id, @into) }}
-    hint={if @into == id { "Choose another department." } else { "" }}
+    title="Merge {@name}"
+    next={if @hint.is_empty() { Change.merge(id, @into) } else { none }}
+    hint={@hint}
   >
     <DepartmentField
       label="Move its {state.company.directory.headcount(id).with_noun("person", "people")} into"

@@ -7,13 +7,13 @@ import ../state
 const most_options = 50
 
 // It reports none for as long as the text isn't just one person's whole name.
-pub view PersonPicker(label: Str, initial: PersonId?, on.choose: PersonId?) {
-  var text: Text = if initial is some(id) { state.current.proposed.label(id) } else { "" }
+pub view PersonPicker(label: Str, chosen: PersonId?, on.choose: PersonId?) {
+  var text: Text = if chosen is some(id) { state.current.proposed.label(id) } else { "" }
   live options = matching(@text.trim())
 
-  fn enter(typed: Str, chosen: PersonId?) {
+  fn enter(typed: Str, person: PersonId?) {
     @text = typed
-    on.choose(chosen)
+    on.choose(person)
   }
 
   <combobox.Combobox
@@ -30,6 +30,9 @@ pub view PersonPicker(label: Str, initial: PersonId?, on.choose: PersonId?) {
       <span>{state.current.proposed.label(id)}" "<small class="muted">{title}</small></span>
     }
   </combobox.Combobox>
+  if chosen is some(id) and not state.company.directory.has_person(id) {
+    <small class="loss" role="alert">"The person that this named is gone."</small>
+  }
 }
 
 fn only_one_called(typed: Str) -> PersonId? {

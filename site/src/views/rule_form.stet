@@ -114,7 +114,7 @@ view ClauseRow(number: Int, edit clause: DraftClause, on.remove) {
       } else if @clause.topic == :manager {
         <PersonPicker
           label="Manager of clause {number}"
-          initial={@clause.manager}
+          chosen={@clause.manager}
           on.choose={@clause.manager = value}
         />
       } else {

@@ -16,6 +16,9 @@ pub view Sheet(subject: Subject) {
         "This group no longer exists."
       </p>
       :group(id) => <GroupDetails key={id} id={id}/>
+      :person(id) if not state.company.directory.has_person(id) => <p class="empty">
+        "This person is no longer in the directory."
+      </p>
       :person(id) => <PersonDetails key={id} id={id}/>
     }
   </dialog.Sheet>

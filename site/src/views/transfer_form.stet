@@ -10,8 +10,13 @@ pub view TransferForm(id: PersonId) {
   // Only the fields that are edited here are staged, even if another tab changes the rest.
   var original = copy state.current.proposed.person(id)
   var edited = copy state.current.proposed.person(id)
+  var name = state.current.proposed.label(id)
   live transfer = Transfer.between(id, @original, @edited)
-  live hint = if @edited.manager is none and @original.manager is not none {
+  live hint: Text = if state.company.directory.has_leaver(id) {
+    "{@name} has left."
+  } else if not state.company.directory.has_person(id) {
+    "{@name} is no longer in the directory."
+  } else if @edited.manager is none and @original.manager is not none {
     "Choose a manager from the list."
   } else if @transfer == Transfer { person: id } {
     "Nothing has changed yet."
@@ -20,7 +25,7 @@ pub view TransferForm(id: PersonId) {
   }
 
   <ChangeForm
-    title="Transfer {state.current.proposed.label(id)}"
+    title="Transfer {@name}"
     next={if @hint.is_empty() { Change.transfer(@transfer) } else { none }}
     hint={@hint}
   >
@@ -30,7 +35,7 @@ pub view TransferForm(id: PersonId) {
         "Manager"
         <PersonPicker
           label="Manager"
-          initial={@original.manager}
+          chosen={@edited.manager}
           on.choose={@edited.manager = value}
         />
       </label>
@@ -69,6 +74,7 @@ pub view DepartmentField(label: Str, edit chosen: DepartmentId) {
   <label>
     {label}
     <select value={edit @chosen}>
+      if not state.company.directory.has_department(@chosen) { <option value="{@chosen}" disabled>"(gone)"</option> }
       for id, department in state.company.directory.departments key id {
         <option value="{id}">{department.label()}</option>
       }
