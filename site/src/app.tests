@@ -1,4 +1,5 @@
 import test_tabs { css, open_tab, role, wait }
+import ./rules/actions { Action }
 import ./rules/fixtures { all_of, engineering, engineers, has }
 import ./views/small_page { open_busy, open_small }
 
@@ -147,6 +148,13 @@ test "nor does it with changes staged in a small company" {
   set_time_limit(120s)
 
   open_busy().run_random_steps(80)
+}
+
+test "nor with a hire, a leaver and a new department staged" {
+  set_time_limit(120s)
+
+  list = Action.list([:hire(false, 3, 1), :department(3), :leave(5)]).change(Map())
+  open_small(staged: [list else panic("a list is a change")]).run_random_steps(80)
 }
 
 test "nothing is pushed out sideways by the longest code, name and description" {

@@ -66,6 +66,7 @@ pub view Departments() {
       }
     }
   </data_table.Table>
+  <data_table.Footer table={@table}/>
 }
 
 // Another tab may have unstaged the list that created it.

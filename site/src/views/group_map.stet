@@ -83,7 +83,7 @@ view GroupNode(node: Node, is_lit: Bool, on.point: Bool) {
     <strong>{name}</strong>
     <small>
       if moved.has_moves() {
-        <span>"{moved.before.size} → {moved.after.size}"</span>
+        <span>"{moved.before.size.with_commas()} → {moved.after.size.with_commas()}"</span>
         <Delta arrivals={moved.arrivals.size} departures={moved.departures.size}/>
       } else {
         {moved.after.size.with_noun("member", "members")}

@@ -8,7 +8,8 @@ pub const hire_ada = "hire,601,Ada Quinn,ENG-410,16,Engineering,Senior,London,Em
 
 pub fn enter_list(tab: BrowserTab, rows: [Text], header: Str = full_header) {
   if tab.count(css("textarea")) == 0 { tab.click("Stage a list") }
-  tab.type("HR's list", "{header}\n{rows.join("\n")}")
+  tab.type("HR's list", "")
+  tab.paste("HR's list", "{header}\n{rows.join("\n")}")
 }
 
 pub fn stage_list(tab: BrowserTab, rows: [Text], header: Str = full_header) {

@@ -6,30 +6,42 @@ import ./names { Names }
 
 pub view Equation(moved: Movement) {
   <p class="equation">
-    <span><b>{moved.before.size}</b>" "<small>"before"</small></span>
+    <span><b>{moved.before.size.with_commas()}</b>" "<small>"before"</small></span>
     " "<i>"+"</i>" "
     <span class.gain={not moved.arrivals.is_empty()}>
-      <b>{moved.arrivals.size}</b>" "<small>"arriving"</small>
+      <b>{moved.arrivals.size.with_commas()}</b>" "<small>"arriving"</small>
     </span>
     " "<i>"−"</i>" "
     <span class.loss={not moved.departures.is_empty()}>
-      <b>{moved.departures.size}</b>" "<small>"leaving"</small>
+      <b>{moved.departures.size.with_commas()}</b>" "<small>"leaving"</small>
     </span>
     " "<i>"="</i>" "
-    <span><b>{moved.after.size}</b>" "<small>"after"</small></span>
+    <span><b>{moved.after.size.with_commas()}</b>" "<small>"after"</small></span>
   </p>
 }
 
+const cohorts_at_first = 50
+
+// A list can give each of thousands of people a cause of their own, and drawing all those is slow.
 pub view Cohorts(cohorts: List<Cohort>) {
-  for cohort in cohorts key cohort.people[0] {
+  var shows_all = false
+  live shown = if @shows_all { cohorts.size } else { min(cohorts.size, cohorts_at_first) }
+
+  for cohort in cohorts[..@shown] key cohort.people[0] {
     <div class="cohort">
       <h4 class.gain={cohort.is_arrival} class.loss={not cohort.is_arrival}>
-        "{cohort.people.size} {if cohort.is_arrival { "arriving" } else { "leaving" }}"
+        "{cohort.people.size.with_commas()} {if cohort.is_arrival { "arriving" } else { "leaving" }}"
       </h4>
       <div class="reasons">
         <Chains chains={cohort.chains}/>
         <Names people={cohort.people}/>
       </div>
     </div>
+  }
+  if @shown < cohorts.size {
+    hidden = cohorts[@shown..].sum(cohort => Int(cohort.people.size))
+    <button class="link rest" on.click={@shows_all = true}>
+      "Show {hidden.with_noun("more person", "more people")}, with other causes"
+    </button>
   }
 }

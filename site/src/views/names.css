@@ -19,11 +19,14 @@ li { display: flex; margin: 0; }
   padding: 0.15rem 0.6rem 0.15rem 0.15rem;
   border-radius: 999px;
   font-size: 0.8125rem;
-  white-space: nowrap;
+  white-space: normal;
 }
 
+/* A list can bring a name of any length. It wraps, so that the number after it isn't cut off. */
+.name { width: max-content; max-width: min(16rem, 50vw); overflow-wrap: anywhere; text-align: start; }
+
 .person:hover { background: var(--muted); }
-.person :global(.avatar) { width: 1.5rem; height: 1.5rem; font-size: 0.625rem; }
+.person :global(.avatar) { flex: none; width: 1.5rem; height: 1.5rem; font-size: 0.625rem; }
 .more { font-size: 0.8125rem; }
 
 .group-link {

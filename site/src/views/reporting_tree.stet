@@ -54,7 +54,7 @@ view PersonLine(id: PersonId) {
     <small>
       "{person.job.title()} · {state.current.proposed.profiles[id].facts.department_code}"
     </small>" "
-    if @team_sizes.get(id) is some(size) { <span class="badge">"{size} under"</span> }
+    if @team_sizes.get(id) is some(size) { <span class="badge">"{size.with_commas()} under"</span> }
     if not state.current.accepted.is_on_staff(id) {
       " " <span class="badge success">"New"</span>
     } else if person.manager != state.current.accepted.person(id).manager {
