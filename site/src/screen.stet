@@ -26,7 +26,12 @@ pub fn inspect(next: Subject) { @subject = next }
 
 pub fn close_sheet() { @subject = none }
 
-pub type Form = rule(GroupId?) | transfer(PersonId) | recode(DepartmentId) | merge(DepartmentId) | list
+pub type Form =
+  | rule(GroupId?)
+  | transfer(PersonId)
+  | recode(DepartmentId)
+  | merge(DepartmentId)
+  | list
 
 pub var form: Form? = none
 

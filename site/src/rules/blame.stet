@@ -71,11 +71,15 @@ fn Case.of(was: Roster, now: Roster, person: PersonId, group: GroupId) -> Case {
   claim result.is_undone_by([]) == (was.is_member(person, group) == now.is_member(person, group))
 
   (from, to) = (was.person(person).department, now.person(person).department)
+  (before, after) = (was.profiles[person], now.profiles[person])
+  prove groups.is_settled(was.company.groups, before.facts, before.groups)
+  prove groups.is_settled(now.company.groups, after.facts, after.groups)
+  prove after.facts.department_code == now.company.directory.departments[to].code
   Case {
     old_rule: was.company.groups[group].rule,
     new_rule: now.company.groups[group].rule,
-    before: was.profiles[person],
-    after: now.profiles[person],
+    before,
+    after,
     was_in: was.is_member(person, group),
     is_transferred: from != to,
     from: Code.of(was, now, from, group),

@@ -1,5 +1,5 @@
 // The changes that can be staged, and what each does to a company.
-import ./directory { Department, DepartmentId, Directory, Person, PersonId }
+import ./directory { Department, DepartmentId, Directory, People, Person, PersonId }
 import ./groups { Group, GroupId }
 import ./job { Employment, Family, Job, Level, Office }
 import ./outcome
@@ -120,18 +120,60 @@ pub fn apply(edit company: Company, change: Change) {
       person = transfer.applied_to(person)
     }
     :recode(department, code) => recode(edit company.directory, department, code)
-    :merge(from, into) => for _, edit person in company.directory.people {
-      if person.department == from and not person.has_left { person.department = into }
-    }
+    :merge(from, into) => merge(edit company.directory.people, from, into)
     :save_group(id, group) => company.groups[id] = group
     :delete_group(id) => company.groups.retain((other, _) => other != id)
     :reorganize(list) => reorganize(edit company.directory, list)
   }
 }
 
+fn merge(edit people: People, from: DepartmentId, into: DepartmentId) {
+  claim every id: PersonId {
+    people.get(id) == outcome.person_after_merge((old people).get(id), from, into)
+  }
+
+  for _, edit person in people {
+    if person.department == from and not person.has_left { person.department = into }
+  }
+}
+
 fn reorganize(edit source: Directory, list: Reorganization) {
-  for id, department in list.departments { source.departments[id] = department }
+  require list.people.all((id, event) => event is :hire(_) or source.has_person(id))
+  claim never panics
+  claim every id: PersonId {
+    source.people.get(id) == outcome.person_after_list((old source).people.get(id), id, list)
+  }
+
+  claim every id: DepartmentId {
+    source.departments.get(id)
+      == if list.departments.has(id) {
+        list.departments.get(id)
+      } else {
+        (old source).departments.get(id)
+      }
+  }
+
+  for id, department in list.departments {
+    invariant identical(source.people, (old source).people)
+    invariant every other: DepartmentId {
+      source.departments.get(other)
+        == if list.departments.has(other) and not _rest.has(other) {
+          list.departments.get(other)
+        } else {
+          (old source).departments.get(other)
+        }
+    }
+
+    source.departments[id] = department
+  }
+
   for id, event in list.people {
+    invariant every other: PersonId {
+      was = (old source).people.get(other)
+      source.people.get(other)
+        == if _rest.has(other) { was } else { outcome.person_after_list(was, other, list) }
+    }
+
     source.people[id] = match event {
       :transfer(transfer) => transfer.applied_to(source.people[id])
       :hire(person) => person

@@ -36,18 +36,23 @@ pub spec fn person_after_list(was: Person?, id: PersonId, list: Reorganization) 
   }
 }
 
-// It's none for someone who has yet to be hired. A merge moves whoever works in the department by
-// then.
+// A merge moves whoever works in the department by then.
+pub spec fn person_after_merge(was: Person?, from: DepartmentId, into: DepartmentId) -> Person? {
+  person = was else return none
+  if person.department == from and not person.has_left {
+    Person { ..person, department: into }
+  } else {
+    person
+  }
+}
+
+// It's none for someone who has yet to be hired.
 pub spec fn person_after(was: Person?, id: PersonId, changes: [Change]) -> Person? {
   last = changes.last() else return was
   before = person_after(was, id, changes[..changes.size - 1])
   match last {
     :transfer(to) if to.person == id => transferred(before, to)
-    :merge(from, into)
-      if before is some(person) and person.department == from and not person.has_left => Person {
-        ..person,
-        department: into,
-      }
+    :merge(from, into) => person_after_merge(before, from, into)
     :reorganize(list) => person_after_list(before, id, list)
     else => before
   }
@@ -162,4 +167,44 @@ pub spec fn all_fit(changes: [Change], start: Company) -> Bool {
   last = changes.last() else return true
   earlier = changes[..changes.size - 1]
   all_fit(earlier, start) and can_follow(last, earlier, start)
+}
+
+// Two lists with the same rows, in whatever order, lead to the same people, departments and rules.
+pub proof fn order_of_rows_is_ignored(
+  start: Company,
+  first: Reorganization,
+  second: Reorganization,
+  after_first: Company,
+  after_second: Company,
+) {
+  require every id: PersonId { first.people.get(id) == second.people.get(id) }
+  require every id: DepartmentId { first.departments.get(id) == second.departments.get(id) }
+  require is_outcome(start, [:reorganize(first)], after_first)
+  require is_outcome(start, [:reorganize(second)], after_second)
+  claim every id: PersonId {
+    after_first.directory.people.get(id) == after_second.directory.people.get(id)
+  }
+
+  claim every id: DepartmentId {
+    sign_of(after_first.directory.departments.get(id))
+      == sign_of(after_second.directory.departments.get(id))
+  }
+
+  claim every id: GroupId { after_first.groups.get(id) == after_second.groups.get(id) }
+}
+
+// Once an id stands for someone, after the first `count` changes, the rest don't give it to anyone
+// else. Nor do they move a leaver, or bring one back.
+pub proof fn nobody_is_replaced(start: Company, changes: [Change], count: Size, id: PersonId) {
+  require all_fit(changes, start) and count <= changes.size
+  claim if person_after(start.directory.people.get(id), id, changes[..count]) is some(was) {
+    person_after(start.directory.people.get(id), id, changes) is some(now)
+      and now.number == was.number
+      and now.name == was.name
+      and if was.has_left { now == was }
+  }
+
+  if count < changes.size {
+    nobody_is_replaced(start, changes[..changes.size - 1], count, id)
+  }
 }

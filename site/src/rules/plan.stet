@@ -108,7 +108,7 @@ pub fn Plan.stage(edit self, changes: [Change]) fails Refusal {
 
   // Transfers, new codes, merges and lists are listed in the order in which they were staged.
   claim if succeeds {
-    moves_in(@staged) == moves_in(old @staged) + moves_in(changes)
+    identical(moves_in(@staged), moves_in(old @staged) + moves_in(changes))
   }
 
   // A group that's edited is listed once, unless it's back as it was accepted.
@@ -158,7 +158,7 @@ spec fn adds_up(start: Company, first: [Change], second: [Change], combined: [Ch
 // A group has at most one staged change, and none once it's back as it was accepted.
 fn add(edit staged: List<Change>, next: Change, accepted: Company) {
   claim adds_up(accepted, old staged, [next], staged)
-  claim moves_in(staged) == moves_in(old staged) + moves_in([next])
+  claim identical(moves_in(staged), moves_in(old staged) + moves_in([next]))
   claim every id: GroupId {
     if next.group() == id or is_listed_once(id, old staged, accepted) {
       is_listed_once(id, staged, accepted)
@@ -182,7 +182,7 @@ fn without_group(changes: [Change], group: GroupId) -> List<Change> {
   claim every it: Change { result.has(it) == (changes.has(it) and it.group() != group) }
   claim differs_only_in(group, changes, result)
   claim every start: Company { all_fit(result, start) == all_fit(changes, start) }
-  claim moves_in(result) == moves_in(changes)
+  claim identical(moves_in(result), moves_in(changes))
   claim every id: GroupId {
     edits_of(id, result) == if id == group { 0 } else { edits_of(id, changes) }
   }
@@ -233,7 +233,11 @@ pub fn Plan.first_to_need(self, position: Size) -> Int? {
     if at == position { continue }
     source = company.directory
     if not next.fits(source) { return at }
-    if next is :save_group(_, group) and not group.rule.managers().all(id => source.has_person(id)) { return at }
+    if next is :save_group(_, group)
+        and not group.rule.managers().all(id => source.has_person(id)) {
+      return at
+    }
+
     change.apply(edit company, next)
   }
 

@@ -178,6 +178,25 @@ pub fn Roster.of(company: Company) -> Roster fails Refusal {
 
   var profiles = Map<PersonId, Profile>()
   for id, person in people {
+    invariant every other: PersonId {
+      profiles.has(other) == (people.has(other) and not _rest.has(other))
+    }
+
+    invariant every done, profile in profiles {
+      profile.facts.job == people[done].job
+        and profile.facts.department_code
+          == company.directory.departments[people[done].department].code
+        and profile.facts.managers == lines[done]
+    }
+
+    invariant every done, profile in profiles {
+      if people[done].has_left {
+        profile.groups.is_empty()
+      } else {
+        groups.is_settled(company.groups, profile.facts, profile.groups)
+      }
+    }
+
     facts = Facts {
       department_code: company.directory.departments[person.department].code,
       job: person.job,

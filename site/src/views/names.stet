@@ -22,7 +22,11 @@ pub view Names(people: List<PersonId>, at_first: Int = 5) {
     if @is_long {
       <li>
         <button class="link more" on.click={@shows_all = not @shows_all}>
-          if @shows_all { "Show fewer" } else { "and {(people.size - at_first).with_commas()} more" }
+          if @shows_all {
+            "Show fewer"
+          } else {
+            "and {(people.size - at_first).with_commas()} more"
+          }
         </button>
       </li>
     }

@@ -18,7 +18,9 @@ pub view RefusalDialog(refused: Refused) {
       match refused {
         :problem(refusal) => <RefusalNotice refusal={refusal}/>
         :needed_by(title) => <div class="refusal" role="alert">
-          <p>"A later change needs one of this list's hires or departments. Unstage “{title}” first."</p>
+          <p>
+            "A later change needs one of this list's hires or departments. Unstage “{title}” first."
+          </p>
         </div>
       }
       <p class="muted">"The staged changes are as they were."</p>

@@ -33,11 +33,7 @@ pub view TransferForm(id: PersonId) {
       <DepartmentField label="Department" chosen={edit @edited.department}/>
       <label>
         "Manager"
-        <PersonPicker
-          label="Manager"
-          chosen={@edited.manager}
-          on.choose={@edited.manager = value}
-        />
+        <PersonPicker label="Manager" chosen={@edited.manager} on.choose={@edited.manager = value}/>
       </label>
       <label>
         "Office"
@@ -74,7 +70,9 @@ pub view DepartmentField(label: Str, edit chosen: DepartmentId) {
   <label>
     {label}
     <select value={edit @chosen}>
-      if not state.company.directory.has_department(@chosen) { <option value="{@chosen}" disabled>"(gone)"</option> }
+      if not state.company.directory.has_department(@chosen) {
+        <option value="{@chosen}" disabled>"(gone)"</option>
+      }
       for id, department in state.company.directory.departments key id {
         <option value="{id}">{department.label()}</option>
       }
