@@ -1,8 +1,11 @@
 // Every form is filled in, and then another tab changes the plan before it's staged.
 import json
 import test_tabs { BrowserTab }
+import ../rules/actions { Action }
 import ../rules/change { Change, Transfer }
-import ../rules/fixtures { all_of, ben, bens_team, cy, engineering, eve, has, sales, small_company }
+import ../rules/fixtures {
+  all_of, ben, bens_team, cy, engineering, eve, flo, has, sales, small_company,
+}
 import ../rules/model
 import ../rules/roster { Company }
 import ../rules/saved { Saved }
@@ -69,6 +72,8 @@ const meddlings: List<Change> = [
   :transfer(Transfer { person: cy, department: sales, manager: eve, level: :senior }),
   :recode(sales, "SAL-2"),
   :merge(engineering, sales),
+  Action.list([:hire(false, sales, eve), :department(3), :leave(flo)]).change(Map())
+    else panic("a list is a change"),
 ]
 
 test "a form changes just what was typed into it, whatever another tab has done meanwhile" {

@@ -59,6 +59,8 @@ test "a transfer, a hire and a leaver are one staged change, in any order and by
     == ["457 before + 1 arriving − 1 leaving = 457 after"]
   expect tab.texts(css("{laptops} .name")) == ["Hana Sato", "Farah Costa"]
   expect tab.texts(css("{laptops} .chain"))[0] == "Leaves the company leaves Locked Laptops"
+  tab.click(css("{laptops} .person", showing: "Hana Sato"))
+  expect tab.is_visible("Their leaving is staged.") and tab.count(css(".move h4.loss")) == 4
 }
 
 test "a list opens to show its rows, and is one step of Undo" {
