@@ -1,14 +1,4 @@
-/* Its height is fixed, since growing with 5,000 rows would push the rest out of sight. */
-textarea {
-  field-sizing: fixed;
-  width: 100%;
-  height: 11rem;
-  font-family: ui-monospace, monospace;
-  font-size: 0.8125rem;
-  white-space: pre;
-  overflow-wrap: normal;
-}
-
+.field { --code-min-height: 8rem; --code-max-height: 13rem; min-width: 0; }
 p { margin: 0; }
 
 .faults {
@@ -19,5 +9,5 @@ p { margin: 0; }
 }
 
 .faults p, b { font-weight: 600; }
-ul { max-height: 14rem; margin: 0.4rem 0 0; padding: 0; overflow-y: auto; list-style: none; }
+ul { max-height: 11rem; margin: 0.4rem 0 0; padding: 0; overflow-y: auto; list-style: none; }
 li { margin: 0.15rem 0; }

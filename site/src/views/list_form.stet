@@ -2,6 +2,7 @@
 import browser
 import icons { Icon }
 import uploads
+import extra/code_view
 import ../rules/change { Change }
 import ../rules/hr_list { Fault }
 import ../rules/spreadsheet { Sheet }
@@ -49,16 +50,15 @@ pub view ListForm() {
     next={if @reading is :ready(list) { Change.reorganize(list) } else { none }}
     hint={@hint}
   >
-    <label>
-      "HR's list"
-      <textarea
-        wrap="off"
-        spellcheck="false"
+    // In this field, Escape lets Tab move on. It mustn't also close the form and lose the text.
+    <div class="field" on.keydown.escape.prevent={{}} on.input={@unreadable_file = none}>
+      <code_view.CodeField
+        aria-label="HR's list"
+        indent="\t"
         placeholder={example}
-        value={@text}
-        on.input={enter(value)}
-      ></textarea>
-    </label>
+        value={edit @text}
+      />
+    </div>
     <small class="muted">
       "Paste CSV, or cells from a spreadsheet, with the header. Department is a code, and Manager is a number. A transfer's blank cells change nothing, and a hire needs every cell."
     </small>

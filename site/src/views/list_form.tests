@@ -184,6 +184,14 @@ test "a list can come from a file, and one that isn't UTF-8 leaves the text as i
   expect tab.texts(css(".staged small")) == ["1 leaver"]
 }
 
+test "the keyboard can leave the list's field without losing the text" {
+  tab = open_tab("/")
+  enter_list(tab, [hire_ada])
+  tab.press("escape")
+  tab.press("tab")
+  expect tab.is_focused("Choose a file") and tab.is_enabled("Stage")
+}
+
 test "the largest staff number is kept exactly" {
   tab = open_tab("/")
   stage_list(tab, [hire_ada.replace("601", "000000{Int.max_value()}")])
