@@ -50,7 +50,7 @@ pub view People() {
   live columns = [
     data_table.column("name", "Name"),
     data_table.column("number", "Number"),
-    data_table.column("title", "Title"),
+    data_table.column("title", "Title", cell_class: "wrap"),
     data_table.column("department", "Department", filter: true),
     data_table.column("office", "Office", filter: true),
     data_table.column("employment", "Employment", filter: true, hidden: true),

@@ -120,3 +120,12 @@ test "someone can be found by their number" {
   tab.type(search, "566")
   expect tab.texts(css("tbody .name")) == ["Hana Sato"]
 }
+
+test "the table fits a laptop's screen, even with the longest titles" {
+  tab = open_tab("/")
+  tab.resize(1265, 800)
+  tab.click("Transfer an engineer")
+  tab.click("People")
+  (tabs, button) = (tab.bounding_box(css(".sections")), tab.bounding_box("Transfer Farah Costa"))
+  expect button.x + button.width <= tabs.x + tabs.width + 1.0
+}
