@@ -46,8 +46,8 @@ pub fn submit(next: Change) {
   stage([next])
 }
 
-// A list that's still needed is refused with the title of the change that needs it.
-pub type Refused = problem(Refusal) | needed_by(Text)
+// A list that's still needed is refused with the position of the change that needs it.
+pub type Refused = problem(Refusal) | needed_by(Int)
 
 // A refusal that had no form of its own to appear in.
 pub var refusal: Refused? = none
@@ -61,7 +61,7 @@ pub fn stage(changes: [Change]) {
 pub fn unstage(position: Size) {
   state.unstage(position) catch refused {
     @refusal = match state.current.first_to_need(position) {
-      some(later) => :needed_by(state.descriptions[later].title)
+      some(later) => :needed_by(later)
       none => :problem(refused)
     }
   }

@@ -77,7 +77,7 @@ test "updating a rule to a new code keeps the edit that's staged for it" {
   tab.click("Stage")
   expect tab.is_visible("Sellers still names the old code SAL-2.")
   tab.click("Update 1 rule to SAL-3")
-  expect tab.texts(css(".staged li")).last() == "Create Sellers Department code is SAL-3"
+  expect tab.texts(css(".staged .change")).last() == "Create Sellers Department code is SAL-3"
 }
 
 test "a merge can empty a dozen groups too, and offers no update of their rules" {

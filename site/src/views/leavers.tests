@@ -54,5 +54,5 @@ test "a rule that names a leaver can still be edited" {
   expect tab.value("Manager of clause 2") == "Eve"
   tab.type("What it grants", "Nothing")
   tab.click("Stage")
-  expect tab.texts(css(".staged li")) == ["Edit Sellers Grants: Nothing"]
+  expect tab.texts(css(".staged .change")) == ["Edit Sellers Grants: Nothing"]
 }

@@ -46,7 +46,7 @@ test "a transfer, a hire and a leaver are one staged change, in any order and by
   expect tab.is_visible("The list has 1 transfer, 1 hire and 1 leaver.")
   expect tab.is_visible("This moves 3 people, in 16 groups.")
   tab.click("Stage")
-  expect tab.texts(css(".staged li"))
+  expect tab.texts(css(".staged .change"))
     == ["List of 3 rows 1 transfer, 1 hire and 1 leaver Show the rows"]
   expect totals(tab) == ["14", "13"] and tab.is_visible("3 people in 16 groups")
   tab.click("See who moves, and why")

@@ -30,7 +30,7 @@ test "a shared name picks nobody, until one of its people is chosen" {
 
   expect tab.value("Manager") == "Eve #5"
   tab.press_in("Stage", "enter")
-  expect tab.texts(css(".staged li")) == ["Transfer Dee Manager: Cy → Eve #5"]
+  expect tab.texts(css(".staged .change")) == ["Transfer Dee Manager: Cy → Eve #5"]
 }
 
 test "namesakes are told apart in rules, changes, causes, members and the tree" {
@@ -38,7 +38,7 @@ test "namesakes are told apart in rules, changes, causes, members and the tree" 
     :transfer(Transfer { person: cy, manager: eve }),
     :transfer(Transfer { person: eve, office: :toronto }),
   ])
-  expect tab.texts(css(".staged li"))
+  expect tab.texts(css(".staged .change"))
     == ["Transfer Cy Manager: Eve #2 → Eve #5", "Transfer Eve #5 London → Toronto"]
   expect tab.is_visible("Under Eve #2")
   tab.click("Visitors 4 members")

@@ -16,7 +16,7 @@ test "a transfer is staged from the table, which then shows its moves" {
   expect tab.texts(css(".effects .delta .gain")).size == 4
     and tab.texts(css(".effects li")).has("EU Customer Data +1")
   tab.click("Stage")
-  expect tab.texts(css(".staged li"))
+  expect tab.texts(css(".staged .change"))
     == ["Transfer Farah Costa ENG-410 → SAL-210 Manager: Wei Yilmaz → Julia Cohen"]
   expect tab.texts(css("tbody td"))
     == ["FC Farah Costa", "17", "Senior Engineer", "SAL-210", "London", "5", "+4 −9", "Transfer"]
@@ -92,7 +92,8 @@ test "a second transfer starts from the first, and stages only what's edited" {
   tab.type("Manager", " ben ")
   tab.type("Level", "Mid-level")
   tab.click("Stage")
-  expect tab.texts(css(".staged li")).last() == "Transfer Cy Manager: Eve → Ben Senior → Mid-level"
+  expect tab.texts(css(".staged .change")).last()
+    == "Transfer Cy Manager: Eve → Ben Senior → Mid-level"
 }
 
 test "a transfer doesn't take back what another tab stages while its form is open" {
@@ -103,7 +104,7 @@ test "a transfer doesn't take back what another tab stages while its form is ope
   tab.type("Office", "Toronto")
   other.click("Transfer an engineer")
   tab.click("Stage")
-  expect other.texts(css(".staged li"))[1..] == ["Transfer Farah Costa London → Toronto"]
+  expect other.texts(css(".staged .change"))[1..] == ["Transfer Farah Costa London → Toronto"]
 }
 
 test "the most senior are offered first as managers" {

@@ -47,7 +47,7 @@ test "a clause follows its group when another tab renames it" {
   other.click("Stage")
   expect tab.value("Group of clause 1") == tab.attribute(css("option", text: name), "value")
   tab.click("Stage")
-  expect tab.texts(css(".staged li")).last() == "Create Vault Readers In {name}"
+  expect tab.texts(css(".staged .change")).last() == "Create Vault Readers In {name}"
 }
 
 test "a clause whose group is gone can be removed, or has it back if the other tab undoes that" {
@@ -107,7 +107,7 @@ test "however a picked group goes, no later group takes its place, even one of t
   if each(false, true) { other.reload() }
   stage_group(other, "Auditors", "Contingent Workers")
   tab.press_in("Name", "enter")
-  expect other.texts(css(".staged li")) == ["Create Auditors In Contingent Workers"]
+  expect other.texts(css(".staged .change")) == ["Create Auditors In Contingent Workers"]
   expect tab.count(css(".gone")) == 1
 }
 

@@ -12,21 +12,39 @@ import ../state
 data Stop { name: Text, link: Text }
 
 pub view RefusalDialog(refused: Refused) {
+  var seen = state.current.staged
+
+  // Once another tab has changed the entries, a position may stand for a different one.
+  live is_outdated = refused is not :problem(_) and @seen != state.current.staged
+
   <dialog.Dialog aria-label="Refused" on.close={screen.dismiss_refusal()}>
     <div class="stack">
       <h2>"That change was refused"</h2>
-      match refused {
-        :problem(refusal) => <RefusalNotice refusal={refusal}/>
-        :needed_by(title) => <div class="refusal" role="alert">
-          <p>
-            "A later change needs one of this list's hires or departments. Unstage “{title}” first."
-          </p>
-        </div>
+      if @is_outdated {
+        <p role="alert">"The staged changes are different now. Please look again."</p>
+      } else {
+        <Reason refused={refused}/>
+        <p class="muted">"The staged changes are as they were."</p>
       }
-      <p class="muted">"The staged changes are as they were."</p>
       <button class="primary" on.click={screen.dismiss_refusal()}>"OK"</button>
     </div>
   </dialog.Dialog>
+}
+
+view Reason(refused: Refused) {
+  match refused {
+    :problem(refusal) => <RefusalNotice refusal={refusal}/>
+    :needed_by(later) => <div class="refusal" role="alert">
+      <p>
+        "A later change needs one of this list's hires or departments. Unstage {entry(later)}, first."
+      </p>
+    </div>
+  }
+}
+
+// Two entries can have the same title.
+fn entry(position: Int) -> Text {
+  "entry {position + 1}, “{state.descriptions[position].title}”"
 }
 
 pub view RefusalNotice(refusal: Refusal) {

@@ -10,7 +10,7 @@ test "dragging a director onto another executive moves her whole team" {
   expect tab.texts(css(".entry", showing: "Malik Kaplan"))
     == ["Malik Kaplan Chief Operating Officer · HQ-100 144 under"]
   tab.drag(css(".entry b", text: "Freya Mensah"), css(".entry b", text: "Malik Kaplan"))
-  expect tab.texts(css(".staged li"))
+  expect tab.texts(css(".staged .change"))
     == ["Transfer Freya Mensah Manager: Anika Abara → Malik Kaplan"]
   expect tab.texts(css(".summary dd")) == ["0", "161"]
   expect tab.texts(css(".entry", showing: "Malik Kaplan"))
@@ -43,7 +43,7 @@ test "the tree shows the staged lines, and someone can be dragged back" {
     "Flo Engineer · SAL-2",
   ]
   tab.drag(css(".entry b", text: "Cy"), css(".entry b", text: "Ben"))
-  expect tab.texts(css(".staged li")).last() == "Transfer Cy Manager: Eve → Ben"
+  expect tab.texts(css(".staged .change")).last() == "Transfer Cy Manager: Eve → Ben"
 }
 
 test "a row's buttons open that person" {

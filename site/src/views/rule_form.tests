@@ -22,7 +22,7 @@ test "a new group is built from details, a reporting line and another group" {
   tab.type("Name", " Day Leads ")
   expect tab.texts(css(".effects li")) == ["Day Leads +4"]
   tab.click("Stage")
-  expect tab.texts(css(".staged li"))
+  expect tab.texts(css(".staged .change"))
     == ["Create Day Leads Level is Manager AND Under Lucia Tan AND Not in On-call Americas"]
   tab.click("Day Leads 0 → 4 +4")
   expect tab.texts(css(".members .name"))
@@ -52,7 +52,7 @@ test "removing the first clause leaves the second as it was" {
   tab.click("Remove clause 1")
   expect tab.is_visible("Remove clause 1") and not tab.is_visible("Remove clause 2")
   tab.click("Stage")
-  expect tab.texts(css(".staged li")) == ["Edit Production Access − In Cloud Console"]
+  expect tab.texts(css(".staged .change")) == ["Edit Production Access − In Cloud Console"]
 }
 
 test "matching any clause in place of all widens a group" {
@@ -112,7 +112,7 @@ test "a second edit starts from the first, and can put the group back" {
   tab.type("What it grants", "Cake")
   expect tab.texts(css(".effects")) == ["This moves nobody."]
   tab.click("Stage")
-  expect tab.texts(css(".staged li")) == ["Edit Ben's team Grants: Cake"]
+  expect tab.texts(css(".staged .change")) == ["Edit Ben's team Grants: Cake"]
   tab.click("Ben's team 2 members")
   tab.click("Edit")
   expect tab.value("What it grants") == "Cake" and tab.is_disabled("Stage")
@@ -132,7 +132,7 @@ test "a rule can name a code and a group that are only staged" {
   tab.type("Group of clause 2", "Sellers")
   expect tab.texts(css(".effects li")) == ["Both +3"]
   tab.click("Stage")
-  expect tab.texts(css(".staged li")).last()
+  expect tab.texts(css(".staged .change")).last()
     == "Create Both Department code is SAL-2 AND In Sellers"
 }
 
@@ -178,7 +178,7 @@ test "an open form doesn't take back a clause that another tab has removed" {
   other.click("Stage")
   tab.type("What it grants", "Invoices")
   tab.press_in("What it grants", "enter")
-  expect other.texts(css(".staged li")) == ["Edit Cloud Billing − In Platform Leads"]
+  expect other.texts(css(".staged .change")) == ["Edit Cloud Billing − In Platform Leads"]
 }
 
 test "an open form doesn't replace a new group that has been given its deleted group's id" {
@@ -195,7 +195,7 @@ test "an open form doesn't replace a new group that has been given its deleted g
   other.click("Stage")
   tab.type("What it grants", "Invoices")
   tab.press_in("What it grants", "enter")
-  expect other.texts(css(".staged li")) == ["Create Lawyers Department code is LEG-140"]
+  expect other.texts(css(".staged .change")) == ["Create Lawyers Department code is LEG-140"]
 }
 
 test "a form shows what another tab has made of its group, and can replace that on request" {
@@ -224,7 +224,7 @@ test "a form shows what another tab has made of its group, and can replace that 
   expect tab.is_disabled("Stage")
   tab.click("Keep my version")
   tab.click("Stage")
-  expect other.texts(css(".staged li")) == ["Edit Ben's team Grants: Cake"]
+  expect other.texts(css(".staged .change")) == ["Edit Ben's team Grants: Cake"]
 }
 
 test "a name is taken if it only differs by its spaces, since it would look the same" {

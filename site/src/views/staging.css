@@ -77,9 +77,9 @@ small {
 .staged { display: grid; gap: 0.5rem; margin: 0; padding: 0; list-style: none; }
 
 .staged li {
-  display: flex;
+  display: grid;
+  grid-template-columns: auto minmax(0, 1fr) auto;
   align-items: start;
-  justify-content: space-between;
   margin: 0;
   padding: 0.55rem 0.35rem 0.55rem 0.8rem;
   border: 1px solid var(--border);
@@ -88,7 +88,7 @@ small {
   overflow-wrap: anywhere;
 }
 
-.staged li > div { flex: 1; min-width: 0; }
+.ordinal { margin-inline-end: 0.6rem; color: var(--primary-text); font-weight: 650; }
 .staged .link { font-size: 0.8125rem; }
 .rows { max-height: 16rem; overflow-y: auto; font-size: 0.8125rem; }
 .rows p { padding-block: 0.3rem; border-top: 1px solid var(--border); }

@@ -136,7 +136,8 @@ view StagedList() {
   <ol class="staged">
     for position, description in state.descriptions key position {
       <li>
-        <div>
+        <span class="ordinal">"{position + 1}"</span>
+        <div class="change">
           <strong>{description.title}</strong>
           for at, detail in description.details key at { <small>{detail}</small> }
           if not description.rows.is_empty() { <ListRows rows={description.rows}/> }

@@ -10,7 +10,7 @@ with test_tabs
 test "a new department code is summed up, and discarding it puts everything back" {
   tab = open_tab("/")
   tab.click("Change one department code")
-  expect tab.texts(css(".staged li")) == ["Recode Platform Engineering ENG-410 → PLT-700"]
+  expect tab.texts(css(".staged .change")) == ["Recode Platform Engineering ENG-410 → PLT-700"]
   expect tab.texts(css(".summary dl div")) == ["Arrivals 44", "Departures 340"]
   expect tab.texts(css(".summary .gain")) == ["Arrivals 44"]
   expect tab.texts(css(".summary .loss")) == ["Departures 340"]

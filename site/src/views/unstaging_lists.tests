@@ -5,13 +5,14 @@ import ./list_form { hire_ada, open_transfer, stage_list, totals }
 
 with test_tabs
 
-fn expect_needed_by(tab: BrowserTab, title: Str) {
-  before = tab.texts(css(".staged li"))
+fn expect_needed_by(tab: BrowserTab, number: Int, title: Str) {
+  before = tab.texts(css(".staged .change"))
   tab.click(css(".staged li:first-child button.icon"))
-  expect tab.texts(css(".refusal"))
-    == ["A later change needs one of this list's hires or departments. Unstage “{title}” first."]
+  expect tab.texts(css(".refusal")) == [
+    "A later change needs one of this list's hires or departments. Unstage entry {number}, “{title}”, first.",
+  ]
   tab.click("OK")
-  expect tab.texts(css(".staged li")) == before
+  expect tab.texts(css(".staged .change")) == before
 }
 
 test "a list can't be unstaged while a transfer needs its new department" {
@@ -27,7 +28,7 @@ test "a list can't be unstaged while a transfer needs its new department" {
   open_transfer(tab, "Hugo Berg")
   tab.type("Department", "ENG-415 Reliability")
   tab.click("Stage")
-  expect_needed_by(tab, "Transfer Hugo Berg")
+  expect_needed_by(tab, 2, "Transfer Hugo Berg")
   tab.click("Unstage: Transfer Hugo Berg")
   tab.click("Unstage: List of 10 rows")
   expect tab.count(css(".staged li")) == 0
@@ -38,7 +39,7 @@ test "someone who's hired and gone again has no moves, and their hire can't be u
   stage_list(tab, [hire_ada])
   stage_list(tab, ["leave,601,,,,,,,"])
   expect tab.count(css(".staged li")) == 2 and tab.is_visible("Nobody joins or leaves any group.")
-  expect_needed_by(tab, "List of 1 row")
+  expect_needed_by(tab, 2, "List of 1 row")
   tab.click(css(".staged li:last-child button.icon"))
   expect totals(tab) == ["10", "0"]
   tab.click("See who moves, and why")
@@ -53,7 +54,7 @@ test "a transfer is still the same hire's once an earlier list is unstaged" {
   tab.type("Office", "Toronto")
   tab.click("Stage")
   tab.click(css(".staged li:first-child button.icon"))
-  expect tab.texts(css(".staged li"))[1..] == ["Transfer Ben Ortiz London → Toronto"]
+  expect tab.texts(css(".staged .change"))[1..] == ["Transfer Ben Ortiz London → Toronto"]
   expect totals(tab) == ["2", "0"]
   tab.click("See who moves, and why")
   expect tab.texts(css(".impact h3")) == ["Finance Team", "Locked Laptops"]
@@ -67,11 +68,11 @@ test "a rule under a hire needs the list, and so does a new code for its departm
   tab.click("Edit")
   tab.type("Manager of clause 1", "Ada Quinn")
   tab.press_in("Stage", "enter")
-  expect_needed_by(tab, "Edit Support Desk")
+  expect_needed_by(tab, 2, "Edit Support Desk")
   tab.click("Unstage: Edit Support Desk")
   tab.click("Departments")
   recode(tab, "Reliability", "ENG-416")
-  expect_needed_by(tab, "Recode Reliability")
+  expect_needed_by(tab, 2, "Recode Reliability")
 }
 
 test "a transfer can't be unstaged if that would leave someone under a leaver" {
@@ -80,4 +81,25 @@ test "a transfer can't be unstaged if that would leave someone under a leaver" {
   stage_list(tab, ["leave,4"])
   tab.click("Unstage: Transfer Freya Mensah")
   expect tab.texts(css(".refusal")) == ["Freya Mensah would report to a leaver, Anika Abara."]
+}
+
+test "of two entries with one title, the refusal gives the number that the right one has now" {
+  tab = open_tab("/")
+  stage_list(tab, [hire_ada])
+  stage_list(tab, ["leave,566"])
+  stage_list(tab, ["leave,601"])
+  expect tab.texts(css(".staged .ordinal")) == ["1", "2", "3"]
+  expect_needed_by(tab, 3, "List of 1 row")
+  tab.click(css(".staged li:nth-child(2) button.icon"))
+  expect tab.texts(css(".staged .ordinal")) == ["1", "2"]
+  expect_needed_by(tab, 2, "List of 1 row")
+}
+
+test "a refusal stops giving a number once another tab has changed the entries" {
+  (tab, other) = (open_tab("/"), open_tab("/"))
+  stage_list(tab, [hire_ada])
+  stage_list(tab, ["leave,601"])
+  tab.click(css(".staged li:first-child button.icon"))
+  other.click(css(".staged li:last-child button.icon"))
+  expect tab.texts(css("dialog p")) == ["The staged changes are different now. Please look again."]
 }
