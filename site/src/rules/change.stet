@@ -190,8 +190,7 @@ fn recode(edit source: Directory, id: DepartmentId, code: Str) {
 
 // Only the end result counts. A code that's taken and given up again on the way still stands for
 // the department that had it before.
-fn forget_codes_in_use(edit source: Directory) {
-  in_use = source.departments.map((_, it) => it.code)
+fn forget_codes(edit source: Directory, in_use: [Text]) {
   for _, edit department in source.departments {
     department.former_codes.retain(former => not in_use.has(former))
   }
@@ -217,6 +216,17 @@ fn apply_all(company: Company, changes: [Change]) -> Company? {
     apply(edit changed, change)
   }
 
-  forget_codes_in_use(edit changed.directory)
+  in_use = changed.directory.codes()
+  forget_codes(edit changed.directory, in_use)
+  changed
+}
+
+// One change that fits, made ahead of others that lead to `end`. A code that those give up again is
+// only taken on the way, so its earlier holder isn't forgotten.
+pub fn applied_ahead(company: Company, next: Change, end: Directory) -> Company {
+  var changed = copy company
+  apply(edit changed, next)
+  kept_in_use = changed.directory.codes().filter(code => end.has_code(code))
+  forget_codes(edit changed.directory, kept_in_use)
   changed
 }

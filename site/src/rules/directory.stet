@@ -78,6 +78,8 @@ pub fn Directory.headcount(self, department: DepartmentId) -> Int {
 
 pub fn Directory.has_department(self, id: DepartmentId) -> Bool { @departments.has(id) }
 
+pub fn Directory.codes(self) -> List<Text> { @departments.map((_, it) => it.code) }
+
 pub fn Directory.has_code(self, code: Str) -> Bool { @departments.any((_, it) => it.code == code) }
 
 pub type Lines = Map<PersonId, List<PersonId>>

@@ -1,4 +1,5 @@
 // The company as it has been accepted, the changes that are staged, and where those would lead.
+import ./ahead { Holdup }
 import ./change { Change }
 import ./directory { DepartmentId, Person, PersonId }
 import ./groups { Group, GroupId }
@@ -19,7 +20,7 @@ pub type Plan {
   claim all_fit(@staged, @accepted.company)
     and is_outcome(@accepted.company, @staged, @proposed.company)
   // Staged changes touch nothing until they're accepted.
-  claim every method except [accept] { identical(@accepted, old @accepted) }
+  claim every method except [accept, accept_only] { identical(@accepted, old @accepted) }
   // Nothing gives two groups names that look alike, unless they had those names already.
   claim every method {
     every first: GroupId {
@@ -83,13 +84,15 @@ spec fn Plan.is_lookalike(self, refusal: Refusal, company: Company, changes: [Ch
 // The preview for another list of changes. A save isn't held to its test of names.
 fn Plan.preview(self, staged: [Change]) -> Roster fails Refusal {
   next = project(@accepted.company, staged)
-  all = next.company.groups
-  if lookalikes.find_new_pair(@accepted.company.groups, @proposed.company.groups, all)
-      is some((first, _)) {
-    fail Refusal { problem: :name_taken(all[first].name), company: next.company }
-  }
-
+  @check_names(next.company)
   next
+}
+
+fn Plan.check_names(self, next: Company) fails Refusal {
+  if lookalikes.find_new_pair(@accepted.company.groups, @proposed.company.groups, next.groups)
+      is some((first, _)) {
+    fail Refusal { problem: :name_taken(next.groups[first].name), company: next }
+  }
 }
 
 // Stages all of the changes, or none of them.
@@ -257,6 +260,32 @@ pub fn Plan.accept(edit self) {
 
   @staged.clear()
   @accepted = @proposed
+}
+
+// Accepts one change ahead of the others, which stay staged and lead where they did.
+pub fn Plan.accept_only(edit self, position: Size) fails Holdup {
+  require position < @staged.size
+
+  if ahead.order_holdup(@accepted.company, @staged, position, @proposed.company) is some(holdup) {
+    fail holdup
+  }
+
+  accepted = @with_only(position) catch refusal {
+    fail Holdup { obstacle: :unsound(refusal), awaited: none }
+  }
+
+  var staged = copy @staged
+  _ = staged.remove(position)
+  proposed = project(accepted.company, staged) catch _ { panic("it's the same company as before") }
+  self = Plan { accepted, staged, proposed }
+}
+
+// What's accepted has to make sense by itself, since the other changes may yet be discarded.
+fn Plan.with_only(self, position: Size) -> Roster fails Refusal {
+  next = change.applied_ahead(@accepted.company, @staged[position], @proposed.company.directory)
+  checked = Roster.of(next)
+  @check_names(next)
+  checked
 }
 
 // The first id, counting up from `first`, that no group has. It isn't the id of a group whose
