@@ -62,6 +62,7 @@ pub type Action =
   | unstage(Pick)
   | discard
   | accept
+  | accept_only(Pick)
 
 fn clause_for(ask: Ask, is_negated: Bool) -> Clause {
   condition: Condition = match ask {
@@ -127,6 +128,6 @@ pub fn Action.change(self, accepted: groups.Groups) -> Change? {
     }
     :put_back(which) => :save_group(which, try accepted.get(which))
     :delete(which) => :delete_group(which)
-    :unstage(_) | :discard | :accept => none
+    :unstage(_) | :discard | :accept | :accept_only(_) => none
   }
 }

@@ -1,7 +1,9 @@
 // Whether one staged change can go ahead of the others, and if not, which one it has to wait for.
 import ./change { Change }
 import ./directory { Person }
-import ./roster { Company, Refusal }
+import ./groups { GroupId, Groups }
+import ./lookalikes
+import ./roster { Company, Problem, Refusal }
 
 pub type Obstacle =
   | needs_record      // It needs a hire or a department that the other change brings.
@@ -19,7 +21,7 @@ fn is_same_person(first: Person, second: Person) -> Bool {
 }
 
 // Old codes aren't compared, since the order of the changes only decides how those are listed.
-fn is_same_company(first: Company, second: Company) -> Bool {
+pub fn is_same_company(first: Company, second: Company) -> Bool {
   (one, other) = (first.directory, second.directory)
   first.groups == second.groups
     and one.people.all((id, it) => other.people.get(id) is some(twin) and is_same_person(it, twin))
@@ -59,4 +61,63 @@ pub fn order_holdup(start: Company, staged: [Change], position: Size, end: Compa
   }
 
   found
+}
+
+// The change at `position` was `refused` by itself. This gives the first other change that mends
+// some of its problem. That may be a later one, since a group's entry moves when it's edited again.
+pub fn problem_holdup(
+  start: Company,
+  staged: [Change],
+  position: Size,
+  refused: Refusal,
+) -> Holdup {
+  at_fault = parts_of(refused.problem, refused.company)
+  var company = copy start
+  for at, next in staged {
+    change.apply(edit company, next)
+    var joined = copy company
+    if at < position { change.apply(edit joined, staged[position]) }
+    if not parts_of(refused.problem, joined).has_all(at_fault) {
+      return Holdup { obstacle: obstacle_for(refused), awaited: at }
+    }
+  }
+
+  Holdup { obstacle: obstacle_for(refused), awaited: none }
+}
+
+// A change that fits can only name an unknown record in a rule, as its manager.
+fn obstacle_for(refused: Refusal) -> Obstacle {
+  if refused.problem == :unknown_record { :needs_record } else { :unsound(refused) }
+}
+
+// The ids that make up a problem, as far as this company has it. It may have other problems too.
+fn parts_of(problem: Problem, company: Company) -> Set<Int> {
+  (source, all) = (company.directory, company.groups)
+  Set.of(match problem {
+    :cycle(path) => still_linked(path, (id, next) => needs_of(all, id).has(next))
+    :needs_missing_group(id) => needs_of(all, id).filter(need => not all.has(need))
+    :reporting_loop(path) => still_linked(path, (id, next) => source.people[id].manager == next)
+    :reports_to_leaver(reports) => reports.filter(
+      id => source.people[id].manager is some(manager) and source.has_leaver(manager)
+    )
+    :code_taken(code) => source.departments.filter((_, it) => it.code == code).keys()
+    :name_taken(name) =>
+      all.filter((_, it) => lookalikes.key_of(it.name) == lookalikes.key_of(name)).keys()
+    :unknown_record =>
+      all.values().flat_map(it => it.rule.managers()).filter(id => not source.has_person(id))
+    :number_taken(_) | :empty_rule(_) => []  // A change that has one of these is never staged.
+  })
+}
+
+fn needs_of(all: Groups, id: GroupId) -> List<GroupId> {
+  if all.get(id) is some(group) { group.rule.dependencies() } else { [] }
+}
+
+fn still_linked(ring: [Int], leads_to: fn(Int, Int) -> Bool) -> List<Int> {
+  var linked = List<Int>()
+  for at, id in ring {
+    if leads_to(id, ring[(at + 1) % ring.size]) { linked.push(id) }
+  }
+
+  linked
 }

@@ -1,7 +1,11 @@
 import ./actions { Action, Posting, Rows }
 import ./change { Transfer }
 import ./codes
-import ./fixtures { cy, dee, deployers, engineering, eve, flo, sales, small_company }
+import ./fixtures {
+  ada, all_of, ben, bens_team, cy, dee, deployers, engineering, engineers, eve, flo, has, sales,
+  small_company, visitors,
+}
+import ./groups { Condition }
 import ./job { Office }
 import ./plan { Plan }
 
@@ -108,7 +112,50 @@ test "a code that's taken for good is forgotten by its earlier holder, as when a
   expect current.accepted == Plan.of(small_company(), recodes).proposed
 }
 
-test "a change is refused if what's accepted would make no sense in the meantime" {
-  expect holdup_of_last([:recode(engineering, "A"), :recode(sales, "ENG-1")])?.obstacle
-    is some(:unsound(Refusal { problem: :code_taken("ENG-1"), .. }))
+fn save(id: Int, name: Str, condition: Condition = :under(ada)) -> Change {
+  :save_group(id, all_of(name, [has(condition)]))
+}
+
+fn report(person: Int, manager: Int) -> Change { :transfer(Transfer { person, manager }) }
+
+// The second of each pair only makes sense after the first.
+const mended_pairs: List<(Change, Change)> = [
+  (:recode(engineering, "A"), :recode(sales, "ENG-1")),
+  (save(bens_team, "Crew"), save(15, "Ben's team")),
+  (save(bens_team, "Crew"), save(15, "Ben's team\u{200b}")),
+  (save(15, "New"), save(bens_team, "Crew", condition: :member_of(15))),
+  (save(visitors, "Visitors"), :delete_group(deployers)),
+  (save(visitors, "Visitors"), save(engineers, "Engineers", condition: :member_of(visitors))),
+  (report(cy, ada), report(ben, cy)),
+  (report(flo, ada), list([:leave(eve)])),
+]
+
+test "a change waits for the one that keeps what's accepted sound, and for no bystander" {
+  (mender, needy) = each(mended_pairs)
+  staged: List<Change> = [to_office(dee, :berlin), mender, to_office(flo, :toronto), needy]
+  expect holdup_of_last(staged) is some(Holdup { obstacle: :unsound(_), awaited: some(1) })
+  expect holdup_of(staged, 1) is none
+}
+
+test "a rule waits for the hire that it names, but not for a department whose code it names" {
+  bringer = list([:hire(false, engineering, eve), :department(3)])
+  expect holdup_of_last([to_office(cy, :berlin), bringer, save(15, "New", condition: :under(gus))])
+    == Holdup { obstacle: :needs_record, awaited: 1 }
+  expect holdup_of_last([bringer, save(15, "New", condition: :detail(:department, ["NEW-1"]))])
+    is none
+}
+
+test "a rule waits for a later entry, if the group that it names has been edited since" {
+  staged: List<Change> = [
+    to_office(cy, :berlin),
+    save(bens_team, "Crew", condition: :member_of(15)),
+    save(15, "New"),
+  ]
+  expect holdup_of(staged, 1) is some(Holdup { obstacle: :unsound(_), awaited: some(2) })
+}
+
+test "an earlier new code for the same department doesn't count as freeing the code" {
+  staged: List<Change> = [:recode(sales, "B"), :recode(engineering, "A"), :recode(sales, "ENG-1")]
+  expect holdup_of(staged + [:recode(sales, "C")], 2)
+    is some(Holdup { obstacle: :unsound(_), awaited: some(1) })
 }

@@ -95,7 +95,8 @@ pub fn can_make(start: Company, changes: [Change]) -> Bool {
   true
 }
 
-pub fn outcome(start: Company, changes: [Change]) -> Company {
+// Every department still remembers all the codes that it has had.
+pub fn midway(start: Company, changes: [Change]) -> Company {
   var company = copy start
   for next in changes {
     match next {
@@ -126,12 +127,34 @@ pub fn outcome(start: Company, changes: [Change]) -> Company {
     }
   }
 
-  for code in company.directory.departments.map((_, it) => it.code) {
-    for _, edit department in company.directory.departments {
-      department.former_codes = department.former_codes.filter(former => former != code)
-    }
+  company
+}
+
+pub fn codes_of(company: Company) -> List<Text> {
+  company.directory.departments.map((_, it) => it.code)
+}
+
+pub fn forgetting(take company: Company, codes: [Text]) -> Company {
+  for _, edit department in company.directory.departments {
+    department.former_codes = department.former_codes.filter(former => not codes.has(former))
   }
 
+  company
+}
+
+pub fn outcome(start: Company, changes: [Change]) -> Company {
+  if changes.is_empty() { return start }
+  company = midway(start, changes)
+  forgetting(company, codes_of(company))
+}
+
+// All that has to be the same, in whatever order the changes are accepted.
+pub fn essence(take company: Company) -> Company {
+  for _, edit person in company.directory.people {
+    if person.has_left { person.department = 0 }
+  }
+
+  for _, edit department in company.directory.departments { department.former_codes.sort() }
   company
 }
 

@@ -271,7 +271,7 @@ pub fn Plan.accept_only(edit self, position: Size) fails Holdup {
   }
 
   accepted = @with_only(position) catch refusal {
-    fail Holdup { obstacle: :unsound(refusal), awaited: none }
+    fail ahead.problem_holdup(@accepted.company, @staged, position, refusal)
   }
 
   var staged = copy @staged

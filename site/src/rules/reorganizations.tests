@@ -2,6 +2,7 @@
 import json
 import random
 import ./actions { Action, Ask, Posting }
+import ./ahead
 import ./causes { Cause, Chain }
 import ./change { Change }
 import ./directory
@@ -25,7 +26,7 @@ fn group_of(next: Change) -> Int? {
 fn Books.staged_with(self, next: Change) -> List<Change> {
   if group_of(next) is none { return @staged + [next] }
   others = @staged.filter(earlier => group_of(earlier) != group_of(next))
-  if model.outcome(@accepted, [next]) == @accepted { others } else { others + [next] }
+  if model.outcome(@accepted, [next]).groups == @accepted.groups { others } else { others + [next] }
 }
 
 // A step is refused, for a problem that's really there, just when its end result is unsound.
@@ -43,6 +44,41 @@ fn check_step(edit books: Books, staged: List<Change>, step: fn() fails roster.R
 
   expect model.is_sound(wanted)
   books.staged = staged
+}
+
+// Whether the change at `position` could be made at the earlier `place`, with the same end.
+fn Books.can_move_up(self, position: Int, place: Int) -> Bool {
+  var staged = copy @staged
+  staged.insert(place, staged.remove(position))
+  model.can_make(@accepted, staged)
+    and model.essence(model.outcome(@accepted, staged))
+      == model.essence(model.outcome(@accepted, @staged))
+}
+
+// It's refused just when the new order ends elsewhere, or what's accepted would be unsound.
+fn check_accept_only(edit current: Plan, edit books: Books, position: Int) {
+  end = model.outcome(books.accepted, books.staged)
+  if not books.can_move_up(position, 0) {
+    awaited =
+      List.filled_by(position, at => at).find_where(at => books.can_move_up(position, at + 1))
+    expect current.accept_only(position) fails ahead.Holdup { awaited: some(named), .. }
+      and named == awaited
+    return
+  }
+
+  alone = model.midway(books.accepted, [books.staged[position]])
+  current.accept_only(position) catch holdup {
+    problem = if holdup.obstacle is :unsound(refusal) { refusal.problem } else { :unknown_record }
+    expect model.has_problem(alone, problem)
+    expect holdup.awaited is some(named) and named != position
+    return
+  }
+
+  expect model.is_sound(alone)
+  expect model.essence(current.proposed.company) == model.essence(end)
+  books.accepted =
+    model.forgetting(alone, model.codes_of(alone).filter(it => model.codes_of(end).has(it)))
+  _ = books.staged.remove(position)
 }
 
 // A department whose code has gone along with the person is known by its new one.
@@ -242,6 +278,9 @@ test "any reorganization is previewed and explained as the model says" (actions:
         current.accept()
         books = Books { accepted: model.outcome(books.accepted, books.staged) }
       }
+      :accept_only(position) => if position < books.staged.size {
+        check_accept_only(edit current, edit books, position)
+      }
       :discard => {
         current.discard()
         books.staged.clear()
@@ -377,6 +416,18 @@ fn draw_list(edit rng: random.Rng) -> Action {
   :list(rows)
 }
 
+fn draw_among_lists(edit rng: random.Rng) -> Change {
+  action: Action = match rng.below(8) {
+    0 => :edit_rule(10 + rng.below(6), :all, [(:under(rng.below(8)), rng.below(2) == 0)])
+    1 => :recode(rng.below(4), rng.below(5))
+    2 => :merge(rng.below(4), rng.below(4))
+    3 => draw_change(edit rng)
+    else => draw_list(edit rng)
+  }
+
+  action.change(Map()) else panic("only changes are drawn")
+}
+
 // Most generated lists are refused, so few would be built on, or unstaged from under another.
 test "lists among other changes are staged, unstaged and explained as the model says" (seed: u64) {
   set_time_limit(120s)
@@ -389,15 +440,7 @@ test "lists among other changes are staged, unstaged and explained as the model 
       rest = books.staged[..position] + books.staged[position + 1..]
       check_step(edit books, rest, () => current.unstage(position))
     } else {
-      action: Action = match rng.below(8) {
-        0 => :edit_rule(10 + rng.below(6), :all, [(:under(rng.below(8)), rng.below(2) == 0)])
-        1 => :recode(rng.below(4), rng.below(5))
-        2 => :merge(rng.below(4), rng.below(4))
-        3 => draw_change(edit rng)
-        else => draw_list(edit rng)
-      }
-
-      next = action.change(Map()) else panic("only changes are drawn")
+      next = draw_among_lists(edit rng)
       check_step(edit books, books.staged_with(next), () => current.stage([next]))
     }
 
@@ -407,6 +450,35 @@ test "lists among other changes are staged, unstaged and explained as the model 
       books = Books { accepted: model.outcome(books.accepted, books.staged) }
     }
   }
+}
+
+test "changes that are accepted one at a time, in any order, end where accepting all would" (
+  seed: u64,
+) {
+  set_time_limit(120s)
+
+  var rng = random.new(seed)
+  var current = Plan.of(small_company()), books = Books { accepted: small_company() }
+  for _ in 0..30 {
+    next = if rng.below(2) == 0 {
+      draw_among_lists(edit rng)
+    } else {
+      draw_change(edit rng).change(Map()) else panic("only changes are drawn")
+    }
+
+    check_step(edit books, books.staged_with(next), () => current.stage([next]))
+  }
+
+  all_at_once = model.outcome(books.accepted, books.staged)
+  for _ in 0..60 {
+    if books.staged.is_empty() { break }
+    check_accept_only(edit current, edit books, rng.below(books.staged.size))
+    expect current.accepted.company == books.accepted and current.staged == books.staged
+  }
+
+  check_preview(current, books)
+  current.accept()
+  expect model.essence(current.accepted.company) == model.essence(all_at_once)
 }
 
 // Generated lists seldom give one move several causes, or one cause several routes. Here every

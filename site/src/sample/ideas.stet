@@ -1,4 +1,5 @@
 // Ready-made changes for a first-time visitor to try.
+import ../rules/ahead
 import ../rules/change { Change, Transfer }
 import ../rules/directory { Directory }
 import ../rules/groups { Clause, Group }
@@ -34,7 +35,8 @@ pub fn Idea.change(self, company: Company) -> Change? {
 
   changed = try change.applied(company, [next])
   if not @starts_as_described(company.directory) { return none }
-  if changed == company or has_cycle(changed) != (self == :circle) { none } else { next }
+  if ahead.is_same_company(changed, company) { return none }
+  if has_cycle(changed) == (self == :circle) { next } else { none }
 }
 
 fn Idea.starts_as_described(self, source: Directory) -> Bool {

@@ -42,3 +42,16 @@ test "whatever has been changed before, an idea that's offered does what it says
     expect is_as_promised(idea, was, model.outcome(was, [next]))
   }
 }
+
+test "an idea that's done isn't offered, though a department remembers a code that's in use" {
+  start = halcyon.company()
+  var current = Plan.of(start, [
+    Idea.reorganize.change(start) else panic("it's offered at first"),
+    :recode(Int(Unit.platform), "ABC-1"),
+    :recode(Int(Unit.customs), "ENG-410"),
+    :recode(Int(Unit.customs), "ABC-2"),
+  ])
+  for _ in 0..3 { current.accept_only(0) }
+  current.discard()
+  expect Idea.reorganize.change(current.proposed.company) is none
+}
