@@ -22,15 +22,29 @@ import ./views/sheet { Sheet }
 import ./views/staging { StagingPanel }
 import ./views/transfer_form { TransferForm }
 
-// Only the staging panel's `accept` action accepts a plan.
+// Only the staging panel's `accept` action accepts a whole plan.
 claim never uses Plan.accept except [staging.accept]
 claim never uses staging.accept except [StagingPanel]
 
 // If a group would keep none of its members, a plan is only accepted after a yes to a question
 // about that same plan.
 claim before Plan.accept(seen) {
-  staging.confirm_wipeouts(seen) returned true
+  staging.confirm_wipeouts(seen, seen.proposed) returned true
     and if any group: GroupId { movement.keeps_nobody(seen.accepted, seen.proposed, group) } {
+      dialog.confirm returned true
+    }
+}
+
+// One change is only accepted by its own button, and after the same question about that change.
+claim never uses Plan.accept_only except [state.acceptance_of]
+claim never uses state.accept_only except [staging.accept_only]
+claim never uses staging.accept_only except [staging.AcceptOnly]
+
+claim before state.accept_only(seen) {
+  staging.confirm_wipeouts(seen.from, seen.to.accepted) returned true
+    and if any group: GroupId {
+      movement.keeps_nobody(seen.from.accepted, seen.to.accepted, group)
+    } {
       dialog.confirm returned true
     }
 }
@@ -66,6 +80,7 @@ claim never uses state.commit except [
   state.unstage,
   state.discard,
   state.accept,
+  state.accept_only,
   state.start_over,
 ]
 

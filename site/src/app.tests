@@ -75,7 +75,7 @@ test "undo goes back a hundred steps" {
   set_time_limit(120s)
 
   tab = open_small(staged: List.filled_by(101, at => :recode(0, "HQ-{at + 2}")))
-  for _ in 0..101 { tab.click(css(".staged li:first-child button")) }
+  for _ in 0..101 { tab.click(css(".staged li:first-child button.icon")) }
   for _ in 0..100 { tab.click("Undo") }
   expect tab.is_disabled("Undo") and tab.count(css(".staged li")) == 100
 }

@@ -1,4 +1,5 @@
 // Where the person is on the page, and what's open over it.
+import ./rules/ahead { Holdup }
 import ./rules/change { Change }
 import ./rules/directory { DepartmentId, PersonId }
 import ./rules/groups { GroupId }
@@ -47,10 +48,12 @@ pub fn submit(next: Change) {
 }
 
 // A list that's still needed is refused with the position of the change that needs it.
-pub type Refused = problem(Refusal) | needed_by(Int)
+pub type Refused = problem(Refusal) | needed_by(Int) | held_up(Holdup)
 
 // A refusal that had no form of its own to appear in.
 pub var refusal: Refused? = none
+
+pub fn show_holdup(holdup: Holdup) { @refusal = :held_up(holdup) }
 
 pub fn dismiss_refusal() { @refusal = none }
 

@@ -1,6 +1,7 @@
 // The plan that the page is working on. Every change to it goes through this file.
 import storage
 import extra/undo
+import ./rules/ahead { Holdup }
 import ./rules/change { Change }
 import ./rules/movement
 import ./rules/plan { Plan }
@@ -72,6 +73,22 @@ pub fn accept(take seen: Plan) -> Bool {
   if @current != seen { return false }
   seen.accept()
   commit(seen)
+  true
+}
+
+// The accepting of one change, which hasn't been done yet.
+pub type Acceptance { pub readonly from: Plan, pub readonly to: Plan }
+
+pub fn acceptance_of(position: Size) -> Acceptance fails Holdup {
+  var to = copy @current
+  to.accept_only(position)
+  Acceptance { from: @current, to }
+}
+
+// It does nothing, and returns false, unless the plan is still the one that was `seen`.
+pub fn accept_only(seen: Acceptance) -> Bool {
+  if @current != seen.from { return false }
+  commit(seen.to)
   true
 }
 

@@ -3,7 +3,7 @@ import ./causes { Cause }
 import ./change { Change, Reorganization, Transfer }
 import ./directory { Department, DepartmentId, Directory, Person, PersonId }
 import ./groups { Clause, Group, GroupId, Groups, Rule }
-import ./movement { Wipeouts }
+import ./movement { Totals, Wipeouts }
 import ./namesakes { Namesakes }
 import ./plan { Plan }
 import ./roster { Roster }
@@ -97,13 +97,23 @@ pub fn stranded_sentences(reports: [PersonId], source: Directory) -> List<Text> 
   )
 }
 
-// What going from one plan to another would do to what's accepted.
-pub fn describe_step(from: Plan, to: Plan) -> Text {
-  totals = movement.totals(movement.compare(from.accepted, to.accepted))
-  var counts: List<Text> = [
+fn count_moves(totals: Totals) -> List<Text> {
+  [
     totals.arrivals.with_noun("arrival", "arrivals"),
     totals.departures.with_noun("departure", "departures"),
   ]
+}
+
+// What accepting the one change with this title has done.
+pub fn describe_acceptance(title: Str, from: Plan, to: Plan) -> Text {
+  totals = movement.totals(movement.compare(from.accepted, to.accepted))
+  "Accepted “{title}”, with {series(count_moves(totals), "and")}."
+}
+
+// What going from one plan to another would do to what's accepted.
+pub fn describe_step(from: Plan, to: Plan) -> Text {
+  totals = movement.totals(movement.compare(from.accepted, to.accepted))
+  var counts = count_moves(totals)
   if totals.emptied > 0 {
     counts.push("{totals.emptied.with_noun("group", "groups")} left empty")
   }

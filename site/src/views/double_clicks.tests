@@ -5,6 +5,7 @@ import ../rules/change { Change }
 import ../rules/saved { Saved }
 import ../sample/halcyon
 import ../sample/staff { Unit }
+import ./accepting_one { accept_button }
 import ./departments { recode }
 
 with test_tabs
@@ -29,7 +30,11 @@ test "two separate clicks or key presses unstage two changes" {
   how = each("click", "enter", "space")
   tab.focus("Unstage: Recode Legal")
   for _ in 0..2 {
-    if how == "click" { tab.click(css(".staged li:first-child button")) } else { tab.press(how) }
+    if how == "click" {
+      tab.click(css(".staged li:first-child button.icon"))
+    } else {
+      tab.press(how)
+    }
   }
 
   expect tab.texts(css(".staged strong")) == ["Recode Product Design"]
@@ -58,8 +63,11 @@ test "a double click on any button of the staged panel does just what one click 
 
   staged = each(scenes)
   (once, twice) = (open_scene(staged, "once"), open_scene(staged, "twice"))
-  worded = once.texts(css("aside button:not(.icon)")).map(text => css("aside button", text: text))
-  button = each(worded + once.texts(css(".staged strong")).map(title => "Unstage: {title}"))
+  worded =
+    once.texts(css("aside button:not(.icon, .accept)")).map(text => css("aside button", text: text))
+  accepting = List.filled_by(once.count(css(".accept")), at => accept_button(at + 1))
+  button =
+    each(worded + accepting + once.texts(css(".staged strong")).map(title => "Unstage: {title}"))
   once.click(button)
   twice.double_click(button)
   expect twice.texts(css("aside")) == once.texts(css("aside"))

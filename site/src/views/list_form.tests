@@ -1,5 +1,5 @@
 // The owner's cases for HR's list, each on the sample company.
-import test_tabs { BrowserTab, css, open_tab, wait }
+import test_tabs { BrowserTab, css, open_tab, role, wait }
 
 with test_tabs
 
@@ -18,7 +18,7 @@ pub fn stage_list(tab: BrowserTab, rows: [Text], header: Str = full_header) {
 }
 
 pub fn open_transfer(tab: BrowserTab, name: Str) {
-  tab.click("People")
+  tab.click(role(:tab, "People"))
   tab.type(css("input[type=search]"), name)
   tab.click("Transfer {name}")
 }
@@ -196,6 +196,6 @@ test "the largest staff number is kept exactly" {
   tab = open_tab("/")
   stage_list(tab, [hire_ada.replace("601", "000000{Int.max_value()}")])
   tab.reload()
-  tab.click("People")
+  tab.click(role(:tab, "People"))
   expect tab.texts(css("tbody td"))[..2] == ["AQ Ada Quinn", "9223372036854775807"]
 }

@@ -1,5 +1,6 @@
 // Says why a change can't be made, and draws the cycle if there is one.
 import widgets/dialog
+import ../rules/ahead { Holdup }
 import ../rules/directory { PersonId }
 import ../rules/groups { GroupId }
 import ../rules/namesakes { Namesakes }
@@ -39,7 +40,23 @@ view Reason(refused: Refused) {
         "A later change needs one of this list's hires or departments. Unstage {entry(later)}, first."
       </p>
     </div>
+    :held_up(holdup) => <HoldupNotice holdup={holdup}/>
   }
+}
+
+view HoldupNotice(holdup: Holdup) {
+  <div class="refusal" role="alert">
+    <p>
+      if holdup.awaited is some(other) { "It can't be accepted before {entry(other)}. " }
+      match holdup.obstacle {
+        :needs_record => "It needs one of that list's hires or departments."
+        :transfers_leaver => "That entry transfers someone whom this list lets go."
+        :ends_elsewhere => "The new order would end at a different company."
+        :unsound(_) => "Accepted by itself, it would leave this problem:"
+      }
+    </p>
+  </div>
+  if holdup.obstacle is :unsound(refusal) { <RefusalNotice refusal={refusal}/> }
 }
 
 // Two entries can have the same title.

@@ -89,6 +89,7 @@ small {
 }
 
 .ordinal { margin-inline-end: 0.6rem; color: var(--primary-text); font-weight: 650; }
+.accept { grid-column: 2; justify-self: start; margin-top: 0.4rem; }
 .staged .link { font-size: 0.8125rem; }
 .rows { max-height: 16rem; overflow-y: auto; font-size: 0.8125rem; }
 .rows p { padding-block: 0.3rem; border-top: 1px solid var(--border); }

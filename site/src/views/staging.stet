@@ -7,6 +7,7 @@ import ../rules/codes
 import ../rules/leavers
 import ../rules/movement { Totals }
 import ../rules/plan { Plan }
+import ../rules/roster { Roster }
 import ../rules/wording
 import ../sample/ideas { Idea }
 import ../screen
@@ -149,9 +150,25 @@ view StagedList() {
         >
           <Icon name={icons.x}/>
         </button>
+        if state.descriptions.size > 1 {
+          <AcceptOnly position={position} title={description.title}/>
+        }
       </li>
     }
   </ol>
+}
+
+// Unlike Unstage, this is a new button once an entry has gone. So a second tap or a key that's held
+// down doesn't accept the change that has moved up.
+view AcceptOnly(position: Size, title: Str) {
+  <button
+    key={state.descriptions.size}
+    class="small accept"
+    aria-label="Accept only this: entry {position + 1}, {title}"
+    on.click={if event.click_count <= 1 { accept_only(position) }}
+  >
+    "Accept only this"
+  </button>
 }
 
 // There may be thousands, so they're only drawn once they're asked for.
@@ -178,18 +195,29 @@ action accept() {
   skip if running
 
   seen = copy state.current
-  if not await confirm_wipeouts(seen) { return }
-
-  // Another tab may have changed the plan while the question was showing.
-  if not state.accept(seen) {
-    return toasts.show("The staged changes are different now. Please look again.", kind: :warning)
-  }
-
+  if not await confirm_wipeouts(seen, seen.proposed) { return }
+  if not state.accept(seen) { return warn_of_other_tab() }
   toasts.show("Accepted {seen.staged.size.with_noun("change", "changes")}.", kind: :success)
 }
 
-fn confirm_wipeouts(seen: Plan) -> Bool {
-  wipeouts = movement.wipeouts(seen.accepted, seen.proposed)
+action accept_only(position: Size) {
+  skip if running
+
+  seen = state.acceptance_of(position) catch holdup { return screen.show_holdup(holdup) }
+  message = wording.describe_acceptance(state.descriptions[position].title, seen.from, seen.to)
+  if not await confirm_wipeouts(seen.from, seen.to.accepted) { return }
+  if not state.accept_only(seen) { return warn_of_other_tab() }
+  toasts.show(message, kind: :success)
+}
+
+// Another tab may have changed the plan while the question was showing.
+fn warn_of_other_tab() {
+  toasts.show("The staged changes are different now. Please look again.", kind: :warning)
+}
+
+// `next` is what would be accepted.
+fn confirm_wipeouts(seen: Plan, next: Roster) -> Bool {
+  wipeouts = movement.wipeouts(seen.accepted, next)
   title = match (wipeouts.emptied.size, wipeouts.replaced.size) {
     (0, 0) => return true
     (emptied, 0) => "Empty {emptied.with_noun("group", "groups")}?"
