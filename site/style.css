@@ -38,7 +38,7 @@
 .toolbar p { flex: 1 1 14rem; margin: 0; color: var(--muted-foreground); }
 .toolbar input { width: 18rem; max-width: 100%; }
 
-dialog { overflow-wrap: anywhere; }
+dialog, .toasts { overflow-wrap: anywhere; }
 dialog.details { width: 38rem; max-width: 100vw; }
 .details .close { position: absolute; top: 1rem; right: 1rem; }
 .details hgroup { margin: 0; padding-inline-end: 2.5rem; }

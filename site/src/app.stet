@@ -123,7 +123,7 @@ view Page() {
     }
     if screen.refusal is some(refused) { <RefusalDialog refused={refused}/> }
     <dialog.ConfirmDialog/>
-    <toasts.ToastList/>
+    <toasts.ToastList class="toasts"/>
   </div>
 }
 

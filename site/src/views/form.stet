@@ -18,7 +18,7 @@ pub view ChangeForm(title: Str, next: Change?, hint: Str, children: view()) {
       <h2>{title}</h2>
       children()
       match @trial {
-        some(:refused(refusal)) => <RefusalNotice refusal={refusal}/>
+        some(:refused(refusal)) => <RefusalNotice refusal={refusal} before={state.company}/>
         some(:allowed(movements)) => <Effects movements={movements} next={next}/>
         none => {}
       }

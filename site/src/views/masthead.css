@@ -25,5 +25,6 @@ p {
 @media (max-width: 30rem) {
   header { gap: 0.25rem; padding-inline: 1rem 0.25rem; }
   .buttons { gap: 0; }
+  .buttons button { padding-inline: 0.5rem; }
   .buttons :global(svg) { display: none; }
 }

@@ -34,7 +34,7 @@ pub view RefusalDialog(refused: Refused) {
 
 view Reason(refused: Refused) {
   match refused {
-    :problem(refusal) => <RefusalNotice refusal={refusal}/>
+    :problem(refusal) => <RefusalNotice refusal={refusal} before={state.company}/>
     :needed_by(later) => <div class="refusal" role="alert">
       <p>
         "A later change needs one of this list's hires or departments. Unstage {entry(later)}, first."
@@ -56,7 +56,9 @@ view HoldupNotice(holdup: Holdup) {
       }
     </p>
   </div>
-  if holdup.obstacle is :unsound(refusal) { <RefusalNotice refusal={refusal}/> }
+  if holdup.obstacle is :unsound(refusal) {
+    <RefusalNotice refusal={refusal} before={state.current.accepted.company}/>
+  }
 }
 
 // Two entries can have the same title.
@@ -64,15 +66,16 @@ fn entry(position: Int) -> Text {
   "entry {position + 1}, “{state.descriptions[position].title}”"
 }
 
-pub view RefusalNotice(refusal: Refusal) {
+// `before` is the company that the refused change was made to.
+pub view RefusalNotice(refusal: Refusal, before: Company) {
   <div class="refusal" role="alert">
     match refusal.problem {
       :cycle(path) => <Cycle
-        stops={group_stops(path, refusal.company, state.company)}
+        stops={group_stops(path, refusal.company, before)}
         complaint="would depend on itself."
       />
       :reporting_loop(path) => <Cycle
-        stops={person_stops(path, refusal.company, state.company)}
+        stops={person_stops(path, refusal.company, before)}
         complaint="would end up above themselves."
       />
       :reports_to_leaver(reports) => <Stranded reports={reports} refused={refusal.company}/>
