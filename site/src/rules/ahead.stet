@@ -3,6 +3,7 @@ import ./change { Change }
 import ./directory { Person }
 import ./groups { GroupId, Groups }
 import ./lookalikes
+import ./outcome { leads_to, moved_up }
 import ./roster { Company, Problem, Refusal }
 
 pub type Obstacle =
@@ -22,6 +23,8 @@ fn is_same_person(first: Person, second: Person) -> Bool {
 
 // Old codes aren't compared, since the order of the changes only decides how those are listed.
 pub fn is_same_company(first: Company, second: Company) -> Bool {
+  claim result == outcome.is_same(first, second)
+
   (one, other) = (first.directory, second.directory)
   first.groups == second.groups
     and one.people.all((id, it) => other.people.get(id) is some(twin) and is_same_person(it, twin))
@@ -42,6 +45,10 @@ fn obstacle_at(
   place: Size,
   end: Company,
 ) -> Obstacle? {
+  require place <= position < staged.size
+  claim (result is none) == leads_to(start, moved_up(staged, position, place), end)
+  claim result is not some(:unsound(_))
+
   leading = staged[..place] + [staged[position]]
   if change.applied(start, leading + staged[place..position] + staged[position + 1..])
       is some(reached) {
@@ -51,11 +58,43 @@ fn obstacle_at(
   if change.applied(start, leading) is none { :needs_record } else { :transfers_leaver }
 }
 
+// The entry that's named is an earlier one. The change could go just after it, and nowhere before.
+pub spec fn names_what_it_waits_for(
+  holdup: Holdup,
+  start: Company,
+  staged: [Change],
+  position: Int,
+  end: Company,
+) -> Bool {
+  holdup.awaited is some(other)
+    and 0 <= other < position
+    and leads_to(start, moved_up(staged, position, other + 1), end)
+    and every place in 0..=other { not leads_to(start, moved_up(staged, position, place), end) }
+}
+
 // It's none if the change at `position` can go first. Otherwise it gives the change just before the
 // earliest place where it could go.
 pub fn order_holdup(start: Company, staged: [Change], position: Size, end: Company) -> Holdup? {
+  require position < staged.size
+  proved require leads_to(start, staged, end)
+  claim (result is none) == leads_to(start, moved_up(staged, position, 0), end)
+  claim if result is some(holdup) {
+    names_what_it_waits_for(holdup, start, staged, position, end)
+  }
+
+  prove identical(moved_up(staged, position, position), staged)
   var found: Holdup? = none
   for place in 0..position {
+    invariant if found is some(holdup) {
+      place > 0 and holdup.awaited == place - 1
+    } else {
+      place == 0
+    }
+
+    invariant every tried in 0..place {
+      not leads_to(start, moved_up(staged, position, tried), end)
+    }
+
     obstacle = obstacle_at(start, staged, position, place, end) else break
     found = Holdup { obstacle, awaited: place }
   }

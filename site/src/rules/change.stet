@@ -224,6 +224,9 @@ fn apply_all(company: Company, changes: [Change]) -> Company? {
 // One change that fits, made ahead of others that lead to `end`. A code that those give up again is
 // only taken on the way, so its earlier holder isn't forgotten.
 pub fn applied_ahead(company: Company, next: Change, end: Directory) -> Company {
+  proved require outcome.all_fit([next], company)
+  claim outcome.is_outcome(company, [next], result)
+
   var changed = copy company
   apply(edit changed, next)
   kept_in_use = changed.directory.codes().filter(code => end.has_code(code))

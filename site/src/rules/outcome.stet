@@ -100,6 +100,45 @@ pub spec fn is_outcome(was: Company, changes: [Change], now: Company) -> Bool {
     }
 }
 
+// The department that a leaver was last in is all that may differ.
+pub spec fn is_alike(first: Person?, second: Person?) -> Bool {
+  (some(one), some(other)) = (first, second) else return first == second
+  if one.has_left { one == Person { ..other, department: one.department } } else { one == other }
+}
+
+// The changes can be made, and lead to the same people, departments and rules as `end` has.
+pub spec fn leads_to(start: Company, changes: [Change], end: Company) -> Bool {
+  all_fit(changes, start)
+    and (every id: PersonId {
+      is_alike(
+        person_after(start.directory.people.get(id), id, changes),
+        end.directory.people.get(id),
+      )
+    })
+    and (every id: DepartmentId {
+      sign_after(sign_of(start.directory.departments.get(id)), id, changes)
+        == sign_of(end.directory.departments.get(id))
+    })
+    and every id: GroupId {
+      group_after(start.groups.get(id), id, changes) == end.groups.get(id)
+    }
+}
+
+pub spec fn is_same(first: Company, second: Company) -> Bool {
+  (every id: PersonId {
+    is_alike(first.directory.people.get(id), second.directory.people.get(id))
+  })
+    and (every id: DepartmentId {
+      sign_of(first.directory.departments.get(id)) == sign_of(second.directory.departments.get(id))
+    })
+    and every id: GroupId { first.groups.get(id) == second.groups.get(id) }
+}
+
+// The change at `position` is made at the earlier `place`.
+pub spec fn moved_up(changes: [Change], position: Int, place: Int) -> [Change] {
+  changes[..place] + [changes[position]] + changes[place..position] + changes[position + 1..]
+}
+
 // Only someone on the staff is transferred or leaves, only someone new is hired, and a manager is
 // in the directory or is hired by the same list.
 pub spec fn suits_person(next: Change, id: PersonId, found: Person?) -> Bool {
@@ -207,4 +246,32 @@ pub proof fn nobody_is_replaced(start: Company, changes: [Change], count: Size, 
   if count < changes.size {
     nobody_is_replaced(start, changes[..changes.size - 1], count, id)
   }
+}
+
+// Making one change, and later the rest, is the same as making them all at once.
+pub proof fn can_pause(start: Company, first: Change, midway: Company, rest: [Change]) {
+  require is_outcome(start, [first], midway)
+  claim every id: PersonId {
+    person_after(midway.directory.people.get(id), id, rest)
+      == person_after(start.directory.people.get(id), id, [first] + rest)
+  }
+
+  claim every id: DepartmentId {
+    sign_after(sign_of(midway.directory.departments.get(id)), id, rest)
+      == sign_after(sign_of(start.directory.departments.get(id)), id, [first] + rest)
+  }
+
+  claim every id: GroupId {
+    group_after(midway.groups.get(id), id, rest)
+      == group_after(start.groups.get(id), id, [first] + rest)
+  }
+
+  if rest.size > 0 { can_pause(start, first, midway, rest[..rest.size - 1]) }
+}
+
+pub proof fn first_fits(start: Company, first: Change, rest: [Change]) {
+  require all_fit([first] + rest, start)
+  claim all_fit([first], start)
+
+  if rest.size > 0 { first_fits(start, first, rest[..rest.size - 1]) }
 }

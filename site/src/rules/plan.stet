@@ -21,11 +21,16 @@ pub type Plan {
     and is_outcome(@accepted.company, @staged, @proposed.company)
   // Staged changes touch nothing until they're accepted.
   claim every method except [accept, accept_only] { identical(@accepted, old @accepted) }
+  // However many changes are accepted one at a time, accepting the rest ends at the same company.
+  claim every method except [stage, unstage, discard] {
+    outcome.is_same(@proposed.company, old @proposed.company)
+  }
   // Nothing gives two groups names that look alike, unless they had those names already.
   claim every method {
     every first: GroupId {
       every second: GroupId {
         not (old self).would_confuse(@proposed.company, first, second)
+          and not (old self).would_confuse(@accepted.company, first, second)
       }
     }
   }
@@ -262,14 +267,40 @@ pub fn Plan.accept(edit self) {
   @accepted = @proposed
 }
 
+// Either the new order wouldn't lead to the previewed company, or this change by itself would leave
+// what's accepted with a problem.
+spec fn Plan.must_wait(self, position: Int, holdup: Holdup) -> Bool {
+  (start, end) = (@accepted.company, @proposed.company)
+  if outcome.leads_to(start, outcome.moved_up(@staged, position, 0), end) {
+    any refusal: Refusal {
+      is_deserved(refusal, start, [@staged[position]])
+        or @is_lookalike(refusal, start, [@staged[position]])
+    }
+  } else {
+    ahead.names_what_it_waits_for(holdup, start, @staged, position, end)
+  }
+}
+
 // Accepts one change ahead of the others, which stay staged and lead where they did.
 pub fn Plan.accept_only(edit self, position: Size) fails Holdup {
   require position < @staged.size
+  claim if fails { identical(self, old self) }
+
+  // It accepts none of the others, and loses none of them.
+  claim if succeeds {
+    is_outcome(old @accepted.company, [(old @staged)[position]], @accepted.company)
+      and @staged == (old @staged).without(position)
+  }
+
+  claim if fails holdup { @must_wait(position, holdup) }
 
   if ahead.order_holdup(@accepted.company, @staged, position, @proposed.company) is some(holdup) {
     fail holdup
   }
 
+  spec rest = @staged.without(position)
+  prove identical(outcome.moved_up(@staged, position, 0), [@staged[position]] + rest)
+  proof outcome.first_fits(@accepted.company, @staged[position], rest)
   accepted = @with_only(position) catch refusal {
     fail ahead.problem_holdup(@accepted.company, @staged, position, refusal)
   }
@@ -277,11 +308,14 @@ pub fn Plan.accept_only(edit self, position: Size) fails Holdup {
   var staged = copy @staged
   _ = staged.remove(position)
   proposed = project(accepted.company, staged) catch _ { panic("it's the same company as before") }
+  proof outcome.can_pause(@accepted.company, @staged[position], accepted.company, rest)
   self = Plan { accepted, staged, proposed }
 }
 
 // What's accepted has to make sense by itself, since the other changes may yet be discarded.
 fn Plan.with_only(self, position: Size) -> Roster fails Refusal {
+  proved require position < @staged.size and all_fit([@staged[position]], @accepted.company)
+
   next = change.applied_ahead(@accepted.company, @staged[position], @proposed.company.directory)
   checked = Roster.of(next)
   @check_names(next)
