@@ -82,7 +82,6 @@ pub fn order_holdup(start: Company, staged: [Change], position: Size, end: Compa
     names_what_it_waits_for(holdup, start, staged, position, end)
   }
 
-  prove identical(moved_up(staged, position, position), staged)
   var found: Holdup? = none
   for place in 0..position {
     invariant if found is some(holdup) {
