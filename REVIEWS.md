@@ -77,3 +77,86 @@ Each follows from something that README.md says, but could hurt. All were seen.
    SAL-210. README.md's second question only mentions a merge, and her own sheet.
 4. **Should a bad line's number be the one in the field's margin?** With two blank lines above the
    header, "Line 3" is the field's line 5, and the field's line 3 is the header.
+
+## 2027-01-09, a second review, at d4fae98
+
+Three more bugs: a freeze of minutes, a good list that's refused, and a search that misses. None of
+them put anyone in the wrong group or lost saved work. The code hasn't changed since the review
+above, so its two bugs are still open.
+
+### What was tried
+
+`stet release` passes. The rest was tried on the built page in Chromium, where the first review
+didn't look:
+
+- **The preview and its CSV**, after each of about 600 random steps through the page: lists, rule
+  edits, deletions, recodes, merges, updates of rules, unstaging, accepting one or all, Undo and
+  Redo. All 390,000 rows matched a separate model that worked from the save. Each had a cause, and
+  each step of a chain was a real move. In 163 checks, a newly loaded tab showed the same.
+- **Forms**, with half-typed managers and values, Enter, Escape, a held Backspace, and Ctrl+Z while
+  one is open.
+- **Files** that are empty, in Latin-1 or UTF-16, separated by semicolons, or chosen a second time.
+- **Sizes other than a list's length.** With 1,000 groups or 401 staged entries, nothing that was
+  timed took two seconds. Long reporting lines are bug 1.
+- Searching and filtering People, moving people in the tree by mouse and by keys, and the question
+  before accepting on small and sideways screens.
+
+### Bugs
+
+**1. Preview freezes the tab for minutes when a list makes a long reporting line.** One slip in a
+spreadsheet makes such a list: fill down from a row whose Manager is one less than its Number, and
+both count up. It's the kind of mistake that the preview is there to catch.
+
+1. Accept 400 hires, under the example's header. For n from 601 to 1000, the row is
+   `hire,{n},Person N{n},OPS-610,393,Operations,Senior,London,Employee`.
+2. Under `Action,Number,Manager`, stage `transfer,206,205`, `transfer,207,206` and so on, up to
+   `transfer,1000,999`.
+3. Click Preview.
+
+- *Right answer:* the preview within seconds. It's 795 rows in a company of 1,000, and staging them
+  took under 3 seconds, with the totals. The preview draws only 4 groups and 83 chains.
+- *What it did:* the tab froze for 242 seconds, with nothing else running.
+- On the sample alone, rows 206 to 600 take 9 seconds. Rows 2 to 600 take 33, and as long again for
+  the next change that's staged while Preview is open. Rows 2 to 1000 hadn't finished after 500
+  seconds, on a busy machine.
+
+**2. A list separated by tabs is refused if a heading has a line break in it.** Paste this, or choose
+it as a file, with a tab for each →. It was written by hand, as there's no spreadsheet here.
+
+    Action→Number→"Last
+    day"
+    leave→566→Friday
+
+- *Right answer:* "Last day is ignored" and one leaver, since README.md takes commas or tabs and
+  ignores other columns. That's what the same text gives with commas. Tabs work too if the break is
+  in a row's cell.
+- *What it did:* it refused the list with "Line 1: The header has no Action column", which is untrue,
+  and said `Action Number "Last is ignored`. With that column first, it says "Its quotation marks
+  don't pair up", which is untrue too.
+
+**3. People can't find a namesake by the name that it shows.** Stage
+`hire,1001,Hugo Berg,ENG-410,16,Engineering,Senior,London,Employee`, and search People for
+`Hugo Berg #1001`, or `#1001`.
+
+- *Right answer:* his row, whose Name reads "Hugo Berg #1001". That's how the page names him, and
+  Preview's search finds him by both.
+- *What it did:* it found nobody. Searching for `1001` works.
+
+### For the owner to decide
+
+All were seen.
+
+1. **Should it ask before accepting a recode without its updated rules?** Recode Mobile Apps as
+   MOB-430 and click Update, so that the panel says "Nobody joins or leaves any group". Accept only
+   the recode, and it makes 31 arrivals and 126 departures at once, with no question, since no group
+   is emptied. The figures only come afterwards, and Undo works. It's the other side of the first
+   review's second question, and the very harm that SPEC.md begins with.
+2. **Should the CSV tell apart two groups of one name?** Delete Payroll Access, and create a new
+   Payroll Access for FIN-120. Eight people each get an Arrival and then a Departure for "Payroll
+   Access", and only the Why column shows that those are two groups. Someone who applies the rows in
+   order removes eight people who should stay.
+3. **Should a rule be staged while a value is typed but not picked?** Edit Payroll Access, and add
+   "Office is not". Type Singapore and Enter, and then the misspelled Torronto and Enter. The second
+   Enter stages the rule with Singapore alone, and closes the form. Clicking Stage drops even a
+   well-spelled value that hasn't been picked. The staged entry does show what was kept, but a
+   half-typed manager blocks Stage and says why.
