@@ -199,3 +199,52 @@ test "the largest staff number is kept exactly" {
   tab.click(role(:tab, "People"))
   expect tab.texts(css("tbody td"))[..2] == ["AQ Ada Quinn", "9223372036854775807"]
 }
+
+fn faults(tab: BrowserTab) -> List<Text> { tab.texts(css(".faults li")) }
+
+fn runs_over(line: Int) -> Text {
+  "Line {line}: A quoted cell doesn't close on this line, and a cell can't run over several lines. Remove the quotation mark, or close it and keep the cell on one line."
+}
+
+test "two ditto marks don't hide the rows between them, pasted or from a file" {
+  tab = open_tab("/")
+  header = "Action\tNumber\tNotes"
+  rows: List<Text> = [
+    "leave\t566\tredundant", "leave\t567\t\"", "leave\t568\t\"", "leave\t569\tresigned",
+  ]
+  if each(false, true) {
+    tab.add_file("hr.tsv", "text/plain", "{header}\r\n{rows.join("\r\n")}\r\n".bytes)
+    tab.click("Stage a list")
+    tab.type(css("input[type=file]"), "hr.tsv")
+    wait(1s)
+  } else {
+    enter_list(tab, rows, header: header)
+  }
+
+  expect faults(tab) == [runs_over(3), runs_over(4)] and tab.is_disabled("Stage")
+  enter_list(tab, rows.map(it => it.replace("\"", "")), header: header)
+  expect tab.is_visible("The list has 4 leavers.")
+  tab.click("Stage")
+  expect totals(tab) == ["0", "16"]
+}
+
+test "a note that opens a quote is refused, though a later line would close it" {
+  tab = open_tab("/")
+  header = "Action,Number,Notes"
+  rest: List<Text> = ["leave,567,", "leave,568,", `leave,569,return the laptop 14"`]
+  enter_list(tab, [Text(`leave,566,"moving abroad`)] + rest, header: header)
+  expect faults(tab) == [runs_over(2)] and tab.is_disabled("Stage")
+  enter_list(tab, [Text(`leave,566,"moving abroad, in March"`)] + rest, header: header)
+  expect tab.is_visible("The list has 4 leavers.") and tab.is_enabled("Stage")
+}
+
+test "a heading that runs over is refused for just that, by tabs or by commas" {
+  tab = open_tab("/")
+  separator = each("\t", ",")
+  enter_list(
+    tab,
+    ["leave|566|Friday".replace("|", separator)],
+    header: "Action|Number|\"Last\nday\"".replace("|", separator),
+  )
+  expect faults(tab) == [runs_over(1)] and tab.is_disabled("Stage")
+}
