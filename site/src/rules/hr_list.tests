@@ -149,3 +149,57 @@ test "the order of the rows changes neither whether a list is refused nor any gr
     expect memberships_after(rows) == expected
   }
 }
+
+type Separator = comma | tab
+
+// Reads rows whose cells are given with | between them.
+fn read_lines(lines: [Text], separator: Separator, ending: Str = "\n") -> Reading {
+  text = lines.join(ending).replace("|", if separator == :comma { "," } else { "\t" })
+  read(Sheet.of(text), small_company().directory, 100)
+}
+
+const scraps: List<Text> = [`"`, `"`, `""`, "|", " ", "a", `14"`, `"b"`]
+
+fn draw_note(edit rng: random.Rng) -> Text {
+  var note = ""
+  for _ in 0..rng.below(4) { note += scraps[rng.below(scraps.size)] }
+  note
+}
+
+test "whatever the notes say, every line is a row, and is bad just if it's bad by itself" (
+  seed: u64,
+  separator: Separator,
+) {
+  var rng = random.new(seed)
+  heading = Text("Before|Action|Number|After")
+  for ending in ["\n", "\r\n", "\r"] {
+    var lines: List<Text> = [heading], leavers = List<Int>(), bad_lines = List<Int>()
+    for person in 0..1 + rng.below(6) {
+      if rng.below(5) == 0 { lines.push(" ") }
+      before = if rng.below(5) == 0 { draw_note(edit rng) } else { "" }
+      row = "{before}|leave|{person + 1}|{draw_note(edit rng)}"
+      lines.push(row)
+      leavers.push(person)
+      if read_lines([heading, row], separator) is not :ready(_) { bad_lines.push(lines.size) }
+    }
+
+    match read_lines(lines, separator, ending: ending) {
+      :ready(list) => expect list.people.keys() == leavers and bad_lines.is_empty()
+      :faulty(found) => expect found.map(it => it.line) == bad_lines
+      :no_rows => panic("it has rows")
+    }
+  }
+}
+
+test "a cell that runs over is refused for that, in any column of the header or of a row" {
+  (separator, column, line) = (each(Separator.comma, :tab), each(0..3), each(1, 2))
+  opening = each(`"`, ` "a`, `"a""`, `"Name, office, or`, "\"a\tName\tb")
+  var cells: List<List<Text>> = [["Action", "Number"], ["leave", "4"]]
+  for at, edit row in cells {
+    row.insert(column, if at + 1 == line { "{opening}\nc\"" } else { "d" })
+  }
+
+  expect read_lines(cells.map(it => it.join("|")), separator) is :faulty([first, ..])
+    and first.line == line
+    and first.reasons.any(it => it.contains("a cell can't run over several lines"))
+}
