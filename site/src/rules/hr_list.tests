@@ -99,6 +99,8 @@ test "a number or a new code on two rows is bad on both" {
 test "a bad row doesn't spoil those that name what it brings" {
   expect faults(["transfer,4,,NEW-1,7", "hire,7,,{rest_of_hire}", "department,,,NEW-1"])
     == ["3: It has no Name.", "4: It has no Name."]
+  expect faults(["transfer,4,,,7", `hire,7,"Gus`]) is [only]
+    and only.starts_with("3: A quoted cell")
 }
 
 expect reading([]) == :no_rows and reading([",,,", ""]) == :no_rows

@@ -25,9 +25,10 @@ pub data Sheet { rows: List<Row> = [], ignored: List<Text> = [], header_flaws: L
 data Record { line: Int, cells: List<Text> = [], flaw: Text? = none }
 
 pub fn Sheet.of(typed: Str) -> Sheet {
-  text = typed.replace("\u{feff}", "")
-  all = records(text, separator_of(text))
+  lines = typed.replace("\u{feff}", "").replace("\r\n", "\n").replace("\r", "\n").lines()
+  all = records(lines, separator_of(lines))
   header = all.first() else return Sheet {}
+  if header.flaw is some(flaw) { return Sheet { header_flaws: [flaw] } }
   columns = header.cells.map(column_called)
   var sheet = Sheet { header_flaws: flaws_in(header) }
   for at, name in header.cells {
@@ -46,7 +47,7 @@ pub fn Sheet.of(typed: Str) -> Sheet {
 
       // That's often the only sign that a name was split at its comma.
       if at >= columns.size {
-        row.flaw = "It has more cells than the header."
+        row.flaw = record.flaw else "It has more cells than the header."
       } else if columns[at] is some(column) {
         row.cells[column] = cell
       }
@@ -63,7 +64,6 @@ fn column_called(name: Str) -> Column? {
 }
 
 fn flaws_in(header: Record) -> List<Text> {
-  if header.flaw is some(flaw) { return [flaw] }
   columns = header.cells.filter_map(column_called)
   var flaws = List<Text>()
   if not columns.has(:action) { flaws.push("The header has no Action column.") }
@@ -76,53 +76,50 @@ fn flaws_in(header: Record) -> List<Text> {
   flaws
 }
 
-// A header may have both, so the one that finds more of its columns wins.
-fn separator_of(text: Str) -> csv.Separator {
-  header = text.lines().first_where(line => line.chars.any(c => c != ',' and not c.is_space()))
-    else return ','
-  if known_columns(header, '\t') > known_columns(header, ',') { '\t' } else { ',' }
+// A header may have both, so the one that finds more of its columns wins. A heading that runs over
+// may have cut them all off, and then only the right one finds its flaw.
+fn separator_of(lines: [Str]) -> csv.Separator {
+  header =
+    lines.first_where(line => line.chars.any(c => c != ',' and not c.is_space())) else return ','
+  if fit(header, '\t') > fit(header, ',') { '\t' } else { ',' }
 }
 
-fn known_columns(header: Str, separator: csv.Separator) -> Int {
-  records(header, separator).sum(it => it.cells.count(name => column_called(name) is not none))
+fn fit(header: Str, separator: csv.Separator) -> (Int, Bool) {
+  record = Record.of(1, header, separator)
+  (record.cells.count(name => column_called(name) is not none), record.flaw is not none)
 }
 
-const leniency = csv.Leniency { quotes: :allow_stray, trim_around_quotes: true }
-
-// Blank rows are left out. After a row that can't be read, there's no telling what's inside quotes,
-// so each later line is read by itself.
-fn records(typed: Str, separator: csv.Separator) -> List<Record> {
-  text = typed.replace("\r\n", "\n").replace("\r", "\n")
+// Each line is read by itself, so that no cell can take in the rows below it. Blank rows are left
+// out.
+fn records(lines: [Str], separator: csv.Separator) -> List<Record> {
   var found = List<Record>()
-  bad_line = read_records(text, separator, 0, edit found) else return found
-  for at, line in text.lines() {
-    if at + 1 == bad_line
-        or (at + 1 > bad_line and read_records(line, separator, at, edit found) is not none) {
-      found.push(Record { line: at + 1, flaw: "Its quotation marks don't pair up." })
+  for at, text in lines {
+    record = Record.of(at + 1, text, separator)
+    if record.flaw is not none or record.cells.any(cell => not cell.is_empty()) {
+      found.push(record)
     }
   }
 
   found
 }
 
-// If there's a row that it can't read, it returns the line where that begins. The reader's own
-// failure says where it gave up, which may be many rows later.
-fn read_records(
-  text: Str,
-  separator: csv.Separator,
-  lines_before: Int,
-  edit found: List<Record>,
-) -> Int? {
-  repaired = csv.repair(text, separator, leniency)
-  var reader = csv.reader_with_blank_lines(repaired, separator), line = 1
-  while reader.next() catch _ { return line } {
-    cells = reader.row.map(cell => Text(unicode.trim(cell)))
-    if cells.any(cell => not cell.is_empty()) {
-      found.push(Record { line: lines_before + line, cells })
-    }
+const runs_over = "A quoted cell doesn't close on this line, and a cell can't run over several lines. Remove the quotation mark, or close it and keep the cell on one line."
 
-    line += 1 + reader.row.sum(cell => cell.bytes.count(byte => byte == '\n'))
+// A line that runs over keeps its cells, so that it doesn't spoil the rows that name its hire.
+fn Record.of(line: Int, text: Str, separator: csv.Separator) -> Record {
+  if cells_in(text, separator) is some(cells) { return Record { line, cells } }
+  if cells_in("{text}\"", separator) is some(cells) {
+    return Record { line, cells, flaw: runs_over }
   }
 
-  none
+  Record { line, flaw: "Its quotation marks don't pair up." }
+}
+
+const leniency = csv.Leniency { quotes: :allow_stray, trim_around_quotes: true }
+
+fn cells_in(line: Str, separator: csv.Separator) -> List<Text>? {
+  repaired = csv.repair(line, separator, leniency)
+  var reader = csv.reader_with_blank_lines(repaired, separator)
+  has_row = reader.next() catch _ { return none }
+  if has_row { reader.row.map(cell => Text(unicode.trim(cell))) } else { [] }
 }

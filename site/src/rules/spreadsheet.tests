@@ -18,8 +18,8 @@ test "the separator, the order, case, spaces, line endings and a byte-order mark
 }
 
 test "blank lines and rows are skipped, and lines are counted from the header" {
-  expect shown("\n , \nAction,Name\n\n , \na,\"two\nlines\"\n \nb")
-    == ["4|action=a|name=two\nlines", "7|action=b"]
+  expect shown("\n , \nAction,Name\n\n , \na,\"one line\"\n\"\"\n \nb")
+    == ["4|action=a|name=one line", "7|action=b"]
 }
 
 test "a paste may have commas and quotes in its cells" {
@@ -32,17 +32,18 @@ test "other columns are named, and so is one with no name if it has anything in 
 }
 
 test "a row with too many cells, or an open quote, is flawed, and the rest are still read" {
-  expect shown("Action,Name\na,Lee, Sam\nb,Bo,,\nc,\"Al\nd,Di") == [
+  expect shown("Action,Name\na,Lee, Sam\nb,Bo,,\nc,\"Al\nd,Di\ne,\"A\"\"l\" Lee") == [
     "2|action=a|name=Lee|It has more cells than the header.",
     "3|action=b|name=Bo",
-    "4|Its quotation marks don't pair up.",
+    "4|action=c|name=Al|{runs_over}",
     "5|action=d|name=Di",
+    "6|Its quotation marks don't pair up.",
   ]
 }
 
 test "an open quote doesn't swallow the rows up to the next quoted cell" {
   expect shown("Action,Name\na,\"Al\nb,Bo\nc,\"Lee, Sam\"\nd,Di") == [
-    "2|Its quotation marks don't pair up.",
+    "2|action=a|name=Al|{runs_over}",
     "3|action=b|name=Bo",
     "4|action=c|name=Lee, Sam",
     "5|action=d|name=Di",
