@@ -1,0 +1,85 @@
+// Each way of saving, in a tab that hasn't heard of another's save. test/unseen_changes.mjs has the
+// tabs that are too busy to hear of one, or to show it.
+import json
+import test_tabs { BrowserTab, css }
+import ../rules/change { Change, Transfer }
+import ../rules/fixtures { cy, dee, engineering, flo, small_company }
+import ../rules/model
+import ../rules/saved { Saved }
+import ./accepting_one { accept_button }
+import ./small_page { open_small }
+
+with test_tabs
+
+type Saving = stage | delete | unstage | discard | accept | accept_only | undo | redo | start_over
+
+const mine: List<Change> = [
+  :transfer(Transfer { person: cy, office: :toronto }),
+  :transfer(Transfer { person: dee, office: :toronto }),
+]
+
+// Takes all the steps but the last, and gives the control that would save.
+fn prepare(tab: BrowserTab, saving: Saving) -> Text {
+  match saving {
+    :stage => {
+      for label in ["Departments", "Recode Engineering"] { tab.click(label) }
+      tab.type("New code", "ENG-2")
+      "Stage"
+    }
+    :delete => {
+      tab.click("Ben's team 2 members")
+      "Delete"
+    }
+    :unstage => "Unstage: Transfer Cy"
+    :discard => "Discard all"
+    :accept => "Accept 2 changes"
+    :accept_only => accept_button(1)
+    :undo => {
+      tab.click("Unstage: Transfer Cy")
+      "Undo"
+    }
+    :redo => {
+      for label in ["Unstage: Transfer Cy", "Undo"] { tab.click(label) }
+      "Redo"
+    }
+    :start_over => {
+      tab.click("Start over")
+      "Reset"
+    }
+  }
+}
+
+// The other tab has staged a change, accepted one, or unstaged one.
+fn theirs() -> List<Saved> {
+  (company, next) = (small_company(), Change.transfer(Transfer { person: flo, level: :senior }))
+  [
+    Saved { company, staged: [next] + mine, may_reuse_ids: false },
+    Saved { company: model.outcome(company, [next]), staged: mine, may_reuse_ids: false },
+    Saved { company, staged: mine[..1], may_reuse_ids: false },
+  ]
+}
+
+test "no control saves over a change that its tab hasn't heard of" {
+  set_time_limit(120s)
+
+  (saving, written) = (each(Saving.all), each(theirs()))
+  tab = open_small(staged: mine)
+  control = prepare(tab, saving)
+  tab.store(:local, "ripple", json.encode(written), is_heard: false)
+  tab.click(control)
+  expect tab.stored(:local, "ripple") == json.encode(written)
+  expect tab.has_text(css("[data-kind=warning]"), "Please look again.")
+  expect tab.count(css(".staged li")) == written.staged.size
+}
+
+test "a form that's told to look again keeps what was typed, and can then be staged" {
+  tab = open_small(staged: mine)
+  control = prepare(tab, :stage)
+  written = theirs()[1]
+  tab.store(:local, "ripple", json.encode(written), is_heard: false)
+  tab.click(control)
+  expect tab.value("New code") == "ENG-2"
+  tab.press_in(control, "enter")
+  expect json.decode<Saved>(tab.stored(:local, "ripple") else "")
+    == Saved { ..written, staged: mine + [Change.recode(engineering, "ENG-2")] }
+}
