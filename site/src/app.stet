@@ -87,6 +87,9 @@ claim never uses state.commit except [
 claim never uses state.show_and_save except [state.commit, state.take_step]
 claim never uses Storage.set except [state.show_and_save]
 
+// A tab only saves once it has caught up with the others, and found that none has saved first.
+claim before state.show_and_save(_) { state.is_latest returned true }
+
 const commands = [
   shortcuts.Command { id: Direction.undo, label: "Undo", keys: "mod+z" },
   shortcuts.Command { id: Direction.redo, label: "Redo", keys: "mod+shift+z" },

@@ -1,4 +1,5 @@
 // Where the person is on the page, and what's open over it.
+import widgets/toasts
 import ./rules/ahead { Holdup }
 import ./rules/change { Change }
 import ./rules/directory { DepartmentId, PersonId }
@@ -40,11 +41,15 @@ pub fn open_form(next: Form) { @form = next }
 
 pub fn close_form() { @form = none }
 
+pub fn ask_to_look_again() {
+  toasts.show("Something has just changed, so nothing was done. Please look again.", kind: :warning)
+}
+
 // The sheet is closed too, so that the change can be seen to spread.
 pub fn submit(next: Change) {
+  if not await stage([next]) { return }
   close_form()
   close_sheet()
-  stage([next])
 }
 
 // A list that's still needed is refused with the position of the change that needs it.
@@ -57,15 +62,29 @@ pub fn show_holdup(holdup: Holdup) { @refusal = :held_up(holdup) }
 
 pub fn dismiss_refusal() { @refusal = none }
 
-pub fn stage(changes: [Change]) {
-  state.stage(changes) catch refused { @refusal = :problem(refused) }
+pub fn stage(changes: [Change]) -> ignorable Bool {
+  is_done = await state.stage(changes) catch refused {
+    @refusal = :problem(refused)
+    return false
+  }
+
+  if not is_done { ask_to_look_again() }
+  is_done
 }
 
 pub fn unstage(position: Size) {
-  state.unstage(position) catch refused {
+  is_done = await state.unstage(position) catch refused {
     @refusal = match state.current.first_to_need(position) {
       some(later) => :needed_by(later)
       none => :problem(refused)
     }
+
+    return
   }
+
+  if not is_done { ask_to_look_again() }
+}
+
+pub fn discard() {
+  if not await state.discard() { ask_to_look_again() }
 }

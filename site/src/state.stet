@@ -1,6 +1,8 @@
-// The plan that the page is working on. Every change to it goes through this file.
+// The plan that the page is working on. Every change to it goes through this file. One that returns
+// false has done nothing, because something else changed the plan first.
 import storage
 import extra/undo
+import ./backlog
 import ./rules/ahead { Holdup }
 import ./rules/change { Change }
 import ./rules/movement
@@ -18,6 +20,9 @@ live store = storage.slot(
 )
 
 pub var current = as_stored()
+
+// It goes up at every change, even one that puts the plan back as it was.
+var version = 0
 var history = undo.History<Saved>.new(max_steps: 100)
 
 pub live is_save_unreadable = @store.is_unreadable
@@ -42,38 +47,56 @@ fn restore(kept: Saved) -> Plan {
 
 // The history is dropped, since Undo would otherwise erase the other tab's work.
 fn follow_other_tab() {
-  @current = as_stored()
+  show(as_stored())
   @history.clear()
 }
 
-fn commit(take next: Plan) {
+fn show(take next: Plan) {
+  @current = next
+  @version += 1
+  backlog.note_change()
+}
+
+// Whether the plan that this tab had at the call is still the latest in any tab. The answer only
+// holds for a moment, so a change is worked out first, and saved straight after.
+fn is_latest() -> Bool {
+  claim backlog.clear called
+
+  seen = copy @version
+  await backlog.clear()
+  @store.read_again()
+  @version == seen
+}
+
+fn commit(take next: Plan) -> Bool {
+  if not await is_latest() { return false }
   @history.record(Saved.of(@current))
   show_and_save(next)
+  true
 }
 
 fn show_and_save(take next: Plan) {
   @store.set(Saved.of(next))
-  @current = next
+  show(next)
 }
 
-fn update<E>(make_change: fn(edit Plan) fails E) fails E {
+fn update<E>(make_change: fn(edit Plan) fails E) -> Bool fails E {
   var next = copy @current
   make_change(edit next)
-  commit(next)
+  await commit(next)
 }
 
-pub fn stage(changes: [Change]) fails Refusal { update(it => it.stage(changes)) }
+pub fn stage(changes: [Change]) -> Bool fails Refusal { await update(it => it.stage(changes)) }
 
-pub fn unstage(position: Size) fails Refusal { update(it => it.unstage(position)) }
+pub fn unstage(position: Size) -> Bool fails Refusal { await update(it => it.unstage(position)) }
 
-pub fn discard() { update(it => it.discard()) }
+pub fn discard() -> Bool { await update(it => it.discard()) }
 
 // It does nothing, and returns false, unless the plan is still the one that was `seen`.
 pub fn accept(take seen: Plan) -> Bool {
   if @current != seen { return false }
   seen.accept()
-  commit(seen)
-  true
+  await commit(seen)
 }
 
 // The accepting of one change, which hasn't been done yet.
@@ -88,11 +111,10 @@ pub fn acceptance_of(position: Size) -> Acceptance fails Holdup {
 // It does nothing, and returns false, unless the plan is still the one that was `seen`.
 pub fn accept_only(seen: Acceptance) -> Bool {
   if @current != seen.from { return false }
-  commit(seen.to)
-  true
+  await commit(seen.to)
 }
 
-pub fn start_over() { commit(restore(sample())) }
+pub fn start_over() -> Bool { await commit(restore(sample())) }
 
 pub table Direction | label: Str {
   undo              | "Undo"
@@ -112,7 +134,7 @@ pub fn next_step(direction: Direction) -> Step? {
 // It does nothing, and returns false, if another tab has made a change since the step was `seen`.
 // Even one that was taken back has dropped the history.
 pub fn take_step(seen: Step) -> Bool {
-  if @current != seen.from { return false }
+  if @current != seen.from or not await is_latest() { return false }
   if move_history(seen.direction, Saved.of(@current)) is none { return false }
   show_and_save(seen.to)
   true

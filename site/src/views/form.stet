@@ -14,7 +14,7 @@ pub view ChangeForm(title: Str, next: Change?, hint: Str, children: view()) {
   live is_ready = hint.is_empty() and @trial is some(:allowed(_))
 
   <dialog.AlertDialog class="change-form" aria-label={title} on.close={screen.close_form()}>
-    <form on.submit={if @is_ready and next is some(it) { screen.submit(it) }}>
+    <form on.submit={if @is_ready and next is some(it) { await screen.submit(it) }}>
       <h2>{title}</h2>
       children()
       match @trial {

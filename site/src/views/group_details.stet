@@ -23,7 +23,10 @@ pub view GroupDetails(id: GroupId) {
       <button class="primary" on.click={screen.open_form(:rule(id))}>
         <Icon name={icons.pencil}/>"Edit"
       </button>
-      <button disabled={not dependents.is_empty()} on.click={screen.submit(:delete_group(id))}>
+      <button
+        disabled={not dependents.is_empty()}
+        on.click={await screen.submit(:delete_group(id))}
+      >
         <Icon name={icons.trash_2}/>"Delete"
       </button>
       if not dependents.is_empty() {

@@ -9,8 +9,11 @@ pub action go(direction: Direction) {
 
   seen = state.next_step(direction) else return
   if not await confirm_step(seen) { return }
-  if not state.take_step(seen) {
-    toasts.show("Another tab has made a change, so {direction.label} did nothing.", kind: :warning)
+  if not await state.take_step(seen) {
+    toasts.show(
+      "Another tab has made a change, so {direction.label} did nothing. Please look again.",
+      kind: :warning,
+    )
   }
 }
 

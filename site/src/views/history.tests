@@ -85,7 +85,9 @@ test "a yes does nothing once another tab has made a change, even one that it ha
   if each(false, true) { other.click("Undo") }
   kept = tab.stored(:local, "ripple")
   tab.click("{direction.label} anyway")
-  expect tab.is_visible("Another tab has made a change, so {direction.label} did nothing.")
+  expect tab.is_visible(
+    "Another tab has made a change, so {direction.label} did nothing. Please look again."
+  )
   expect tab.stored(:local, "ripple") == kept
   expect tab.texts(css(".node")) == other.texts(css(".node"))
 }

@@ -1,6 +1,7 @@
 // The bar along the top.
 import icons { Icon }
 import widgets/dialog
+import ../screen
 import ../state
 import ./history
 
@@ -29,6 +30,6 @@ action start_over() {
 
   detail = "The sample company replaces everything that you've staged or accepted."
   if await dialog.confirm("Start over?", detail: detail, accept: "Reset", is_destructive: true) {
-    state.start_over()
+    if not await state.start_over() { screen.ask_to_look_again() }
   }
 }

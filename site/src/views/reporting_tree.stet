@@ -24,7 +24,7 @@ pub view ReportingTree() {
     label="Reporting lines"
     class="org"
     into_leaves
-    on.move={stage_move(value)}
+    on.move={await stage_move(value)}
   >
     view text(row) { <PersonLine id={id_in(row.id)}/> }
     view buttons(row) {
@@ -93,5 +93,5 @@ fn stage_move(move: Move) {
   manager = move.parent.map(id_in)
   if manager == state.current.proposed.person(person).manager { return }
   if manager is none { return toasts.show("Drop them onto a manager.") }
-  screen.stage([:transfer(Transfer { person, manager })])
+  await screen.stage([:transfer(Transfer { person, manager })])
 }

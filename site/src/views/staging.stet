@@ -3,6 +3,7 @@
 import icons { Icon }
 import widgets/dialog
 import widgets/toasts
+import ../backlog
 import ../rules/codes
 import ../rules/leavers
 import ../rules/movement { Totals }
@@ -40,8 +41,10 @@ pub view StagingPanel() {
         <details><summary>"Try another idea"</summary><Ideas/></details>
       </div>
       <footer>
-        <button on.click={state.discard()}>"Discard all"</button>
-        <button class="primary" on.click={accept()}>
+        <button on.click={if await is_informed(event) { await screen.discard() }}>
+          "Discard all"
+        </button>
+        <button class="primary" on.click={if await is_informed(event) { accept() }}>
           "Accept {state.current.staged.size.with_noun("change", "changes")}"
         </button>
       </footer>
@@ -57,7 +60,7 @@ view Ideas() {
   <div class="ideas">
     for idea in Idea.all {
       next = idea.change(state.company) else continue
-      <button class="plain idea" aria-label={idea.title} on.click={screen.stage([next])}>
+      <button class="plain idea" aria-label={idea.title} on.click={await screen.stage([next])}>
         <span><strong>{idea.title}</strong><small>{idea.hint}</small></span>
         <Icon name={icons.arrow_right}/>
       </button>
@@ -106,7 +109,7 @@ view StaleCodes() {
           <p>"{subject} still {verb} the old code {stale.code}."</p>
           <p>"No department has it now."</p>
           if successor is some(code) {
-            <button class="small" on.click={screen.stage(stale.repairs(state.company))}>
+            <button class="small" on.click={await screen.stage(stale.repairs(state.company))}>
               <Icon name={icons.wrench}/>
               "Update {names.size.with_noun("rule", "rules")} to {code}"
             </button>
@@ -146,7 +149,11 @@ view StagedList() {
         <button
           class="ghost icon small"
           aria-label="Unstage: {description.title}"
-          on.click={if event.click_count <= 1 { screen.unstage(position) }}
+          on.click={
+            if event.click_count <= 1 and await is_informed(event) {
+              await screen.unstage(position)
+            }
+          }
         >
           <Icon name={icons.x}/>
         </button>
@@ -165,7 +172,7 @@ view AcceptOnly(position: Size, title: Str) {
     key={state.descriptions.size}
     class="small accept"
     aria-label="Accept only this: entry {position + 1}, {title}"
-    on.click={if event.click_count <= 1 { accept_only(position) }}
+    on.click={if event.click_count <= 1 and await is_informed(event) { accept_only(position) }}
   >
     "Accept only this"
   </button>
@@ -191,12 +198,19 @@ fn show_preview() {
   Window.scroll_to("top")
 }
 
+// A click that was made before the entries showed as they now stand was meant for other entries.
+fn is_informed(click: PointerEvent) -> Bool {
+  if await backlog.was_shown_before(click) { return true }
+  screen.ask_to_look_again()
+  false
+}
+
 action accept() {
   skip if running
 
   seen = copy state.current
   if not await confirm_wipeouts(seen, seen.proposed) { return }
-  if not state.accept(seen) { return warn_of_other_tab() }
+  if not await state.accept(seen) { return warn_of_other_tab() }
   toasts.show("Accepted {seen.staged.size.with_noun("change", "changes")}.", kind: :success)
 }
 
@@ -206,7 +220,7 @@ action accept_only(position: Size) {
   seen = state.acceptance_of(position) catch holdup { return screen.show_holdup(holdup) }
   message = wording.describe_acceptance(state.descriptions[position].title, seen.from, seen.to)
   if not await confirm_wipeouts(seen.from, seen.to.accepted) { return }
-  if not state.accept_only(seen) { return warn_of_other_tab() }
+  if not await state.accept_only(seen) { return warn_of_other_tab() }
   toasts.show(message, kind: :success)
 }
 
