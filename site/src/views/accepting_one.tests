@@ -25,7 +25,7 @@ pub fn open_with_three_changes() -> BrowserTab {
   tab
 }
 
-fn transfer_hugo(tab: BrowserTab, field: Str, value: Str) {
+pub fn transfer_hugo(tab: BrowserTab, field: Str, value: Str) {
   open_transfer(tab, "Hugo Berg")
   tab.type(field, value)
   tab.click("Stage")
