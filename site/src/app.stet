@@ -2,6 +2,7 @@ import widgets/dialog
 import widgets/shortcuts
 import widgets/tabs
 import widgets/toasts
+import ./rules/directory { PersonId }
 import ./rules/groups { GroupId }
 import ./rules/movement
 import ./rules/plan { Plan }
@@ -47,6 +48,19 @@ claim before state.accept_only(seen) {
     } {
       dialog.confirm returned true
     }
+}
+
+// It moves nobody into or out of a group unless the preview had that move, or there's been a yes.
+claim before state.accept_only(seen) {
+  every person: PersonId {
+    every group: GroupId {
+      if movement.is_unpreviewed(
+        seen.from.accepted, seen.to.accepted, seen.from.proposed, person, group,
+      ) {
+        dialog.confirm returned true
+      }
+    }
+  }
 }
 
 // The only other way to another accepted company is a new plan. One is made from what's saved, by

@@ -133,6 +133,18 @@ pub fn wipeouts(was: Roster, now: Roster) -> Wipeouts {
   found
 }
 
+// The person would join or leave the group on the way to `next`, and doesn't in the preview.
+pub spec fn is_unpreviewed(
+  was: Roster,
+  next: Roster,
+  previewed: Roster,
+  person: PersonId,
+  group: GroupId,
+) -> Bool {
+  next.is_member(person, group) != was.is_member(person, group)
+    and previewed.is_member(person, group) == was.is_member(person, group)
+}
+
 pub data Totals {
   arrivals: Int,
   departures: Int,
