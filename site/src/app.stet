@@ -30,7 +30,7 @@ claim never uses staging.accept except [StagingPanel]
 // If a group would keep none of its members, a plan is only accepted after a yes to a question
 // about that same plan.
 claim before Plan.accept(seen) {
-  staging.confirm_wipeouts(seen, seen.proposed) returned true
+  staging.confirm_moves(seen, seen.proposed) returned true
     and if any group: GroupId { movement.keeps_nobody(seen.accepted, seen.proposed, group) } {
       dialog.confirm returned true
     }
@@ -42,7 +42,7 @@ claim never uses state.accept_only except [staging.accept_only]
 claim never uses staging.accept_only except [staging.AcceptOnly]
 
 claim before state.accept_only(seen) {
-  staging.confirm_wipeouts(seen.from, seen.to.accepted) returned true
+  staging.confirm_moves(seen.from, seen.to.accepted) returned true
     and if any group: GroupId {
       movement.keeps_nobody(seen.from.accepted, seen.to.accepted, group)
     } {

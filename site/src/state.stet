@@ -100,17 +100,17 @@ pub fn accept(take seen: Plan) -> Bool {
 }
 
 // The accepting of one change, which hasn't been done yet.
-pub type Acceptance { pub readonly from: Plan, pub readonly to: Plan }
+pub type Acceptance { pub readonly from: Plan, pub readonly to: Plan, version: Int }
 
 pub fn acceptance_of(position: Size) -> Acceptance fails Holdup {
   var to = copy @current
   to.accept_only(position)
-  Acceptance { from: @current, to }
+  Acceptance { from: @current, to, version: @version }
 }
 
-// It does nothing, and returns false, unless the plan is still the one that was `seen`.
+// It does nothing, and returns false, if another tab has made a change since it was `seen`.
 pub fn accept_only(seen: Acceptance) -> Bool {
-  if @current != seen.from { return false }
+  if @version != seen.version { return false }
   await commit(seen.to)
 }
 

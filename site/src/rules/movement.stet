@@ -145,6 +145,40 @@ pub spec fn is_unpreviewed(
     and previewed.is_member(person, group) == was.is_member(person, group)
 }
 
+pub type Movers = Map<GroupId, Set<PersonId>>
+
+pub fn unpreviewed(was: Roster, next: Roster, previewed: Roster) -> Movers {
+  claim every group: GroupId {
+    every person: PersonId {
+      (result.has(group) and result[group].has(person))
+        == is_unpreviewed(was, next, previewed, person, group)
+    }
+  }
+
+  // Only the groups that have such a move are listed.
+  claim every _, people in result { not people.is_empty() }
+
+  var found = Map<GroupId, Set<PersonId>>()
+  movements = compare(was, next)
+  for group, moved in movements {
+    invariant every _, people in found { not people.is_empty() }
+    invariant every id: GroupId {
+      every person: PersonId {
+        (found.has(id) and found[id].has(person))
+          == (movements.has(id)
+            and not _rest.has(id)
+            and is_unpreviewed(was, next, previewed, person, id))
+      }
+    }
+
+    at_end = members(previewed, group)
+    people = moved.arrivals.difference(at_end).union(moved.departures.intersection(at_end))
+    if not people.is_empty() { found[group] = people }
+  }
+
+  found
+}
+
 pub data Totals {
   arrivals: Int,
   departures: Int,

@@ -55,6 +55,23 @@ fn Books.can_move_up(self, position: Int, place: Int) -> Bool {
       == model.essence(model.outcome(@accepted, @staged))
 }
 
+// The question counts just the moves that the preview lacks, and names just their groups.
+fn check_question(before: Plan, next: Roster, was: Company, alone: Company, end: Company) {
+  previewed = expected_moves(was, end)
+  extra = expected_moves(was, alone).filter(it => not previewed.has(it))
+  found = movement.unpreviewed(before.accepted, next, before.proposed)
+  said = wording.unpreviewed_sentences(found, next, before).join("")
+  expect said.is_empty() == extra.is_empty()
+  for (is_arrival, noun) in [(true, "arrival"), (false, "departure")] {
+    count = extra.count(it => it.2 == is_arrival)
+    expect if count == 0 { not said.contains(noun) } else { said.contains(" {count} {noun}") }
+  }
+
+  named = (said.cut_text(", in ").1 else ".").replace(" and ", ", ").replace(".", ", ")
+  expect named.split_text(", ").list().filter(it => not it.is_empty()).map(it => Text(it)).sorted()
+    == Set.of(extra.map(it => it.0)).map(id => Text(before.group_name(id))).sorted()
+}
+
 // It's refused just when the new order ends elsewhere, or what's accepted would be unsound.
 fn check_accept_only(edit current: Plan, edit books: Books, position: Int) {
   end = model.outcome(books.accepted, books.staged)
@@ -66,7 +83,7 @@ fn check_accept_only(edit current: Plan, edit books: Books, position: Int) {
     return
   }
 
-  alone = model.midway(books.accepted, [books.staged[position]])
+  (before, alone) = (copy current, model.midway(books.accepted, [books.staged[position]]))
   current.accept_only(position) catch holdup {
     problem = if holdup.obstacle is :unsound(refusal) { refusal.problem } else { :unknown_record }
     expect model.has_problem(alone, problem)
@@ -76,6 +93,7 @@ fn check_accept_only(edit current: Plan, edit books: Books, position: Int) {
 
   expect model.is_sound(alone)
   expect model.essence(current.proposed.company) == model.essence(end)
+  check_question(before, current.accepted, books.accepted, alone, end)
   books.accepted =
     model.forgetting(alone, model.codes_of(alone).filter(it => model.codes_of(end).has(it)))
   _ = books.staged.remove(position)

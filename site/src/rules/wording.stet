@@ -3,7 +3,7 @@ import ./causes { Cause }
 import ./change { Change, Reorganization, Transfer }
 import ./directory { Department, DepartmentId, Directory, Person, PersonId }
 import ./groups { Clause, Group, GroupId, Groups, Rule }
-import ./movement { Totals, Wipeouts }
+import ./movement { Movers, Totals, Wipeouts }
 import ./namesakes { Namesakes }
 import ./plan { Plan }
 import ./roster { Roster }
@@ -14,6 +14,14 @@ pub data Description { title: Text, details: List<Text>, rows: List<Text> = [] }
 pub fn series(words: [Text], conjunction: Str) -> Text {
   last = words.last() else return ""
   if words.size == 1 { last } else { "{words[..words.size - 1].join(", ")} {conjunction} {last}" }
+}
+
+// Each count comes with its noun for one and for many. Those of zero are left out.
+fn series_of_counts(counts: [(Int, Str, Str)]) -> Text {
+  series(
+    counts.filter(it => it.0 > 0).map(((count, one, many)) => count.with_noun(one, many)),
+    "and",
+  )
 }
 
 pub fn name_of(roster: Roster, person: PersonId?) -> Text {
@@ -78,6 +86,22 @@ pub fn wipeout_sentences(wipeouts: Wipeouts, current: Plan) -> List<Text> {
   }
 
   sentences
+}
+
+// The `movers` make moves on the way to `next` that the preview doesn't have.
+pub fn unpreviewed_sentences(movers: Movers, next: Roster, current: Plan) -> List<Text> {
+  if movers.is_empty() { return [] }
+  var arrivals = 0, departures = 0
+  for group, people in movers {
+    for person in people {
+      if next.is_member(person, group) { arrivals += 1 } else { departures += 1 }
+    }
+  }
+
+  counts =
+    series_of_counts([(arrivals, "arrival", "arrivals"), (departures, "departure", "departures")])
+  names = series(movers.map((id, _) => Text(current.group_name(id))), "and")
+  ["By itself, this change makes {counts} that the preview doesn't have, in {names}."]
 }
 
 // A sentence for each leaver whom someone would still report to.
@@ -163,16 +187,12 @@ fn describe(next: Change, source: Directory, current: Plan) -> Description {
 
 // How many rows have each action, for the actions that the list has.
 pub fn count_actions(list: Reorganization) -> Text {
-  counts: List<(Int, Str, Str)> = [
+  series_of_counts([
     (list.people.count((_, it) => it is :transfer(_)), "transfer", "transfers"),
     (list.people.count((_, it) => it is :hire(_)), "hire", "hires"),
     (list.people.count((_, it) => it is :leave), "leaver", "leavers"),
     (list.departments.size, "new department", "new departments"),
-  ]
-  series(
-    counts.filter(it => it.0 > 0).map(((count, one, many)) => count.with_noun(one, many)),
-    "and",
-  )
+  ])
 }
 
 type Departments = Map<DepartmentId, Department>

@@ -83,6 +83,7 @@ test "a second move to another office waits for the first" {
     "It can't be accepted before entry 1, “Transfer Hugo Berg”. The new order would end at a different company.",
   ])
   tab.click(accept_button(1))
+  tab.click("Accept anyway")
   expect tab.is_visible("Accepted “Transfer Hugo Berg”, with 0 arrivals and 4 departures.")
   tab.click("Accept 1 change")
   open_transfer(tab, "Hugo Berg")
@@ -123,6 +124,8 @@ test "a hire's transfer waits for the hire, which can be accepted but not unstag
   expect tab.has_text(css(".refusal"), "Unstage entry 2, “List of 1 row”, first.")
   tab.click("OK")
   tab.click(accept_button(1))
+  expect tab.has_text(css("dialog"), "makes 3 arrivals that the preview doesn't have")
+  tab.click("Accept anyway")
   expect tab.is_visible("Accepted “List of 1 row”, with 10 arrivals and 0 departures.")
   expect tab.texts(css(".staged small")) == ["1 transfer"] and totals(tab) == ["1", "3"]
 }

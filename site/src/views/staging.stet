@@ -209,7 +209,7 @@ action accept() {
   skip if running
 
   seen = copy state.current
-  if not await confirm_wipeouts(seen, seen.proposed) { return }
+  if not await confirm_moves(seen, seen.proposed) { return }
   if not await state.accept(seen) { return warn_of_other_tab() }
   toasts.show("Accepted {seen.staged.size.with_noun("change", "changes")}.", kind: :success)
 }
@@ -219,7 +219,7 @@ action accept_only(position: Size) {
 
   seen = state.acceptance_of(position) catch holdup { return screen.show_holdup(holdup) }
   message = wording.describe_acceptance(state.descriptions[position].title, seen.from, seen.to)
-  if not await confirm_wipeouts(seen.from, seen.to.accepted) { return }
+  if not await confirm_moves(seen.from, seen.to.accepted) { return }
   if not await state.accept_only(seen) { return warn_of_other_tab() }
   toasts.show(message, kind: :success)
 }
@@ -230,18 +230,22 @@ fn warn_of_other_tab() {
 }
 
 // `next` is what would be accepted.
-fn confirm_wipeouts(seen: Plan, next: Roster) -> Bool {
+fn confirm_moves(seen: Plan, next: Roster) -> Bool {
   wipeouts = movement.wipeouts(seen.accepted, next)
-  title = match (wipeouts.emptied.size, wipeouts.replaced.size) {
-    (0, 0) => return true
+  unpreviewed = movement.unpreviewed(seen.accepted, next, seen.proposed)
+  title: Text = match (wipeouts.emptied.size, wipeouts.replaced.size) {
+    (0, 0) if unpreviewed.is_empty() => return true
+    (0, 0) => "Make moves that the preview doesn't have?"
     (emptied, 0) => "Empty {emptied.with_noun("group", "groups")}?"
     (0, replaced) => "Replace everyone in {replaced.with_noun("group", "groups")}?"
     (emptied, replaced) => "Empty {emptied.with_noun("group", "groups")}, and replace everyone in {replaced.with_noun("other", "others")}?"
   }
 
+  sentences = wording.unpreviewed_sentences(unpreviewed, next, seen)
+    + wording.wipeout_sentences(wipeouts, seen)
   await dialog.confirm(
     title,
-    detail: wording.wipeout_sentences(wipeouts, seen).join(" "),
+    detail: sentences.join(" "),
     accept: "Accept anyway",
     is_destructive: true,
   )
