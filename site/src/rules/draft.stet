@@ -24,6 +24,7 @@ pub data DraftClause {
   values: List<Text> = [],
   manager: PersonId? = none,
   group: GroupId? = none,
+  unpicked: Text = "",  // What has been typed into its field, and isn't yet a value or a manager.
 }
 
 pub data Draft {
@@ -87,6 +88,9 @@ fn DraftClause.finish(self) -> Clause? {
 pub fn Draft.finish(self, existing: Groups) -> Group fails Gap {
   // "All" of no clauses would let the whole company in, and so might dropping an unfinished one.
   claim if succeeds { result.rule.clauses.size == @clauses.size > 0 }
+
+  // Nothing that has been typed is dropped.
+  claim if succeeds { every clause in @clauses { unicode.trim(clause.unpicked).is_empty() } }
 
   // Each clause about a group names the one that was picked, and that group is still there.
   claim if succeeds {
