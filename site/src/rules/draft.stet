@@ -35,7 +35,11 @@ pub data Draft {
 }
 
 // What has to be done before a draft is a rule.
-pub type Gap = no_clauses | unfinished(number: Int) | group_gone(number: Int)
+pub type Gap =
+  | no_clauses
+  | unpicked(number: Int)
+  | unfinished(number: Int)
+  | group_gone(number: Int)
 
 pub fn Draft.of(group: Group) -> Draft {
   clauses =
@@ -90,7 +94,9 @@ pub fn Draft.finish(self, existing: Groups) -> Group fails Gap {
   claim if succeeds { result.rule.clauses.size == @clauses.size > 0 }
 
   // Nothing that has been typed is dropped.
-  claim if succeeds { every clause in @clauses { unicode.trim(clause.unpicked).is_empty() } }
+  claim if succeeds {
+    every clause in @clauses { unicode.trim(clause.unpicked).is_empty() }
+  }
 
   // Each clause about a group names the one that was picked, and that group is still there.
   claim if succeeds {
@@ -104,6 +110,10 @@ pub fn Draft.finish(self, existing: Groups) -> Group fails Gap {
   }
 
   if @clauses.is_empty() { fail Gap.no_clauses }
+  if @clauses.find_where(it => not unicode.trim(it.unpicked).is_empty()) is some(at) {
+    fail Gap.unpicked(at + 1)
+  }
+
   var clauses = List<Clause>()
   for at, clause in @clauses {
     if clause.has_lost_group(existing) { fail Gap.group_gone(at + 1) }

@@ -6,13 +6,15 @@ import ../state
 
 const most_options = 50
 
-// It reports none for as long as the text isn't just one person's whole name.
-pub view PersonPicker(label: Str, chosen: PersonId?, on.choose: PersonId?) {
+// It reports none for as long as the text isn't just one person's whole name. That text is then
+// `unpicked`.
+pub view PersonPicker(label: Str, chosen: PersonId?, edit unpicked: Text, on.choose: PersonId?) {
   var text: Text = if chosen is some(id) { state.current.proposed.label(id) } else { "" }
   live options = matching(@text.trim())
 
   fn enter(typed: Str, person: PersonId?) {
     @text = typed
+    @unpicked = if person is none { typed } else { "" }
     on.choose(person)
   }
 

@@ -80,6 +80,7 @@ fn review(form: Draft, id: GroupId) -> (Change?, Text) {
   group = form.finish(state.company.groups) catch gap {
     return match gap {
       :no_clauses => (none, "A rule needs at least one clause.")
+      :unpicked(number) => (none, "Pick what you've typed in clause {number}, or clear it.")
       :unfinished(number) => (none, "Finish clause {number}, or remove it.")
       :group_gone(number) => (none, "Pick another group for clause {number}, or remove it.")
     }
@@ -110,11 +111,13 @@ view ClauseRow(number: Int, edit clause: DraftClause, on.remove) {
           label="Values of clause {number}"
           field={field}
           values={edit @clause.values}
+          search={edit @clause.unpicked}
         />
       } else if @clause.topic == :manager {
         <PersonPicker
           label="Manager of clause {number}"
           chosen={@clause.manager}
+          unpicked={edit @clause.unpicked}
           on.choose={@clause.manager = value}
         />
       } else {
@@ -136,8 +139,7 @@ view ClauseRow(number: Int, edit clause: DraftClause, on.remove) {
   </div>
 }
 
-view ValuesField(label: Str, field: Field, edit values: List<Text>) {
-  var search = ""
+view ValuesField(label: Str, field: Field, edit values: List<Text>, edit search: Text) {
   live all = draft.choices(field, state.company.directory)
     .map(((value, words)) => Option { value, label: words })
   live chosen = @values.map(value => @all.first_where(it => it.value == value)

@@ -10,13 +10,14 @@ pub view TransferForm(id: PersonId) {
   // Only the fields that are edited here are staged, even if another tab changes the rest.
   var original = copy state.current.proposed.person(id)
   var edited = copy state.current.proposed.person(id)
+  var unpicked = ""
   var name = state.current.proposed.label(id)
   live transfer = Transfer.between(id, @original, @edited)
   live hint: Text = if state.company.directory.has_leaver(id) {
     "{@name} has left."
   } else if not state.company.directory.has_person(id) {
     "{@name} is no longer in the directory."
-  } else if @edited.manager is none and @original.manager is not none {
+  } else if @edited.manager is none and (@original.manager is not none or not @unpicked.is_blank()) {
     "Choose a manager from the list."
   } else if @transfer == Transfer { person: id } {
     "Nothing has changed yet."
@@ -33,7 +34,7 @@ pub view TransferForm(id: PersonId) {
       <DepartmentField label="Department" chosen={edit @edited.department}/>
       <label>
         "Manager"
-        <PersonPicker label="Manager" chosen={@edited.manager} on.choose={@edited.manager = value}/>
+        <PersonPicker label="Manager" chosen={@edited.manager} unpicked={edit @unpicked} on.choose={@edited.manager = value}/>
       </label>
       <label>
         "Office"

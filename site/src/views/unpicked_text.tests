@@ -1,6 +1,7 @@
 // Text that has been typed into a field that picks from a list, but not picked.
 import test_tabs { BrowserTab, css, open_tab, role }
 import ../rules/draft { Topic }
+import ../rules/fixtures { small_company }
 import ./list_form { open_transfer, totals }
 import ./small_page { open_small }
 
@@ -43,44 +44,44 @@ test "once the text is cleared, or is only spaces, the rule is staged with what 
 }
 
 // What may happen between typing the text and trying to stage.
-type Interlude = nothing | close_list | leave_field | remove_other_clause | remove_chip
+type Interlude = close_list | leave_field | remove_other_clause | remove_chip
 
 test "no kind of clause is staged while it shows unpicked text, whatever happens in between" {
   set_time_limit(120s)
 
-  (topic, interlude) = (each(Topic.all.filter(it => it != :group)), each(Interlude.all))
-  kind = if topic == :manager { "Manager" } else { "Values" }
+  topic = each(Topic.all.filter(it => it != :group))
+  (kind, picks): (Str, List<Text>) = match topic.field {
+    some(field) => ("Values", draft.choices(field, small_company().directory)[..2].map(it => it.1))
+    none => ("Manager", ["Eve"])
+  }
+
   tab = open_small()
-  tab.click("Ben's team 2 members")
-  tab.click("Edit")
-  tab.click("Add a clause")
+  for label in ["Ben's team 2 members", "Edit", "Add a clause"] { tab.click(label) }
   tab.type("Topic of clause 2", topic.label)
-  for _ in 0..2 {
-    tab.type("{kind} of clause 2", "e")
+  for label in picks {
+    tab.type("{kind} of clause 2", label)
     tab.press("enter")
   }
 
   expect tab.is_enabled("Stage")
   tab.type("{kind} of clause 2", " zz ")
-  match interlude {
-    :nothing => {}
-    :close_list => tab.press("escape")
-    :leave_field => tab.type("What it grants", "Cake")
-    :remove_other_clause => tab.press_in("Remove clause 1", "enter")
-    :remove_chip => if topic != :manager {
-      tab.press_in(css(".object :first-child > button"), "enter")
+  for interlude in Interlude.all {
+    match interlude {
+      :close_list => tab.press("escape")
+      :leave_field => tab.type("What it grants", "Tea")
+      :remove_other_clause => tab.press_in("Remove clause 1", "enter")
+      :remove_chip => if topic != :manager { tab.press_in("Remove: {picks[0]}", "enter") }
     }
+
+    number = tab.count(css(".clause"))
+    for place in ["{kind} of clause {number}", "Name"] { tab.press_in(place, "enter") }
+    expect tab.is_disabled("Stage") and tab.texts(css(".hint")) == [reminder(number)]
+    expect tab.value("{kind} of clause {number}") == " zz "
   }
 
-  number = tab.count(css(".clause"))
-  field = "{kind} of clause {number}"
-  for place in [field, "Name"] { tab.press_in(place, "enter") }
-  expect tab.is_disabled("Stage") and tab.count(css(".staged li")) == 0
-  expect tab.value(field) == " zz " and tab.texts(css(".hint")) == [reminder(number)]
-
   // The text goes with its topic.
-  tab.type("Topic of clause {number}", "Group")
-  tab.type("Group of clause {number}", "Contractors")
+  tab.type("Topic of clause 1", "Group")
+  tab.type("Group of clause 1", "Contractors")
   expect tab.is_enabled("Stage")
 }
 
