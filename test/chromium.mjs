@@ -28,10 +28,12 @@ export async function withBrowser(steps) {
   try {
     await Promise.race([steps(() => Tab.open(send, server)), tooLong]);
   } finally {
-    browser.kill();
+    send("Browser.close");
     server.close().closeAllConnections();
     await once(browser, "exit");
-    fs.rmSync(profile, { recursive: true, force: true, maxRetries: 10 });
+
+    // Its other processes may go on writing there for a moment.
+    await fs.promises.rm(profile, { recursive: true, force: true, maxRetries: 10 });
   }
 }
 

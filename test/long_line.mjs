@@ -1,0 +1,37 @@
+#!/usr/bin/env node
+// The owner's cases: Number and Manager are both filled down, so each person is under the last.
+import assert from "node:assert/strict";
+import { fullHeader, range, withBrowser } from "./chromium.mjs";
+
+// Each takes about a second. The limit leaves room for a slow computer that's running other tests.
+async function quickly(name, step) {
+  const start = performance.now();
+  await step();
+  const seconds = (performance.now() - start) / 1000;
+  assert.ok(seconds < 15, `${name} took ${seconds.toFixed(0)} seconds.`);
+}
+
+await withBrowser(async (openTab) => {
+  const tab = await openTab();
+  await tab.send("Page.setDownloadBehavior", { behavior: "deny" });
+
+  async function check(first, last, totals, groups) {
+    await tab.click("Groups");
+    await tab.stageList("Action,Number,Manager", range(first, last).map((n) => `transfer,${n},${n - 1}`));
+    await quickly("Preview", () => tab.click("Preview"));
+    assert.deepEqual(await tab.texts(".summary dd"), totals);
+    assert.equal((await tab.texts(".impact")).length, groups);
+    await quickly("The CSV", () => tab.click("Download all as CSV"));
+    await tab.enterList("Action,Number,Office", ["transfer,17,Toronto"]);
+    await quickly("Staging another change", () => tab.click("Stage"));
+    assert.equal((await tab.texts(".staged li")).length, 2);
+    await tab.click("Discard all");
+  }
+
+  await check(2, 600, ["1,605", "0"], 4);
+  await tab.stageList(fullHeader, range(601, 1000).map(
+    (n) => `hire,${n},Person N${n},OPS-610,393,Operations,Senior,London,Employee`,
+  ));
+  await tab.click("Accept 1 change");
+  await check(206, 1000, ["1,773", "68"], 4);
+});
