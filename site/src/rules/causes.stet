@@ -1,7 +1,7 @@
 // Why someone joins or leaves a group: what changed, and the chain of groups that it passed
 // through.
-import graph
 import ./blame
+import ./crossing { Blamed }
 import ./directory { DepartmentId, PersonId }
 import ./groups { GroupId }
 import ./job { Field }
@@ -27,6 +27,9 @@ pub data Chain { cause: Cause, steps: List<Step> }
 // People who make the same move for the same reasons.
 pub data Cohort { is_arrival: Bool, chains: List<Chain>, people: List<PersonId> }
 
+// Each manager's line that has been worked out so far.
+type Lines = Map<PersonId, Blamed>
+
 // Departures come first, since those are what lock people out.
 pub fn cohorts(was: Roster, now: Roster, movement: Movement) -> List<Cohort> {
   // The preview lists everyone who moves and nobody else, each as going the right way.
@@ -46,7 +49,7 @@ pub fn cohorts(was: Roster, now: Roster, movement: Movement) -> List<Cohort> {
     }
   }
 
-  var found = Map<(Bool, List<Chain>), List<PersonId>>()
+  var found = Map<(Bool, List<Chain>), List<PersonId>>(), lines = Map<PersonId, Blamed>()
   movers = movement.departures.keys() + movement.arrivals.keys()
   for at, person in movers {
     invariant every key, people in found {
@@ -59,16 +62,27 @@ pub fn cohorts(was: Roster, now: Roster, movement: Movement) -> List<Cohort> {
       any _, people in found { people.has(done) }
     }
 
-    chains = explain(was, now, person, movement.group)
+    chains = find_chains(was, now, person, movement.group, edit lines)
     found.get_or_insert((movement.arrivals.has(person), chains), []).push(person)
   }
 
   found.map(((is_arrival, chains), people) => Cohort { is_arrival, chains, people })
 }
 
+pub fn explain(was: Roster, now: Roster, person: PersonId, group: GroupId) -> List<Chain> {
+  var lines = Map<PersonId, Blamed>()
+  find_chains(was, now, person, group, edit lines)
+}
+
 // Works back from the group through those that its rule names, or named before an edit. There can
 // be very many routes from one cause, so only the shortest is given.
-pub fn explain(was: Roster, now: Roster, person: PersonId, group: GroupId) -> List<Chain> {
+fn find_chains(
+  was: Roster,
+  now: Roster,
+  person: PersonId,
+  group: GroupId,
+  edit lines: Lines,
+) -> List<Chain> {
   require was.is_member(person, group) != now.is_member(person, group)
 
   // Being hired, or leaving, is the only cause given for those moves.
@@ -82,7 +96,7 @@ pub fn explain(was: Roster, now: Roster, person: PersonId, group: GroupId) -> Li
   var chains = List<Chain>(), seen = Set.of([group]), routes = Deque<List<Step>>()
   routes.push_back([last])
   while routes.pop_front() is some(steps) {
-    reasons = find_reasons(was, now, person, steps[0].group)
+    reasons = find_reasons(was, now, person, steps[0].group, edit lines)
     for cause in reasons.causes { chains.push(Chain { cause, steps }) }
     for earlier in reasons.groups {
       step = Step { group: earlier, is_arrival: now.is_member(person, earlier) }
@@ -96,7 +110,13 @@ pub fn explain(was: Roster, now: Roster, person: PersonId, group: GroupId) -> Li
 // What bears directly on one move: changes, and the person's moves in other groups.
 data Reasons { causes: Set<Cause> = Set(), groups: List<GroupId> = [] }
 
-fn find_reasons(was: Roster, now: Roster, person: PersonId, group: GroupId) -> Reasons {
+fn find_reasons(
+  was: Roster,
+  now: Roster,
+  person: PersonId,
+  group: GroupId,
+  edit lines: Lines,
+) -> Reasons {
   if not was.company.groups.has(group) { return Reasons { causes: Set.of([Cause.group_created]) } }
   if not now.company.groups.has(group) { return Reasons { causes: Set.of([Cause.group_deleted]) } }
 
@@ -107,7 +127,7 @@ fn find_reasons(was: Roster, now: Roster, person: PersonId, group: GroupId) -> R
       :transfer => reasons.causes.add(transfer_cause(was, now, person))
       :recode(id) => reasons.causes.add(:recoded(code_of(was, id), code_of(now, id)))
       :job(field) => reasons.causes.add(detail_cause(was, now, person, field))
-      :line(top) => reasons.causes.extend(line_causes(was, now, person, top))
+      :line(top) => reasons.causes.extend(line_causes(was, now, person, top, edit lines))
       :group(other) => reasons.groups.push(other)
     }
   }
@@ -132,63 +152,14 @@ fn detail_cause(was: Roster, now: Roster, person: PersonId, field: Field) -> Cau
   :detail(field, before.detail(field), after.detail(field))
 }
 
-// Goes up both the old line and the new one, for as long as people have crossed into or out of
-// `top`'s, and picks out those whose new manager took them across.
-fn line_causes(was: Roster, now: Roster, person: PersonId, top: PersonId) -> List<Cause> {
-  crossing = Crossing { was, now, top, is_under: now.profiles[person].facts.managers.has(top) }
-  graph
-    .reachable([person], who => crossing.managers_to_follow(who))
-    .filter(who => crossing.is_own_doing(who))
-    .map(who => Cause.new_manager(who, top, crossing.is_under))
-}
-
-// A move into `top`'s line, or out of it.
-data Crossing { was: read Roster, now: read Roster, top: PersonId, is_under: Bool }
-
-// A hire has no old place in a line and a leaver has no new one, so neither makes a crossing. The
-// lines run straight through them to the next manager.
-fn Crossing.line(self, roster: Roster, who: PersonId) -> List<PersonId> {
-  roster.profiles[who].facts.managers.filter(id => @is_stop(id))
-}
-
-fn Crossing.manager(self, roster: Roster, who: PersonId) -> PersonId? {
-  roster.profiles[who].facts.managers.first_where(id => @is_stop(id))
-}
-
-fn Crossing.is_stop(self, id: PersonId) -> Bool {
-  id == @top or (@was.is_on_staff(id) and @now.is_on_staff(id))
-}
-
-fn Crossing.is_made_by(self, who: PersonId) -> Bool {
-  who != @top
-    and @now.profiles[who].facts.managers.has(@top) == @is_under
-    and @was.profiles[who].facts.managers.has(@top) != @is_under
-}
-
-fn Crossing.managers_to_follow(self, who: PersonId) -> List<PersonId> {
-  if not @is_made_by(who) { return [] }
-  old_manager = if @is_own_doing(who) { @manager(@was, who) } else { none }
-  [@manager(@now, who), old_manager].filter_map(it => it)
-}
-
-// Changing teams under a director who crosses isn't what takes someone across. So their old manager
-// has to lead back to where they were, without passing anyone whom they now cross along with.
-fn Crossing.is_own_doing(self, who: PersonId) -> Bool {
-  if not @is_made_by(who) { return false }
-  old_manager = @manager(@was, who)
-  if old_manager == @manager(@now, who) { return false }
-  above = @line(@now, who)
-  new_line = [who] + above[..above.find_where(id => not @is_made_by(id)) else above.size]
-  reached = graph.reachable([old_manager], next => match next {
-    some(id) if @is_made_by(id) and not new_line.has(id) => [@manager(@was, id), @manager(@now, id)]
-    else => []
-  })
-
-  reached.any(next => @puts_under(next) != @is_under)
-}
-
-// Whether someone who reported to this manager now would be under `top`.
-fn Crossing.puts_under(self, manager: PersonId?) -> Bool {
-  id = manager else return false
-  id == @top or @now.profiles[id].facts.managers.has(@top)
+fn line_causes(
+  was: Roster,
+  now: Roster,
+  person: PersonId,
+  top: PersonId,
+  edit lines: Lines,
+) -> List<Cause> {
+  if not lines.has(top) { lines[top] = crossing.blame(was, now, top) }
+  is_under = now.profiles[person].facts.managers.has(top)
+  lines[top][person].map(who => Cause.new_manager(who, top, is_under))
 }
