@@ -15,12 +15,12 @@ await withBrowser(async (openTab) => {
   const tab = await openTab();
   await tab.send("Page.setDownloadBehavior", { behavior: "deny" });
 
-  async function check(first, last, totals, groups) {
+  async function check(rows, totals) {
     await tab.click("Groups");
-    await tab.stageList("Action,Number,Manager", range(first, last).map((n) => `transfer,${n},${n - 1}`));
+    await tab.stageList("Action,Number,Manager", rows);
     await quickly("Preview", () => tab.click("Preview"));
     assert.deepEqual(await tab.texts(".summary dd"), totals);
-    assert.equal((await tab.texts(".impact")).length, groups);
+    assert.equal((await tab.texts(".impact")).length, 4);
     await quickly("The CSV", () => tab.click("Download all as CSV"));
     await tab.enterList("Action,Number,Office", ["transfer,17,Toronto"]);
     await quickly("Staging another change", () => tab.click("Stage"));
@@ -28,10 +28,13 @@ await withBrowser(async (openTab) => {
     await tab.click("Discard all");
   }
 
-  await check(2, 600, ["1,605", "0"], 4);
+  await check(range(2, 600).map((n) => `transfer,${n},${n - 1}`), ["1,605", "0"]);
+
+  // With each person under the next, a move has hundreds of causes.
+  await check(range(206, 600).map((n) => `transfer,${n},${n < 600 ? n + 1 : 205}`), ["573", "68"]);
   await tab.stageList(fullHeader, range(601, 1000).map(
     (n) => `hire,${n},Person N${n},OPS-610,393,Operations,Senior,London,Employee`,
   ));
   await tab.click("Accept 1 change");
-  await check(206, 1000, ["1,773", "68"], 4);
+  await check(range(206, 1000).map((n) => `transfer,${n},${n - 1}`), ["1,773", "68"]);
 });

@@ -4,8 +4,14 @@ import ../rules/causes { Chain }
 import ../rules/wording
 import ../state
 
+const chains_at_first = 25
+
+// In a long reporting line, each manager above someone can be a cause, and drawing all those is slow.
 pub view Chains(chains: List<Chain>) {
-  for at, chain in chains key at {
+  var shows_all = false
+  live shown = if @shows_all { chains.size } else { min(chains.size, chains_at_first) }
+
+  for at, chain in chains[..@shown] key at {
     <ol class="chain" aria-label="Chain of causes">
       <li class="cause">{wording.cause_text(chain.cause, state.current)}</li>
       for step in chain.steps key step.group {
@@ -18,5 +24,10 @@ pub view Chains(chains: List<Chain>) {
         </li>
       }
     </ol>
+  }
+  if @shown < chains.size {
+    <button class="link rest" on.click={@shows_all = true}>
+      "Show {(chains.size - @shown).with_noun("more cause", "more causes")}"
+    </button>
   }
 }

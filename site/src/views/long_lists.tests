@@ -46,6 +46,22 @@ test "a group with a cause for each person shows the first fifty, and the rest w
   expect tab.count(css(".cohort .name")) == 68
 }
 
+test "a move with a cause for each manager shows the first 25, and the rest when asked" {
+  tab = open_tab("/")
+  hires = List.filled_by(30, at => hire_ada.replace("601", "{601 + at}"))
+  stage_list(tab, hires)
+  tab.click("Accept 1 change")
+
+  // Each goes under the next, and the last under the head of Customer Support.
+  rows = List.filled_by(30, at => "transfer,{601 + at},{if at < 29 { 602 + at } else { 325 }}")
+  stage_list(tab, rows, header: "Action,Number,Manager")
+  tab.click("Support Desk 68 → 98 +30")
+  first = ".cohort:has([aria-label='Ada Quinn #601'])"
+  expect tab.count(css("{first} .chain")) == 25
+  tab.click("Show 5 more causes")
+  expect tab.count(css("{first} .chain")) == 30 and tab.count(css("{first} .rest")) == 0
+}
+
 test "departments past the first page can be reached" {
   tab = open_tab("/")
   stage_list(tab, List.filled_by(10, at => "department,,Zone {at},Z-{at}"))
