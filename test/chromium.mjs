@@ -136,11 +136,10 @@ class Tab {
     await this.click("Stage");
   }
 
-  // Clicks `label` while the page's thread is stopped, as it would be by long work. It stops before
-  // the steps in `meanwhile`, or if there's an `event`, once those have caused it.
-  async clickWhileBusy(label, meanwhile, event) {
-    const click = await this.aimAt(label);
-    const stopped = once(this.server, "hold");
+  // Stops the page's thread as long work would, either now or at the window's next `event`. The
+  // `stopped` that it gives is a promise of a function that lets the page go on.
+  async stop(event) {
+    const stopped = once(this.server, "hold").then(([response]) => () => response.end());
     await this.run((event) => {
       const stop = () => {
         const request = new XMLHttpRequest();
@@ -150,12 +149,20 @@ class Tab {
       if (event) addEventListener(event, stop, { once: true });
       else setTimeout(stop, 50);
     }, event);
+    return { stopped };
+  }
+
+  // Clicks `label` while the page is stopped. It stops before the steps in `meanwhile`, or if
+  // there's an `event`, once those have caused it.
+  async clickWhileBusy(label, meanwhile, event) {
+    const click = await this.aimAt(label);
+    const { stopped } = await this.stop(event);
     if (!event) await stopped;
     await meanwhile();
-    const [response] = await stopped;
+    const goOn = await stopped;
     const clicked = click();
     await sleep(300);
-    response.end();
+    goOn();
     await clicked;
     await this.settle();
   }

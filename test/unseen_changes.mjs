@@ -42,4 +42,25 @@ await withBrowser(async (openTab) => {
   const stage = await busy.aimAt("Loosen a rule");
   await busy.clickWhileBusy("Accept 2 changes", async () => void stage(), "click");
   assert.deepEqual(JSON.parse(await saved(busy)).company.groups, JSON.parse(three).company.groups);
+
+  // On a slow computer, a large save takes long enough for another tab to get in first.
+  await begin();
+  await busy.run(() => {
+    const write = Storage.prototype.setItem;
+    Storage.prototype.setItem = function (key, text) {
+      if (key === "ripple") dispatchEvent(new Event("writing"));
+      write.call(this, key, text);
+    };
+  });
+  const accept = await other.aimAt("Accept only this: entry 1");
+  const discard = await busy.aimAt("Discard all");
+  const { stopped } = await busy.stop("writing");
+  const discarded = discard();
+  const goOn = await stopped;
+  await other.settle();
+  await accept();
+  await other.settle();
+  goOn();
+  await discarded;
+  assert.match((await other.texts("[data-kind]")).join(), /^Something has just changed/);
 });
