@@ -62,5 +62,5 @@ await withBrowser(async (openTab) => {
   await other.settle();
   goOn();
   await discarded;
-  assert.match((await other.texts("[data-kind]")).join(), /^Something has just changed/);
+  assert.match((await other.texts("[data-kind]")).join(), /^The staged changes are different now/);
 });

@@ -65,7 +65,17 @@ fn is_latest() -> Bool {
   seen = copy @version
   await backlog.clear()
   @store.read_again()
-  @version == seen
+  @version == seen and not is_other_tab_saving()
+}
+
+// Saving a large company takes a while, so for that time a tab keeps the moment that it began under
+// this key. A tab that crashes leaves it behind, so it only counts for a while.
+const saving_key = "ripple.saving"
+const longest_save = 10s
+
+fn is_other_tab_saving() -> Bool {
+  began = Storage.get(:local, saving_key)?.to_int() else return false
+  Moment.checked_from_ms(began)?.is_within_last(longest_save, Clock.now()) == true
 }
 
 fn commit(take next: Plan) -> Bool {
@@ -76,7 +86,9 @@ fn commit(take next: Plan) -> Bool {
 }
 
 fn show_and_save(take next: Plan) {
+  _ = Storage.set(:local, saving_key, "{Clock.now().ms()}")
   @store.set(Saved.of(next))
+  _ = Storage.set(:local, saving_key, none)
   show(next)
 }
 

@@ -1,7 +1,7 @@
 // Each way of saving, in a tab that hasn't heard of another's save. test/unseen_changes.mjs has the
 // tabs that are too busy to hear of one, or to show it.
 import json
-import test_tabs { BrowserTab, css }
+import test_tabs { BrowserTab, css, wait }
 import ../rules/change { Change, Transfer }
 import ../rules/fixtures { cy, dee, engineering, flo, small_company }
 import ../rules/model
@@ -82,4 +82,15 @@ test "a form that's told to look again keeps what was typed, and can then be sta
   tab.press_in(control, "enter")
   expect json.decode<Saved>(tab.stored(:local, "ripple") else "")
     == Saved { ..written, staged: mine + [Change.recode(engineering, "ENG-2")] }
+}
+
+test "a tab that crashed while it was saving only holds the others up for ten seconds" {
+  tab = open_small(staged: mine)
+  tab.store(:local, "ripple.saving", "{Clock.now().ms()}")
+  wait(9s)
+  tab.click("Discard all")
+  expect tab.count(css(".staged li")) == 2
+  wait(2s)
+  tab.click("Discard all")
+  expect tab.count(css(".staged li")) == 0 and tab.stored_keys(:local) == ["ripple"]
 }
