@@ -70,6 +70,9 @@ pub fn cohorts(was: Roster, now: Roster, movement: Movement) -> List<Cohort> {
 }
 
 pub fn explain(was: Roster, now: Roster, person: PersonId, group: GroupId) -> List<Chain> {
+  claim if not was.is_on_staff(person) { result is [only] and only.cause == :hired }
+  claim if not now.is_on_staff(person) { result is [only] and only.cause == :left }
+
   var lines = Map<PersonId, Blamed>()
   find_chains(was, now, person, group, edit lines)
 }

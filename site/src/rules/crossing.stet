@@ -22,7 +22,8 @@ pub fn blame(was: Roster, now: Roster, top: PersonId) -> Blamed {
   var blamed = Map<PersonId, List<PersonId>>()
   for person, crosser in crossing.crossers {
     blamed[person] = if movers.has(person) {
-      graph.reachable([person], who => crossing.managers_to_follow(who, movers))
+      graph
+        .reachable([person], who => crossing.managers_to_follow(who, movers))
         .keys()
         .filter(who => movers.has(who))
     } else if crosser.new_manager is some(manager) and blamed.has(manager) {
@@ -44,7 +45,12 @@ fn Crossing.of(was: Roster, now: Roster, top: PersonId) -> Crossing {
     // through them to the next manager.
     old_manager = line(was, who).first_where(id => id == top or now.is_on_staff(id))
     new_manager = line(now, who).first_where(id => id == top or was.is_on_staff(id))
-    head = if new_manager is some(id) and crossing.crossers.has(id) { crossing.crossers[id].head } else { who }
+    head = if new_manager is some(id) and crossing.crossers.has(id) {
+      crossing.crossers[id].head
+    } else {
+      who
+    }
+
     crossing.crossers[who] = Crosser { old_manager, new_manager, head }
   }
 
@@ -62,7 +68,9 @@ fn is_under(roster: Roster, who: PersonId, manager: PersonId) -> Bool {
 
 fn Crossing.managers_to_follow(self, who: PersonId, movers: Set<PersonId>) -> List<PersonId> {
   crosser = @crossers.get(who) else return []
-  [crosser.new_manager, if movers.has(who) { crosser.old_manager } else { none }].filter_map(it => it)
+  [crosser.new_manager, if movers.has(who) { crosser.old_manager } else { none }].filter_map(
+    it => it
+  )
 }
 
 // Changing teams under a director who crosses isn't what takes someone across. So their old manager

@@ -6,7 +6,8 @@ import ../state
 
 const chains_at_first = 25
 
-// In a long reporting line, each manager above someone can be a cause, and drawing all those is slow.
+// In a long reporting line, each manager above someone can be a cause, and drawing all those is
+// slow.
 pub view Chains(chains: List<Chain>) {
   var shows_all = false
   live shown = if @shows_all { chains.size } else { min(chains.size, chains_at_first) }

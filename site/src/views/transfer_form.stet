@@ -17,7 +17,8 @@ pub view TransferForm(id: PersonId) {
     "{@name} has left."
   } else if not state.company.directory.has_person(id) {
     "{@name} is no longer in the directory."
-  } else if @edited.manager is none and (@original.manager is not none or not @unpicked.is_blank()) {
+  } else if @edited.manager is none
+      and (@original.manager is not none or not @unpicked.is_blank()) {
     "Choose a manager from the list."
   } else if @transfer == Transfer { person: id } {
     "Nothing has changed yet."
@@ -34,7 +35,12 @@ pub view TransferForm(id: PersonId) {
       <DepartmentField label="Department" chosen={edit @edited.department}/>
       <label>
         "Manager"
-        <PersonPicker label="Manager" chosen={@edited.manager} unpicked={edit @unpicked} on.choose={@edited.manager = value}/>
+        <PersonPicker
+          label="Manager"
+          chosen={@edited.manager}
+          unpicked={edit @unpicked}
+          on.choose={@edited.manager = value}
+        />
       </label>
       <label>
         "Office"
