@@ -161,7 +161,9 @@ class Tab {
     await meanwhile();
     const goOn = await stopped;
     const clicked = click();
-    await sleep(300);
+
+    // Nothing says when the click has reached the page's queue.
+    await sleep(1000);
     goOn();
     await clicked;
     await this.settle();

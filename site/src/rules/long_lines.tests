@@ -37,8 +37,7 @@ fn redrawn(size: Int, shape: Shape, edit rng: random.Rng, leavers: [Int] = []) -
   Roster.of(company)
 }
 
-// A test is limited in its steps. Work that grows with the square of a line's length fits that
-// limit, as its causes do, and work that grows any faster doesn't.
+// It sets no time limit, so that it's held to the usual limit of steps, on any computer.
 test "every move is explained in good time, whatever shape the lines had and have" {
   var rng = random.new(5)
   (was, now) = (redrawn(400, each(Shape.all), edit rng), redrawn(400, each(Shape.all), edit rng))
