@@ -1,5 +1,6 @@
 #!/usr/bin/env node
-// The owner's case: a tab with a large preview is still busy when Discard all is clicked.
+// Discard all is clicked in a tab that's busy with a large preview. What another tab has accepted
+// meanwhile has to stay accepted.
 import assert from "node:assert/strict";
 import { fullHeader, range, withBrowser } from "./chromium.mjs";
 

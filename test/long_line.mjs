@@ -1,5 +1,6 @@
 #!/usr/bin/env node
-// The owner's cases: Number and Manager are both filled down, so each person is under the last.
+// Preview stays quick when a list makes a long reporting line. A spreadsheet makes one if Number and
+// Manager are both filled down, so that each person is under the last.
 import assert from "node:assert/strict";
 import { fullHeader, range, withBrowser } from "./chromium.mjs";
 

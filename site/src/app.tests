@@ -1,6 +1,7 @@
 import test_tabs { css, open_tab, role, wait }
 import ./rules/actions { Action }
 import ./rules/fixtures { all_of, engineering, engineers, has }
+import ./views/helpers { totals, unstage_button }
 import ./views/small_page { open_busy, open_small }
 
 with test_tabs
@@ -75,7 +76,7 @@ test "undo goes back a hundred steps" {
   set_time_limit(120s)
 
   tab = open_small(staged: List.filled_by(101, at => :recode(0, "HQ-{at + 2}")))
-  for _ in 0..101 { tab.click(css(".staged li:first-child button.icon")) }
+  for _ in 0..101 { tab.click(unstage_button(1)) }
   for _ in 0..100 { tab.click("Undo") }
   expect tab.is_disabled("Undo") and tab.count(css(".staged li")) == 100
 }
@@ -107,14 +108,14 @@ test "a save that can't be read is reported, and the page still works" {
   tab.reload()
   expect tab.count(css(".alert")) == 1
   tab.click("Loosen a rule")
-  expect tab.count(css(".alert")) == 0 and tab.texts(css(".summary dd")) == ["10", "2"]
+  expect tab.count(css(".alert")) == 0 and totals(tab) == ["10", "2"]
 }
 
 test "staging still works when nothing can be saved" {
   tab = open_tab("/")
   tab.set_storage_full(true)
   tab.click("Loosen a rule")
-  expect tab.texts(css(".summary dd")) == ["10", "2"]
+  expect totals(tab) == ["10", "2"]
 }
 
 test "every section fits a phone" {

@@ -1,27 +1,15 @@
 // The owner's cases for accepting one change, each on the sample company.
 import test_tabs { BrowserTab, css, open_tab }
-import ./list_form { hire_ada, open_transfer, stage_list, totals }
+import ./helpers {
+  accept_button, entries, hire_ada, open_transfer, open_with_two_ideas, stage_leaver, stage_list,
+  totals, unstage_button,
+}
 
 with test_tabs
 
-pub fn accept_button(number: Int) -> Text { css(".staged li:nth-child({number}) .accept") }
-
-pub fn entries(tab: BrowserTab) -> List<Text> {
-  tab.texts(css(".staged :is(.ordinal, strong)")).chunks(2).map(it => it.join(" "))
-}
-
-fn open_with_two_ideas() -> BrowserTab {
-  tab = open_tab("/")
-  tab.click("Loosen a rule")
-  tab.click("Try another idea")
-  tab.click("Transfer an engineer")
-  expect totals(tab) == ["11", "11"]
-  tab
-}
-
 pub fn open_with_three_changes() -> BrowserTab {
   tab = open_with_two_ideas()
-  stage_list(tab, ["leave,566"], header: "Action,Number")
+  stage_leaver(tab, 566)
   tab
 }
 
@@ -120,7 +108,7 @@ test "a hire's transfer waits for the hire, which can be accepted but not unstag
   expect_refused(tab, 2, [
     "It can't be accepted before entry 1, “List of 1 row”. It needs one of that list's hires or departments.",
   ])
-  tab.click(css(".staged li:first-child button.icon"))
+  tab.click(unstage_button(1))
   expect tab.has_text(css(".refusal"), "Unstage entry 2, “List of 1 row”, first.")
   tab.click("OK")
   tab.click(accept_button(1))

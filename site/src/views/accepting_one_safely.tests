@@ -1,8 +1,8 @@
 // Accepting one change, by each kind of input, and against the page's other rules.
 import test_tabs { BrowserTab, css, open_blank_tab, open_tab, wait }
 import ../rules/fixtures { all_of, ada, engineering, engineers, has, sales, visitors }
-import ./accepting_one { accept_button, entries, expect_refused, open_with_three_changes }
-import ./list_form { stage_list, totals }
+import ./accepting_one { expect_refused, open_with_three_changes }
+import ./helpers { accept_button, entries, stage_leaver, stage_list, totals }
 import ./small_page { open_small }
 
 with test_tabs
@@ -24,7 +24,7 @@ test "on a phone, a double tap accepts one change, and a later tap the next" {
   tab.add_touch_screen()
   tab.resize(320, 800)
   tab.visit("/")
-  for number in [566, 17, 340] { stage_list(tab, ["leave,{number}"], header: "Action,Number") }
+  for number in [566, 17, 340] { stage_leaver(tab, number) }
   wait(1s)
   for _ in 0..2 { tab.tap(accept_button(1)) }
   expect entries(tab).size == 2 and not tab.overflows_horizontally(css("html"))
@@ -59,7 +59,7 @@ test "it asks first if that change alone would empty a group, though the others 
 test "it doesn't ask about a group that only the other changes would empty" {
   tab = open_tab("/")
   tab.click("Move a director")
-  stage_list(tab, ["leave,566"], header: "Action,Number")
+  stage_leaver(tab, 566)
   tab.click(accept_button(2))
   expect entries(tab) == ["1 Transfer Freya Mensah"]
   tab.click("Discard all")
@@ -82,7 +82,7 @@ test "a leaver waits for their team's new manager, and for a transfer of their o
   tab = open_tab("/")
   tab.click("Move a director")
   stage_list(tab, ["transfer,566,Toronto"], header: "Action,Number,Office")
-  for number in [4, 566] { stage_list(tab, ["leave,{number}"], header: "Action,Number") }
+  for number in [4, 566] { stage_leaver(tab, number) }
   expect_refused(tab, 3, [
     "It can't be accepted before entry 1, “Transfer Freya Mensah”. Accepted by itself, it would leave this problem:",
     "Freya Mensah would report to a leaver, Anika Abara.",

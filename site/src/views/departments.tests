@@ -1,4 +1,5 @@
 import test_tabs { BrowserTab, css, open_tab }
+import ./helpers { recode, totals }
 import ./small_page { open_busy }
 
 with test_tabs
@@ -49,7 +50,7 @@ test "rules can still be updated after the new code has been accepted" {
   tab.click("Accept 1 change")
   tab.click("Accept anyway")
   tab.click("Update 2 rules to PLT-700")
-  expect tab.texts(css(".summary dd")) == ["340", "44"]
+  expect totals(tab) == ["340", "44"]
 }
 
 test "the departments are listed as they would be, and a form says which one it's about" {
@@ -72,9 +73,7 @@ test "the departments are listed as they would be, and a form says which one it'
 test "updating a rule to a new code keeps the edit that's staged for it" {
   tab = open_busy()
   tab.click("Departments")
-  tab.click("Recode Sales")
-  tab.type("New code", "SAL-3")
-  tab.click("Stage")
+  recode(tab, "Sales", "SAL-3")
   expect tab.is_visible("Sellers still names the old code SAL-2.")
   tab.click("Update 1 rule to SAL-3")
   expect tab.texts(css(".staged .change")).last() == "Create Sellers Department code is SAL-3"
@@ -91,12 +90,6 @@ test "a merge can empty a dozen groups too, and offers no update of their rules"
     == ["Platform Engineers and Database Admins name ENG-410, whose department has nobody."]
   expect tab.texts(css("tr", showing: "ENG-410"))
     == ["Platform Engineering ENG-410 0 Platform Engineers, Database Admins Recode Merge"]
-}
-
-pub fn recode(tab: BrowserTab, department: Str, code: Str) {
-  tab.click("Recode {department}")
-  tab.type("New code", code)
-  tab.click("Stage")
 }
 
 // Customs is given Platform Engineering's old code by mistake, and then gets its own back.

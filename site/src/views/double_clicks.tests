@@ -5,8 +5,7 @@ import ../rules/change { Change }
 import ../rules/saved { Saved }
 import ../sample/halcyon
 import ../sample/staff { Unit }
-import ./accepting_one { accept_button }
-import ./departments { recode }
+import ./helpers { accept_button, recode, unstage_button }
 
 with test_tabs
 
@@ -30,11 +29,7 @@ test "two separate clicks or key presses unstage two changes" {
   how = each("click", "enter", "space")
   tab.focus("Unstage: Recode Legal")
   for _ in 0..2 {
-    if how == "click" {
-      tab.click(css(".staged li:first-child button.icon"))
-    } else {
-      tab.press(how)
-    }
+    if how == "click" { tab.click(unstage_button(1)) } else { tab.press(how) }
   }
 
   expect tab.texts(css(".staged strong")) == ["Recode Product Design"]

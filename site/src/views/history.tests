@@ -1,10 +1,9 @@
 import test_tabs { BrowserTab, css, open_tab }
+import ./helpers { question }
 
 with test_tabs
 
 const emptied = "Nobody would be left in Platform Engineers, Cloud Console, Platform Leads, Platform Vendors, Production Access, Cloud Billing, On-call Europe, On-call Americas, Database Admins, Release Approvers, Incident Pager or Break-glass Keys."
-
-fn question(tab: BrowserTab) -> List<Text> { tab.texts(css("dialog h2, dialog p")) }
 
 test "Undo and Redo say what they'd do to what's accepted, and wait for a yes" {
   tab = open_tab("/")

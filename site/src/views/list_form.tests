@@ -1,29 +1,8 @@
-// The owner's cases for HR's list, each on the sample company.
+// Staging HR's list, and refusing a bad one, on the sample company.
 import test_tabs { BrowserTab, css, open_tab, role, wait }
+import ./helpers { enter_list, full_header, hire_ada, stage_list, totals }
 
 with test_tabs
-
-const full_header = "Action,Number,Name,Department,Manager,Family,Level,Office,Employment"
-pub const hire_ada = "hire,601,Ada Quinn,ENG-410,16,Engineering,Senior,London,Employee"
-
-pub fn enter_list(tab: BrowserTab, rows: [Text], header: Str = full_header) {
-  if tab.count(css("textarea")) == 0 { tab.click("Stage a list") }
-  tab.type("HR's list", "")
-  tab.paste("HR's list", "{header}\n{rows.join("\n")}")
-}
-
-pub fn stage_list(tab: BrowserTab, rows: [Text], header: Str = full_header) {
-  enter_list(tab, rows, header: header)
-  tab.click("Stage")
-}
-
-pub fn open_transfer(tab: BrowserTab, name: Str) {
-  tab.click(role(:tab, "People"))
-  tab.type(css("input[type=search]"), name)
-  tab.click("Transfer {name}")
-}
-
-pub fn totals(tab: BrowserTab) -> List<Text> { tab.texts(css(".summary dd")) }
 
 const three_rows: List<Text> = [
   "transfer,17,Farah Costa,SAL-210,205,Sales,,,",

@@ -1,6 +1,6 @@
 import csv
 import test_tabs { css, open_tab, role }
-import ./list_form { enter_list, hire_ada, stage_list, totals }
+import ./helpers { enter_list, hire_ada, stage_list, totals }
 
 with test_tabs
 

@@ -6,7 +6,7 @@ import ../rules/change { Change, Transfer }
 import ../rules/fixtures { cy, dee, engineering, flo, small_company }
 import ../rules/model
 import ../rules/saved { Saved }
-import ./accepting_one { accept_button }
+import ./helpers { accept_button }
 import ./small_page { open_small }
 
 with test_tabs

@@ -1,6 +1,6 @@
 // A form is open on a staged hire or department, and another tab takes that list away.
 import test_tabs { BrowserTab, css, open_tab }
-import ./list_form { hire_ada, open_transfer, stage_list }
+import ./helpers { hire_ada, open_transfer, stage_list }
 
 with test_tabs
 

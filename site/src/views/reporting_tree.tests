@@ -1,4 +1,5 @@
 import test_tabs { css, open_tab }
+import ./helpers { totals }
 import ./small_page { open_busy }
 
 with test_tabs
@@ -12,7 +13,7 @@ test "dragging a director onto another executive moves her whole team" {
   tab.drag(css(".entry b", text: "Freya Mensah"), css(".entry b", text: "Malik Kaplan"))
   expect tab.texts(css(".staged .change"))
     == ["Transfer Freya Mensah Manager: Anika Abara → Malik Kaplan"]
-  expect tab.texts(css(".summary dd")) == ["0", "161"]
+  expect totals(tab) == ["0", "161"]
   expect tab.texts(css(".entry", showing: "Malik Kaplan"))
     == ["Malik Kaplan Chief Operating Officer · HQ-100 212 under"]
   expect tab.texts(css(".entry", showing: "Moved"))

@@ -181,7 +181,7 @@ test "an open form doesn't take back a clause that another tab has removed" {
   expect other.texts(css(".staged .change")) == ["Edit Cloud Billing − In Platform Leads"]
 }
 
-test "an open form doesn't replace a new group that has been given its deleted group's id" {
+test "a form that's open on a deleted group doesn't replace a group that's made afterwards" {
   (tab, other) = (open_tab("/"), open_tab("/"))
   for it in [tab, other] { it.click("Cloud Billing 6 members") }
   tab.click("Edit")

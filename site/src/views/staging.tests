@@ -1,8 +1,7 @@
-// The figures in the page tests were worked out apart from the page, from a listing of the sample.
 import test_tabs { css, open_tab, wait }
 import ../rules/codes
 import ../rules/fixtures { bens_team }
-import ./departments { recode }
+import ./helpers { recode, totals }
 import ./small_page { open_busy, open_small }
 
 with test_tabs
@@ -25,9 +24,9 @@ test "unstaging one change keeps the effects of the other" {
   tab.click("Try another idea")
   expect not tab.is_visible("Transfer an engineer")
   tab.click("Loosen a rule")
-  expect tab.texts(css(".summary dd")) == ["11", "11"]
+  expect totals(tab) == ["11", "11"]
   tab.click("Unstage: Transfer Farah Costa")
-  expect tab.texts(css(".summary dd")) == ["10", "2"]
+  expect totals(tab) == ["10", "2"]
 }
 
 test "the change that's unstaged is the one that was chosen, and the rest are accepted" {
@@ -49,7 +48,7 @@ test "accepting asks first only if a group would keep nobody" {
   tab.click("Accept 1 change")
   expect tab.is_visible("Nobody would be left in Support Desk.")
   tab.click("Cancel")
-  expect tab.texts(css(".summary dd")) == ["0", "161"]
+  expect totals(tab) == ["0", "161"]
   tab.click("Accept 1 change")
   tab.click("Accept anyway")
   expect tab.is_visible("CRM Users 120 members") and tab.count(css(".staged li")) == 0
@@ -122,7 +121,7 @@ test "swapping two codes replaces everyone in a dozen groups, so accepting asks"
   recode(tab, "Platform Engineering", "TMP")
   recode(tab, "Routing Engineering", "ENG-410")
   recode(tab, "Platform Engineering", "ENG-420")
-  expect tab.texts(css(".summary dd")) == ["336", "330"]
+  expect totals(tab) == ["336", "330"]
   expect tab.texts(css(".summary p:not(.reach)"))
     == ["12 groups would have all their members replaced"]
   tab.click("Accept 3 changes")

@@ -2,7 +2,7 @@
 import test_tabs { BrowserTab, css, open_tab, role }
 import ../rules/draft { Topic }
 import ../rules/fixtures { small_company }
-import ./list_form { open_transfer, totals }
+import ./helpers { open_transfer, totals }
 import ./small_page { open_small }
 
 with test_tabs

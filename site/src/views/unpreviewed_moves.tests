@@ -1,20 +1,16 @@
 // The owner's cases for one change that would make moves which the preview doesn't have.
 import test_tabs { BrowserTab, css, open_tab, role }
-import ./accepting_one { accept_button, entries, open_with_three_changes, transfer_hugo }
-import ./list_form { stage_list, totals }
+import ./accepting_one { open_with_three_changes, transfer_hugo }
+import ./helpers { accept_button, entries, question, recode, stage_list, totals }
 
 with test_tabs
-
-fn question(tab: BrowserTab) -> List<Text> { tab.texts(css("dialog h2, dialog p")) }
 
 const title = "Make moves that the preview doesn't have?"
 
 fn open_with_mobile_apps_recoded() -> BrowserTab {
   tab = open_tab("/")
   tab.click("Departments")
-  tab.click("Recode Mobile Apps")
-  tab.type("New code", "MOB-430")
-  tab.click("Stage")
+  recode(tab, "Mobile Apps", "MOB-430")
   tab.click("Update 1 rule to MOB-430")
   expect tab.is_visible("Nobody joins or leaves any group.")
   tab

@@ -1,13 +1,12 @@
 // Later changes that build on a list, and what unstaging it does to them.
 import test_tabs { BrowserTab, css, open_tab }
-import ./departments { recode }
-import ./list_form { hire_ada, open_transfer, stage_list, totals }
+import ./helpers { hire_ada, open_transfer, recode, stage_list, totals, unstage_button }
 
 with test_tabs
 
 fn expect_needed_by(tab: BrowserTab, number: Int, title: Str) {
   before = tab.texts(css(".staged .change"))
-  tab.click(css(".staged li:first-child button.icon"))
+  tab.click(unstage_button(1))
   expect tab.texts(css(".refusal")) == [
     "A later change needs one of this list's hires or departments. Unstage entry {number}, “{title}”, first.",
   ]
@@ -40,7 +39,7 @@ test "someone who's hired and gone again has no moves, and their hire can't be u
   stage_list(tab, ["leave,601,,,,,,,"])
   expect tab.count(css(".staged li")) == 2 and tab.is_visible("Nobody joins or leaves any group.")
   expect_needed_by(tab, 2, "List of 1 row")
-  tab.click(css(".staged li:last-child button.icon"))
+  tab.click(unstage_button(2))
   expect totals(tab) == ["10", "0"]
   tab.click("See who moves, and why")
   expect tab.texts(css(".impact .name")) == List.filled(10, Text("Ada Quinn"))
@@ -53,7 +52,7 @@ test "a transfer is still the same hire's once an earlier list is unstaged" {
   open_transfer(tab, "Ben Ortiz")
   tab.type("Office", "Toronto")
   tab.click("Stage")
-  tab.click(css(".staged li:first-child button.icon"))
+  tab.click(unstage_button(1))
   expect tab.texts(css(".staged .change"))[1..] == ["Transfer Ben Ortiz London → Toronto"]
   expect totals(tab) == ["2", "0"]
   tab.click("See who moves, and why")
@@ -90,7 +89,7 @@ test "of two entries with one title, the refusal gives the number that the right
   stage_list(tab, ["leave,601"])
   expect tab.texts(css(".staged .ordinal")) == ["1", "2", "3"]
   expect_needed_by(tab, 3, "List of 1 row")
-  tab.click(css(".staged li:nth-child(2) button.icon"))
+  tab.click(unstage_button(2))
   expect tab.texts(css(".staged .ordinal")) == ["1", "2"]
   expect_needed_by(tab, 2, "List of 1 row")
 }
@@ -99,7 +98,7 @@ test "a refusal stops giving a number once another tab has changed the entries" 
   (tab, other) = (open_tab("/"), open_tab("/"))
   stage_list(tab, [hire_ada])
   stage_list(tab, ["leave,601"])
-  tab.click(css(".staged li:first-child button.icon"))
-  other.click(css(".staged li:last-child button.icon"))
+  tab.click(unstage_button(1))
+  other.click(unstage_button(2))
   expect tab.texts(css("dialog p")) == ["The staged changes are different now. Please look again."]
 }
