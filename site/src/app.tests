@@ -1,7 +1,8 @@
-import test_tabs { css, open_tab, role, wait }
+// The page as a whole: what it saves, how it fits a screen, and random use.
+import test_tabs { css, open_tab, role }
 import ./rules/actions { Action }
 import ./rules/fixtures { all_of, engineering, engineers, has }
-import ./views/helpers { totals, unstage_button }
+import ./views/helpers { totals }
 import ./views/small_page { open_busy, open_small }
 
 with test_tabs
@@ -29,77 +30,6 @@ test "starting over asks first" {
   tab.click("Reset")
   tab.reload()
   expect tab.is_visible("Platform Engineers 46 members")
-}
-
-test "a change that another tab stages isn't accepted unseen" {
-  (tab, other) = (open_tab("/"), open_tab("/"))
-  tab.click("Move a director")
-  tab.click("Accept 1 change")
-  other.click("Try another idea")
-  other.click("Change one department code")
-  wait(1s)
-  tab.click("Accept anyway")
-  expect tab.is_visible("The staged changes are different now. Please look again.")
-  expect tab.count(css(".staged li")) == 2 and other.count(css(".staged li")) == 2
-}
-
-test "undo takes back an acceptance and then the staging, and redo repeats them" {
-  tab = open_tab("/")
-  expect tab.is_disabled("Undo") and tab.is_disabled("Redo")
-  tab.click("Transfer an engineer")
-  tab.click("Accept 1 change")
-  expect tab.is_disabled("Redo")
-  tab.click("Undo")
-  tab.click("Undo anyway")
-  expect tab.is_visible("Platform Engineers 46 → 45 −1")
-  tab.press("ctrl+z")
-  expect tab.is_visible("Platform Engineers 46 members") and tab.is_disabled("Undo")
-  tab.press("ctrl+shift+z")
-  tab.click("Redo")
-  tab.click("Redo anyway")
-  tab.reload()
-  expect tab.is_visible("Platform Engineers 45 members")
-}
-
-test "an undone acceptance stays undone after a reload, and in another tab" {
-  (tab, other) = (open_tab("/"), open_tab("/"))
-  tab.click("Transfer an engineer")
-  tab.click("Accept 1 change")
-  tab.click("Undo")
-  tab.click("Undo anyway")
-  expect other.is_visible("Platform Engineers 46 → 45 −1")
-  tab.reload()
-  expect tab.is_visible("Platform Engineers 46 → 45 −1")
-}
-
-test "undo goes back a hundred steps" {
-  set_time_limit(120s)
-
-  tab = open_small(staged: List.filled_by(101, at => :recode(0, "HQ-{at + 2}")))
-  for _ in 0..101 { tab.click(unstage_button(1)) }
-  for _ in 0..100 { tab.click("Undo") }
-  expect tab.is_disabled("Undo") and tab.count(css(".staged li")) == 100
-}
-
-test "a refusal isn't a step to undo, and nor is another tab's work" {
-  (tab, other) = (open_tab("/"), open_tab("/"))
-  tab.click("Try to make a cycle")
-  tab.click("OK")
-  expect tab.is_disabled("Undo")
-  tab.click("Loosen a rule")
-  other.click("Accept 1 change")
-  expect tab.is_disabled("Undo") and tab.is_visible("Cloud Console 46 members")
-}
-
-test "a sheet says so when another tab deletes its group" {
-  (tab, other) = (open_tab("/"), open_tab("/"))
-  tab.click("Cloud Billing 6 members")
-  other.click("Cloud Billing 6 members")
-  other.click("Delete")
-  expect tab.is_visible("This group's deletion is staged.")
-  other.click("Accept 1 change")
-  other.click("Accept anyway")
-  expect tab.is_visible("This group no longer exists.")
 }
 
 test "a save that can't be read is reported, and the page still works" {

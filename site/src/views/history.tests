@@ -1,7 +1,56 @@
-import test_tabs { BrowserTab, css, open_tab }
-import ./helpers { question }
+import test_tabs { css, open_tab }
+import ./helpers { question, unstage_button }
+import ./small_page { open_small }
 
 with test_tabs
+
+test "undo takes back an acceptance and then the staging, and redo repeats them" {
+  tab = open_tab("/")
+  expect tab.is_disabled("Undo") and tab.is_disabled("Redo")
+  tab.click("Transfer an engineer")
+  tab.click("Accept 1 change")
+  expect tab.is_disabled("Redo")
+  tab.click("Undo")
+  tab.click("Undo anyway")
+  expect tab.is_visible("Platform Engineers 46 → 45 −1")
+  tab.press("ctrl+z")
+  expect tab.is_visible("Platform Engineers 46 members") and tab.is_disabled("Undo")
+  tab.press("ctrl+shift+z")
+  tab.click("Redo")
+  tab.click("Redo anyway")
+  tab.reload()
+  expect tab.is_visible("Platform Engineers 45 members")
+}
+
+test "an undone acceptance stays undone after a reload, and in another tab" {
+  (tab, other) = (open_tab("/"), open_tab("/"))
+  tab.click("Transfer an engineer")
+  tab.click("Accept 1 change")
+  tab.click("Undo")
+  tab.click("Undo anyway")
+  expect other.is_visible("Platform Engineers 46 → 45 −1")
+  tab.reload()
+  expect tab.is_visible("Platform Engineers 46 → 45 −1")
+}
+
+test "undo goes back a hundred steps" {
+  set_time_limit(120s)
+
+  tab = open_small(staged: List.filled_by(101, at => :recode(0, "HQ-{at + 2}")))
+  for _ in 0..101 { tab.click(unstage_button(1)) }
+  for _ in 0..100 { tab.click("Undo") }
+  expect tab.is_disabled("Undo") and tab.count(css(".staged li")) == 100
+}
+
+test "a refusal isn't a step to undo, and nor is another tab's work" {
+  (tab, other) = (open_tab("/"), open_tab("/"))
+  tab.click("Try to make a cycle")
+  tab.click("OK")
+  expect tab.is_disabled("Undo")
+  tab.click("Loosen a rule")
+  other.click("Accept 1 change")
+  expect tab.is_disabled("Undo") and tab.is_visible("Cloud Console 46 members")
+}
 
 const emptied = "Nobody would be left in Platform Engineers, Cloud Console, Platform Leads, Platform Vendors, Production Access, Cloud Billing, On-call Europe, On-call Americas, Database Admins, Release Approvers, Incident Pager or Break-glass Keys."
 

@@ -95,3 +95,14 @@ test "a person's sheet has their staged job, line and groups, and the reason for
   tab.click(css(".line .person", showing: "Ada"))
   expect tab.texts(css(".line dd")) == ["Reports to nobody"]
 }
+
+test "a sheet says so when another tab deletes its group" {
+  (tab, other) = (open_tab("/"), open_tab("/"))
+  tab.click("Cloud Billing 6 members")
+  other.click("Cloud Billing 6 members")
+  other.click("Delete")
+  expect tab.is_visible("This group's deletion is staged.")
+  other.click("Accept 1 change")
+  other.click("Accept anyway")
+  expect tab.is_visible("This group no longer exists.")
+}

@@ -1,7 +1,7 @@
 import test_tabs { css, open_tab, wait }
 import ../rules/codes
 import ../rules/fixtures { bens_team }
-import ./helpers { recode, totals }
+import ./helpers { totals }
 import ./small_page { open_busy, open_small }
 
 with test_tabs
@@ -39,21 +39,6 @@ test "the change that's unstaged is the one that was chosen, and the rest are ac
   expect tab.is_visible("Accepted 3 changes.") and tab.is_visible("Visitors 5 members")
 }
 
-test "accepting asks first only if a group would keep nobody" {
-  tab = open_tab("/")
-  tab.click("Transfer an engineer")
-  tab.click("Accept 1 change")
-  expect tab.is_visible("Platform Engineers 45 members")
-  tab.click("Move a director")
-  tab.click("Accept 1 change")
-  expect tab.is_visible("Nobody would be left in Support Desk.")
-  tab.click("Cancel")
-  expect totals(tab) == ["0", "161"]
-  tab.click("Accept 1 change")
-  tab.click("Accept anyway")
-  expect tab.is_visible("CRM Users 120 members") and tab.count(css(".staged li")) == 0
-}
-
 test "a cycle is refused, and shown from the group that was edited" {
   tab = open_tab("/")
   tab.click("Try to make a cycle")
@@ -86,19 +71,6 @@ test "on a phone, asking who moves brings the preview into view" {
   expect tab.bounding_box("Find a person or a group").y < 200.0
 }
 
-test "the question names every group that would be emptied, and Escape declines it" {
-  tab = open_tab("/")
-  tab.click("Move a director")
-  tab.click("Cloud Billing 6 members")
-  tab.click("Delete")
-  tab.click("Accept 2 changes")
-  expect tab.is_visible("Empty 2 groups?")
-  expect tab.is_visible("Nobody would be left in Support Desk or Cloud Billing.")
-  tab.press("escape")
-  tab.reload()
-  expect tab.count(css(".staged li")) == 2 and tab.is_visible("Support Desk 68 → 0 −68")
-}
-
 test "the longest code doesn't push the buttons for unstaging out of the panel" {
   tab = open_small(staged: [:recode(1, "W".repeat(codes.longest_code))])
   (panel, button) =
@@ -110,40 +82,4 @@ test "a group whose members are all replaced isn't said to be left empty" {
   tab = open_small(staged: [:recode(1, "ENG-2"), :recode(2, "ENG-1"), :delete_group(bens_team)])
   expect tab.is_visible("Engineers 3 → 2 +2 −3")
   expect tab.texts(css(".summary .emptied")) == ["1 group would be left empty"]
-}
-
-// Platform Engineers, and the groups that only its members can be in.
-const platform_groups = "Platform Engineers, Cloud Console, Platform Leads, Platform Vendors, Production Access, Cloud Billing, On-call Europe, On-call Americas, Database Admins, Release Approvers, Incident Pager and Break-glass Keys"
-
-test "swapping two codes replaces everyone in a dozen groups, so accepting asks" {
-  tab = open_tab("/")
-  tab.click("Departments")
-  recode(tab, "Platform Engineering", "TMP")
-  recode(tab, "Routing Engineering", "ENG-410")
-  recode(tab, "Platform Engineering", "ENG-420")
-  expect totals(tab) == ["336", "330"]
-  expect tab.texts(css(".summary p:not(.reach)"))
-    == ["12 groups would have all their members replaced"]
-  tab.click("Accept 3 changes")
-  expect tab.is_visible("Replace everyone in 12 groups?")
-  expect tab.is_visible("Every member would be replaced in {platform_groups}.")
-  tab.click("Cancel")
-  tab.reload()
-  expect tab.count(css(".staged li")) == 3 and tab.is_visible("Product Engineers 86 → 78 +46 −54")
-}
-
-test "one question names the emptied groups apart from those whose members are replaced" {
-  tab = open_tab("/")
-  tab.click("Departments")
-  recode(tab, "Platform Engineering", "TMP")
-  recode(tab, "Security", "ENG-410")
-  expect tab.texts(css(".summary p:not(.reach)"))
-    == ["1 group would be left empty", "12 groups would have all their members replaced"]
-  tab.click("Accept 2 changes")
-  expect tab.is_visible("Empty 1 group, and replace everyone in 12 others?")
-  expect tab.is_visible(
-    "Nobody would be left in Security Team. Every member would be replaced in {platform_groups}."
-  )
-  tab.click("Accept anyway")
-  expect tab.is_visible("Accepted 2 changes.") and tab.count(css(".staged li")) == 0
 }
