@@ -2,7 +2,7 @@
 import test_tabs { css, open_tab, role }
 import ./rules/actions { Action }
 import ./rules/fixtures { all_of, engineering, engineers, has }
-import ./views/helpers { totals }
+import ./views/helpers { accept_button, entries, stage_leaver, totals }
 import ./views/small_page { open_busy, open_small }
 
 with test_tabs
@@ -46,6 +46,21 @@ test "staging still works when nothing can be saved" {
   tab.set_storage_full(true)
   tab.click("Loosen a rule")
   expect totals(tab) == ["10", "2"]
+}
+
+test "once the storage is full, changes build on each other until a reload, and a notice says so" {
+  tab = open_tab("/")
+  tab.click("Loosen a rule")
+  tab.set_storage_full(true)
+  for number in [566, 567] { stage_leaver(tab, number) }
+  expect entries(tab) == ["1 Edit Cloud Console", "2 List of 1 row", "3 List of 1 row"]
+  expect totals(tab) == ["10", "10"]
+  tab.click(accept_button(2))
+  expect tab.has_text(css("header p"), "· 599 people ·")
+  expect tab.has_text(role(:alert), "couldn't be saved")
+  tab.reload()
+  expect tab.has_text(css("header p"), "· 600 people ·")
+    and entries(tab) == ["1 Edit Cloud Console"]
 }
 
 test "every section fits a phone" {

@@ -1,6 +1,6 @@
 // Accepting all that's staged, and the question about groups that would keep nobody.
 import test_tabs { css, open_tab, wait }
-import ./helpers { recode, totals }
+import ./helpers { entries, recode, totals }
 
 with test_tabs
 
@@ -78,4 +78,17 @@ test "a change that another tab stages isn't accepted unseen" {
   tab.click("Accept anyway")
   expect tab.is_visible("The staged changes are different now. Please look again.")
   expect tab.count(css(".staged li")) == 2 and other.count(css(".staged li")) == 2
+}
+
+// Here a yes to accepting one change, or to Undo, would do nothing.
+test "a yes goes ahead if another tab has taken its change back, since the same is staged" {
+  (tab, other) = (open_tab("/"), open_tab("/"))
+  tab.click("Change one department code")
+  tab.click("Accept 1 change")
+  for label in ["Try another idea", "Loosen a rule", "Undo"] { other.click(label) }
+  tab.click("Accept anyway")
+  expect tab.is_visible("Accepted 1 change.")
+  for it in [tab, other] {
+    expect entries(it).is_empty() and it.is_visible("Platform Engineers 0 members")
+  }
 }

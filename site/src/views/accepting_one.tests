@@ -283,6 +283,24 @@ test "the groups that would be left empty are part of the same question" {
   expect question(tab).is_empty() and entries(tab).size == 2
 }
 
+test "so are the groups whose members would all be replaced" {
+  tab = open_tab("/")
+  tab.click("Platform Vendors 4 members")
+  tab.click("Edit")
+  tab.type("Test of clause 2", "not in")
+  tab.click("Stage")
+  stage_leaver(tab, 17)
+  expect totals(tab) == ["41", "14"]
+  tab.click(accept_button(1))
+  expect question(tab) == [
+    "Replace everyone in 1 group?",
+    "By itself, this change makes 1 arrival that the preview doesn't have, in Platform Vendors. Every member would be replaced in Platform Vendors.",
+  ]
+  tab.click("Accept anyway")
+  expect tab.is_visible("Accepted “Edit Platform Vendors”, with 42 arrivals and 4 departures.")
+  expect totals(tab) == ["0", "11"]
+}
+
 test "a new group asks before it admits those who still have its code" {
   tab = open_tab("/")
   tab.click("Change one department code")

@@ -5,7 +5,7 @@ import ../rules/change { Change }
 import ../rules/saved { Saved }
 import ../sample/halcyon
 import ../sample/staff { Unit }
-import ./helpers { accept_button, recode, unstage_button }
+import ./helpers { accept_button, enter_list, entries, recode, totals, unstage_button }
 
 with test_tabs
 
@@ -75,4 +75,12 @@ test "a double click removes one clause of a rule" {
   tab.click("Edit")
   tab.double_click("Remove clause {each(1, 2, 3)}")
   expect tab.count(css(".clause")) == 2
+}
+
+test "a double click on Stage stages a list once, with no warning or refusal" {
+  tab = open_scene([], "twice")
+  enter_list(tab, ["leave,566"], header: "Action,Number")
+  tab.double_click("Stage")
+  expect entries(tab) == ["1 List of 1 row"] and totals(tab) == ["0", "4"]
+  expect tab.count(css("[data-kind], .refusal, dialog")) == 0
 }

@@ -4,6 +4,8 @@ import ./helpers { enter_list, full_header, hire_ada, stage_list, totals }
 
 with test_tabs
 
+fn faults(tab: BrowserTab) -> List<Text> { tab.texts(css(".faults li")) }
+
 const three_rows: List<Text> = [
   "transfer,17,Farah Costa,SAL-210,205,Sales,,,",
   hire_ada,
@@ -64,10 +66,10 @@ test "once a leaver is accepted, their number can't be hired or transferred" {
   tab.reload()
   expect tab.has_text(css("header p"), "· 600 people ·")
   enter_list(tab, [hire_ada.replace("601", "566")])
-  expect tab.texts(css(".faults li")) == ["Line 2: Number 566 is taken by Hana Sato, who has left."]
+  expect faults(tab) == ["Line 2: Number 566 is taken by Hana Sato, who has left."]
   expect tab.is_disabled("Stage")
   enter_list(tab, ["transfer,566,,,,,,Berlin,"])
-  expect tab.texts(css(".faults li")) == ["Line 2: Number 566, Hana Sato, has left."]
+  expect faults(tab) == ["Line 2: Number 566, Hana Sato, has left."]
   expect tab.is_disabled("Stage")
 }
 
@@ -126,7 +128,7 @@ test "every bad row is shown at once, the text is kept, and nothing is staged" {
     "leave,9999,,,,A2",
   ]
   enter_list(tab, rows, header: header)
-  expect tab.texts(css(".faults li")) == [
+  expect faults(tab) == [
     "Line 3: No department has the code ENG-999.",
     "Line 4: Number 24 is Kai Murphy, not Hugo Berg.",
     "Line 5: There's no office called Paris. Use London, Berlin, Rotterdam, New York, Toronto or Singapore.",
@@ -179,8 +181,6 @@ test "the largest staff number is kept exactly" {
   expect tab.texts(css("tbody td"))[..2] == ["AQ Ada Quinn", "9223372036854775807"]
 }
 
-fn faults(tab: BrowserTab) -> List<Text> { tab.texts(css(".faults li")) }
-
 fn runs_over(line: Int) -> Text {
   "Line {line}: A quoted cell doesn't close on this line, and a cell can't run over several lines. Remove the quotation mark, or close it and keep the cell on one line."
 }
@@ -226,4 +226,11 @@ test "a heading that runs over is refused for just that, by tabs or by commas" {
     header: "Action|Number|\"Last\nday\"".replace("|", separator),
   )
   expect faults(tab) == [runs_over(1)] and tab.is_disabled("Stage")
+}
+
+test "semicolons don't separate cells, so such a header is one ignored column" {
+  tab = open_tab("/")
+  enter_list(tab, ["leave;566"], header: "Action;Number")
+  expect tab.is_visible("Action;Number is ignored.")
+  expect faults(tab) == ["Line 1: The header has no Action column."] and tab.is_disabled("Stage")
 }

@@ -6,7 +6,7 @@ import ../rules/change { Change, Transfer }
 import ../rules/fixtures { cy, dee, engineering, flo, small_company }
 import ../rules/model
 import ../rules/saved { Saved }
-import ./helpers { accept_button }
+import ./helpers { accept_button, entries, open_with_two_ideas, totals }
 import ./small_page { open_small }
 
 with test_tabs
@@ -93,4 +93,28 @@ test "a tab that crashed while it was saving only holds the others up for ten se
   wait(2s)
   tab.click("Discard all")
   expect tab.count(css(".staged li")) == 0 and tab.stored_keys(:local) == ["ripple"]
+}
+
+const just_changed = "Something has just changed, so nothing was done. Please look again."
+const different_now = "The staged changes are different now. Please look again."
+
+test "while another tab is in the middle of a save, each control does nothing and says why" {
+  set_time_limit(120s)
+
+  (clicks, warning): (List<Text>, Str) = each(
+    (["Discard all"], just_changed),
+    (["Unstage: Edit Cloud Console"], just_changed),
+    (["Move a director"], just_changed),
+    (["Start over", "Reset"], just_changed),
+    (["Accept 2 changes"], different_now),
+    (["Accept only this: entry 2, Transfer Farah Costa"], different_now),
+    (["Undo"], "Another tab has made a change, so Undo did nothing. Please look again."),
+  )
+  tab = open_with_two_ideas()
+  kept = tab.stored(:local, "ripple")
+  tab.store(:local, "ripple.saving", "{Clock.now().ms()}")
+  for label in clicks { tab.click(label) }
+  expect tab.is_visible(warning) and tab.count(css("[data-kind]")) == 1
+  expect entries(tab) == ["1 Edit Cloud Console", "2 Transfer Farah Costa"]
+  expect totals(tab) == ["11", "11"] and tab.stored(:local, "ripple") == kept
 }

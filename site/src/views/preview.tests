@@ -1,4 +1,5 @@
 import test_tabs { css, open_tab, role }
+import ./helpers { totals }
 import ./small_page { open_busy, open_small }
 
 with test_tabs
@@ -112,6 +113,30 @@ test "a new group and a deleted one are marked, and only counted once they're ac
   tab.click("Accept 1 change")
   tab.click("Accept anyway")
   expect tab.has_text(css("header p"), "· 27 groups")
+}
+
+test "a group that's deleted and made again has two cards, and the CSV's Why tells them apart" {
+  tab = open_tab("/")
+  tab.click("Payroll Access 24 members")
+  tab.click("Delete")
+  tab.click("New group")
+  tab.type("Name", "Payroll Access")
+  tab.type("Values of clause 1", "FIN-120")
+  tab.click(role(:option, "FIN-120 Payroll"))
+  tab.click("Stage")
+  expect totals(tab) == ["9", "24"] and tab.is_visible("1 group would be left empty")
+  tab.click("See who moves, and why")
+  expect tab.texts(css(".impact h3")) == ["Payroll Access", "Payroll Access"]
+  expect tab.texts(css(".impact .badge")) == ["New", "Deleted"]
+  expect tab.texts(css(".equation")) == [
+    "0 before + 9 arriving − 0 leaving = 9 after",
+    "24 before + 0 arriving − 24 leaving = 0 after",
+  ]
+  tab.click("Download all as CSV")
+  expect tab.downloads()[0].text().lines().filter(it => it.contains("Wei Kowalski")) == [
+    "Payroll Access,Arrival,Wei Kowalski,The group is created → joins Payroll Access,568",
+    "Payroll Access,Departure,Wei Kowalski,The group is deleted → leaves Payroll Access,568",
+  ]
 }
 
 test "a card says what its group grants, and colors each move by its direction" {
