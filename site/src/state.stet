@@ -33,6 +33,7 @@ pub live can_redo = @history.can_redo()
 pub live company = @current.proposed.company
 pub live movements = movement.compare(@current.accepted, @current.proposed)
 pub live totals = movement.totals(@movements)
+pub live wipeouts = movement.Wipeouts.among(@movements)
 pub live descriptions = wording.describe_staged(@current)
 
 fn sample() -> Saved { Saved { company: halcyon.company(), may_reuse_ids: false } }

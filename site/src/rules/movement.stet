@@ -99,26 +99,8 @@ pub spec fn keeps_nobody(was: Roster, now: Roster, group: GroupId) -> Bool {
 // The groups that would keep none of their members.
 pub data Wipeouts { emptied: List<GroupId> = [], replaced: List<GroupId> = [] }
 
-pub fn wipeouts(was: Roster, now: Roster) -> Wipeouts {
-  claim every group: GroupId {
-    result.emptied.has(group) == (keeps_nobody(was, now, group) and not has_members(now, group))
-      and result.replaced.has(group) == (keeps_nobody(was, now, group) and has_members(now, group))
-  }
-
+pub fn Wipeouts.among(movements: Movements) -> Wipeouts {
   var found = Wipeouts {}
-  movements = compare(was, now)
-  prove every group, moved in movements {
-    moved.is_emptying() == (keeps_nobody(was, now, group) and not has_members(now, group))
-      and moved.is_replacing() == (keeps_nobody(was, now, group) and has_members(now, group))
-  } by {
-    prove every person in moved.before { was.is_member(person, group) }
-    prove every person in moved.after { now.is_member(person, group) }
-  }
-
-  prove every group: GroupId {
-    if keeps_nobody(was, now, group) { movements.has(group) }
-  }
-
   for group, moved in movements {
     invariant every id: GroupId {
       is_done = movements.has(id) and not _rest.has(id)
@@ -133,6 +115,28 @@ pub fn wipeouts(was: Roster, now: Roster) -> Wipeouts {
   found
 }
 
+pub fn wipeouts(was: Roster, now: Roster) -> Wipeouts {
+  claim every group: GroupId {
+    result.emptied.has(group) == (keeps_nobody(was, now, group) and not has_members(now, group))
+      and result.replaced.has(group) == (keeps_nobody(was, now, group) and has_members(now, group))
+  }
+
+  movements = compare(was, now)
+  prove every group, moved in movements {
+    moved.is_emptying() == (keeps_nobody(was, now, group) and not has_members(now, group))
+      and moved.is_replacing() == (keeps_nobody(was, now, group) and has_members(now, group))
+  } by {
+    prove every person in moved.before { was.is_member(person, group) }
+    prove every person in moved.after { now.is_member(person, group) }
+  }
+
+  prove every group: GroupId {
+    if keeps_nobody(was, now, group) { movements.has(group) }
+  }
+
+  Wipeouts.among(movements)
+}
+
 // The person would join or leave the group on the way to `next`, and doesn't in the preview.
 pub spec fn is_unpreviewed(
   was: Roster,
@@ -145,9 +149,23 @@ pub spec fn is_unpreviewed(
     and previewed.is_member(person, group) == was.is_member(person, group)
 }
 
-pub type Movers = Map<GroupId, Set<PersonId>>
+// Some of one group's moves.
+pub data Movers { arrivals: Set<PersonId>, departures: Set<PersonId> }
 
-pub fn unpreviewed(was: Roster, next: Roster, previewed: Roster) -> Movers {
+spec fn Movers.has(self, person: PersonId) -> Bool {
+  @arrivals.has(person) or @departures.has(person)
+}
+
+pub fn Movers.is_empty(self) -> Bool { @arrivals.is_empty() and @departures.is_empty() }
+
+spec fn Movers.lead_to(self, next: Roster, group: GroupId) -> Bool {
+  (every person in @arrivals { next.is_member(person, group) })
+    and every person in @departures { not next.is_member(person, group) }
+}
+
+pub type Unpreviewed = Map<GroupId, Movers>
+
+pub fn unpreviewed(was: Roster, next: Roster, previewed: Roster) -> Unpreviewed {
   claim every group: GroupId {
     every person: PersonId {
       (result.has(group) and result[group].has(person))
@@ -155,13 +173,13 @@ pub fn unpreviewed(was: Roster, next: Roster, previewed: Roster) -> Movers {
     }
   }
 
-  // Only the groups that have such a move are listed.
-  claim every _, people in result { not people.is_empty() }
+  // Only the groups that have such a move are listed, and each move goes the right way.
+  claim every group, movers in result { not movers.is_empty() and movers.lead_to(next, group) }
 
-  var found = Map<GroupId, Set<PersonId>>()
+  var found = Map<GroupId, Movers>()
   movements = compare(was, next)
   for group, moved in movements {
-    invariant every _, people in found { not people.is_empty() }
+    invariant every id, movers in found { not movers.is_empty() and movers.lead_to(next, id) }
     invariant every id: GroupId {
       every person: PersonId {
         (found.has(id) and found[id].has(person))
@@ -172,21 +190,18 @@ pub fn unpreviewed(was: Roster, next: Roster, previewed: Roster) -> Movers {
     }
 
     at_end = members(previewed, group)
-    people = moved.arrivals.difference(at_end).union(moved.departures.intersection(at_end))
-    if not people.is_empty() { found[group] = people }
+    movers = Movers {
+      arrivals: moved.arrivals.difference(at_end),
+      departures: moved.departures.intersection(at_end),
+    }
+
+    if not movers.is_empty() { found[group] = movers }
   }
 
   found
 }
 
-pub data Totals {
-  arrivals: Int,
-  departures: Int,
-  people: Int,
-  groups: Int,
-  emptied: Int,
-  replaced: Int,
-}
+pub data Totals { arrivals: Int, departures: Int, people: Int, groups: Int }
 
 pub fn totals(movements: Movements) -> Totals {
   var people = Set<PersonId>()
@@ -200,7 +215,5 @@ pub fn totals(movements: Movements) -> Totals {
     departures: movements.values().sum(movement => Int(movement.departures.size)),
     people: people.size,
     groups: movements.count((_, movement) => movement.has_moves()),
-    emptied: movements.count((_, movement) => movement.is_emptying()),
-    replaced: movements.count((_, movement) => movement.is_replacing()),
   }
 }

@@ -11,8 +11,9 @@ fn movements_after(change: fn(edit Company)) -> Movements {
 }
 
 test "nothing moves when nothing changes" {
-  expect totals(movements_after(_ => {}))
-    == Totals { arrivals: 0, departures: 0, people: 0, groups: 0, emptied: 0, replaced: 0 }
+  movements = movements_after(_ => {})
+  expect totals(movements) == Totals { arrivals: 0, departures: 0, people: 0, groups: 0 }
+  expect Wipeouts.among(movements) == Wipeouts {}
 }
 
 test "a swap that leaves a group the same size is still reported" {
@@ -25,15 +26,15 @@ test "a swap that leaves a group the same size is still reported" {
   expect deploying.before == Set.of([ben, cy]) and deploying.after == Set.of([ben, flo])
   expect deploying.arrivals == Set.of([flo]) and deploying.departures == Set.of([cy])
   expect movements[visitors].arrivals == Set.of([cy])
-  expect totals(movements)
-    == Totals { arrivals: 3, departures: 3, people: 2, groups: 3, emptied: 0, replaced: 0 }
+  expect totals(movements) == Totals { arrivals: 3, departures: 3, people: 2, groups: 3 }
+  expect Wipeouts.among(movements) == Wipeouts {}
 }
 
 test "a new department code empties groups, and fills those that ask for absence" {
   movements = movements_after(it => it.directory.departments[engineering].code = "ENG-2")
   expect movements[deployers].is_emptying() and not movements[contractors].has_moves()
-  expect totals(movements)
-    == Totals { arrivals: 2, departures: 5, people: 3, groups: 3, emptied: 2, replaced: 0 }
+  expect totals(movements) == Totals { arrivals: 2, departures: 5, people: 3, groups: 3 }
+  expect Wipeouts.among(movements) == Wipeouts { emptied: [engineers, deployers] }
 }
 
 test "everyone leaves a deleted group, and arrives in a new one" {

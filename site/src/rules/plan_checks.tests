@@ -56,7 +56,7 @@ fn check_question(before: Plan, next: Roster, was: Company, alone: Company, end:
   previewed = expected_moves(was, end)
   extra = expected_moves(was, alone).filter(it => not previewed.has(it))
   found = movement.unpreviewed(before.accepted, next, before.proposed)
-  said = wording.unpreviewed_sentences(found, next, before).join("")
+  said = wording.unpreviewed_sentences(found, before).join("")
   expect said.is_empty() == extra.is_empty()
   for (is_arrival, noun) in [(true, "arrival"), (false, "departure")] {
     count = extra.count(it => it.2 == is_arrival)
@@ -132,9 +132,11 @@ fn check_movements(was: Company, now: Company, movements: movement.Movements) {
     departures: expected.count(it => not it.2),
     people: Set.of(expected.map(it => it.1)).size,
     groups: moved_groups.size,
-    emptied: wiped.count(group => members(now, group).is_empty()),
-    replaced: wiped.count(group => not members(now, group).is_empty()),
   }
+
+  wipeouts = movement.Wipeouts.among(movements)
+  expect wipeouts.emptied.sorted() == wiped.filter(group => members(now, group).is_empty())
+  expect wipeouts.replaced.sorted() == wiped.filter(group => not members(now, group).is_empty())
 }
 
 pub fn check_preview(current: Plan, books: Books) {

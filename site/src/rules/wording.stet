@@ -3,7 +3,7 @@ import ./causes { Cause }
 import ./change { Change, Reorganization, Transfer }
 import ./directory { Department, DepartmentId, Directory, Person, PersonId }
 import ./groups { Clause, Group, GroupId, Groups, Rule }
-import ./movement { Movers, Totals, Wipeouts }
+import ./movement { Totals, Unpreviewed, Wipeouts }
 import ./namesakes { Namesakes }
 import ./plan { Plan }
 import ./roster { Roster }
@@ -88,19 +88,13 @@ pub fn wipeout_sentences(wipeouts: Wipeouts, current: Plan) -> List<Text> {
   sentences
 }
 
-// The `movers` make moves on the way to `next` that the preview doesn't have.
-pub fn unpreviewed_sentences(movers: Movers, next: Roster, current: Plan) -> List<Text> {
-  if movers.is_empty() { return [] }
-  var arrivals = 0, departures = 0
-  for group, people in movers {
-    for person in people {
-      if next.is_member(person, group) { arrivals += 1 } else { departures += 1 }
-    }
-  }
-
+pub fn unpreviewed_sentences(unpreviewed: Unpreviewed, current: Plan) -> List<Text> {
+  if unpreviewed.is_empty() { return [] }
+  arrivals = unpreviewed.values().sum(movers => Int(movers.arrivals.size))
+  departures = unpreviewed.values().sum(movers => Int(movers.departures.size))
   counts =
     series_of_counts([(arrivals, "arrival", "arrivals"), (departures, "departure", "departures")])
-  names = series(movers.map((id, _) => Text(current.group_name(id))), "and")
+  names = series(unpreviewed.map((id, _) => Text(current.group_name(id))), "and")
   ["By itself, this change makes {counts} that the preview doesn't have, in {names}."]
 }
 
@@ -136,13 +130,13 @@ pub fn describe_acceptance(title: Str, from: Plan, to: Plan) -> Text {
 
 // What going from one plan to another would do to what's accepted.
 pub fn describe_step(from: Plan, to: Plan) -> Text {
-  totals = movement.totals(movement.compare(from.accepted, to.accepted))
-  var counts = count_moves(totals)
-  if totals.emptied > 0 {
-    counts.push("{totals.emptied.with_noun("group", "groups")} left empty")
+  wipeouts = movement.wipeouts(from.accepted, to.accepted)
+  var counts = count_moves(movement.totals(movement.compare(from.accepted, to.accepted)))
+  if not wipeouts.emptied.is_empty() {
+    counts.push("{wipeouts.emptied.size.with_noun("group", "groups")} left empty")
   }
 
-  named = wipeout_sentences(movement.wipeouts(from.accepted, to.accepted), from)
+  named = wipeout_sentences(wipeouts, from)
   (["There would be {series(counts, "and")}."] + named).join(" ")
 }
 

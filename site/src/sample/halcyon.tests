@@ -10,7 +10,7 @@ test "the sample has 600 people with different names, and no empty group" {
 
 test "one new department code empties a dozen groups" {
   recoded = Plan.of(company(), [:recode(Int(Unit.platform), "PLT-700")])
-  expect movement.totals(movement.compare(recoded.accepted, recoded.proposed)).emptied == 12
+  expect movement.wipeouts(recoded.accepted, recoded.proposed).emptied.size == 12
 }
 
 test "the sample's people are numbered from 1 to 600, in the directory's order" {

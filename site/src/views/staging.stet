@@ -6,7 +6,7 @@ import widgets/toasts
 import ../backlog
 import ../rules/codes
 import ../rules/leavers
-import ../rules/movement { Totals }
+import ../rules/movement { Totals, Wipeouts }
 import ../rules/plan { Plan }
 import ../rules/roster { Roster }
 import ../rules/wording
@@ -30,7 +30,7 @@ pub view StagingPanel() {
     } else {
       <div class="body">
         <h2>"Staged changes"</h2>
-        <Summary totals={state.totals}/>
+        <Summary totals={state.totals} wipeouts={state.wipeouts}/>
         if state.totals.people > 0 and screen.section != :preview {
           <button on.click={show_preview()}>"See who moves, and why"</button>
         }
@@ -68,7 +68,9 @@ view Ideas() {
   </div>
 }
 
-view Summary(totals: Totals) {
+view Summary(totals: Totals, wipeouts: Wipeouts) {
+  (emptied, replaced) = (wipeouts.emptied.size, wipeouts.replaced.size)
+
   <div class="summary" role="status">
     if totals.people == 0 {
       <p class="calm"><Icon name={icons.circle_check}/>"Nobody joins or leaves any group."</p>
@@ -80,16 +82,16 @@ view Summary(totals: Totals) {
       <p class="reach">
         "{totals.people.with_noun("person", "people")} in {totals.groups.with_noun("group", "groups")}"
       </p>
-      if totals.emptied > 0 {
+      if emptied > 0 {
         <p class="emptied">
           <Icon name={icons.triangle_alert}/>
-          "{totals.emptied.with_noun("group", "groups")} would be left empty"
+          "{emptied.with_noun("group", "groups")} would be left empty"
         </p>
       }
-      if totals.replaced > 0 {
+      if replaced > 0 {
         <p class="replaced">
           <Icon name={icons.triangle_alert}/>
-          "{totals.replaced.with_noun("group", "groups")} would have all {if totals.replaced == 1 { "its" } else { "their" }} members replaced"
+          "{replaced.with_noun("group", "groups")} would have all {if replaced == 1 { "its" } else { "their" }} members replaced"
         </p>
       }
     }
@@ -241,8 +243,8 @@ fn confirm_moves(seen: Plan, next: Roster) -> Bool {
     (emptied, replaced) => "Empty {emptied.with_noun("group", "groups")}, and replace everyone in {replaced.with_noun("other", "others")}?"
   }
 
-  sentences = wording.unpreviewed_sentences(unpreviewed, next, seen)
-    + wording.wipeout_sentences(wipeouts, seen)
+  sentences =
+    wording.unpreviewed_sentences(unpreviewed, seen) + wording.wipeout_sentences(wipeouts, seen)
   await dialog.confirm(
     title,
     detail: sentences.join(" "),
