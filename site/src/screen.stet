@@ -1,9 +1,11 @@
 // Where the person is on the page, and what's open over it.
+import widgets/dialog
 import widgets/toasts
 import ./rules/ahead { Holdup }
 import ./rules/change { Change }
 import ./rules/directory { DepartmentId, PersonId }
 import ./rules/groups { GroupId }
+import ./rules/questions { Question }
 import ./rules/roster { Refusal }
 import ./state
 
@@ -40,6 +42,11 @@ pub var form: Form? = none
 pub fn open_form(next: Form) { @form = next }
 
 pub fn close_form() { @form = none }
+
+pub fn ask(question: Question) -> Bool {
+  Question { title, detail, yes } = question
+  await dialog.confirm(title, detail: detail, accept: yes, is_destructive: true)
+}
 
 pub fn ask_to_look_again() {
   toasts.show("Something has just changed, so nothing was done. Please look again.", kind: :warning)

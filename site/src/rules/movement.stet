@@ -99,6 +99,8 @@ pub spec fn keeps_nobody(was: Roster, now: Roster, group: GroupId) -> Bool {
 // The groups that would keep none of their members.
 pub data Wipeouts { emptied: List<GroupId> = [], replaced: List<GroupId> = [] }
 
+pub fn Wipeouts.is_empty(self) -> Bool { @emptied.is_empty() and @replaced.is_empty() }
+
 pub fn Wipeouts.among(movements: Movements) -> Wipeouts {
   var found = Wipeouts {}
   for group, moved in movements {

@@ -6,6 +6,7 @@ import ./change { Change }
 import ./model
 import ./movement
 import ./plan { Plan }
+import ./questions
 import ./report
 import ./roster { Company, Roster }
 import ./saved { Saved }
@@ -56,7 +57,7 @@ fn check_question(before: Plan, next: Roster, was: Company, alone: Company, end:
   previewed = expected_moves(was, end)
   extra = expected_moves(was, alone).filter(it => not previewed.has(it))
   found = movement.unpreviewed(before.accepted, next, before.proposed)
-  said = wording.unpreviewed_sentences(found, before).join("")
+  said = questions.unpreviewed_sentences(found, before).join("")
   expect said.is_empty() == extra.is_empty()
   for (is_arrival, noun) in [(true, "arrival"), (false, "departure")] {
     count = extra.count(it => it.2 == is_arrival)

@@ -3,7 +3,7 @@ import ./causes { Cause }
 import ./change { Change, Reorganization, Transfer }
 import ./directory { Department, DepartmentId, Directory, Person, PersonId }
 import ./groups { Clause, Group, GroupId, Groups, Rule }
-import ./movement { Totals, Unpreviewed, Wipeouts }
+import ./movement { Totals }
 import ./namesakes { Namesakes }
 import ./plan { Plan }
 import ./roster { Roster }
@@ -17,7 +17,7 @@ pub fn series(words: [Text], conjunction: Str) -> Text {
 }
 
 // Each count comes with its noun for one and for many. Those of zero are left out.
-fn series_of_counts(counts: [(Int, Str, Str)]) -> Text {
+pub fn series_of_counts(counts: [(Int, Str, Str)]) -> Text {
   series(
     counts.filter(it => it.0 > 0).map(((count, one, many)) => count.with_noun(one, many)),
     "and",
@@ -72,32 +72,6 @@ pub fn cause_text(cause: Cause, current: Plan) -> Text {
   }
 }
 
-// A sentence for each kind that there is.
-pub fn wipeout_sentences(wipeouts: Wipeouts, current: Plan) -> List<Text> {
-  emptied = wipeouts.emptied.map(id => Text(current.group_name(id)))
-  replaced = wipeouts.replaced.map(id => Text(current.group_name(id)))
-  var sentences = List<Text>()
-  if not emptied.is_empty() {
-    sentences.push("Nobody would be left in {series(emptied, "or")}.")
-  }
-
-  if not replaced.is_empty() {
-    sentences.push("Every member would be replaced in {series(replaced, "and")}.")
-  }
-
-  sentences
-}
-
-pub fn unpreviewed_sentences(unpreviewed: Unpreviewed, current: Plan) -> List<Text> {
-  if unpreviewed.is_empty() { return [] }
-  arrivals = unpreviewed.values().sum(movers => Int(movers.arrivals.size))
-  departures = unpreviewed.values().sum(movers => Int(movers.departures.size))
-  counts =
-    series_of_counts([(arrivals, "arrival", "arrivals"), (departures, "departure", "departures")])
-  names = series(unpreviewed.map((id, _) => Text(current.group_name(id))), "and")
-  ["By itself, this change makes {counts} that the preview doesn't have, in {names}."]
-}
-
 // A sentence for each leaver whom someone would still report to.
 pub fn stranded_sentences(reports: [PersonId], source: Directory) -> List<Text> {
   namesakes = Namesakes.of(source.people)
@@ -115,7 +89,7 @@ pub fn stranded_sentences(reports: [PersonId], source: Directory) -> List<Text> 
   )
 }
 
-fn count_moves(totals: Totals) -> List<Text> {
+pub fn count_moves(totals: Totals) -> List<Text> {
   [
     totals.arrivals.with_noun("arrival", "arrivals"),
     totals.departures.with_noun("departure", "departures"),
@@ -123,21 +97,8 @@ fn count_moves(totals: Totals) -> List<Text> {
 }
 
 // What accepting the one change with this title has done.
-pub fn describe_acceptance(title: Str, from: Plan, to: Plan) -> Text {
-  totals = movement.totals(movement.compare(from.accepted, to.accepted))
+pub fn describe_acceptance(title: Str, totals: Totals) -> Text {
   "Accepted “{title}”, with {series(count_moves(totals), "and")}."
-}
-
-// What going from one plan to another would do to what's accepted.
-pub fn describe_step(from: Plan, to: Plan) -> Text {
-  wipeouts = movement.wipeouts(from.accepted, to.accepted)
-  var counts = count_moves(movement.totals(movement.compare(from.accepted, to.accepted)))
-  if not wipeouts.emptied.is_empty() {
-    counts.push("{wipeouts.emptied.size.with_noun("group", "groups")} left empty")
-  }
-
-  named = wipeout_sentences(wipeouts, from)
-  (["There would be {series(counts, "and")}."] + named).join(" ")
 }
 
 // Each change is described as it finds the company, after those that were staged before it.

@@ -122,6 +122,3 @@ test "a clause names a group that's only staged, or whose deletion is" {
 }
 
 expect name_of(small_roster(), none) == "nobody"
-
-expect wipeout_sentences(Wipeouts { replaced: [engineers] }, Plan.of(small_company()))
-  == ["Every member would be replaced in Engineers."]

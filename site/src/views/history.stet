@@ -1,7 +1,7 @@
 // Undo and Redo, for both their buttons and their keys.
-import widgets/dialog
 import widgets/toasts
-import ../rules/wording
+import ../rules/questions
+import ../screen
 import ../state { Direction, Step }
 
 pub action go(direction: Direction) {
@@ -18,11 +18,6 @@ pub action go(direction: Direction) {
 }
 
 fn confirm_step(seen: Step) -> Bool {
-  if seen.from.accepted == seen.to.accepted { return true }
-  await dialog.confirm(
-    "{seen.direction.label} a change to what's accepted?",
-    detail: wording.describe_step(seen.from, seen.to),
-    accept: "{seen.direction.label} anyway",
-    is_destructive: true,
-  )
+  question = questions.before_retracing(seen.direction.label, seen.from, seen.to.accepted)
+  await screen.ask(question else return true)
 }

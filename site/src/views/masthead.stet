@@ -1,6 +1,6 @@
 // The bar along the top.
 import icons { Icon }
-import widgets/dialog
+import ../rules/questions
 import ../screen
 import ../state
 import ./history
@@ -28,8 +28,7 @@ pub view Masthead() {
 action start_over() {
   skip if running
 
-  detail = "The sample company replaces everything that you've staged or accepted."
-  if await dialog.confirm("Start over?", detail: detail, accept: "Reset", is_destructive: true) {
+  if await screen.ask(questions.before_starting_over) {
     if not await state.start_over() { screen.ask_to_look_again() }
   }
 }

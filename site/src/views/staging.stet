@@ -1,13 +1,13 @@
 // The panel of staged changes: what they are, what they add up to, and the buttons that settle
 // them.
 import icons { Icon }
-import widgets/dialog
 import widgets/toasts
 import ../backlog
 import ../rules/codes
 import ../rules/leavers
 import ../rules/movement { Totals, Wipeouts }
 import ../rules/plan { Plan }
+import ../rules/questions
 import ../rules/roster { Roster }
 import ../rules/wording
 import ../sample/ideas { Idea }
@@ -220,7 +220,8 @@ action accept_only(position: Size) {
   skip if running
 
   seen = state.acceptance_of(position) catch holdup { return screen.show_holdup(holdup) }
-  message = wording.describe_acceptance(state.descriptions[position].title, seen.from, seen.to)
+  totals = movement.totals(movement.compare(seen.from.accepted, seen.to.accepted))
+  message = wording.describe_acceptance(state.descriptions[position].title, totals)
   if not await confirm_moves(seen.from, seen.to.accepted) { return }
   if not await state.accept_only(seen) { return warn_of_other_tab() }
   toasts.show(message, kind: :success)
@@ -233,22 +234,5 @@ fn warn_of_other_tab() {
 
 // `next` is what would be accepted.
 fn confirm_moves(seen: Plan, next: Roster) -> Bool {
-  wipeouts = movement.wipeouts(seen.accepted, next)
-  unpreviewed = movement.unpreviewed(seen.accepted, next, seen.proposed)
-  title: Text = match (wipeouts.emptied.size, wipeouts.replaced.size) {
-    (0, 0) if unpreviewed.is_empty() => return true
-    (0, 0) => "Make moves that the preview doesn't have?"
-    (emptied, 0) => "Empty {emptied.with_noun("group", "groups")}?"
-    (0, replaced) => "Replace everyone in {replaced.with_noun("group", "groups")}?"
-    (emptied, replaced) => "Empty {emptied.with_noun("group", "groups")}, and replace everyone in {replaced.with_noun("other", "others")}?"
-  }
-
-  sentences =
-    wording.unpreviewed_sentences(unpreviewed, seen) + wording.wipeout_sentences(wipeouts, seen)
-  await dialog.confirm(
-    title,
-    detail: sentences.join(" "),
-    accept: "Accept anyway",
-    is_destructive: true,
-  )
+  await screen.ask(questions.before_accepting(seen, next) else return true)
 }
