@@ -9,6 +9,7 @@ import ./rules/plan { Plan }
 import ./rules/saved
 import ./screen { Section }
 import ./state { Direction }
+import ./views/accepting
 import ./views/departments { Departments, MergeForm, RecodeForm }
 import ./views/groups_section { GroupsSection }
 import ./views/history
@@ -23,14 +24,14 @@ import ./views/sheet { Sheet }
 import ./views/staging { StagingPanel }
 import ./views/transfer_form { TransferForm }
 
-// Only the staging panel's `accept` action accepts a whole plan.
-claim never uses Plan.accept except [staging.accept]
-claim never uses staging.accept except [StagingPanel]
+// Only the staged panel accepts a whole plan.
+claim never uses Plan.accept except [accepting.accept_all]
+claim never uses accepting.accept_all except [StagingPanel]
 
 // If a group would keep none of its members, a plan is only accepted after a yes to a question
 // about that same plan.
 claim before Plan.accept(seen) {
-  staging.confirm_moves(seen, seen.proposed) returned true
+  accepting.confirm_moves(seen, seen.proposed) returned true
     and if any group: GroupId { movement.keeps_nobody(seen.accepted, seen.proposed, group) } {
       dialog.confirm returned true
     }
@@ -38,11 +39,11 @@ claim before Plan.accept(seen) {
 
 // One change is only accepted by its own button, and after the same question about that change.
 claim never uses Plan.accept_only except [state.acceptance_of]
-claim never uses state.accept_only except [staging.accept_only]
-claim never uses staging.accept_only except [staging.AcceptOnly]
+claim never uses state.accept_only except [accepting.accept_only]
+claim never uses accepting.accept_only except [staging.AcceptOnly]
 
 claim before state.accept_only(seen) {
-  staging.confirm_moves(seen.from, seen.to.accepted) returned true
+  accepting.confirm_moves(seen.from, seen.to.accepted) returned true
     and if any group: GroupId {
       movement.keeps_nobody(seen.from.accepted, seen.to.accepted, group)
     } {

@@ -94,24 +94,6 @@ small {
 .rows { max-height: 16rem; overflow-y: auto; font-size: 0.8125rem; }
 .rows p { padding-block: 0.3rem; border-top: 1px solid var(--border); }
 
-.stale {
-  display: grid;
-  gap: 0.5rem;
-  padding: 0.75rem;
-  border-radius: 10px;
-  background: var(--mixed-wash);
-  font-size: 0.8125rem;
-  overflow-wrap: anywhere;
-}
-
-.stale button {
-  border: 1px solid var(--mixed);
-  background: var(--card);
-  color: var(--mixed);
-  font-weight: 600;
-  white-space: normal;
-}
-
 @media (max-width: 56rem) {
   aside { border-inline-end: 0; border-bottom: 1px solid var(--border); }
   .body { grid-template-columns: minmax(0, 1fr); gap: 0.75rem; padding: 1rem; }

@@ -1,25 +1,19 @@
 // The panel of staged changes: what they are, what they add up to, and the buttons that settle
 // them.
 import icons { Icon }
-import widgets/toasts
 import ../backlog
-import ../rules/codes
-import ../rules/leavers
 import ../rules/movement { Totals, Wipeouts }
-import ../rules/plan { Plan }
-import ../rules/questions
-import ../rules/roster { Roster }
-import ../rules/wording
 import ../sample/ideas { Idea }
 import ../screen
 import ../state
+import ./accepting
+import ./notices { Notices }
 
 pub view StagingPanel() {
   <aside aria-label="Staged changes" tabindex="-1">
     if state.current.staged.is_empty() {
       <div class="body">
-        <StaleCodes/>
-        <NamedLeavers/>
+        <Notices/>
         <h2>"What would happen if…"</h2>
         <p class="muted">
           "Stage a change to see everyone who would join or leave a group, and why. Nothing is touched until you accept it."
@@ -34,8 +28,7 @@ pub view StagingPanel() {
         if state.totals.people > 0 and screen.section != :preview {
           <button on.click={show_preview()}>"See who moves, and why"</button>
         }
-        <StaleCodes/>
-        <NamedLeavers/>
+        <Notices/>
         <StagedList/>
         <ListButton/>
         <details><summary>"Try another idea"</summary><Ideas/></details>
@@ -44,7 +37,7 @@ pub view StagingPanel() {
         <button on.click={if await is_informed(event) { await screen.discard() }}>
           "Discard all"
         </button>
-        <button class="primary" on.click={if await is_informed(event) { accept() }}>
+        <button class="primary" on.click={if await is_informed(event) { accepting.accept_all() }}>
           "Accept {state.current.staged.size.with_noun("change", "changes")}"
         </button>
       </footer>
@@ -98,44 +91,6 @@ view Summary(totals: Totals, wipeouts: Wipeouts) {
   </div>
 }
 
-view StaleCodes() {
-  for stale in codes.stale_codes(state.company) {
-    names = stale.groups.map(id => state.company.groups[id].name)
-    subject = wording.series(names, "and")
-    verb = if names.size == 1 { "names" } else { "name" }
-    <div class="stale">
-      match stale.reason {
-        :empty_department => <p>"{subject} {verb} {stale.code}, whose department has nobody."</p>
-        :no_department => <p>"{subject} {verb} {stale.code}, which no department has."</p>
-        :given_up(successor) => {
-          <p>"{subject} still {verb} the old code {stale.code}."</p>
-          <p>"No department has it now."</p>
-          if successor is some(code) {
-            <button class="small" on.click={await screen.stage(stale.repairs(state.company))}>
-              <Icon name={icons.wrench}/>
-              "Update {names.size.with_noun("rule", "rules")} to {code}"
-            </button>
-          } else {
-            <p>
-              "More than one department has had that code, so edit each rule to say which it means."
-            </p>
-          }
-        }
-      }
-    </div>
-  }
-}
-
-view NamedLeavers() {
-  for leaver, naming in leavers.named_in_rules(state.company) {
-    subject = wording.series(naming.map(id => state.company.groups[id].name), "and")
-    verb = if naming.size == 1 { "names" } else { "name" }
-    <div class="stale">
-      <p>"{subject} {verb} {state.current.proposed.label(leaver)}, who has left."</p>
-    </div>
-  }
-}
-
 // Stet ignores a double click's second half if it lands on another control. But rows are keyed by
 // position, so here the next change takes over the same button, and the keyboard's focus with it.
 view StagedList() {
@@ -174,7 +129,9 @@ view AcceptOnly(position: Size, title: Str) {
     key={state.descriptions.size}
     class="small accept"
     aria-label="Accept only this: entry {position + 1}, {title}"
-    on.click={if event.click_count <= 1 and await is_informed(event) { accept_only(position) }}
+    on.click={
+      if event.click_count <= 1 and await is_informed(event) { accepting.accept_only(position) }
+    }
   >
     "Accept only this"
   </button>
@@ -205,34 +162,4 @@ fn is_informed(click: PointerEvent) -> Bool {
   if await backlog.was_shown_before(click) { return true }
   screen.ask_to_look_again()
   false
-}
-
-action accept() {
-  skip if running
-
-  seen = copy state.current
-  if not await confirm_moves(seen, seen.proposed) { return }
-  if not await state.accept(seen) { return warn_of_other_tab() }
-  toasts.show("Accepted {seen.staged.size.with_noun("change", "changes")}.", kind: :success)
-}
-
-action accept_only(position: Size) {
-  skip if running
-
-  seen = state.acceptance_of(position) catch holdup { return screen.show_holdup(holdup) }
-  totals = movement.totals(movement.compare(seen.from.accepted, seen.to.accepted))
-  message = wording.describe_acceptance(state.descriptions[position].title, totals)
-  if not await confirm_moves(seen.from, seen.to.accepted) { return }
-  if not await state.accept_only(seen) { return warn_of_other_tab() }
-  toasts.show(message, kind: :success)
-}
-
-// Another tab may have changed the plan while the question was showing.
-fn warn_of_other_tab() {
-  toasts.show("The staged changes are different now. Please look again.", kind: :warning)
-}
-
-// `next` is what would be accepted.
-fn confirm_moves(seen: Plan, next: Roster) -> Bool {
-  await screen.ask(questions.before_accepting(seen, next) else return true)
 }
