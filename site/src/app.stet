@@ -25,34 +25,38 @@ import ./views/staging { StagingPanel }
 import ./views/transfer_form { TransferForm }
 
 // Only the staged panel accepts a whole plan.
-claim never uses Plan.accept except [accepting.accept_all]
+claim never uses Plan.accept except [state.prepare_accept_all]
+claim never uses state.prepare_accept_all except [accepting.accept_all]
 claim never uses accepting.accept_all except [StagingPanel]
 
-// If a group would keep none of its members, a plan is only accepted after a yes to a question
-// about that same plan.
-claim before Plan.accept(seen) {
-  accepting.confirm_moves(seen, seen.proposed) returned true
-    and if any group: GroupId { movement.keeps_nobody(seen.accepted, seen.proposed, group) } {
-      dialog.confirm returned true
-    }
-}
-
-// One change is only accepted by its own button, and after the same question about that change.
-claim never uses Plan.accept_only except [state.acceptance_of]
-claim never uses state.accept_only except [accepting.accept_only]
+// One change is only accepted by its own button.
+claim never uses Plan.accept_only except [state.prepare_accept_only]
+claim never uses state.prepare_accept_only except [accepting.accept_only]
 claim never uses accepting.accept_only except [staging.AcceptOnly]
 
-claim before state.accept_only(seen) {
-  accepting.confirm_moves(seen.from, seen.to.accepted) returned true
-    and if any group: GroupId {
-      movement.keeps_nobody(seen.from.accepted, seen.to.accepted, group)
-    } {
-      dialog.confirm returned true
-    }
+// The only other way to another accepted company is a new plan. One is made from what's saved, by
+// Undo or Redo, or by Start over once that's been confirmed.
+claim never uses Plan.of except [state.restore, saved.read_saved]
+claim never uses state.restore except [state.as_stored, state.start_over, state.prepare_retrace]
+claim before state.start_over() { dialog.confirm returned true }
+claim never uses state.prepare_retrace except [history.go]
+claim never uses history.go except [Masthead, follow_shortcut]
+
+// Accepting, Undo and Redo all wait for any question that's asked about that same change.
+claim never uses state.carry_out except [accepting.accept_all, accepting.accept_only, history.go]
+claim before state.carry_out(seen) { screen.confirm(seen) returned true }
+
+// None of them takes every member out of a group without a yes.
+claim before state.carry_out(seen) {
+  if any group: GroupId {
+    movement.keeps_nobody(seen.from.accepted, seen.to.accepted, group)
+  } {
+    dialog.confirm returned true
+  }
 }
 
-// It moves nobody into or out of a group unless the preview had that move, or there's been a yes.
-claim before state.accept_only(seen) {
+// None moves anyone into or out of a group without a yes, unless the preview had that move.
+claim before state.carry_out(seen) {
   every person: PersonId {
     every group: GroupId {
       if movement.is_unpreviewed(
@@ -64,42 +68,16 @@ claim before state.accept_only(seen) {
   }
 }
 
-// The only other way to another accepted company is a new plan. One is made from what's saved, by
-// Undo or Redo, or by Start over once that's been confirmed.
-claim never uses Plan.of except [state.restore, saved.read_saved]
-
-claim never uses state.restore except [state.as_stored, state.start_over, state.next_step]
-
-claim before state.start_over() { dialog.confirm returned true }
-claim never uses state.take_step except [history.go]
-claim never uses history.go except [Masthead, follow_shortcut]
-
-// Undo and Redo only change what's accepted after a yes to a question about that same step.
-claim before state.take_step(seen) {
-  history.confirm_step(seen) returned true
-    and if seen.from.accepted.company != seen.to.accepted.company { dialog.confirm returned true }
-}
-
-// In particular, neither takes every member out of a group unasked.
-claim before state.take_step(seen) {
-  if any group: GroupId {
-    movement.keeps_nobody(seen.from.accepted, seen.to.accepted, group)
-  } {
+// Undo and Redo don't change what's accepted at all without a yes.
+claim before state.carry_out(seen) {
+  if seen.purpose is :retrace(_) and seen.from.accepted.company != seen.to.accepted.company {
     dialog.confirm returned true
   }
 }
 
-// Only those, and changes to what's staged, record a step or save a plan.
-claim never uses state.commit except [
-  state.stage,
-  state.unstage,
-  state.discard,
-  state.accept,
-  state.accept_only,
-  state.start_over,
-]
-
-claim never uses state.show_and_save except [state.commit, state.take_step]
+// Only those, and changes to what's staged, save a plan.
+claim never uses state.commit except [state.stage, state.unstage, state.discard, state.start_over]
+claim never uses state.show_and_save except [state.commit, state.carry_out]
 claim never uses Storage.set except [state.show_and_save]
 
 // A tab only saves once it has caught up with the others, and found that none has saved first.

@@ -1,5 +1,8 @@
-// The plan that the page is working on. Every change to it goes through this file. One that returns
-// false has done nothing, because something else changed the plan first.
+// The plan that the page is working on. Every change to it goes through this file.
+//
+// A change is only saved if the plan is still the one that it was worked out from, and otherwise it
+// fails with Overtaken. `is_latest` checks that for every change, just before the save. A change
+// that may have waited for a question is a Transition, and `still_stands` covers that wait too.
 import storage
 import extra/undo
 import ./backlog
@@ -79,11 +82,13 @@ fn is_other_tab_saving() -> Bool {
   Moment.checked_from_ms(began)?.is_within_last(longest_save, Clock.now()) == true
 }
 
-fn commit(take next: Plan) -> Bool {
-  if not await is_latest() { return false }
+// The kind of thing that wasn't done, because something else changed the plan first.
+pub type Overtaken = change | acceptance | retracing(Direction)
+
+fn commit(take next: Plan) fails Overtaken {
+  if not await is_latest() { fail Overtaken.change }
   @history.record(Saved.of(@current))
   show_and_save(next)
-  true
 }
 
 fn show_and_save(take next: Plan) {
@@ -93,64 +98,93 @@ fn show_and_save(take next: Plan) {
   show(next)
 }
 
-fn update<E>(make_change: fn(edit Plan) fails E) -> Bool fails E {
+pub fn stage(changes: [Change]) fails Refusal | Overtaken {
   var next = copy @current
-  make_change(edit next)
+  next.stage(changes)
   await commit(next)
 }
 
-pub fn stage(changes: [Change]) -> Bool fails Refusal { await update(it => it.stage(changes)) }
-
-pub fn unstage(position: Size) -> Bool fails Refusal { await update(it => it.unstage(position)) }
-
-pub fn discard() -> Bool { await update(it => it.discard()) }
-
-// It does nothing, and returns false, unless the plan is still the one that was `seen`.
-pub fn accept(take seen: Plan) -> Bool {
-  if @current != seen { return false }
-  seen.accept()
-  await commit(seen)
+pub fn unstage(position: Size) fails Refusal | Overtaken {
+  var next = copy @current
+  next.unstage(position)
+  await commit(next)
 }
 
-// The accepting of one change, which hasn't been done yet.
-pub type Acceptance { pub readonly from: Plan, pub readonly to: Plan, version: Int }
-
-pub fn acceptance_of(position: Size) -> Acceptance fails Holdup {
-  var to = copy @current
-  to.accept_only(position)
-  Acceptance { from: @current, to, version: @version }
+pub fn discard() fails Overtaken {
+  var next = copy @current
+  next.discard()
+  await commit(next)
 }
 
-// It does nothing, and returns false, if another tab has made a change since it was `seen`.
-pub fn accept_only(seen: Acceptance) -> Bool {
-  if @version != seen.version { return false }
-  await commit(seen.to)
-}
-
-pub fn start_over() -> Bool { await commit(restore(sample())) }
+// Its question doesn't depend on the plan, so a yes stands whatever has changed meanwhile.
+pub fn start_over() fails Overtaken { await commit(restore(sample())) }
 
 pub table Direction | label: Str {
   undo              | "Undo"
   redo              | "Redo"
 }
 
-// An Undo or a Redo that hasn't been taken yet.
-pub type Step { pub readonly direction: Direction, pub readonly from: Plan, pub readonly to: Plan }
+// To retrace is to go one way or the other through the history, by Undo or Redo.
+pub type Purpose = accept_all | accept_one | retrace(Direction)
 
-// A history only shows a step by taking it, so this goes there and back.
-pub fn next_step(direction: Direction) -> Step? {
-  there = try move_history(direction, Saved.of(@current))
-  _ = move_history(if direction == :undo { :redo } else { :undo }, there)
-  Step { direction, from: @current, to: restore(there) }
+// A change that has been worked out but not made, so that a question can be asked about it.
+pub type Transition {
+  pub readonly purpose: Purpose,
+  pub readonly from: Plan,
+  pub readonly to: Plan,
+  version: Int,
 }
 
-// It does nothing, and returns false, if another tab has made a change since the step was `seen`.
-// Even one that was taken back has dropped the history.
-pub fn take_step(seen: Step) -> Bool {
-  if @current != seen.from or not await is_latest() { return false }
-  if move_history(seen.direction, Saved.of(@current)) is none { return false }
-  show_and_save(seen.to)
-  true
+fn transition_to(take to: Plan, purpose: Purpose) -> Transition {
+  Transition { purpose, from: @current, to, version: @version }
+}
+
+pub fn prepare_accept_all() -> Transition {
+  var to = copy @current
+  to.accept()
+  transition_to(to, :accept_all)
+}
+
+pub fn prepare_accept_only(position: Size) -> Transition fails Holdup {
+  var to = copy @current
+  to.accept_only(position)
+  transition_to(to, :accept_one)
+}
+
+// A history only shows what's next by going there, so this goes there and back.
+pub fn prepare_retrace(direction: Direction) -> Transition? {
+  // Whether it has to ask first depends on this.
+  claim if result is some(transition) { transition.purpose == :retrace(direction) }
+
+  there = try move_history(direction, Saved.of(@current))
+  _ = move_history(if direction == :undo { :redo } else { :undo }, there)
+  transition_to(restore(there), :retrace(direction))
+}
+
+// A yes to accepting all stands if the same changes are staged on the same company, even if another
+// tab has made a change and taken it back. Any other yes lapses at the first change. For Undo and
+// Redo it has to, since another tab's change drops the history.
+fn still_stands(seen: Transition) -> Bool {
+  match seen.purpose {
+    :accept_all => @current == seen.from
+    :accept_one | :retrace(_) => @version == seen.version
+  }
+}
+
+pub fn carry_out(take seen: Transition) fails Overtaken {
+  is_current = still_stands(seen) and await is_latest()
+  match seen.purpose {
+    :accept_all | :accept_one => {
+      if not is_current { fail Overtaken.acceptance }
+      @history.record(Saved.of(@current))
+    }
+    :retrace(direction) => {
+      if not is_current { fail Overtaken.retracing(direction) }
+      _ = move_history(direction, Saved.of(@current)) else panic("the history is as it was seen")
+    }
+  }
+
+  show_and_save(take seen.to)
 }
 
 fn move_history(direction: Direction, take kept: Saved) -> Saved? {

@@ -1,6 +1,5 @@
 // The bar along the top.
 import icons { Icon }
-import ../rules/questions
 import ../screen
 import ../state
 import ./history
@@ -28,7 +27,5 @@ pub view Masthead() {
 action start_over() {
   skip if running
 
-  if await screen.ask(questions.before_starting_over) {
-    if not await state.start_over() { screen.ask_to_look_again() }
-  }
+  await screen.start_over()
 }

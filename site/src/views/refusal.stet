@@ -22,7 +22,7 @@ pub view RefusalDialog(refused: Refused) {
     <div class="stack">
       <h2>"That change was refused"</h2>
       if @is_outdated {
-        <p role="alert">"The staged changes are different now. Please look again."</p>
+        <p role="alert">{screen.look_again_message(:acceptance)}</p>
       } else {
         <Reason refused={refused}/>
         <p class="muted">"The staged changes are as they were."</p>

@@ -1,7 +1,6 @@
 // The panel of staged changes: what they are, what they add up to, and the buttons that settle
 // them.
 import icons { Icon }
-import ../backlog
 import ../rules/movement { Totals, Wipeouts }
 import ../sample/ideas { Idea }
 import ../screen
@@ -34,10 +33,13 @@ pub view StagingPanel() {
         <details><summary>"Try another idea"</summary><Ideas/></details>
       </div>
       <footer>
-        <button on.click={if await is_informed(event) { await screen.discard() }}>
+        <button on.click={if await screen.is_informed(event) { await screen.discard() }}>
           "Discard all"
         </button>
-        <button class="primary" on.click={if await is_informed(event) { accepting.accept_all() }}>
+        <button
+          class="primary"
+          on.click={if await screen.is_informed(event) { accepting.accept_all() }}
+        >
           "Accept {state.current.staged.size.with_noun("change", "changes")}"
         </button>
       </footer>
@@ -107,7 +109,7 @@ view StagedList() {
           class="ghost icon small"
           aria-label="Unstage: {description.title}"
           on.click={
-            if event.click_count <= 1 and await is_informed(event) {
+            if event.click_count <= 1 and await screen.is_informed(event) {
               await screen.unstage(position)
             }
           }
@@ -130,7 +132,9 @@ view AcceptOnly(position: Size, title: Str) {
     class="small accept"
     aria-label="Accept only this: entry {position + 1}, {title}"
     on.click={
-      if event.click_count <= 1 and await is_informed(event) { accepting.accept_only(position) }
+      if event.click_count <= 1 and await screen.is_informed(event) {
+        accepting.accept_only(position)
+      }
     }
   >
     "Accept only this"
@@ -155,11 +159,4 @@ view ListRows(rows: List<Text>) {
 fn show_preview() {
   screen.go_to(:preview)
   Window.scroll_to("top")
-}
-
-// A click that was made before the entries showed as they now stand was meant for other entries.
-fn is_informed(click: PointerEvent) -> Bool {
-  if await backlog.was_shown_before(click) { return true }
-  screen.ask_to_look_again()
-  false
 }
