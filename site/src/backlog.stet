@@ -2,12 +2,22 @@
 // tab's save, or have shown what it has heard.
 import browser
 
+// The browser doesn't say whether work is waiting, so `catch_up` gives up its turn and times how
+// soon it gets the next. These two are margins and not exact figures. Raising the first or lowering
+// the second makes every save more cautious, and slower.
+//
+// The browser chooses among several queues, so one quick turn doesn't show that they're all empty.
+const idle_turns_needed = 8
+
+// A turn with nothing else to do is far quicker than this, and working out a change is slower.
+const longest_idle_turn = 3ms
+
 // Another tab's save reaches this one as a message, and until that's handled, even the storage
 // reads as it did before. So this lets the waiting work go first, until several turns in a row
 // have found none. A turn is allowed longer each time, so that it ends on the slowest computer.
-pub fn clear() {
-  var idle_turns = 0, allowance = 3ms
-  while idle_turns < 8 {
+pub fn catch_up() {
+  var idle_turns = 0, allowance = longest_idle_turn
+  while idle_turns < idle_turns_needed {
     start = Clock.monotonic()
     await sleep(0s)
     if Clock.monotonic() - start <= allowance {
@@ -18,24 +28,32 @@ pub fn clear() {
   }
 }
 
-// When the plan's latest change reached the screen. It's none while that's being drawn.
-var shown_at: F64? = 0.0
+// How far the plan's latest change has got on its way to the screen. The elements are updated
+// first, and the browser paints them at its next frame. A hidden tab gets no frames, so the change
+// counts as shown once it's `updated`, until there's a frame to wait for.
+type Progress = updating | updated(at: F64) | painting | painted(at: F64)
 
-// A hidden tab gets no frames, so the elements count as shown until there's a frame to wait for.
+var progress = Progress.painted(0.0)
+
 pub action note_change() {
   restart if running
 
-  @shown_at = none
+  @progress = :updating
   await next_draw()
-  @shown_at = window.performance.now()
+  @progress = :updated(window.performance.now())
+
+  // A frame is announced just before it's painted, so the painting is over by the next turn.
   _ = await Window.next_frame()
-  @shown_at = none
+  @progress = :painting
   await sleep(0s)
-  @shown_at = window.performance.now()
+  @progress = :painted(window.performance.now())
 }
 
 // A frame that's overdue is part of the backlog.
 pub fn was_shown_before(click: PointerEvent) -> Bool {
-  await clear()
-  @shown_at is some(time) and time <= click.time_stamp
+  await catch_up()
+  match @progress {
+    :updating | :painting => false
+    :updated(time) | :painted(time) => time <= click.time_stamp
+  }
 }

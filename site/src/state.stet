@@ -64,10 +64,10 @@ fn show(take next: Plan) {
 // Whether the plan that this tab had at the call is still the latest in any tab. The answer only
 // holds for a moment, so a change is worked out first, and saved straight after.
 fn is_latest() -> Bool {
-  claim backlog.clear called
+  claim backlog.catch_up called
 
   seen = copy @version
-  await backlog.clear()
+  await backlog.catch_up()
   @store.read_again()
   @version == seen and not is_other_tab_saving()
 }
