@@ -58,6 +58,8 @@ pub fn Facts.detail(self, field: Field) -> Str {
   }
 }
 
+pub fn Person.numbered_name(self) -> Text { "{@name} #{@number}" }
+
 pub fn Department.label(self) -> Text { "{@code} {@name}" }
 
 pub fn Directory.has_person(self, id: PersonId) -> Bool { @people.has(id) }

@@ -17,5 +17,5 @@ pub fn Namesakes.of(people: People) -> Namesakes {
 }
 
 pub fn Namesakes.label(self, person: Person) -> Text {
-  if @numbers.has(person.number) { "{person.name} #{person.number}" } else { person.name }
+  if @numbers.has(person.number) { person.numbered_name() } else { person.name }
 }

@@ -160,7 +160,7 @@ fn describe_list(list: Reorganization, source: Directory, roster: Roster) -> Des
   }
 
   for id, event in list.people {
-    who = "{roster.person(id).name} #{roster.person(id).number}"
+    who = roster.person(id).numbered_name()
     rows.push(match event {
       :transfer(transfer) => {
         was = source.people[id]

@@ -17,4 +17,3 @@ b { font-weight: 600; }
 .cause { background: var(--cause-wash); color: var(--primary-text); font-weight: 600; }
 .step.gain { background: var(--gain-wash); }
 .step.loss { background: var(--loss-wash); }
-.rest { justify-self: start; font-size: 0.8125rem; }

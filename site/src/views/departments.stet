@@ -6,8 +6,8 @@ import ../rules/codes
 import ../rules/directory { DepartmentId }
 import ../screen
 import ../state
+import ./department_field { DepartmentField }
 import ./form { ChangeForm }
-import ./transfer_form { DepartmentField }
 
 data Row { id: DepartmentId, code: Text, name: Text, people: Int, named_by: Text }
 Row is fields.Fields

@@ -3,6 +3,7 @@ import browser
 import icons { Icon }
 import uploads
 import extra/code_view
+import ../ids
 import ../rules/change { Change }
 import ../rules/hr_list { Fault }
 import ../rules/spreadsheet { Sheet }
@@ -21,9 +22,7 @@ const example = """
 pub view ListForm() {
   var text = ""
   var unreadable_file: Text? = none
-
-  // As with a group, ids are drawn at random, so that no later hire or department has one of these.
-  var first_id = Random.below(1 << 52)
+  var first_id = ids.draw()
   live sheet = Sheet.of(@text)
   live reading = hr_list.read(@sheet, state.company.directory, @first_id)
   live hint: Text = match @reading {

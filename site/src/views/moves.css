@@ -21,4 +21,3 @@
 
 h4 { width: 5.5rem; margin: 0.15rem 0 0; font-size: 0.8125rem; }
 .reasons { flex: 1 1 28rem; display: grid; gap: 0.5rem; min-width: 0; }
-.rest { justify-self: start; font-size: 0.8125rem; }

@@ -2,6 +2,7 @@
 import ../rules/causes { Cohort }
 import ../rules/movement { Movement }
 import ./chains { Chains }
+import ./first_few { FirstFew }
 import ./names { Names }
 
 pub view Equation(moved: Movement) {
@@ -24,24 +25,23 @@ const cohorts_at_first = 50
 
 // A list can give each of thousands of people a cause of their own, and drawing all those is slow.
 pub view Cohorts(cohorts: List<Cohort>) {
-  var shows_all = false
-  live shown = if @shows_all { cohorts.size } else { min(cohorts.size, cohorts_at_first) }
-
-  for cohort in cohorts[..@shown] key cohort.people[0] {
-    <div class="cohort">
-      <h4 class.gain={cohort.is_arrival} class.loss={not cohort.is_arrival}>
-        "{cohort.people.size.with_commas()} {if cohort.is_arrival { "arriving" } else { "leaving" }}"
-      </h4>
-      <div class="reasons">
-        <Chains chains={cohort.chains}/>
-        <Names people={cohort.people}/>
-      </div>
-    </div>
-  }
-  if @shown < cohorts.size {
-    hidden = cohorts[@shown..].sum(cohort => Int(cohort.people.size))
-    <button class="link rest" on.click={@shows_all = true}>
+  <FirstFew items={cohorts} at_first={cohorts_at_first}>
+    view shown(first) {
+      for cohort in first key cohort.people[0] {
+        <div class="cohort">
+          <h4 class.gain={cohort.is_arrival} class.loss={not cohort.is_arrival}>
+            "{cohort.people.size.with_commas()} {if cohort.is_arrival { "arriving" } else { "leaving" }}"
+          </h4>
+          <div class="reasons">
+            <Chains chains={cohort.chains}/>
+            <Names people={cohort.people}/>
+          </div>
+        </div>
+      }
+    }
+    view more(rest) {
+      hidden = rest.sum(cohort => Int(cohort.people.size))
       "Show {hidden.with_noun("more person", "more people")}, with other causes"
-    </button>
-  }
+    }
+  </FirstFew>
 }

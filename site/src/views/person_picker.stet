@@ -40,7 +40,7 @@ pub view PersonPicker(label: Str, chosen: PersonId?, edit unpicked: Text, on.cho
 fn only_one_called(typed: Str) -> PersonId? {
   found = state.company.directory.people.filter_map((id, person) => {
     if person.has_left { return none }
-    spellings: List<Text> = [person.name, "{person.name} #{person.number}"]
+    spellings: List<Text> = [person.name, person.numbered_name()]
     if spellings.any(it => text_search.equals_no_case(it, typed)) { id } else { none }
   })
 
@@ -54,7 +54,7 @@ fn matching(search: Str) -> List<PersonId> {
   var found = List<PersonId>()
   for id, person in people {
     if person.has_left { continue }
-    texts: List<Text> = ["{person.name} {person.job.title()}", "{person.name} #{person.number}"]
+    texts: List<Text> = ["{person.name} {person.job.title()}", person.numbered_name()]
     if texts.any(it => text_search.contains(it, search)) { found.push(id) }
   }
 

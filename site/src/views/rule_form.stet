@@ -2,6 +2,7 @@
 import icons { Icon }
 import text_search
 import widgets/combobox { Option }
+import ../ids
 import ../rules/change { Change }
 import ../rules/draft { Draft, DraftClause, Sense, Topic }
 import ../rules/groups { Group, GroupId }
@@ -11,16 +12,12 @@ import ../state
 import ./form { ChangeForm }
 import ./person_picker { PersonPicker }
 
-// A clause names a group by its id, so no later group may have the same one. It's drawn at random,
-// since a count in the saved company would go back with a discard, an Undo or a Start over.
-fn draw_group_id() -> GroupId { Random.below(1 << 52) }
-
 // `id` is none for a new group.
 pub view RuleForm(id: GroupId?) {
   // A form stages the whole group, so it has to know of any version that it would replace.
   var seen = latest_version(id)
   var form = latest_version(id).map(Draft.of) else Draft {}
-  var drawn_id = draw_group_id()
+  var drawn_id = ids.draw()
   live is_outdated = latest_version(id) != @seen
   live outcome = review(@form, id else state.current.unused_group_id(@drawn_id))
 

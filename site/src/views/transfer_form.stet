@@ -1,8 +1,9 @@
 // The form that changes one person's job or manager.
 import ../rules/change { Change, Transfer }
-import ../rules/directory { DepartmentId, PersonId }
+import ../rules/directory { PersonId }
 import ../rules/job { Employment, Family, Level, Office }
 import ../state
+import ./department_field { DepartmentField }
 import ./form { ChangeForm }
 import ./person_picker { PersonPicker }
 
@@ -71,18 +72,4 @@ pub view TransferForm(id: PersonId) {
       "Anyone who reports to them still does, and keeps their own job details."
     </small>
   </ChangeForm>
-}
-
-pub view DepartmentField(label: Str, edit chosen: DepartmentId) {
-  <label>
-    {label}
-    <select value={edit @chosen}>
-      if not state.company.directory.has_department(@chosen) {
-        <option value="{@chosen}" disabled>"(gone)"</option>
-      }
-      for id, department in state.company.directory.departments key id {
-        <option value="{id}">{department.label()}</option>
-      }
-    </select>
-  </label>
 }

@@ -1,0 +1,1 @@
+.rest { justify-self: start; font-size: 0.8125rem; }
