@@ -1,9 +1,11 @@
 // A group as it's being edited, when its clauses may be only half filled in.
 import unicode
-import ./directory { Directory, PersonId }
+import ./directory { Directory }
 import ./groups { Clause, Condition, Group, GroupId, Groups, Mode, Rule }
 import ./job { Employment, Family, Field, Level, Office }
 import ./lookalikes
+import ./person_choice { PersonChoice }
+import ./roster { Roster }
 
 pub table Topic | label: Str        | field: Field? | yes: Str | no: Str {
   department    | "Department code" | :department   | "is"     | "is not"
@@ -22,9 +24,9 @@ pub data DraftClause {
   topic: Topic = :department,
   sense: Sense = :yes,
   values: List<Text> = [],
-  manager: PersonId? = none,
+  unpicked: Text = "",  // What has been typed after the values, and isn't yet one of them.
+  manager: PersonChoice = PersonChoice.blank(),
   group: GroupId? = none,
-  unpicked: Text = "",  // What has been typed into its field, and isn't yet a value or a manager.
 }
 
 pub data Draft {
@@ -41,17 +43,23 @@ pub type Gap =
   | unfinished(number: Int)
   | group_gone(number: Int)
 
-pub fn Draft.of(group: Group) -> Draft {
-  clauses =
-    List.filled_by(group.rule.clauses.size, id => DraftClause.of(id, group.rule.clauses[id]))
+pub fn Draft.of(group: Group, roster: Roster) -> Draft {
+  clauses = List.filled_by(
+    group.rule.clauses.size,
+    id => DraftClause.of(id, group.rule.clauses[id], roster),
+  )
   Draft { name: group.name, grants: group.grants, mode: group.rule.mode, clauses }
 }
 
-fn DraftClause.of(id: Int, clause: Clause) -> DraftClause {
+fn DraftClause.of(id: Int, clause: Clause, roster: Roster) -> DraftClause {
   blank = DraftClause { id, sense: if clause.is_negated { :no } else { :yes } }
   match clause.condition {
     :detail(field, values) => DraftClause { ..blank, topic: topic_of(field), values }
-    :under(manager) => DraftClause { ..blank, topic: :manager, manager }
+    :under(manager) => DraftClause {
+      ..blank,
+      topic: :manager,
+      manager: PersonChoice.of(manager, roster),
+    }
     :member_of(group) => DraftClause { ..blank, topic: :group, group }
   }
 }
@@ -76,12 +84,16 @@ pub fn DraftClause.has_lost_group(self, existing: Groups) -> Bool {
   @group is some(id) and not existing.has(id)
 }
 
+fn DraftClause.has_unpicked_text(self) -> Bool {
+  not unicode.trim(@unpicked).is_empty() or not unicode.trim(@manager.unpicked()).is_empty()
+}
+
 fn DraftClause.finish(self) -> Clause? {
   condition: Condition = if @topic.field is some(field) {
     if @values.is_empty() { return none }
     :detail(field, @values)
   } else if @topic == :manager {
-    :under(try @manager)
+    :under(try @manager.person)
   } else {
     :member_of(try @group)
   }
@@ -95,7 +107,10 @@ pub fn Draft.finish(self, existing: Groups) -> Group fails Gap {
 
   // Nothing that has been typed is dropped.
   claim if succeeds {
-    every clause in @clauses { unicode.trim(clause.unpicked).is_empty() }
+    every clause in @clauses {
+      unicode.trim(clause.unpicked).is_empty()
+        and (clause.manager.person is not none or unicode.trim(clause.manager.text).is_empty())
+    }
   }
 
   // Each clause about a group names the one that was picked, and that group is still there.
@@ -110,9 +125,7 @@ pub fn Draft.finish(self, existing: Groups) -> Group fails Gap {
   }
 
   if @clauses.is_empty() { fail Gap.no_clauses }
-  if @clauses.find_where(it => not unicode.trim(it.unpicked).is_empty()) is some(at) {
-    fail Gap.unpicked(at + 1)
-  }
+  if @clauses.find_where(it => it.has_unpicked_text()) is some(at) { fail Gap.unpicked(at + 1) }
 
   var clauses = List<Clause>()
   for at, clause in @clauses {

@@ -3,12 +3,14 @@ import ./draft { Draft }
 import ./fixtures { all_of, ben, bens_team, engineers, has, sales, small_company }
 import ./groups { Group }
 import ./plan { Plan }
-import ./roster { Refusal }
+import ./roster { Refusal, Roster }
 import ./saved { Saved }
 
 fn named(name: Str) -> Group { all_of(name, [has(:under(ben))]) }
 
-fn as_entered(name: Str) -> Group { Draft.of(named(name)).finish(Map()) }
+fn as_entered(name: Str) -> Group {
+  Draft.of(named(name), Roster.of(small_company())).finish(Map())
+}
 
 // Both ends of each range that Unicode says to ignore, and some that it leaves out, such as
 // controls.

@@ -2,49 +2,31 @@
 import text_search
 import widgets/combobox
 import ../rules/directory { PersonId }
+import ../rules/person_choice { PersonChoice }
 import ../state
 
 const most_options = 50
 
-// It reports none for as long as the text isn't just one person's whole name. That text is then
-// `unpicked`.
-pub view PersonPicker(label: Str, chosen: PersonId?, edit unpicked: Text, on.choose: PersonId?) {
-  var text: Text = if chosen is some(id) { state.current.proposed.label(id) } else { "" }
-  live options = matching(@text.trim())
-
-  fn enter(typed: Str, person: PersonId?) {
-    @text = typed
-    @unpicked = if person is none { typed } else { "" }
-    on.choose(person)
-  }
+pub view PersonPicker(label: Str, edit choice: PersonChoice) {
+  live options = matching(@choice.text.trim())
 
   <combobox.Combobox
     aria-label={label}
     placeholder="Type a name"
     mode={:auto_highlight}
-    text={@text}
+    text={@choice.text}
     options={@options}
-    on.input={enter(value, only_one_called(value.trim()))}
-    on.pick={enter(state.current.proposed.label(value), value)}
+    on.input={@choice = PersonChoice.typed(value, state.company.directory)}
+    on.pick={@choice = PersonChoice.of(value, state.current.proposed)}
   >
     view row(id) {
       title = state.current.proposed.person(id).job.title()
       <span>{state.current.proposed.label(id)}" "<small class="muted">{title}</small></span>
     }
   </combobox.Combobox>
-  if chosen is some(id) and not state.company.directory.has_person(id) {
+  if @choice.person is some(id) and not state.company.directory.has_person(id) {
     <small class="loss" role="alert">"The person that this named is gone."</small>
   }
-}
-
-fn only_one_called(typed: Str) -> PersonId? {
-  found = state.company.directory.people.filter_map((id, person) => {
-    if person.has_left { return none }
-    spellings: List<Text> = [person.name, person.numbered_name()]
-    if spellings.any(it => text_search.equals_no_case(it, typed)) { id } else { none }
-  })
-
-  if found is [only] { only } else { none }
 }
 
 // The most senior come first, since they're the likeliest managers. Only the very number that was

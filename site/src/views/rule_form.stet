@@ -4,7 +4,7 @@ import text_search
 import widgets/combobox { Option }
 import ../ids
 import ../rules/change { Change }
-import ../rules/draft { Draft, DraftClause, Sense, Topic }
+import ../rules/draft { Draft, DraftClause, Gap, Sense, Topic }
 import ../rules/groups { Group, GroupId }
 import ../rules/job { Field }
 import ../rules/wording
@@ -16,15 +16,15 @@ import ./person_picker { PersonPicker }
 pub view RuleForm(id: GroupId?) {
   // A form stages the whole group, so it has to know of any version that it would replace.
   var seen = latest_version(id)
-  var form = latest_version(id).map(Draft.of) else Draft {}
+  var form = latest_version(id).map(it => Draft.of(it, state.current.proposed)) else Draft {}
   var drawn_id = ids.draw()
   live is_outdated = latest_version(id) != @seen
-  live outcome = review(@form, id else state.current.unused_group_id(@drawn_id))
+  live review = Review.of(@form, id else state.current.unused_group_id(@drawn_id))
 
   <ChangeForm
     title={if id is none { "New group" } else { "Edit group" }}
-    next={@outcome.0}
-    hint={if @is_outdated { "Keep your version, or cancel to keep theirs." } else { @outcome.1 }}
+    next={@review.next}
+    hint={if @is_outdated { "Keep your version, or cancel to keep theirs." } else { @review.hint }}
   >
     if @is_outdated {
       <OutdatedNotice latest={latest_version(id)} on.overrule={@seen = latest_version(id)}/>
@@ -72,20 +72,25 @@ view OutdatedNotice(latest: Group?, on.overrule) {
   </div>
 }
 
-// Returns the change so far, and what's still to be done. A rule is previewed before it has a name.
-fn review(form: Draft, id: GroupId) -> (Change?, Text) {
-  group = form.finish(state.company.groups) catch gap {
-    return match gap {
-      :no_clauses => (none, "A rule needs at least one clause.")
-      :unpicked(number) => (none, "Pick what you've typed in clause {number}, or clear it.")
-      :unfinished(number) => (none, "Finish clause {number}, or remove it.")
-      :group_gone(number) => (none, "Pick another group for clause {number}, or remove it.")
-    }
-  }
+// The change so far, and what's still to be done.
+data Review { next: Change? = none, hint: Text = "" }
 
-  if state.company.groups.get(id) == group { return (none, "Nothing has changed yet.") }
-  if not group.name.is_empty() { return (:save_group(id, group), "") }
-  (:save_group(id, Group { ..group, name: "This group" }), "Give the group a name.")
+// A rule is previewed before it has a name.
+fn Review.of(form: Draft, id: GroupId) -> Review {
+  group = form.finish(state.company.groups) catch gap { return Review { hint: hint_for(gap) } }
+  if state.company.groups.get(id) == group { return Review { hint: "Nothing has changed yet." } }
+  if not group.name.is_empty() { return Review { next: :save_group(id, group) } }
+  unnamed = Group { ..group, name: "This group" }
+  Review { next: :save_group(id, unnamed), hint: "Give the group a name." }
+}
+
+fn hint_for(gap: Gap) -> Text {
+  match gap {
+    :no_clauses => "A rule needs at least one clause."
+    :unpicked(number) => "Pick what you've typed in clause {number}, or clear it."
+    :unfinished(number) => "Finish clause {number}, or remove it."
+    :group_gone(number) => "Pick another group for clause {number}, or remove it."
+  }
 }
 
 view ClauseRow(number: Int, edit clause: DraftClause, on.remove) {
@@ -108,15 +113,10 @@ view ClauseRow(number: Int, edit clause: DraftClause, on.remove) {
           label="Values of clause {number}"
           field={field}
           values={edit @clause.values}
-          search={edit @clause.unpicked}
+          unpicked={edit @clause.unpicked}
         />
       } else if @clause.topic == :manager {
-        <PersonPicker
-          label="Manager of clause {number}"
-          chosen={@clause.manager}
-          unpicked={edit @clause.unpicked}
-          on.choose={@clause.manager = value}
-        />
+        <PersonPicker label="Manager of clause {number}" choice={edit @clause.manager}/>
       } else {
         <GroupField
           label="Group of clause {number}"
@@ -136,7 +136,7 @@ view ClauseRow(number: Int, edit clause: DraftClause, on.remove) {
   </div>
 }
 
-view ValuesField(label: Str, field: Field, edit values: List<Text>, edit search: Text) {
+view ValuesField(label: Str, field: Field, edit values: List<Text>, edit unpicked: Text) {
   live all = draft.choices(field, state.company.directory)
     .map(((value, words)) => Option { value, label: words })
   live chosen = @values.map(value => @all.first_where(it => it.value == value)
@@ -146,8 +146,8 @@ view ValuesField(label: Str, field: Field, edit values: List<Text>, edit search:
     aria-label={label}
     placeholder={if @values.is_empty() { "Choose one or more" } else { "or…" }}
     chosen={@chosen}
-    options={@all.filter(it => text_search.contains(it.label, @search))}
-    on.search={@search = value}
+    options={@all.filter(it => text_search.contains(it.label, @unpicked))}
+    on.search={@unpicked = value}
     on.change={@values = value.map(it => it.value)}
   />
 }

@@ -1,7 +1,8 @@
 // The form that changes one person's job or manager.
 import ../rules/change { Change, Transfer }
-import ../rules/directory { PersonId }
+import ../rules/directory { Person, PersonId }
 import ../rules/job { Employment, Family, Level, Office }
+import ../rules/person_choice { PersonChoice }
 import ../state
 import ./department_field { DepartmentField }
 import ./form { ChangeForm }
@@ -11,15 +12,15 @@ pub view TransferForm(id: PersonId) {
   // Only the fields that are edited here are staged, even if another tab changes the rest.
   var original = copy state.current.proposed.person(id)
   var edited = copy state.current.proposed.person(id)
-  var unpicked = ""
+  var manager = PersonChoice.of(@original.manager, state.current.proposed)
   var name = state.current.proposed.label(id)
-  live transfer = Transfer.between(id, @original, @edited)
+  live transfer = Transfer.between(id, @original, Person { ..@edited, manager: @manager.person })
   live hint: Text = if state.company.directory.has_leaver(id) {
     "{@name} has left."
   } else if not state.company.directory.has_person(id) {
     "{@name} is no longer in the directory."
-  } else if @edited.manager is none
-      and (@original.manager is not none or not @unpicked.is_blank()) {
+  } else if @manager.person is none
+      and (@original.manager is not none or not @manager.text.is_blank()) {
     "Choose a manager from the list."
   } else if @transfer == Transfer { person: id } {
     "Nothing has changed yet."
@@ -36,12 +37,7 @@ pub view TransferForm(id: PersonId) {
       <DepartmentField label="Department" chosen={edit @edited.department}/>
       <label>
         "Manager"
-        <PersonPicker
-          label="Manager"
-          chosen={@edited.manager}
-          unpicked={edit @unpicked}
-          on.choose={@edited.manager = value}
-        />
+        <PersonPicker label="Manager" choice={edit @manager}/>
       </label>
       <label>
         "Office"
