@@ -151,10 +151,10 @@ fn needs_of(all: Groups, id: GroupId) -> List<GroupId> {
   if all.get(id) is some(group) { group.rule.dependencies() } else { [] }
 }
 
-fn still_linked(ring: [Int], leads_to: fn(Int, Int) -> Bool) -> List<Int> {
+fn still_linked(ring: [Int], is_linked: fn(Int, Int) -> Bool) -> List<Int> {
   var linked = List<Int>()
   for at, id in ring {
-    if leads_to(id, ring[(at + 1) % ring.size]) { linked.push(id) }
+    if is_linked(id, ring[(at + 1) % ring.size]) { linked.push(id) }
   }
 
   linked

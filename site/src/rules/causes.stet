@@ -1,7 +1,7 @@
 // Why someone joins or leaves a group: what changed, and the chain of groups that it passed
 // through.
 import ./blame
-import ./crossing { Blamed }
+import ./crossing { MoversOf }
 import ./directory { DepartmentId, PersonId }
 import ./groups { GroupId }
 import ./job { Field }
@@ -27,8 +27,8 @@ pub data Chain { cause: Cause, steps: List<Step> }
 // People who make the same move for the same reasons.
 pub data Cohort { is_arrival: Bool, chains: List<Chain>, people: List<PersonId> }
 
-// Each manager's line that has been worked out so far.
-type Lines = Map<PersonId, Blamed>
+// Who crosses each manager's line, for the managers that have been worked out so far.
+type KnownCrossings = Map<PersonId, MoversOf>
 
 // Departures come first, since those are what lock people out.
 pub fn cohorts(was: Roster, now: Roster, movement: Movement) -> List<Cohort> {
@@ -49,20 +49,20 @@ pub fn cohorts(was: Roster, now: Roster, movement: Movement) -> List<Cohort> {
     }
   }
 
-  var found = Map<(Bool, List<Chain>), List<PersonId>>(), lines = Map<PersonId, Blamed>()
-  movers = movement.departures.keys() + movement.arrivals.keys()
-  for at, person in movers {
+  var found = Map<(Bool, List<Chain>), List<PersonId>>(), known = Map<PersonId, MoversOf>()
+  moving = movement.departures.keys() + movement.arrivals.keys()
+  for at, person in moving {
     invariant every key, people in found {
       every other in people {
         if key.0 { movement.arrivals.has(other) } else { movement.departures.has(other) }
       }
     }
 
-    invariant every done in movers[..at] {
+    invariant every done in moving[..at] {
       any _, people in found { people.has(done) }
     }
 
-    chains = find_chains(was, now, person, movement.group, edit lines)
+    chains = find_chains(was, now, person, movement.group, edit known)
     found.get_or_insert((movement.arrivals.has(person), chains), []).push(person)
   }
 
@@ -73,8 +73,8 @@ pub fn explain(was: Roster, now: Roster, person: PersonId, group: GroupId) -> Li
   claim if not was.is_on_staff(person) { result is [only] and only.cause == :hired }
   claim if not now.is_on_staff(person) { result is [only] and only.cause == :left }
 
-  var lines = Map<PersonId, Blamed>()
-  find_chains(was, now, person, group, edit lines)
+  var known = Map<PersonId, MoversOf>()
+  find_chains(was, now, person, group, edit known)
 }
 
 // Works back from the group through those that its rule names, or named before an edit. There can
@@ -84,7 +84,7 @@ fn find_chains(
   now: Roster,
   person: PersonId,
   group: GroupId,
-  edit lines: Lines,
+  edit known: KnownCrossings,
 ) -> List<Chain> {
   require was.is_member(person, group) != now.is_member(person, group)
 
@@ -99,7 +99,7 @@ fn find_chains(
   var chains = List<Chain>(), seen = Set.of([group]), routes = Deque<List<Step>>()
   routes.push_back([last])
   while routes.pop_front() is some(steps) {
-    reasons = find_reasons(was, now, person, steps[0].group, edit lines)
+    reasons = find_reasons(was, now, person, steps[0].group, edit known)
     for cause in reasons.causes { chains.push(Chain { cause, steps }) }
     for earlier in reasons.groups {
       step = Step { group: earlier, is_arrival: now.is_member(person, earlier) }
@@ -118,7 +118,7 @@ fn find_reasons(
   now: Roster,
   person: PersonId,
   group: GroupId,
-  edit lines: Lines,
+  edit known: KnownCrossings,
 ) -> Reasons {
   if not was.company.groups.has(group) { return Reasons { causes: Set.of([Cause.group_created]) } }
   if not now.company.groups.has(group) { return Reasons { causes: Set.of([Cause.group_deleted]) } }
@@ -130,7 +130,7 @@ fn find_reasons(
       :transfer => reasons.causes.add(transfer_cause(was, now, person))
       :recode(id) => reasons.causes.add(:recoded(code_of(was, id), code_of(now, id)))
       :job(field) => reasons.causes.add(detail_cause(was, now, person, field))
-      :line(top) => reasons.causes.extend(line_causes(was, now, person, top, edit lines))
+      :line(top) => reasons.causes.extend(line_causes(was, now, person, top, edit known))
       :group(other) => reasons.groups.push(other)
     }
   }
@@ -160,9 +160,9 @@ fn line_causes(
   now: Roster,
   person: PersonId,
   top: PersonId,
-  edit lines: Lines,
+  edit known: KnownCrossings,
 ) -> List<Cause> {
-  if not lines.has(top) { lines[top] = crossing.blame(was, now, top) }
+  if not known.has(top) { known[top] = crossing.find_movers(was, now, top) }
   is_under = now.profiles[person].facts.managers.has(top)
-  lines[top][person].map(who => Cause.new_manager(who, top, is_under))
+  known[top][person].map(who => Cause.new_manager(who, top, is_under))
 }

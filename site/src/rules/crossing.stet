@@ -4,8 +4,8 @@ import graph
 import ./directory { PersonId }
 import ./roster { Roster }
 
-// For each person who crosses, those whose new manager is to blame.
-pub type Blamed = Map<PersonId, List<PersonId>>
+// For each person who crosses, the movers whose new managers took them across.
+pub type MoversOf = Map<PersonId, List<PersonId>>
 
 // Someone who stays on the staff, and comes under `top` or out from under them. `head` is the
 // highest of the unbroken line of crossers that they're now in.
@@ -16,24 +16,24 @@ data Crossing { now: read Roster, top: PersonId, crossers: Map<PersonId, Crosser
 
 // Goes up both the old line and the new one, for as long as people have crossed, and picks out
 // those whose new manager took them across.
-pub fn blame(was: Roster, now: Roster, top: PersonId) -> Blamed {
+pub fn find_movers(was: Roster, now: Roster, top: PersonId) -> MoversOf {
   crossing = Crossing.of(was, now, top)
   movers = Set.of(crossing.crossers.keys().filter(who => crossing.is_own_doing(who)))
-  var blamed = Map<PersonId, List<PersonId>>()
+  var movers_of = Map<PersonId, List<PersonId>>()
   for person, crosser in crossing.crossers {
-    blamed[person] = if movers.has(person) {
+    movers_of[person] = if movers.has(person) {
       graph
         .reachable([person], who => crossing.managers_to_follow(who, movers))
         .keys()
         .filter(who => movers.has(who))
-    } else if crosser.new_manager is some(manager) and blamed.has(manager) {
-      blamed[manager]
+    } else if crosser.new_manager is some(manager) and movers_of.has(manager) {
+      movers_of[manager]
     } else {
       []
     }
   }
 
-  blamed
+  movers_of
 }
 
 fn Crossing.of(was: Roster, now: Roster, top: PersonId) -> Crossing {

@@ -84,10 +84,10 @@ pub fn Directory.codes(self) -> List<Text> { @departments.map((_, it) => it.code
 
 pub fn Directory.has_code(self, code: Str) -> Bool { @departments.any((_, it) => it.code == code) }
 
-pub type Lines = Map<PersonId, List<PersonId>>
+pub type ReportingLines = Map<PersonId, List<PersonId>>
 
 // Whoever is above someone is their manager, and then whoever is above that manager.
-pub spec fn is_line_of(person: Person, line: [PersonId], lines: Lines) -> Bool {
+pub spec fn is_line_of(person: Person, line: [PersonId], lines: ReportingLines) -> Bool {
   manager = person.manager else return line.is_empty()
   lines.has(manager) and line == [manager] + lines[manager]
 }
@@ -100,7 +100,7 @@ pub spec fn is_loop(people: People, path: [PersonId]) -> Bool {
 }
 
 // Lists everyone above each person. It fails if someone would be above themselves.
-pub fn reporting_lines(people: People) -> Lines fails Tangle {
+pub fn reporting_lines(people: People) -> ReportingLines fails Tangle {
   claim if succeeds {
     (every id: PersonId { result.has(id) == people.has(id) })
       and every id, person in people { is_line_of(person, result[id], result) }

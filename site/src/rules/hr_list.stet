@@ -6,7 +6,7 @@ import ./codes
 import ./directory { Department, DepartmentId, Directory, Person, PersonId, StaffNumber }
 import ./job { Employment, Family, Job, Level, Office }
 import ./lookalikes
-import ./spreadsheet { Column, Row, Sheet }
+import ./spreadsheet { Column, Row, Spreadsheet }
 import ./wording
 
 type Action = transfer | hire | leave | department
@@ -15,15 +15,15 @@ pub data Fault { key line: Int, reasons: List<Text> }
 pub type Reading = no_rows | faulty(List<Fault>) | ready(Reorganization)
 
 // Its hires and departments get unused ids, counting up from `first_id`.
-pub fn read(sheet: Sheet, source: Directory, first_id: Int) -> Reading {
-  if not sheet.header_flaws.is_empty() {
-    return :faulty([Fault { line: 1, reasons: sheet.header_flaws }])
+pub fn read(parsed: Spreadsheet, source: Directory, first_id: Int) -> Reading {
+  if not parsed.header_flaws.is_empty() {
+    return :faulty([Fault { line: 1, reasons: parsed.header_flaws }])
   }
 
-  if sheet.rows.is_empty() { return :no_rows }
-  index = Index.of(sheet.rows, source, first_id)
+  if parsed.rows.is_empty() { return :no_rows }
+  index = Index.of(parsed.rows, source, first_id)
   var list = Reorganization {}, faults = List<Fault>()
-  for row in sheet.rows {
+  for row in parsed.rows {
     var check = Check { row, index }
     check.add_to(edit list)
     if not check.reasons.is_empty() {

@@ -13,7 +13,7 @@ fn without_flo() -> Directory {
 }
 
 fn reading(rows: [Text], first_id: Int = 100) -> Reading {
-  read(Sheet.of("{header}\n{rows.join("\n")}"), without_flo(), first_id)
+  read(Spreadsheet.of("{header}\n{rows.join("\n")}"), without_flo(), first_id)
 }
 
 fn faults(rows: [Text]) -> List<Text> {
@@ -104,7 +104,7 @@ test "a bad row doesn't spoil those that name what it brings" {
 }
 
 expect reading([]) == :no_rows and reading([",,,", ""]) == :no_rows
-expect read(Sheet.of("leave,4"), without_flo(), 100) is :faulty([Fault { line: 1, .. }])
+expect read(Spreadsheet.of("leave,4"), without_flo(), 100) is :faulty([Fault { line: 1, .. }])
 
 fn draw(edit rng: random.Rng, choices: [Str]) -> Str { choices[rng.below(choices.size)] }
 
@@ -123,8 +123,8 @@ fn draw_row(edit rng: random.Rng) -> Text {
 // Each membership, as a staff number and a group, or none if the list is refused.
 fn memberships_after(rows: [Text]) -> List<(Int, Int)>? {
   var current = Plan.of(small_company())
-  sheet = Sheet.of("{header}\n{rows.join("\n")}")
-  :ready(list) = read(sheet, current.proposed.company.directory, 100) else return none
+  parsed = Spreadsheet.of("{header}\n{rows.join("\n")}")
+  :ready(list) = read(parsed, current.proposed.company.directory, 100) else return none
 
   // No row is dropped, and only its end result can refuse a list that has been read.
   expect list.people.size + list.departments.size == rows.size
@@ -157,7 +157,7 @@ type Separator = comma | tab
 // Reads rows whose cells are given with | between them.
 fn read_lines(lines: [Text], separator: Separator, ending: Str = "\n") -> Reading {
   text = lines.join(ending).replace("|", if separator == :comma { "," } else { "\t" })
-  read(Sheet.of(text), small_company().directory, 100)
+  read(Spreadsheet.of(text), small_company().directory, 100)
 }
 
 const scraps: List<Text> = [`"`, `"`, `""`, "|", " ", "a", `14"`, `"b"`]

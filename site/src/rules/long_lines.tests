@@ -57,13 +57,13 @@ test "everyone's new managers are those found by tracing their own lines, in tha
   leavers = List.filled_by(rng.below(5), _ => 1 + rng.below(19))
   (was, now) = (redrawn(20, before, edit rng), redrawn(24, after, edit rng, leavers: leavers))
   top = rng.below(24)
-  blamed = crossing.blame(was, now, top)
+  movers = crossing.find_movers(was, now, top)
   for person in 0..20 {
     plain = Plain { was, now, top, is_under: now.profiles[person].facts.managers.has(top) }
-    expect blamed.has(person) == (now.is_on_staff(person) and plain.is_made_by(person))
-    if not blamed.has(person) { continue }
+    expect movers.has(person) == (now.is_on_staff(person) and plain.is_made_by(person))
+    if not movers.has(person) { continue }
     reached = graph.reachable([person], who => plain.managers_to_follow(who)).keys()
-    expect blamed[person] == reached.filter(who => plain.is_own_doing(who))
+    expect movers[person] == reached.filter(who => plain.is_own_doing(who))
   }
 }
 

@@ -152,20 +152,20 @@ pub spec fn is_unpreviewed(
 }
 
 // Some of one group's moves.
-pub data Movers { arrivals: Set<PersonId>, departures: Set<PersonId> }
+pub data Moves { arrivals: Set<PersonId>, departures: Set<PersonId> }
 
-spec fn Movers.has(self, person: PersonId) -> Bool {
+spec fn Moves.has(self, person: PersonId) -> Bool {
   @arrivals.has(person) or @departures.has(person)
 }
 
-pub fn Movers.is_empty(self) -> Bool { @arrivals.is_empty() and @departures.is_empty() }
+pub fn Moves.is_empty(self) -> Bool { @arrivals.is_empty() and @departures.is_empty() }
 
-spec fn Movers.lead_to(self, next: Roster, group: GroupId) -> Bool {
+spec fn Moves.lead_to(self, next: Roster, group: GroupId) -> Bool {
   (every person in @arrivals { next.is_member(person, group) })
     and every person in @departures { not next.is_member(person, group) }
 }
 
-pub type Unpreviewed = Map<GroupId, Movers>
+pub type Unpreviewed = Map<GroupId, Moves>
 
 pub fn unpreviewed(was: Roster, next: Roster, previewed: Roster) -> Unpreviewed {
   claim every group: GroupId {
@@ -176,12 +176,12 @@ pub fn unpreviewed(was: Roster, next: Roster, previewed: Roster) -> Unpreviewed 
   }
 
   // Only the groups that have such a move are listed, and each move goes the right way.
-  claim every group, movers in result { not movers.is_empty() and movers.lead_to(next, group) }
+  claim every group, moves in result { not moves.is_empty() and moves.lead_to(next, group) }
 
-  var found = Map<GroupId, Movers>()
+  var found = Map<GroupId, Moves>()
   movements = compare(was, next)
   for group, moved in movements {
-    invariant every id, movers in found { not movers.is_empty() and movers.lead_to(next, id) }
+    invariant every id, moves in found { not moves.is_empty() and moves.lead_to(next, id) }
     invariant every id: GroupId {
       every person: PersonId {
         (found.has(id) and found[id].has(person))
@@ -192,12 +192,12 @@ pub fn unpreviewed(was: Roster, next: Roster, previewed: Roster) -> Unpreviewed 
     }
 
     at_end = members(previewed, group)
-    movers = Movers {
+    moves = Moves {
       arrivals: moved.arrivals.difference(at_end),
       departures: moved.departures.intersection(at_end),
     }
 
-    if not movers.is_empty() { found[group] = movers }
+    if not moves.is_empty() { found[group] = moves }
   }
 
   found

@@ -57,8 +57,8 @@ fn word_retracing(verb: Str, totals: Totals, wipeouts: Wipeouts, current: Plan) 
 
 pub fn unpreviewed_sentences(unpreviewed: Unpreviewed, current: Plan) -> List<Text> {
   if unpreviewed.is_empty() { return [] }
-  arrivals = unpreviewed.values().sum(movers => Int(movers.arrivals.size))
-  departures = unpreviewed.values().sum(movers => Int(movers.departures.size))
+  arrivals = unpreviewed.values().sum(moves => Int(moves.arrivals.size))
+  departures = unpreviewed.values().sum(moves => Int(moves.departures.size))
   counts =
     series_of_counts([(arrivals, "arrival", "arrivals"), (departures, "departure", "departures")])
   names = series(unpreviewed.map((id, _) => Text(current.group_name(id))), "and")

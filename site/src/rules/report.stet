@@ -6,21 +6,21 @@ import ./plan { Plan }
 import ./wording
 
 pub fn as_csv(current: Plan) -> Text {
-  var sheet = csv.Writer.for_people(',')
-  sheet.write_row(["Group", "Move", "Person", "Why", "Number"])
+  var writer = csv.Writer.for_people(',')
+  writer.write_row(["Group", "Move", "Person", "Why", "Number"])
   for group, moved in movement.compare(current.accepted, current.proposed) {
     for cohort in causes.cohorts(current.accepted, current.proposed, moved) {
       why = cohort.chains.map(chain => chain_text(chain, current)).join("; ")
       for id in cohort.people {
         person = current.proposed.person(id)
         move = if cohort.is_arrival { "Arrival" } else { "Departure" }
-        sheet.write_row([current.group_name(group), move, person.name, why, "{person.number}"])
+        writer.write_row([current.group_name(group), move, person.name, why, "{person.number}"])
       }
     }
   }
 
   // Without this mark, Excel misreads accented names.
-  "\u{feff}{sheet.take_text()}"
+  "\u{feff}{writer.take_text()}"
 }
 
 fn chain_text(chain: Chain, current: Plan) -> Text {

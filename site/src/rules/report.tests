@@ -20,7 +20,7 @@ test "each move is a row, with its chain" {
     == "Employment changes from Employee to Contractor → joins Contractors → leaves Deployers"
 }
 
-test "a move with two causes has both, and the sheet is safe to open" {
+test "a move with two causes has both, and the CSV is safe to open" {
   current = Plan.of(small_company(), [
     :transfer(Transfer { person: cy, department: sales }),
     :save_group(engineers, all_of("=1+1", [has(:detail(:office, ["Berlin"]))])),

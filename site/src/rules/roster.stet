@@ -1,7 +1,9 @@
 // A company whose groups have been worked out. Making a Roster is the one test that every change
 // has to pass.
 import text_search
-import ./directory { DepartmentId, Directory, Facts, Lines, People, Person, PersonId, StaffNumber }
+import ./directory {
+  DepartmentId, Directory, Facts, ReportingLines, People, Person, PersonId, StaffNumber,
+}
 import ./groups { GroupId, Groups, Rule }
 import ./namesakes { Namesakes }
 import ./ordering
@@ -215,7 +217,7 @@ pub fn Roster.of(company: Company) -> Roster fails Refusal {
   Roster { company, order, profiles, namesakes: Namesakes.of(people) }
 }
 
-fn gather_lines(source: Directory) -> Lines fails Problem {
+fn gather_lines(source: Directory) -> ReportingLines fails Problem {
   claim if succeeds {
     (every id: PersonId { result.has(id) == source.has_person(id) })
       and every id, person in source.people {

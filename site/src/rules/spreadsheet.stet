@@ -20,23 +20,27 @@ pub table Column | label: Str {
 // have been split wrongly.
 pub data Row { line: Int, cells: Map<Column, Text> = Map(), flaw: Text? = none }
 
-pub data Sheet { rows: List<Row> = [], ignored: List<Text> = [], header_flaws: List<Text> = [] }
+pub data Spreadsheet {
+  rows: List<Row> = [],
+  ignored: List<Text> = [],
+  header_flaws: List<Text> = [],
+}
 
 data Record { line: Int, cells: List<Text> = [], flaw: Text? = none }
 
-pub fn Sheet.of(typed: Str) -> Sheet {
+pub fn Spreadsheet.of(typed: Str) -> Spreadsheet {
   lines = typed.replace("\u{feff}", "").replace("\r\n", "\n").replace("\r", "\n").lines()
   all = records(lines, separator_of(lines))
-  header = all.first() else return Sheet {}
-  if header.flaw is some(flaw) { return Sheet { header_flaws: [flaw] } }
+  header = all.first() else return Spreadsheet {}
+  if header.flaw is some(flaw) { return Spreadsheet { header_flaws: [flaw] } }
   columns = header.cells.map(column_called)
-  var sheet = Sheet { header_flaws: flaws_in(header) }
+  var parsed = Spreadsheet { header_flaws: flaws_in(header) }
   for at, name in header.cells {
     if columns[at] is not none { continue }
     if not name.is_empty() {
-      sheet.ignored.push(name)
+      parsed.ignored.push(name)
     } else if all.any(record => at < record.cells.size and not record.cells[at].is_empty()) {
-      sheet.ignored.push("Column {at + 1}")
+      parsed.ignored.push("Column {at + 1}")
     }
   }
 
@@ -53,10 +57,10 @@ pub fn Sheet.of(typed: Str) -> Sheet {
       }
     }
 
-    sheet.rows.push(row)
+    parsed.rows.push(row)
   }
 
-  sheet
+  parsed
 }
 
 fn column_called(name: Str) -> Column? {

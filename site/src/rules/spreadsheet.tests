@@ -1,6 +1,6 @@
 // Each row as its line, its cells in the usual order, and its flaw.
 fn shown(text: Str) -> List<Text> {
-  Sheet.of(text).rows.map(row => {
+  Spreadsheet.of(text).rows.map(row => {
     cells = Column.all.filter_map(column => row.cells.get(column).map(it => "{column.name}={it}"))
     (["{row.line}"] + cells + [row.flaw].filter_map(it => it)).join("|")
   })
@@ -28,7 +28,8 @@ test "a paste may have commas and quotes in its cells" {
 }
 
 test "other columns are named, and so is one with no name if it has anything in it" {
-  expect Sheet.of("Action,Cost centre,,Name,\na,b,c,d,").ignored == ["Cost centre", "Column 3"]
+  expect Spreadsheet.of("Action,Cost centre,,Name,\na,b,c,d,").ignored
+    == ["Cost centre", "Column 3"]
 }
 
 test "a row with too many cells, or an open quote, is flawed, and the rest are still read" {
@@ -50,13 +51,15 @@ test "an open quote doesn't swallow the rows up to the next quoted cell" {
   ]
 }
 
-expect Sheet.of("") == Sheet {} and Sheet.of(" \n,,\n") == Sheet {}
-expect Sheet.of("leave,4").header_flaws == ["The header has no Action column."]
-expect Sheet.of("Action,Name,name").header_flaws == ["The header has more than one Name column."]
+expect Spreadsheet.of("") == Spreadsheet {} and Spreadsheet.of(" \n,,\n") == Spreadsheet {}
+expect Spreadsheet.of("leave,4").header_flaws == ["The header has no Action column."]
+
+expect Spreadsheet.of("Action,Name,name").header_flaws
+  == ["The header has more than one Name column."]
 
 test "any text is split into rows whose lines go up" (pieces: List<u8>) {
   alphabet: List<Text> = ["Action", "Name", ",", "\t", "\n", "\r", "\"", " ", "é"]
-  rows = Sheet.of(pieces.map(it => alphabet[it % 9]).join("")).rows
+  rows = Spreadsheet.of(pieces.map(it => alphabet[it % 9]).join("")).rows
   var last = 1
   for row in rows {
     expect row.line > last

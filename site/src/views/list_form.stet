@@ -6,7 +6,7 @@ import extra/code_view
 import ../ids
 import ../rules/change { Change }
 import ../rules/hr_list { Fault }
-import ../rules/spreadsheet { Sheet }
+import ../rules/spreadsheet { Spreadsheet }
 import ../rules/wording
 import ../state
 import ./form { ChangeForm }
@@ -23,8 +23,8 @@ pub view ListForm() {
   var text = ""
   var unreadable_file: Text? = none
   var first_id = ids.draw()
-  live sheet = Sheet.of(@text)
-  live reading = hr_list.read(@sheet, state.company.directory, @first_id)
+  live parsed = Spreadsheet.of(@text)
+  live reading = hr_list.read(@parsed, state.company.directory, @first_id)
   live hint: Text = match @reading {
     :no_rows if @text.is_blank() => "Paste a list, or choose its file."
     :no_rows => "The list has no rows."
@@ -76,9 +76,9 @@ pub view ListForm() {
     if @unreadable_file is some(name) {
       <p class="alert danger" role="alert">"{name} couldn't be read. Save it as CSV in UTF-8."</p>
     }
-    if not @sheet.ignored.is_empty() {
+    if not @parsed.ignored.is_empty() {
       <p class="alert warning ignored">
-        "{wording.series(@sheet.ignored, "and")} {if @sheet.ignored.size == 1 { "is" } else { "are" }} ignored."
+        "{wording.series(@parsed.ignored, "and")} {if @parsed.ignored.size == 1 { "is" } else { "are" }} ignored."
       </p>
     }
     match @reading {
