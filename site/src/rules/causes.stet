@@ -69,9 +69,21 @@ pub fn cohorts(was: Roster, now: Roster, movement: Movement) -> List<Cohort> {
   found.map(((is_arrival, chains), people) => Cohort { is_arrival, chains, people })
 }
 
+// Being hired, or leaving, is the only cause given for those moves.
+spec fn blames_just_hiring_or_leaving(
+  chains: [Chain],
+  was: Roster,
+  now: Roster,
+  person: PersonId,
+) -> Bool {
+  (if not was.is_on_staff(person) { chains is [only] and only.cause == :hired })
+    and if not now.is_on_staff(person) { chains is [only] and only.cause == :left }
+}
+
 pub fn explain(was: Roster, now: Roster, person: PersonId, group: GroupId) -> List<Chain> {
-  claim if not was.is_on_staff(person) { result is [only] and only.cause == :hired }
-  claim if not now.is_on_staff(person) { result is [only] and only.cause == :left }
+  // The same claim on `find_chains` covers the preview, which doesn't come through here. This one
+  // covers a person's sheet, and would catch `was` and `now` being swapped below.
+  claim blames_just_hiring_or_leaving(result, was, now, person)
 
   var known = Map<PersonId, MoversOf>()
   find_chains(was, now, person, group, edit known)
@@ -87,10 +99,7 @@ fn find_chains(
   edit known: KnownCrossings,
 ) -> List<Chain> {
   require was.is_member(person, group) != now.is_member(person, group)
-
-  // Being hired, or leaving, is the only cause given for those moves.
-  claim if not was.is_on_staff(person) { result is [only] and only.cause == :hired }
-  claim if not now.is_on_staff(person) { result is [only] and only.cause == :left }
+  claim blames_just_hiring_or_leaving(result, was, now, person)
 
   last = Step { group, is_arrival: now.is_member(person, group) }
   if not was.is_on_staff(person) { return [Chain { cause: :hired, steps: [last] }] }

@@ -27,6 +27,8 @@ pub fn find_movers(was: Roster, now: Roster, top: PersonId) -> MoversOf {
         .keys()
         .filter(who => movers.has(who))
     } else if crosser.new_manager is some(manager) and movers_of.has(manager) {
+      // From someone who isn't a mover, the search above would only follow their new manager, and
+      // wouldn't keep them. So it would give that manager's answer, which was worked out earlier.
       movers_of[manager]
     } else {
       []

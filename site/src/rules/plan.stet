@@ -86,13 +86,16 @@ spec fn Plan.is_lookalike(self, refusal: Refusal, company: Company, changes: [Ch
   }
 }
 
-// The preview for another list of changes. A save isn't held to its test of names.
+// The preview for another list of changes.
 fn Plan.preview(self, staged: [Change]) -> Roster fails Refusal {
   next = project(@accepted.company, staged)
   @check_names(next.company)
   next
 }
 
+// `Roster.of` has already refused names that differ only by case or accents. This also refuses
+// those that differ by invisible characters. It's apart because it only applies to a change, and
+// lets off a pair that the plan has already, which an older save may have brought.
 fn Plan.check_names(self, next: Company) fails Refusal {
   if lookalikes.find_new_pair(@accepted.company.groups, @proposed.company.groups, next.groups)
       is some((first, _)) {

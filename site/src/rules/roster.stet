@@ -142,16 +142,9 @@ spec fn are_profiles_of(source: Directory, profiles: Map<PersonId, Profile>) -> 
 pub fn Roster.of(company: Company) -> Roster fails Refusal {
   claim if succeeds { identical(result.company, company) }
 
-  // A company is only refused for a problem that it has.
+  // A company is only refused for a problem that it has, so a cycle that's shown is really there.
   claim if fails refusal { has_problem(company, refusal.problem) }
-
-  // A cycle that's shown is really there.
-  claim if fails refusal {
-    identical(refusal.company, company)
-      and if refusal.problem is :cycle(path) {
-        ordering.is_cycle(groups.needs_of(company.groups), path)
-      }
-  }
+  claim if fails refusal { identical(refusal.company, company) }
 
   order = groups.evaluation_order(company.groups) catch tangle {
     problem: Problem = match tangle {
@@ -274,8 +267,10 @@ fn find_shared_number(people: People) -> StaffNumber? {
   none
 }
 
+// Names clash here if they differ only by case or accents. Every company is held to that, even one
+// from a save. Names that differ by invisible characters are left to `Plan.check_names`, since an
+// older save may have such a pair, and has to open.
 fn find_clash(company: Company) -> Problem? {
-  claim result is not some(:cycle(_))
   claim if result is some(problem) {
     has_problem(company, problem)
   } else {

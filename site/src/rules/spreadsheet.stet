@@ -112,6 +112,9 @@ const runs_over = "A quoted cell doesn't close on this line, and a cell can't ru
 // A line that runs over keeps its cells, so that it doesn't spoil the rows that name its hire.
 fn Record.of(line: Int, text: Str, separator: csv.Separator) -> Record {
   if cells_in(text, separator) is some(cells) { return Record { line, cells } }
+
+  // The reader only says that it failed. If one more quotation mark at the end mends the line, its
+  // only fault is that its last cell is left open.
   if cells_in("{text}\"", separator) is some(cells) {
     return Record { line, cells, flaw: runs_over }
   }
