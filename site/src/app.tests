@@ -2,10 +2,30 @@
 import test_tabs { css, open_tab, role }
 import ./rules/actions { Action }
 import ./rules/fixtures { all_of, engineering, engineers, has }
-import ./views/helpers { accept_button, entries, stage_leaver, totals }
+import ./views/helpers { accept_button, entries, stage_leaver, stage_list, totals }
 import ./views/small_page { open_busy, open_small }
 
 with test_tabs
+
+test "README.md's example runs as it's shown" {
+  tab = open_tab("/")
+  tab.click("Change one department code")
+  expect totals(tab) == ["44", "340"] and tab.is_visible("12 groups would be left empty")
+  tab.click("See who moves, and why")
+  tab.type("Find a person or a group", "locked")
+  expect tab.texts(css(".equation")) == ["457 before + 44 arriving − 0 leaving = 501 after"]
+  expect tab.texts(css(".step")) == [
+    "leaves Platform Engineers",
+    "leaves All Engineers",
+    "leaves Source Code",
+    "joins Locked Laptops",
+  ]
+  tab.click("Update 2 rules to PLT-700")
+  expect tab.is_visible("Nobody joins or leaves any group.")
+  tab.click("Accept 3 changes")
+  stage_list(tab, ["transfer,17,Toronto", "leave,566,"], header: "Action,Number,Office")
+  expect entries(tab) == ["1 List of 2 rows"] and totals(tab) == ["1", "7"]
+}
 
 test "what's accepted and what's staged both outlast a reload, and stay apart" {
   tab = open_tab("/")
